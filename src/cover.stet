@@ -1,0 +1,106 @@
+// Slices the items' scores into overlapping bands.
+
+import ./problem { Problem }
+
+// One or two finite scores for each item.
+pub type Scores { first: List<F64>, second: List<F64>? }
+  where second is none or second?.size == first.size
+
+pub fn Scores.one(scores: [F64]) -> Scores fails Problem {
+  claim fails == scores.any(score => not score.is_finite())
+
+  check_finite(scores)
+  Scores { first: scores, second: none }
+}
+
+pub fn Scores.two(first: [F64], second: [F64]) -> Scores fails Problem {
+  claim succeeds
+    == (first.size == second.size
+      and first.all(score => score.is_finite())
+      and second.all(score => score.is_finite()))
+
+  if second.size != first.size { fail :wrong_score_count(first.size, second.size) }
+  check_finite(first)
+  check_finite(second)
+  Scores { first, second: second.list() }
+}
+
+pub fn Scores.item_count(self) -> Size { @first.size }
+
+fn check_finite(scores: [F64]) fails Problem {
+  if scores.find_where(score => not score.is_finite()) is some(item) {
+    fail :score_not_finite(item)
+  }
+}
+
+pub type BandCount = Int where it >= 1
+
+// The share of a band's width that the next band covers too.
+pub type Overlap = F64 where 0.0 < it < 1.0
+
+// Bands of equal width, which run from the lowest score to the highest. A second score gets as many
+// as the first, unless `second_bands` says otherwise.
+pub data Slicing { bands: BandCount, overlap: Overlap = 0.35, second_bands: BandCount? = none }
+
+// The items that are in one band of each score, in ascending order. With only one score,
+// `second_band` is 0.
+pub data Cell { band: Int, second_band: Int, items: List<Int> }
+
+// Returns the cells that have items, in the order of their bands.
+pub fn cells(scores: Scores, slicing: Slicing) -> List<Cell> {
+  first_spans = spans(scores.first, slicing.bands, slicing.overlap)
+  second_spans = if scores.second is some(second) {
+    spans(second, slicing.second_bands else slicing.bands, slicing.overlap)
+  } else {
+    List.filled(scores.first.size, only_band)
+  }
+
+  var items_in = Map<(Int, Int), List<Int>>()
+  for item, span in first_spans {
+    for band in span.first..=span.last {
+      for second_band in second_spans[item].first..=second_spans[item].last {
+        items_in.get_or_insert((band, second_band), []).push(item)
+      }
+    }
+  }
+
+  var found = items_in.map((bands, items) => Cell { band: bands.0, second_band: bands.1, items })
+  found.sort_by(cell => (cell.band, cell.second_band))
+  found
+}
+
+// The bands that a score is in.
+data Span { first: Int, last: Int }
+
+const only_band = Span { first: 0, last: 0 }
+
+fn spans(scores: [F64], bands: BandCount, overlap: Overlap) -> List<Span> {
+  // However the arithmetic rounds, no score falls between two bands or off either end.
+  claim result.size == scores.size
+  claim every span in result { 0 <= span.first <= span.last < bands }
+
+  low = scores.min_by(score => score) else return []
+  high = scores.max_by(score => score) else return []
+
+  // Bands of no width would all hold every item, and the graph would show copies of each cluster.
+  if low == high { return List.filled(scores.size, only_band) }
+  scores.map(score => span_at(position(score, low, high), bands, overlap))
+}
+
+// Says how far a score is along the way from `low` to `high`, from 0 to 1.
+fn position(score: F64, low: F64, high: F64) -> F64 {
+  if (high - low).is_finite() { return (score - low) / (high - low) }
+
+  // The range is too wide for a float, but half of it isn't.
+  (score / 2.0 - low / 2.0) / (high / 2.0 - low / 2.0)
+}
+
+fn span_at(share: F64, bands: BandCount, overlap: Overlap) -> Span {
+  // The unit here is the step from one band to the next, so band k runs from k to k + width.
+  width = 1.0 / (1.0 - overlap)
+  at = share * (F64(bands - 1) + width)
+
+  // Near either end, some of the bands that would hold this place don't exist.
+  last = at.floor().to_int_clamped(0, bands - 1)
+  Span { first: (at - width).ceil().to_int_clamped(0, last), last }
+}

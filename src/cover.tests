@@ -1,0 +1,68 @@
+fn items_by_band(scores: [F64], slicing: Slicing) -> List<List<Int>> {
+  cells(Scores.one(scores), slicing).map(cell => cell.items)
+}
+
+test "bands overlap by the share that's asked for, and include both of their ends" {
+  scores = List.filled_by(9, i => F64(i))
+  expect items_by_band(scores, Slicing { bands: 3, overlap: 0.5 })
+    == [[0, 1, 2, 3, 4], [2, 3, 4, 5, 6], [4, 5, 6, 7, 8]]
+  expect items_by_band(scores, Slicing { bands: 2, overlap: 0.1 })
+    == [[0, 1, 2, 3, 4], [4, 5, 6, 7, 8]]
+}
+
+test "two scores make a grid, without its empty cells" {
+  scores = Scores.two([0.0, 10.0, 5.0], [0.0, 10.0, 0.0])
+  expect cells(scores, Slicing { bands: 2, second_bands: 3 }) == [
+    Cell { band: 0, second_band: 0, items: [0, 2] },
+    Cell { band: 1, second_band: 0, items: [2] },
+    Cell { band: 1, second_band: 2, items: [1] },
+  ]
+}
+
+test "a score that never varies gets one band" {
+  expect items_by_band([7.0, 7.0], Slicing { bands: 5 }) == [[0, 1]]
+  expect items_by_band([], Slicing { bands: 5 }) == []
+}
+
+test "the widest and the narrowest ranges are sliced like any other" {
+  slicing = Slicing { bands: 2 }
+  expect items_by_band([-F64.max_value(), 0.0, F64.max_value()], slicing) == [[0, 1], [1, 2]]
+  expect items_by_band([0.0, F64.from_bits(1), F64.from_bits(2)], slicing) == [[0, 1], [1, 2]]
+}
+
+test "empty bands cost nothing" {
+  found = cells(Scores.one([0.0, 1.0]), Slicing { bands: 1_000_000_000_000 })
+  expect found.map(cell => cell.band) == [0, 999_999_999_999]
+}
+
+test "bad scores are refused" {
+  bad = each(0.0 / 0.0, F64.infinity(), -F64.infinity())
+  expect Scores.one([1.0, bad]) fails :score_not_finite(1)
+  expect Scores.two([1.0, 2.0], [bad, 2.0]) fails :score_not_finite(0)
+  expect Scores.two([1.0, 2.0], [1.0]) fails :wrong_score_count(2, 1)
+}
+
+type FewBands = Int where 1 <= it <= 12
+type Percent = Int where 1 <= it <= 99
+
+test "a band holds the scores between its ends" (
+  numbers: List<i8>,
+  bands: FewBands,
+  percent: Percent,
+) {
+  scores = numbers.map(n => F64(n)) + [-128.0, 127.0]
+  overlap = F64(percent) / 100.0
+  found = cells(Scores.one(scores), Slicing { bands, overlap })
+  width = 255.0 / (F64(bands) - F64(bands - 1) * overlap)
+  for item, score in scores {
+    expect found.any(cell => cell.items.has(item))
+    for band in 0..bands {
+      start = -128.0 + F64(band) * width * (1.0 - overlap)
+      depth = min(score - start, start + width - score)
+
+      // Rounding decides for a score that's right at an end.
+      if depth.abs() < 1e-9 { continue }
+      expect found.any(cell => cell.band == band and cell.items.has(item)) == (depth > 0.0)
+    }
+  }
+}
