@@ -1,0 +1,164 @@
+// The graph of clusters, which topologists call their nerve. Items and nodes are named by their
+// positions.
+
+// A cluster of the items in one band of each score. With only one score, `second_band` is 0.
+pub data Node { band: Int, second_band: Int, members: List<Int> }
+
+pub type Graph {
+  pub readonly nodes: List<Node>,
+  pub readonly links: List<(Int, Int)>,  // In ascending order, with the lower node first.
+  pub readonly noise: List<Int>,
+  pub readonly nodes_of_item: List<List<Int>>,
+}
+  // Every item is in a node or is noise, and never both.
+  claim every item in 0..@nodes_of_item.size {
+    @noise.has(item) == not any node in @nodes { node.members.has(item) }
+  }
+
+  // Two nodes are linked exactly when they share an item.
+  claim every b in 0..@nodes.size {
+    every a in 0..b { @links.has((a, b)) == share_an_item(@nodes[a], @nodes[b]) }
+  }
+
+  claim every link in @links { 0 <= link.0 < link.1 < @nodes.size }
+  claim is_index(@nodes_of_item, @nodes)
+
+spec fn share_an_item(a: Node, b: Node) -> Bool {
+  any item in a.members { b.members.has(item) }
+}
+
+spec fn is_index(nodes_of_item: [List<Int>], nodes: [Node]) -> Bool {
+  (every node in nodes {
+    every item in node.members { 0 <= item < nodes_of_item.size }
+  })
+    and (every holders in nodes_of_item {
+      every node in holders { 0 <= node < nodes.size }
+    })
+    and every item, holders in nodes_of_item {
+      every at, node in nodes { holders.has(at) == node.members.has(item) }
+    }
+}
+
+// Links the nodes. Their members have to be in `0..item_count`.
+pub fn graph_of(item_count: Size, take nodes: List<Node>) -> Graph {
+  claim result.nodes == old nodes and result.nodes_of_item.size == item_count
+
+  nodes_of_item = index_by_item(item_count, nodes)
+  links = pairs_within(nodes_of_item)
+  prove every item, holders in nodes_of_item {
+    if not holders.is_empty() { nodes[holders[0]].members.has(item) }
+  }
+
+  Graph { nodes, links, noise: empty_positions(nodes_of_item), nodes_of_item }
+}
+
+fn index_by_item(item_count: Size, nodes: [Node]) -> List<List<Int>> {
+  claim result.size == item_count and is_index(result, nodes)
+
+  var nodes_of_item = List.filled(item_count, List<Int>())
+  for at, node in nodes {
+    invariant nodes_of_item.size == item_count and is_index(nodes_of_item, nodes[..at])
+
+    for done, item in node.members {
+      invariant nodes_of_item.size == item_count
+      invariant every added in node.members[..done] { 0 <= added < item_count }
+      invariant every holders in nodes_of_item {
+        every holder in holders { 0 <= holder <= at }
+      }
+
+      invariant every each, holders in nodes_of_item {
+        holders.has(at) == node.members[..done].has(each)
+          and every earlier in 0..at { holders.has(earlier) == nodes[earlier].members.has(each) }
+      }
+
+      nodes_of_item[item].push(at)
+    }
+  }
+
+  nodes_of_item
+}
+
+fn empty_positions(lists: [List<Int>]) -> List<Int> {
+  claim every at, list in lists { result.has(at) == list.is_empty() }
+
+  var positions = List<Int>()
+  for at, list in lists {
+    if list.is_empty() { positions.push(at) }
+  }
+
+  positions
+}
+
+// Returns each pair of numbers that some group has both of.
+fn pairs_within(groups: [List<Int>]) -> List<(Int, Int)> {
+  claim every pair in result {
+    pair.0 < pair.1 and any group in groups { group.has(pair.0) and group.has(pair.1) }
+  }
+
+  claim every group in groups {
+    every a in group {
+      every b in group {
+        if a < b { result.has((a, b)) }
+      }
+    }
+  }
+
+  var pairs = Set<(Int, Int)>()
+  for at, group in groups {
+    invariant every pair in pairs {
+      pair.0 < pair.1 and any done in groups { done.has(pair.0) and done.has(pair.1) }
+    }
+
+    invariant every done in groups[..at] {
+      every a in done {
+        every b in done {
+          if a < b { pairs.has((a, b)) }
+        }
+      }
+    }
+
+    add_pairs(edit pairs, group)
+  }
+
+  pairs.keys().sorted()
+}
+
+fn add_pairs(edit pairs: Set<(Int, Int)>, group: [Int]) {
+  claim every a: Int, b: Int {
+    pairs.has((a, b)) == ((old pairs).has((a, b)) or (a < b and group.has(a) and group.has(b)))
+  }
+
+  for i, low in group {
+    invariant every a: Int, b: Int {
+      pairs.has((a, b))
+        == ((old pairs).has((a, b)) or (a < b and group[..i].has(a) and group.has(b)))
+    }
+
+    spec before = pairs
+    for j, high in group {
+      invariant every a: Int, b: Int {
+        pairs.has((a, b)) == (before.has((a, b)) or (a < b and a == low and group[..j].has(b)))
+      }
+
+      if low < high { pairs.add((low, high)) }
+    }
+  }
+}
+
+// Returns the items that are in any of these nodes, in ascending order.
+pub fn Graph.members_of(self, nodes: [Int]) -> List<Int> {
+  var members = Set<Int>()
+  for node in nodes { members.extend(@nodes[node].members) }
+  members.keys().sorted()
+}
+
+// Returns the nodes that each node is linked to, in ascending order.
+pub fn Graph.neighbors(self) -> List<List<Int>> {
+  var neighbors = List.filled(@nodes.size, List<Int>())
+  for (a, b) in @links {
+    neighbors[a].push(b)
+    neighbors[b].push(a)
+  }
+
+  neighbors
+}
