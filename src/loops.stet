@@ -1,0 +1,171 @@
+// Finds the shortest loops that go around the graph's gaps.
+//
+// Not every cycle is a loop. Where three bands overlap, their nodes make a triangle around an item
+// that they all hold, with no gap inside. So such triangles count as filled, and the loops are a
+// minimum basis of what's left: the nerve's first homology, mod 2. The method is de Pina's.
+
+import graph as graphs
+import ./nerve { Graph }
+
+type Link = (Int, Int)
+
+// The links that a slit from one gap would sever. A cycle that crosses it an odd number of times
+// goes around a gap, since a filled triangle crosses it twice or not at all.
+type Cut = Set<Link>
+
+// Returns each loop's nodes in order, from its lowest node toward the lower of that one's
+// neighbors.
+pub fn find_loops(graph: Graph) -> List<List<Int>> {
+  neighbors = graph.neighbors()
+  var loops = List<List<Int>>(), cuts = independent_cuts(graph)
+  while cuts.pop() is some(cut) {
+    ring = shortest_cycle_across(graph, neighbors, cut)
+
+    // No other cut may lead to this loop again, or to a sum of the loops so far.
+    for edit other in cuts {
+      if crosses(ring, other) { toggle(edit other, cut) }
+    }
+
+    loops.push(in_standard_order(ring))
+  }
+
+  loops.sorted()
+}
+
+fn link_between(a: Int, b: Int) -> Link { (min(a, b), max(a, b)) }
+
+fn crosses(ring: [Int], cut: Cut) -> Bool {
+  var is_odd = false
+  for at, node in ring {
+    if cut.has(link_between(node, ring[(at + 1) % ring.size])) { is_odd = not is_odd }
+  }
+
+  is_odd
+}
+
+// Adds mod 2: a link that's in both sets drops out.
+fn toggle(edit links: Set<Link>, others: Set<Link>) {
+  for link in others {
+    if not links.swap_remove(link) { links.add(link) }
+  }
+}
+
+// Returns one cut for each gap. A cut needs no link of a spanning forest, so the other links are
+// the unknowns, and each filled triangle is an equation in them. The cuts are a basis of the
+// solutions.
+fn independent_cuts(graph: Graph) -> List<Cut> {
+  var forest = graphs.UnionFind.new()
+  unknowns = Set.of(graph.links.filter((link) => not forest.union(link.0, link.1)))
+  sums = solve_triangles(graph, unknowns)
+
+  // Each unknown that no equation settles starts a cut. The rest follow from lower ones.
+  var cuts = Map<Link, Cut>(), cuts_with = Map<Link, Set<Link>>()
+  for link in unknowns {
+    var starts = Set<Link>()
+    if sums.get(link) is some(terms) {
+      for term in terms {
+        toggle(edit starts, cuts_with.get(term) else panic("a sum's terms are lower unknowns"))
+      }
+    } else {
+      starts.add(link)
+    }
+
+    for start in starts { cuts.get_or_insert(start, Set()).add(link) }
+    cuts_with[link] = starts
+  }
+
+  cuts.values()
+}
+
+// Returns the unknowns that the filled triangles settle, each as a sum of lower ones.
+fn solve_triangles(graph: Graph, unknowns: Set<Link>) -> Map<Link, Set<Link>> {
+  var sums = Map<Link, Set<Link>>()
+  for (a, b, c) in filled_triangles(graph) {
+    var equation = Set.of([(a, b), (a, c), (b, c)].filter(link => unknowns.has(link)))
+    while equation.keys().max() is some(highest) {
+      equation.swap_remove(highest)
+      terms = sums.get(highest) else {
+        sums[highest] = equation
+        break
+      }
+
+      toggle(edit equation, terms)
+    }
+  }
+
+  sums
+}
+
+// Of the triangles among an item's nodes, it's enough to list those with the first as a corner,
+// since each of the others is a sum of three of these.
+fn filled_triangles(graph: Graph) -> Set<(Int, Int, Int)> {
+  var triangles = Set<(Int, Int, Int)>()
+  for holders in Set.of(graph.nodes_of_item) {
+    for c in 2..holders.size {
+      for b in 1..c { triangles.add((holders[0], holders[b], holders[c])) }
+    }
+  }
+
+  triangles
+}
+
+// The number of nodes, and then their total size. Breaking ties by size helps each slicing to
+// choose the same loops where there's a choice, as among the three that a θ has.
+type Cost = (Int, Int)
+
+data Cycle { cost: Cost, nodes: List<Int> }
+
+// A node, and whether the way there has crossed the cut an odd number of times.
+type Place = (Int, Bool)
+
+fn shortest_cycle_across(graph: Graph, neighbors: [List<Int>], cut: Cut) -> List<Int> {
+  var best: Cycle? = none
+  for start in Set.of(cut.map(link => link.0)) {
+    if cycle_from(graph, neighbors, cut, start, best?.cost) is some(cycle) { best = cycle }
+  }
+
+  (best else panic("a cut's first link closes a cycle with the forest")).nodes
+}
+
+// Returns the cheapest way from `start` across the cut and back, if it costs less than `to_beat`.
+fn cycle_from(
+  graph: Graph,
+  neighbors: [List<Int>],
+  cut: Cut,
+  start: Int,
+  to_beat: Cost?,
+) -> Cycle? {
+  var came_from = Map<Place, Place>(), queue = Heap<(Cost, Place)>()
+  came_from[(start, false)] = (start, false)
+  queue.push(((0, 0), (start, false)), (a, b) => a < b)
+  while queue.pop((a, b) => a < b) is some((cost, place)) {
+    if to_beat is some(limit) and cost >= limit { return none }
+    if place == (start, true) { return Cycle { cost, nodes: way_back(came_from, start) } }
+
+    // A step's cost depends only on where it ends, so the first way to a place is the cheapest.
+    for node in neighbors[place.0] {
+      next = (node, place.1 != cut.has(link_between(place.0, node)))
+      if came_from.has(next) { continue }
+      came_from[next] = place
+      queue.push(((cost.0 + 1, cost.1 + graph.nodes[node].members.size), next), (a, b) => a < b)
+    }
+  }
+
+  none
+}
+
+fn way_back(came_from: Map<Place, Place>, start: Int) -> List<Int> {
+  var nodes = List<Int>(), place = (start, true)
+  while place != (start, false) {
+    nodes.push(place.0)
+    place = came_from.get(place) else panic("the search records how it reached each place")
+  }
+
+  nodes
+}
+
+fn in_standard_order(take ring: List<Int>) -> List<Int> {
+  ring.rotate_left(ring.find_min_by(node => node) else panic("a cycle has nodes"))
+  if ring[1] > ring[ring.size - 1] { ring[1..].reverse() }
+  ring
+}
