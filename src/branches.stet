@@ -1,0 +1,102 @@
+// Finds the graph's branches: the stretches with no fork in them, which leave a fork or a loop.
+
+import ./nerve { Graph }
+import ./skeleton { Section, sections }
+
+// A length is a number of sections, which in a thin graph is a number of nodes.
+pub type BranchLength = Int where it >= 1
+
+// The nodes run outward to the tip. A branch that joins two forks or loops has no tip.
+pub data Branch { nodes: List<Int>, tip: Int? }
+
+// A stretch that's shorter than `min_length` isn't a branch. If it's a dead end, it's a twig, which
+// makes no fork and belongs to the branch that it's on.
+pub fn find_branches(graph: Graph, loop_nodes: Set<Int>, min_length: BranchLength) -> List<Branch> {
+  joints = prune(sections(graph), loop_nodes, min_length)
+  var branches = List<Branch>()
+  for start, joint in joints {
+    if not joint.is_plain() { continue }
+    if joint.parent is some(parent) and joints[parent].is_plain() { continue }
+    if branch_of(joints, stretch_from(joints, start), min_length) is some(branch) {
+      branches.push(branch)
+    }
+  }
+
+  branches.sorted_by(branch => branch.nodes[0])
+}
+
+// A section, once twigs have been told from the limbs that are worth following.
+data Joint {
+  nodes: List<Int>,
+  parent: Int?,
+  limbs: List<Int>,
+  twig_nodes: List<Int>,
+  is_on_loop: Bool,
+  is_twig: Bool = false,
+}
+
+fn Joint.is_plain(self) -> Bool { not @is_twig and not @is_on_loop and @limbs.size <= 1 }
+
+fn prune(found: [Section], loop_nodes: Set<Int>, min_length: BranchLength) -> List<Joint> {
+  var joints = List<Joint>(), reach = List<Int>()
+  for section in found {
+    // The longest child is never a twig, or each branch would be pruned back from its tip.
+    longest = section.children.max_by(child => reach[child])
+    limbs = section.children.filter(child => reach[child] >= min_length or child == longest)
+    twigs = section.children.filter(child => reach[child] < min_length and child != longest)
+    twig_nodes = mark_twigs(edit joints, twigs)
+
+    // The way to a loop is never a dead end, so it counts as longer than any.
+    is_on_loop = section.nodes.any(node => loop_nodes.has(node))
+    length = 1 + (limbs.map(limb => reach[limb]).max() else 0)
+    reach.push(if is_on_loop { found.size } else { length })
+    joints.push(Joint {
+      nodes: section.nodes,
+      parent: section.parent,
+      limbs,
+      twig_nodes,
+      is_on_loop,
+    })
+  }
+
+  joints
+}
+
+// Marks these joints and all that's beyond them, and returns their nodes.
+fn mark_twigs(edit joints: List<Joint>, take pending: List<Int>) -> List<Int> {
+  var nodes = List<Int>()
+  while pending.pop() is some(at) {
+    joints[at].is_twig = true
+    nodes.extend(joints[at].nodes + joints[at].twig_nodes)
+    pending.extend(joints[at].limbs)
+  }
+
+  nodes
+}
+
+fn stretch_from(joints: [Joint], start: Int) -> List<Int> {
+  var stretch: List<Int> = [start], at = start
+  while joints[at].limbs is [next] and joints[next].is_plain() {
+    stretch.push(next)
+    at = next
+  }
+
+  stretch
+}
+
+fn branch_of(joints: [Joint], take stretch: List<Int>, min_length: BranchLength) -> Branch? {
+  starts_free = joints[stretch[0]].parent is none
+  ends_free = joints[stretch[stretch.size - 1]].limbs.is_empty()
+  if (starts_free and ends_free) or stretch.size < min_length { return none }
+
+  // The rim of a sheet with a hole in it is a stretch too, but one that's no longer than it's wide.
+  area = stretch.sum(at => joints[at].nodes.size)
+  if area > 1 and area >= stretch.size * stretch.size { return none }
+
+  if starts_free { stretch.reverse() }
+  last = joints[stretch[stretch.size - 1]]
+  Branch {
+    nodes: stretch.flat_map(at => joints[at].twig_nodes + joints[at].nodes),
+    tip: if starts_free or ends_free { last.nodes.last() } else { none },
+  }
+}

@@ -1,0 +1,102 @@
+import ./loops { find_loops }
+import ./sketches { graph_drawn, graph_with_links }
+
+fn branches_of(graph: Graph, min_length: BranchLength = 2) -> List<Branch> {
+  find_branches(graph, Set.of(find_loops(graph).flatten()), min_length)
+}
+
+fn graph_with_paths(paths: [List<Int>]) -> Graph {
+  links = paths.flat_map(path => List.filled_by(path.size - 1, at => (path[at], path[at + 1])))
+  graph_with_links((paths.flatten().max() else -1) + 1, links)
+}
+
+test "a line and a ring have no branches" {
+  expect branches_of(graph_with_paths([])) == []
+  expect branches_of(graph_with_paths([[0, 1, 2, 3, 4]])) == []
+  expect branches_of(graph_with_paths([[0, 1, 2, 3, 4, 5, 6, 7, 0]])) == []
+}
+
+test "a Y has three branches, which run from the fork to their tips" {
+  expect branches_of(graph_with_paths([[0, 1, 2, 3, 4, 5], [3, 6, 7]])) == [
+    Branch { nodes: [2, 1, 0], tip: 0 },
+    Branch { nodes: [4, 5], tip: 5 },
+    Branch { nodes: [6, 7], tip: 7 },
+  ]
+}
+
+test "a twig doesn't cut its branch in two" {
+  graph = graph_with_paths([[0, 1, 2, 3, 4, 5, 6, 7], [5, 8, 9], [2, 10]])
+  expect branches_of(graph).map(branch => branch.nodes) == [[4, 3, 10, 2, 1, 0], [6, 7], [8, 9]]
+  expect branches_of(graph, min_length: 1).map(branch => branch.nodes.sorted()).sorted()
+    == [[0, 1], [3, 4], [6, 7], [8, 9], [10]]
+}
+
+test "a branch can leave a loop, or join two" {
+  expect branches_of(graph_with_paths([[0, 1, 2, 3, 0], [1, 4, 5]]))
+    == [Branch { nodes: [4, 5], tip: 5 }]
+  expect branches_of(graph_with_paths([[0, 1, 2, 0], [2, 3, 4, 5], [5, 6, 7, 5]]))
+    == [Branch { nodes: [4, 3], tip: none }]
+}
+
+test "a branch runs on through a loop that it isn't told of" {
+  graph = graph_with_paths([[0, 1, 2, 3, 4, 5], [1, 6, 3], [5, 7, 8], [5, 9, 10]])
+  expect find_branches(graph, Set(), 2).map(branch => branch.nodes)
+    == [[4, 3, 2, 6, 1, 0], [7, 8], [9, 10]]
+}
+
+test "a thick T has three branches, and a sheet with a hole has none" {
+  tee = ["##############", "##############"] + List.filled(6, "......##......")
+  expect branches_of(graph_drawn(tee)).size == 3
+  sheet = List.filled(4, "#########") + ["####.####"] + List.filled(4, "#########")
+  expect branches_of(graph_drawn(sheet)) == []
+}
+
+// The models here take cubic time.
+type Picks = List<u8> where it.size <= 40
+
+// Each node after the first hangs from an earlier one.
+fn tree_of(picks: [u8]) -> Graph {
+  links = List.filled_by(picks.size, at => (at - Int(picks[at]) % (at + 1), at + 1))
+  graph_with_links(picks.size + 1, links)
+}
+
+test "a tree's branches are what's left when its forks are taken out" (picks: Picks) {
+  graph = tree_of(picks)
+  degrees = List.filled_by(graph.nodes.size, n => graph.links.count(l => l.0 == n or l.1 == n))
+  var parts = List<List<Int>>()
+  for node, degree in degrees {
+    if degree > 2 or degrees.all(each => each <= 2) { continue }
+    at = parts.find_where(part => part.any(other => graph.links.has((other, node))))
+    if at is some(found) { parts[found].push(node) } else { parts.push([node]) }
+  }
+
+  branches = branches_of(graph, min_length: 1)
+  expect branches.map(branch => branch.nodes.sorted()).sorted() == parts
+  for branch in branches {
+    expect branch.tip == branch.nodes.first_where(node => degrees[node] == 1)
+  }
+}
+
+type Short = Int where 1 <= it <= 4
+
+test "branches are connected, and keep clear of each other and of loops" (
+  picks: Picks,
+  extra: List<(u8, u8)>,
+  min_length: Short,
+) {
+  count = picks.size + 1
+  chords = extra.first_items(3).map(pair => (Int(pair.0) % count, Int(pair.1) % count))
+  graph = graph_with_links(count, tree_of(picks).links + chords.filter(link => link.0 != link.1))
+  neighbors = graph.neighbors()
+  var used = Set.of(find_loops(graph).flatten())
+  for branch in branches_of(graph, min_length) {
+    expect branch.nodes.size >= min_length
+    for node in branch.nodes { expect used.add(node) }
+    var reached = Set.of([branch.nodes[0]])
+    for _ in branch.nodes {
+      reached.extend(branch.nodes.filter(node => neighbors[node].any(other => reached.has(other))))
+    }
+
+    expect reached.size == branch.nodes.size
+  }
+}
