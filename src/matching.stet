@@ -1,0 +1,76 @@
+// Pairs the features of two slicings by their members. A group here lists each of its items once.
+
+// Of the items that are in either of two groups, the share that has to be in both (Jaccard's
+// index).
+pub type Percent = Int where 1 <= it <= 100
+
+pub spec fn are_alike(a: [Int], b: [Int], percent: Int) -> Bool {
+  in_both = a.count(item => b.has(item))
+  in_both > 0 and in_both * 100 >= percent * (a.size + b.size - in_both)
+}
+
+// Returns the position of each of our groups' partner among theirs. The most alike are paired
+// first, and no group has two partners, so where one slicing has two loops and another has one in
+// their place, only one of the two has persisted.
+pub fn pair_up(ours: [List<Int>], theirs: [List<Int>], percent: Percent) -> List<Int?> {
+  claim result.size == ours.size
+  claim every at, partner in result {
+    if partner is some(other) {
+      0 <= other < theirs.size and are_alike(ours[at], theirs[other], percent)
+    }
+  }
+
+  claim every b in 0..result.size {
+    every a in 0..b { result[a] is none or result[a] != result[b] }
+  }
+
+  var partners: List<Int?> = List.filled(ours.size, none), taken = Set<Int>()
+  for (at, other) in most_alike_first(ours, theirs) {
+    invariant every partner in partners {
+      if partner is some(each) { taken.has(each) }
+    }
+
+    invariant every b in 0..partners.size {
+      every a in 0..b { partners[a] is none or partners[a] != partners[b] }
+    }
+
+    if partners[at] is none and not taken.has(other) and alike(ours[at], theirs[other], percent) {
+      partners[at] = other
+      taken.add(other)
+    }
+  }
+
+  partners
+}
+
+fn alike(a: [Int], b: [Int], percent: Percent) -> Bool {
+  claim result == are_alike(a, b, percent)
+
+  in_b = Set.of(b)
+  in_both = a.count(item => in_b.has(item))
+  in_both > 0 and in_both * 100 >= percent * (a.size + b.size - in_both)
+}
+
+// Lists only the pairs that share an item, since a fine slicing can have thousands of features.
+fn most_alike_first(ours: [List<Int>], theirs: [List<Int>]) -> List<(Int, Int)> {
+  var holders = Map<Int, List<Int>>()
+  for other, group in theirs {
+    for item in group { holders.get_or_insert(item, []).push(other) }
+  }
+
+  var pairs = List<(F64, Int, Int)>()
+  for at, group in ours {
+    var shared = Map<Int, Int>()
+    for item in group {
+      others = holders.get(item) else continue
+      for other in others { shared.increment(other) }
+    }
+
+    for other, in_both in shared {
+      pairs.push((F64(in_both) / F64(group.size + theirs[other].size - in_both), at, other))
+    }
+  }
+
+  pairs.sort_by(pair => (-pair.0, pair.1, pair.2))
+  pairs.map(pair => (pair.1, pair.2))
+}

@@ -1,0 +1,51 @@
+import ./sketches { Item }
+
+test "groups are paired if they share at least the required part of their items" {
+  expect pair_up([[1, 2, 3]], [[7], [2, 3, 4]], 50) == [1]
+  expect pair_up([[1, 2, 3]], [[7], [2, 3, 4]], 51) == [none]
+}
+
+test "a small group doesn't match a large one that contains it" {
+  expect pair_up([[1]], [[1, 2, 3]], 50) == [none]
+  expect pair_up([[1, 2, 3]], [[1]], 50) == [none]
+}
+
+test "of two groups that want one partner, the more alike gets it, and then the earlier" {
+  expect pair_up([[1, 2, 3], [1, 2, 3, 4]], [[1, 2, 3, 4]], 50) == [none, 0]
+  expect pair_up([[1, 2, 3], [2, 3, 4]], [[1, 2, 3, 4]], 50) == [0, none]
+}
+
+test "empty groups match nothing" {
+  expect pair_up([[]], [[]], 1) == [none]
+  expect pair_up([[1]], [], 1) == [none]
+}
+
+fn likeness(a: Set<Item>, b: Set<Item>) -> F64 {
+  100.0 * F64(a.intersection(b).size) / F64(max(a.union(b).size, 1))
+}
+
+type Groups = List<Set<Item>> where it.size <= 20
+
+test "two groups that are alike stay apart only if one has as good a partner" (
+  ours: Groups,
+  theirs: Groups,
+  percent: Percent,
+) {
+  partners = pair_up(
+    ours.map(group => group.map(item => Int(item))),
+    theirs.map(group => group.map(item => Int(item))),
+    percent,
+  )
+
+  for a, our in ours {
+    for b, their in theirs {
+      here = likeness(our, their)
+      if here < F64(percent) {
+        expect partners[a] != b
+      } else {
+        expect (partners[a] is some(other) and likeness(our, theirs[other]) >= here)
+          or (partners.find(b) is some(rival) and likeness(ours[rival], their) >= here)
+      }
+    }
+  }
+}
