@@ -1,12 +1,186 @@
-// Summarizes items as a small graph of overlapping local clusters, by the Mapper method.
+// Summarizes items as a small graph of overlapping local clusters, by the Mapper method, and finds
+// the branches and loops that persist when the slicing changes.
+//
+// An item is named by its position in the caller's list, and a node by its position in its graph.
 
 pub module
 
+import ./src/branches { find_branches }
+import ./src/clusters { Density, clusters }
 import ./src/cover
+import ./src/loops { find_loops }
+import ./src/matching
+import ./src/nerve { graph_of }
+import ./src/persistence { are_judged, judge }
 import ./src/problem
 
 pub type Scores = cover.Scores
 pub type Slicing = cover.Slicing
 pub type BandCount = cover.BandCount
 pub type Overlap = cover.Overlap
+pub type Radius = clusters.Radius
+pub type Graph = nerve.Graph
+pub type Node = nerve.Node
+pub type BranchLength = branches.BranchLength
+pub type Percent = matching.Percent
+pub type Feature = persistence.Feature
+pub type Match = persistence.Match
+pub type MatchCount = persistence.MatchCount
+pub type Stability = persistence.Stability
 pub type Problem = problem.Problem
+
+pub data Options {
+  // Each gives a view of its own, and no two may be the same.
+  slicings: List<Slicing> = [
+    Slicing { bands: 10 },
+    Slicing { bands: 11 },
+    Slicing { bands: 12 },
+    Slicing { bands: 13 },
+    Slicing { bands: 14 },
+  ],
+
+  // Items that are at most this far apart are neighbors.
+  radius: Radius,
+
+  // A cluster grows from each item that has this many neighbors in its band.
+  min_neighbors: Size = 3,
+
+  // A dead end of fewer nodes is a twig of the branch that it's on.
+  min_branch_length: BranchLength = 2,
+
+  // How many other slicings have to match a stable feature. By default, more than half of them.
+  required_matches: MatchCount? = none,
+
+  // Two features match if this share of the items that are in either is in both.
+  min_shared_percent: Percent = 50,
+}
+
+// What one slicing shows.
+pub data View { slicing: Slicing, graph: Graph, branches: List<Feature>, loops: List<Feature> }
+
+// The views are in the order of their slicings.
+pub type Shape {
+  pub readonly views: List<View>,
+  pub readonly radius: Radius,
+  pub readonly stability: Stability,
+}
+  claim @views.size >= 1
+  claim are_judged(@views.map(view => view.branches), @stability)
+  claim are_judged(@views.map(view => view.loops), @stability)
+
+// Finds the shape of the items. `distance` is always given the earlier of two different items
+// first. It may return infinity for two that can't be compared, and a failure of its own passes
+// through.
+pub fn summarize<T: Any, E>(
+  items: [T],
+  scores: Scores,
+  distance: fn(T, T) -> F64 fails E,
+  options: Options,
+) -> Shape fails Problem | E {
+  if scores.item_count() != items.size {
+    fail Problem.wrong_score_count(items.size, scores.item_count())
+  }
+
+  check_slicings(scores, options.slicings)
+  stability = stability_of(options)
+
+  density = Density { radius: options.radius, min_neighbors: options.min_neighbors }
+  graphs = options.slicings.map(slicing => {
+    graph_for(scores, slicing, density, (a, b) => measure(items, a, b, distance))
+  })
+
+  shape_of(graphs, options, density.radius, stability)
+}
+
+// Returns the view with the most stable features. Of those that tie, it's the one with the fewest
+// unstable features, and then the earliest.
+pub fn Shape.clearest(self) -> read View {
+  @views.min_by(view => {
+    stable = view.branches.count(each => each.is_stable) + view.loops.count(each => each.is_stable)
+    (-stable, view.branches.size + view.loops.size)
+  }) else panic("a shape has a view")
+}
+
+// A slicing that came twice would match itself, and make any accident look stable.
+fn check_slicings(scores: Scores, slicings: [Slicing]) fails Problem {
+  if slicings.is_empty() { fail :no_slicings }
+  for at, slicing in slicings {
+    if slicings[..at].any(earlier => cover.slice_alike(scores, earlier, slicing)) {
+      fail :repeated_slicing(at)
+    }
+  }
+}
+
+fn stability_of(options: Options) -> Stability fails Problem {
+  others = options.slicings.size - 1
+  if options.required_matches is some(required) and required > others {
+    fail :too_few_slicings(required, others)
+  }
+
+  Stability {
+    required_matches: options.required_matches else (others / 2 + 1),
+    min_shared_percent: options.min_shared_percent,
+  }
+}
+
+// Every distance comes through here. Asking in one order makes a lopsided distance symmetric.
+fn measure<T: Any, E>(items: [T], a: Int, b: Int, distance: fn(T, T) -> F64 fails E) -> F64
+    fails Problem | E {
+  claim if succeeds { result >= 0.0 }
+
+  (earlier, later) = (min(a, b), max(a, b))
+  apart = distance(items[earlier], items[later])
+  if apart.is_nan() or apart < 0.0 { fail Problem.bad_distance(earlier, later) }
+  apart
+}
+
+fn graph_for<E>(
+  scores: Scores,
+  slicing: Slicing,
+  density: Density,
+  distance: fn(Int, Int) -> F64 fails E,
+) -> Graph fails E {
+  var nodes = List<Node>()
+  for cell in cover.cells(scores, slicing) {
+    for members in take clusters(cell.items, density, distance) {
+      nodes.push(Node { band: cell.band, second_band: cell.second_band, members })
+    }
+  }
+
+  graph_of(scores.item_count(), nodes)
+}
+
+fn shape_of(graphs: [Graph], options: Options, radius: Radius, stability: Stability) -> Shape {
+  require graphs.size == options.slicings.size, graphs.size >= 1
+
+  all_loops = judge(graphs.map(graph => loops_in(graph)), stability)
+  all_branches = judge(
+    List.filled_by(
+      graphs.size,
+      at => branches_in(graphs[at], all_loops[at], options.min_branch_length),
+    ),
+    stability,
+  )
+
+  views = List.filled_by(graphs.size, at => View {
+    slicing: options.slicings[at],
+    graph: graphs[at],
+    branches: all_branches[at],
+    loops: all_loops[at],
+  })
+
+  Shape { views, radius, stability }
+}
+
+fn loops_in(graph: Graph) -> List<Feature> {
+  find_loops(graph).map(nodes => Feature { nodes, members: graph.members_of(nodes) })
+}
+
+// Only a stable loop ends a branch. If an accident of one slicing did, it would cut the branch into
+// pieces that no other slicing matches.
+fn branches_in(graph: Graph, judged_loops: [Feature], min_length: BranchLength) -> List<Feature> {
+  loop_nodes = Set.of(judged_loops.filter(each => each.is_stable).flat_map(each => each.nodes))
+  find_branches(graph, loop_nodes, min_length).map(branch => {
+    Feature { nodes: branch.nodes, members: graph.members_of(branch.nodes), tip: branch.tip }
+  })
+}

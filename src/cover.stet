@@ -42,6 +42,12 @@ pub type Overlap = F64 where 0.0 < it < 1.0
 // as the first, unless `second_bands` says otherwise.
 pub data Slicing { bands: BandCount, overlap: Overlap = 0.35, second_bands: BandCount? = none }
 
+pub fn slice_alike(scores: Scores, a: Slicing, b: Slicing) -> Bool {
+  a.bands == b.bands
+    and a.overlap == b.overlap
+    and (scores.second is none or (a.second_bands else a.bands) == (b.second_bands else b.bands))
+}
+
 // The items that are in one band of each score, in ascending order. With only one score,
 // `second_band` is 0.
 pub data Cell { band: Int, second_band: Int, items: List<Int> }

@@ -1,0 +1,42 @@
+// Noisy samples of figures whose shapes are known.
+
+import math { tau }
+import random
+
+pub data Point { x: F64, y: F64, stroke: Int = 0 }
+
+pub type Stroke = line(F64, F64, F64, F64) | circle(F64, F64, F64)
+
+pub const ring: List<Stroke> = [:circle(0.0, 0.0, 1.0)]
+pub const bar: List<Stroke> = [:line(0.0, 0.0, 1.0, 2.0)]
+
+pub const fork: List<Stroke> = [
+  :line(0.0, 0.0, 0.0, -1.0),
+  :line(0.0, 0.0, -0.8, 1.0),
+  :line(0.0, 0.0, 0.8, 1.0),
+]
+
+pub const lollipop: List<Stroke> = [:circle(0.0, 0.0, 1.0), :line(0.0, -1.0, 0.0, -3.0)]
+pub const eight: List<Stroke> = [:circle(0.0, 1.0, 1.0), :circle(0.0, -1.0, 1.0)]
+pub const theta: List<Stroke> = [:circle(0.0, 0.0, 1.0), :line(0.0, -1.0, 0.0, 1.0)]
+
+pub fn sample(strokes: [Stroke], count: Size, blur: F64, seed: Int) -> List<Point> {
+  var rng = random.new(seed)
+  lengths = strokes.map(stroke => match stroke {
+    :line(x0, y0, x1, y1) => (x1 - x0).hypot(y1 - y0)
+    :circle(_, _, radius) => tau * radius
+  })
+
+  List.filled_by(count, _ => {
+    stroke = rng.weighted(lengths) else panic("a figure has strokes")
+    t = rng.float()
+    (x, y) = match strokes[stroke] {
+      :line(x0, y0, x1, y1) => (x0 + t * (x1 - x0), y0 + t * (y1 - y0))
+      :circle(cx, cy, radius) => (cx + radius * (t * tau).cos(), cy + radius * (t * tau).sin())
+    }
+
+    Point { x: x + blur * rng.normal(), y: y + blur * rng.normal(), stroke }
+  })
+}
+
+pub fn apart(a: Point, b: Point) -> F64 { ((a.x - b.x).powi(2) + (a.y - b.y).powi(2)).sqrt() }

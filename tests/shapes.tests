@@ -1,0 +1,84 @@
+// Runs the whole method on figures whose shapes are known.
+
+import mapper { Options, Scores, Shape, Slicing, View }
+import ./clouds { Point, apart, sample }
+
+const options = Options { radius: 0.15 }
+
+fn by_height(points: [Point]) -> Shape {
+  mapper.summarize(points, Scores.one(points.map(point => point.y)), apart, options)
+}
+
+fn by_place(points: [Point]) -> Shape {
+  scores = Scores.two(points.map(point => point.x), points.map(point => point.y))
+  mapper.summarize(points, scores, apart, options)
+}
+
+// The numbers of stable branches and stable loops.
+fn stable(view: View) -> (Int, Int) {
+  (view.branches.count(branch => branch.is_stable), view.loops.count(each => each.is_stable))
+}
+
+test "known figures have their branches and loops, by one score or two" {
+  (figure, expected) = each(
+    (clouds.bar, (0, 0)),
+    (clouds.ring, (0, 1)),
+    (clouds.fork, (3, 0)),
+    (clouds.lollipop, (1, 1)),
+    (clouds.eight, (0, 2)),
+    (clouds.theta, (0, 2)),
+  )
+
+  points = sample(figure, 1500, 0.02, each(1..=3))
+  expect stable(by_height(points).clearest()) == expected
+  expect stable(by_place(points).clearest()) == expected
+}
+
+test "each branch of a fork holds most of one arm, and no other" {
+  points = sample(clouds.fork, 900, 0.02, 1)
+  var arms = List<Int>()
+  for branch in by_height(points).clearest().branches {
+    // Within the radius of the fork, the arms can't be told apart.
+    clear = branch.members.filter(item => points[item].x.hypot(points[item].y) > options.radius)
+    arm = points[clear[0]].stroke
+    expect clear.all(item => points[item].stroke == arm)
+    expect clear.size * 3 > points.count(point => point.stroke == arm) * 2
+    arms.push(arm)
+  }
+
+  expect arms.sorted() == [0, 1, 2]
+}
+
+test "a ring's loop holds the whole ring, and a stray item is noise" {
+  points = sample(clouds.ring, 600, 0.02, 1) + [Point { x: 0.0, y: 0.0 }]
+  for view in by_height(points).views {
+    expect view.graph.noise == [600]
+    expect view.loops.map(each => (each.members.size, each.matches.size)) == [(600, 4)]
+  }
+}
+
+test "bands that overlap three deep make no loops of their own" {
+  points = sample(clouds.fork, 900, 0.02, 1)
+  slicings: List<Slicing> = [
+    Slicing { bands: 30, overlap: 0.7 },
+    Slicing { bands: 40, overlap: 0.8 },
+  ]
+  scores = Scores.one(points.map(point => point.y))
+  for view in mapper.summarize(points, scores, apart, Options { ..options, slicings }).views {
+    expect view.loops == []
+    expect stable(view) == (3, 0)
+  }
+}
+
+test "a loop that only the finest slicing sees isn't stable, and doesn't cut its branch" {
+  strokes = clouds.fork[1..].list()
+    + [:line(0.0, 0.0, 0.0, -1.0), :circle(0.0, -1.2, 0.2), :line(0.0, -1.4, 0.0, -2.4)]
+
+  points = sample(strokes, 1500, 0.005, 1)
+  slicings = [8, 9, 40].map(bands => Slicing { bands })
+  scores = Scores.one(points.map(point => point.y))
+  shape =
+    mapper.summarize(points, scores, apart, Options { radius: 0.06, slicings, required_matches: 1 })
+  expect shape.views.map(view => view.loops.size) == [0, 0, 1]
+  expect stable(shape.views[2]) == (3, 0)
+}
