@@ -13,6 +13,7 @@ import ./src/matching
 import ./src/nerve { graph_of }
 import ./src/persistence { are_judged, judge }
 import ./src/problem
+import ./src/scale { choose_radius }
 
 pub type Scores = cover.Scores
 pub type Slicing = cover.Slicing
@@ -39,8 +40,8 @@ pub data Options {
     Slicing { bands: 14 },
   ],
 
-  // Items that are at most this far apart are neighbors.
-  radius: Radius,
+  // Items that are at most this far apart are neighbors. By default, it's chosen from the items.
+  radius: Radius? = none,
 
   // A cluster grows from each item that has this many neighbors in its band.
   min_neighbors: Size = 3,
@@ -75,7 +76,7 @@ pub fn summarize<T: Any, E>(
   items: [T],
   scores: Scores,
   distance: fn(T, T) -> F64 fails E,
-  options: Options,
+  options: Options = Options {},
 ) -> Shape fails Problem | E {
   if scores.item_count() != items.size {
     fail Problem.wrong_score_count(items.size, scores.item_count())
@@ -84,12 +85,13 @@ pub fn summarize<T: Any, E>(
   check_slicings(scores, options.slicings)
   stability = stability_of(options)
 
-  density = Density { radius: options.radius, min_neighbors: options.min_neighbors }
+  radius = options.radius else choose_radius(items.size, (a, b) => measure(items, a, b, distance))
+  density = Density { radius, min_neighbors: options.min_neighbors }
   graphs = options.slicings.map(slicing => {
     graph_for(scores, slicing, density, (a, b) => measure(items, a, b, distance))
   })
 
-  shape_of(graphs, options, density.radius, stability)
+  shape_of(graphs, options, radius, stability)
 }
 
 // Returns the view with the most stable features. Of those that tie, it's the one with the fewest

@@ -17,9 +17,9 @@ pub fn find_branches(graph: Graph, loop_nodes: Set<Int>, min_length: BranchLengt
   for start, joint in joints {
     if not joint.is_plain() { continue }
     if joint.parent is some(parent) and joints[parent].is_plain() { continue }
-    if branch_of(joints, stretch_from(joints, start), min_length) is some(branch) {
-      branches.push(branch)
-    }
+    stretch = stretch_from(joints, start)
+    if stretch.size < min_length or is_rim(graph, joints, stretch) { continue }
+    if branch_of(joints, stretch) is some(branch) { branches.push(branch) }
   }
 
   branches.sorted_by(branch => branch.nodes[0])
@@ -84,14 +84,28 @@ fn stretch_from(joints: [Joint], start: Int) -> List<Int> {
   stretch
 }
 
-fn branch_of(joints: [Joint], take stretch: List<Int>, min_length: BranchLength) -> Branch? {
+// The rim of a sheet with a hole in it is a stretch too, but where it meets the loop it's at least
+// as wide as it's long.
+fn is_rim(graph: Graph, joints: [Joint], stretch: [Int]) -> Bool {
+  (first, last) = (joints[stretch[0]], joints[stretch[stretch.size - 1]])
+  leaves_loop = first.parent is some(parent) and joints[parent].is_on_loop
+  reaches_loop = last.limbs.any(limb => joints[limb].is_on_loop)
+  (leaves_loop and is_as_wide_as(graph, first.nodes, stretch.size))
+    or (reaches_loop and is_as_wide_as(graph, last.nodes, stretch.size))
+}
+
+// A section's width is how many times its items would fill its largest node. A count of its nodes
+// would grow with the overlap, and with every stray at its edge.
+fn is_as_wide_as(graph: Graph, nodes: [Int], length: Int) -> Bool {
+  largest = nodes.map(node => graph.nodes[node].members.size).max() else panic("it has nodes")
+  nodes.size > 1 and graph.members_of(nodes).size >= length * largest
+}
+
+// Returns none for a stretch that's a whole piece of the graph, since it branches from nothing.
+fn branch_of(joints: [Joint], take stretch: List<Int>) -> Branch? {
   starts_free = joints[stretch[0]].parent is none
   ends_free = joints[stretch[stretch.size - 1]].limbs.is_empty()
-  if (starts_free and ends_free) or stretch.size < min_length { return none }
-
-  // The rim of a sheet with a hole in it is a stretch too, but one that's no longer than it's wide.
-  area = stretch.sum(at => joints[at].nodes.size)
-  if area > 1 and area >= stretch.size * stretch.size { return none }
+  if starts_free and ends_free { return none }
 
   if starts_free { stretch.reverse() }
   last = joints[stretch[stretch.size - 1]]

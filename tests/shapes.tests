@@ -3,15 +3,13 @@
 import mapper { Options, Scores, Shape, Slicing, View }
 import ./clouds { Point, apart, sample }
 
-const options = Options { radius: 0.15 }
-
 fn by_height(points: [Point]) -> Shape {
-  mapper.summarize(points, Scores.one(points.map(point => point.y)), apart, options)
+  mapper.summarize(points, Scores.one(points.map(point => point.y)), apart)
 }
 
 fn by_place(points: [Point]) -> Shape {
   scores = Scores.two(points.map(point => point.x), points.map(point => point.y))
-  mapper.summarize(points, scores, apart, options)
+  mapper.summarize(points, scores, apart)
 }
 
 // The numbers of stable branches and stable loops.
@@ -37,9 +35,10 @@ test "known figures have their branches and loops, by one score or two" {
 test "each branch of a fork holds most of one arm, and no other" {
   points = sample(clouds.fork, 900, 0.02, 1)
   var arms = List<Int>()
-  for branch in by_height(points).clearest().branches {
+  shape = by_height(points)
+  for branch in shape.clearest().branches {
     // Within the radius of the fork, the arms can't be told apart.
-    clear = branch.members.filter(item => points[item].x.hypot(points[item].y) > options.radius)
+    clear = branch.members.filter(item => points[item].x.hypot(points[item].y) > shape.radius)
     arm = points[clear[0]].stroke
     expect clear.all(item => points[item].stroke == arm)
     expect clear.size * 3 > points.count(point => point.stroke == arm) * 2
@@ -64,7 +63,7 @@ test "bands that overlap three deep make no loops of their own" {
     Slicing { bands: 40, overlap: 0.8 },
   ]
   scores = Scores.one(points.map(point => point.y))
-  for view in mapper.summarize(points, scores, apart, Options { ..options, slicings }).views {
+  for view in mapper.summarize(points, scores, apart, Options { slicings }).views {
     expect view.loops == []
     expect stable(view) == (3, 0)
   }
