@@ -17,9 +17,10 @@ type Cut = Set<Link>
 // neighbors.
 pub fn find_loops(graph: Graph) -> List<List<Int>> {
   neighbors = graph.neighbors()
+  costs = node_costs(graph)
   var loops = List<List<Int>>(), cuts = independent_cuts(graph)
   while cuts.pop() is some(cut) {
-    ring = shortest_cycle_across(graph, neighbors, cut)
+    ring = shortest_cycle_across(costs, neighbors, cut)
 
     // No other cut may lead to this loop again, or to a sum of the loops so far.
     for edit other in cuts {
@@ -109,19 +110,40 @@ fn filled_triangles(graph: Graph) -> Set<(Int, Int, Int)> {
   triangles
 }
 
-// The number of nodes, and then their total size. Breaking ties by size helps each slicing to
+// Cycles are compared by `length`, and then by their nodes' sizes. That helps each slicing to
 // choose the same loops where there's a choice, as among the three that a θ has.
-type Cost = (Int, Int)
+data Cost { length: Int, size: Int }
+
+Cost is Ordered
+
+const plain_length = 16
+
+// The way around a thick ring with the fewest nodes runs through the strays on its inner edge,
+// which differ with each slicing. So a node counts as longer by the factor that it's smaller than
+// another in one of its filled triangles, and a loop keeps to where the items are.
+fn node_costs(graph: Graph) -> List<Cost> {
+  sizes = graph.nodes.map(node => node.members.size)
+  var costs = sizes.map(size => Cost { length: plain_length, size })
+  for holders in graph.nodes_of_item {
+    if holders.size < 3 { continue }
+    largest = holders.map(node => sizes[node]).max() else panic("the item has nodes")
+    for node in holders {
+      costs[node].length = max(costs[node].length, plain_length * largest / sizes[node])
+    }
+  }
+
+  costs
+}
 
 data Cycle { cost: Cost, nodes: List<Int> }
 
 // A node, and whether the way there has crossed the cut an odd number of times.
 type Place = (Int, Bool)
 
-fn shortest_cycle_across(graph: Graph, neighbors: [List<Int>], cut: Cut) -> List<Int> {
+fn shortest_cycle_across(costs: [Cost], neighbors: [List<Int>], cut: Cut) -> List<Int> {
   var best: Cycle? = none
   for start in Set.of(cut.map(link => link.0)) {
-    if cycle_from(graph, neighbors, cut, start, best?.cost) is some(cycle) { best = cycle }
+    if cycle_from(costs, neighbors, cut, start, best?.cost) is some(cycle) { best = cycle }
   }
 
   (best else panic("a cut's first link closes a cycle with the forest")).nodes
@@ -129,7 +151,7 @@ fn shortest_cycle_across(graph: Graph, neighbors: [List<Int>], cut: Cut) -> List
 
 // Returns the cheapest way from `start` across the cut and back, if it costs less than `to_beat`.
 fn cycle_from(
-  graph: Graph,
+  costs: [Cost],
   neighbors: [List<Int>],
   cut: Cut,
   start: Int,
@@ -137,7 +159,7 @@ fn cycle_from(
 ) -> Cycle? {
   var came_from = Map<Place, Place>(), queue = Heap<(Cost, Place)>()
   came_from[(start, false)] = (start, false)
-  queue.push(((0, 0), (start, false)), (a, b) => a < b)
+  queue.push((Cost { length: 0, size: 0 }, (start, false)), (a, b) => a < b)
   while queue.pop((a, b) => a < b) is some((cost, place)) {
     if to_beat is some(limit) and cost >= limit { return none }
     if place == (start, true) { return Cycle { cost, nodes: way_back(came_from, start) } }
@@ -147,7 +169,8 @@ fn cycle_from(
       next = (node, place.1 != cut.has(link_between(place.0, node)))
       if came_from.has(next) { continue }
       came_from[next] = place
-      queue.push(((cost.0 + 1, cost.1 + graph.nodes[node].members.size), next), (a, b) => a < b)
+      total = Cost { length: cost.length + costs[node].length, size: cost.size + costs[node].size }
+      queue.push((total, next), (a, b) => a < b)
     }
   }
 

@@ -21,6 +21,13 @@ test "of loops with equally many nodes, those with fewer items are chosen" {
   expect find_loops(theta) == [[0, 1, 4, 2], [0, 2, 4, 3]]
 }
 
+test "a loop keeps to large nodes, where there's a way past a small one" {
+  // Node 4 is a stray, and a short cut from node 0 to node 2. Nodes 1 and 5 run alongside it.
+  bulk = List.filled_by(20, at => 10 + at)
+  graph = graph_with([[0, 1, 4], [1, 2] + bulk, [3, 5], [5, 6], [1, 2, 3], [2, 3] + bulk, [6, 4]])
+  expect find_loops(graph) == [[0, 1, 5, 2, 3, 6]]
+}
+
 // The model writes a set of links among eight nodes as the bits of a number.
 fn link_bits(ring: [Int]) -> u64 {
   var bits: u64 = 0
@@ -56,17 +63,28 @@ fn every_cycle(graph: Graph) -> List<List<Int>> {
   cycles
 }
 
+fn length_of(graph: Graph, cycle: [Int]) -> Int {
+  cycle.sum(at => {
+    own = graph.nodes[at].members
+    crowded = own.filter(item => graph.nodes.count(node => node.members.has(item)) >= 3)
+    beside = graph.nodes.filter(node => crowded.any(item => node.members.has(item)))
+    16 * (beside.map(node => node.members.size).max() else own.size) / own.size
+  })
+}
+
 type SmallNode = Int where 0 <= it < 7
+type Pairs = List<(SmallNode, SmallNode)> where it.size <= 40
 
 test "the loops are the shortest cycles that account for every gap" (
-  pairs: List<(SmallNode, SmallNode)>,
+  pairs: Pairs,
   quads: List<(SmallNode, SmallNode, SmallNode, SmallNode)>,
 ) {
   holders =
     pairs.map(p => Set.of([p.0, p.1])) + quads.first_items(4).map(q => Set.of([q.0, q.1, q.2, q.3]))
   items = List.filled_by(holders.size, item => item)
   graph = graph_with(List.filled_by(7, node => items.filter(item => holders[item].has(node))))
-  cycles = every_cycle(graph).sorted_by(cycle => cycle.size)
+  cycles =
+    every_cycle(graph).map(cycle => (length_of(graph, cycle), cycle)).sorted().map(each => each.1)
 
   var filled = List<u64>()
   for cycle in cycles {
@@ -77,7 +95,8 @@ test "the loops are the shortest cycles that account for every gap" (
   var by_model = copy filled, by_code = copy filled
   shortest = cycles.filter(cycle => add_if_independent(edit by_model, link_bits(cycle)))
   loops = find_loops(graph)
-  expect loops.map(ring => ring.size).sorted() == shortest.map(ring => ring.size)
+  expect loops.map(ring => length_of(graph, ring)).sorted()
+    == shortest.map(ring => length_of(graph, ring))
   for ring in loops {
     expect cycles.has(ring)
     expect add_if_independent(edit by_code, link_bits(ring))

@@ -56,6 +56,13 @@ test "a ring's loop holds the whole ring, and a stray item is noise" {
   }
 }
 
+test "a thick ring's loop runs through the bulk of it, and so is stable" {
+  points = sample(clouds.ring, 3000, 0.08, each(1..=3))
+  view = by_place(points).clearest()
+  expect stable(view) == (0, 1)
+  expect view.loops.any(found => found.is_stable and found.members.size > 2400)
+}
+
 test "bands that overlap three deep make no loops of their own" {
   points = sample(clouds.fork, 900, 0.02, 1)
   slicings: List<Slicing> = [
