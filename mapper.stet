@@ -13,7 +13,7 @@ import ./src/matching
 import ./src/nerve { graph_of }
 import ./src/persistence { are_judged, judge }
 import ./src/problem
-import ./src/scale { choose_radius }
+import ./src/scale { choose_radius, choose_slicings }
 
 pub type Scores = cover.Scores
 pub type Slicing = cover.Slicing
@@ -31,14 +31,9 @@ pub type Stability = persistence.Stability
 pub type Problem = problem.Problem
 
 pub data Options {
-  // Each gives a view of its own, and no two may be the same.
-  slicings: List<Slicing> = [
-    Slicing { bands: 10 },
-    Slicing { bands: 11 },
-    Slicing { bands: 12 },
-    Slicing { bands: 13 },
-    Slicing { bands: 14 },
-  ],
+  // Each gives a view of its own, and no two may be the same. By default, there are five, whose
+  // numbers of bands suit the number of items.
+  slicings: List<Slicing>? = none,
 
   // Items that are at most this far apart are neighbors. By default, it's chosen from the items.
   radius: Radius? = none,
@@ -82,16 +77,17 @@ pub fn summarize<T: Any, E>(
     fail Problem.wrong_score_count(items.size, scores.item_count())
   }
 
-  check_slicings(scores, options.slicings)
-  stability = stability_of(options)
+  slicings = options.slicings else choose_slicings(items.size)
+  check_slicings(scores, slicings)
+  stability = stability_of(options, slicings.size - 1)
 
   radius = options.radius else choose_radius(items.size, (a, b) => measure(items, a, b, distance))
   density = Density { radius, min_neighbors: options.min_neighbors }
-  graphs = options.slicings.map(slicing => {
+  graphs = slicings.map(slicing => {
     graph_for(scores, slicing, density, (a, b) => measure(items, a, b, distance))
   })
 
-  shape_of(graphs, options, radius, stability)
+  shape_of(slicings, graphs, options.min_branch_length, radius, stability)
 }
 
 // Returns the view with the most stable features. Of those that tie, it's the one with the fewest
@@ -113,8 +109,7 @@ fn check_slicings(scores: Scores, slicings: [Slicing]) fails Problem {
   }
 }
 
-fn stability_of(options: Options) -> Stability fails Problem {
-  others = options.slicings.size - 1
+fn stability_of(options: Options, others: Size) -> Stability fails Problem {
   if options.required_matches is some(required) and required > others {
     fail :too_few_slicings(required, others)
   }
@@ -152,20 +147,23 @@ fn graph_for<E>(
   graph_of(scores.item_count(), nodes)
 }
 
-fn shape_of(graphs: [Graph], options: Options, radius: Radius, stability: Stability) -> Shape {
-  require graphs.size == options.slicings.size, graphs.size >= 1
+fn shape_of(
+  slicings: [Slicing],
+  graphs: [Graph],
+  min_length: BranchLength,
+  radius: Radius,
+  stability: Stability,
+) -> Shape {
+  require graphs.size == slicings.size, graphs.size >= 1
 
   all_loops = judge(graphs.map(graph => loops_in(graph)), stability)
   all_branches = judge(
-    List.filled_by(
-      graphs.size,
-      at => branches_in(graphs[at], all_loops[at], options.min_branch_length),
-    ),
+    List.filled_by(graphs.size, at => branches_in(graphs[at], all_loops[at], min_length)),
     stability,
   )
 
   views = List.filled_by(graphs.size, at => View {
-    slicing: options.slicings[at],
+    slicing: slicings[at],
     graph: graphs[at],
     branches: all_branches[at],
     loops: all_loops[at],

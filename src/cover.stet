@@ -25,6 +25,23 @@ pub fn Scores.two(first: [F64], second: [F64]) -> Scores fails Problem {
   Scores { first, second: second.list() }
 }
 
+// Replaces each score with its rank, so that bands hold about as many items as each other. Without
+// that, one wild score can squeeze all the rest into a single band.
+pub fn Scores.ranked(self) -> Scores {
+  claim result.item_count() == @item_count()
+
+  Scores { first: ranks(@first), second: @second.map(scores => ranks(scores)) }
+}
+
+// Equal scores all get the middle of their ranks, so that the items' order doesn't part them.
+fn ranks(scores: [F64]) -> List<F64> {
+  sorted = scores.sorted_by(score => score)
+  scores.map(score => {
+    below = sorted.partition_point(other => other < score)
+    F64(below + sorted.partition_point(other => other <= score) - 1) / 2.0
+  })
+}
+
 pub fn Scores.item_count(self) -> Size { @first.size }
 
 fn check_finite(scores: [F64]) fails Problem {
@@ -40,7 +57,7 @@ pub type Overlap = F64 where 0.0 < it < 1.0
 
 // Bands of equal width, which run from the lowest score to the highest. A second score gets as many
 // as the first, unless `second_bands` says otherwise.
-pub data Slicing { bands: BandCount, overlap: Overlap = 0.35, second_bands: BandCount? = none }
+pub data Slicing { bands: BandCount, overlap: Overlap = 0.4, second_bands: BandCount? = none }
 
 pub fn slice_alike(scores: Scores, a: Slicing, b: Slicing) -> Bool {
   a.bands == b.bands

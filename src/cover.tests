@@ -35,6 +35,12 @@ test "empty bands cost nothing" {
   expect found.map(cell => cell.band) == [0, 999_999_999_999]
 }
 
+test "ranked scores fill their bands evenly, and keep ties together" {
+  scores = Scores.two([1e9, 1.0, 2.0, 2.0, 3.0], [0.0, -0.0, 5.0, 4.0, -1.0]).ranked()
+  expect scores.first == [4.0, 0.0, 1.5, 1.5, 3.0]
+  expect scores.second == [1.5, 1.5, 4.0, 3.0, 0.0]
+}
+
 test "bad scores are refused" {
   bad = each(0.0 / 0.0, F64.infinity(), -F64.infinity())
   expect Scores.one([1.0, bad]) fails :score_not_finite(1)

@@ -1,7 +1,15 @@
-// Chooses a radius for a caller who gives none.
+// Chooses the slicings and the radius for a caller who gives none.
 
 import random
 import ./clusters { Radius }
+import ./cover { Slicing }
+
+// A link needs an item in an overlap, so few items need few bands. Past a dozen or so, a figure's
+// thickness starts to show as branches.
+pub fn choose_slicings(item_count: Size) -> List<Slicing> {
+  fewest = (item_count.isqrt() / 2).clamp(3, 8)
+  List.filled_by(5, more => Slicing { bands: fewest + more })
+}
 
 // Enough to place the 90th percentile within a few points.
 const sample_size = 400

@@ -4,6 +4,11 @@ fn radius_for(places: [F64]) -> Radius {
 
 fn evenly(count: Size, step: F64) -> List<F64> { List.filled_by(count, at => F64(at) * step) }
 
+test "there are five slicings, which are coarser for fewer items" {
+  bands = [0, 150, 1_000_000].map(count => choose_slicings(count).map(each => Int(each.bands)))
+  expect bands == [[3, 4, 5, 6, 7], [6, 7, 8, 9, 10], [8, 9, 10, 11, 12]]
+}
+
 test "the radius reaches √n neighbors, in any unit" {
   expect radius_for(evenly(100, 1.0)) == 5.0
   expect radius_for(evenly(100, 0.25)) == 1.25

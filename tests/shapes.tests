@@ -32,16 +32,24 @@ test "known figures have their branches and loops, by one score or two" {
   expect stable(by_place(points).clearest()) == expected
 }
 
+test "a ring of only 60 evenly spaced items is found" {
+  points =
+    List.filled_by(60, at => Point { x: (F64(at) * 0.1047).cos(), y: (F64(at) * 0.1047).sin() })
+  expect stable(by_height(points).clearest()) == (0, 1)
+}
+
 test "each branch of a fork holds most of one arm, and no other" {
   points = sample(clouds.fork, 900, 0.02, 1)
   var arms = List<Int>()
-  shape = by_height(points)
-  for branch in shape.clearest().branches {
-    // Within the radius of the fork, the arms can't be told apart.
-    clear = branch.members.filter(item => points[item].x.hypot(points[item].y) > shape.radius)
-    arm = points[clear[0]].stroke
-    expect clear.all(item => points[item].stroke == arm)
-    expect clear.size * 3 > points.count(point => point.stroke == arm) * 2
+  view = by_height(points).clearest()
+  fork = view.graph.neighbors().find_where(linked => linked.size == 3) else panic("it forks")
+  for branch in view.branches {
+    // The fork's node has the start of every arm, and a branch's first node overlaps it.
+    own = branch.members.filter(item => not view.graph.nodes[fork].members.has(item))
+    arm = points[own[0]].stroke
+    expect own.all(item => points[item].stroke == arm)
+    expect branch.members.count(item => points[item].stroke == arm) * 3
+      > points.count(point => point.stroke == arm) * 2
     arms.push(arm)
   }
 
@@ -54,6 +62,13 @@ test "a ring's loop holds the whole ring, and a stray item is noise" {
     expect view.graph.noise == [600]
     expect view.loops.map(each => (each.members.size, each.matches.size)) == [(600, 4)]
   }
+}
+
+test "ranks keep one wild score from hiding a ring" {
+  points = sample(clouds.ring, 600, 0.02, 1) + [Point { x: 0.0, y: 1e6 }]
+  scores = Scores.one(points.map(point => point.y))
+  expect stable(mapper.summarize(points, scores, apart).clearest()) == (0, 0)
+  expect stable(mapper.summarize(points, scores.ranked(), apart).clearest()) == (0, 1)
 }
 
 test "a thick ring's loop runs through the bulk of it, and so is stable" {
