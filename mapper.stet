@@ -10,7 +10,7 @@ import ./src/clusters { Density, clusters }
 import ./src/cover
 import ./src/loops { find_loops }
 import ./src/matching
-import ./src/nerve { graph_of }
+import ./src/nerve { are_members, graph_of }
 import ./src/persistence { are_judged, judge }
 import ./src/problem
 import ./src/scale { choose_radius, choose_slicings }
@@ -63,6 +63,13 @@ pub type Shape {
   claim @views.size >= 1
   claim are_judged(@views.map(view => view.branches), @stability)
   claim are_judged(@views.map(view => view.loops), @stability)
+  claim every view in @views {
+    have_their_members(view.branches, view.graph) and have_their_members(view.loops, view.graph)
+  }
+
+spec fn have_their_members(features: [Feature], graph: Graph) -> Bool {
+  every feature in features { are_members(feature.members, feature.nodes, graph.nodes) }
+}
 
 // Finds the shape of the items. `distance` is always given the earlier of two different items
 // first. It may return infinity for two that can't be compared, and a failure of its own passes
@@ -73,6 +80,24 @@ pub fn summarize<T: Any, E>(
   distance: fn(T, T) -> F64 fails E,
   options: Options = Options {},
 ) -> Shape fails Problem | E {
+  // Each graph accounts for all of the caller's items.
+  claim if succeeds {
+    every view in result.views { view.graph.nodes_of_item.size == items.size }
+  }
+
+  // Stability is judged by the caller's rule, over slicings that all differ.
+  claim if succeeds {
+    result.stability.min_shared_percent == options.min_shared_percent
+      and result.stability.required_matches
+        == (options.required_matches else ((result.views.size + 1) / 2))
+  }
+
+  claim if succeeds {
+    every b in 0..result.views.size {
+      every a in 0..b { result.views[a].slicing != result.views[b].slicing }
+    }
+  }
+
   if scores.item_count() != items.size {
     fail Problem.wrong_score_count(items.size, scores.item_count())
   }
@@ -137,6 +162,8 @@ fn graph_for<E>(
   density: Density,
   distance: fn(Int, Int) -> F64 fails E,
 ) -> Graph fails E {
+  claim if succeeds { result.nodes_of_item.size == scores.item_count() }
+
   var nodes = List<Node>()
   for cell in cover.cells(scores, slicing) {
     for members in take clusters(cell.items, density, distance) {
@@ -155,6 +182,10 @@ fn shape_of(
   stability: Stability,
 ) -> Shape {
   require graphs.size == slicings.size, graphs.size >= 1
+  claim result.stability == stability and result.views.size == graphs.size
+  claim every at, view in result.views {
+    identical(view.slicing, slicings[at]) and identical(view.graph, graphs[at])
+  }
 
   all_loops = judge(graphs.map(graph => loops_in(graph)), stability)
   all_branches = judge(
@@ -173,12 +204,16 @@ fn shape_of(
 }
 
 fn loops_in(graph: Graph) -> List<Feature> {
+  claim have_their_members(result, graph)
+
   find_loops(graph).map(nodes => Feature { nodes, members: graph.members_of(nodes) })
 }
 
 // Only a stable loop ends a branch. If an accident of one slicing did, it would cut the branch into
 // pieces that no other slicing matches.
 fn branches_in(graph: Graph, judged_loops: [Feature], min_length: BranchLength) -> List<Feature> {
+  claim have_their_members(result, graph)
+
   loop_nodes = Set.of(judged_loops.filter(each => each.is_stable).flat_map(each => each.nodes))
   find_branches(graph, loop_nodes, min_length).map(branch => {
     Feature { nodes: branch.nodes, members: graph.members_of(branch.nodes), tip: branch.tip }

@@ -147,9 +147,33 @@ fn add_pairs(edit pairs: Set<(Int, Int)>, group: [Int]) {
 
 // Returns the items that are in any of these nodes, in ascending order.
 pub fn Graph.members_of(self, nodes: [Int]) -> List<Int> {
+  claim are_members(result, nodes, @nodes)
+
   var members = Set<Int>()
-  for node in nodes { members.extend(@nodes[node].members) }
+  for done, node in nodes {
+    invariant every at in nodes[..done] { 0 <= at < @nodes.size }
+    invariant every item: Int {
+      members.has(item) == any at in nodes[..done] { @nodes[at].members.has(item) }
+    }
+
+    members.extend(@nodes[node].members)
+  }
+
   members.keys().sorted()
+}
+
+// Whether `members` lists just the items of the chosen nodes, once each.
+pub spec fn are_members(members: [Int], chosen: [Int], nodes: [Node]) -> Bool {
+  (every at in chosen { 0 <= at < nodes.size })
+    and (every at in chosen {
+      every item in nodes[at].members { members.has(item) }
+    })
+    and (every item in members {
+      any at in chosen { nodes[at].members.has(item) }
+    })
+    and every b in 0..members.size {
+      every a in 0..b { members[a] < members[b] }
+    }
 }
 
 // Returns the nodes that each node is linked to, in ascending order.

@@ -102,4 +102,15 @@ test "a loop that only the finest slicing sees isn't stable, and doesn't cut its
     mapper.summarize(points, scores, apart, Options { radius: 0.06, slicings, required_matches: 1 })
   expect shape.views.map(view => view.loops.size) == [0, 0, 1]
   expect stable(shape.views[2]) == (3, 0)
+
+  // The second view has the same stable branches, and nothing else.
+  expect shape.clearest().slicing.bands == 9
+}
+
+test "the clearest view is the first that shows the most" {
+  points = sample(clouds.ring, 600, 0.02, 1)
+  slicings = [1, 8, 9].map(bands => Slicing { bands })
+  scores = Scores.one(points.map(point => point.y))
+  shape = mapper.summarize(points, scores, apart, Options { slicings, required_matches: 1 })
+  expect shape.clearest().slicing.bands == 8
 }
