@@ -12,3 +12,15 @@
 4. A loop goes around a real gap in the graph. Bands that only overlap each other don't make one, and no gap is reported twice.
 5. A branch's or a loop's members are exactly the items of its nodes.
 6. A score or a distance that makes no sense is refused, and never shapes the answer.
+
+## Other rules
+- A band includes both of its ends. A score that never varies gets one band, and bands with no items are skipped.
+- An item with too few neighbors to grow a cluster joins that of its nearest neighbor which has enough. A tie goes to the earlier item.
+- The distance is given the earlier item first, and never an item and itself. It isn't asked about every pair, so a bad distance is refused only if it's asked for.
+- The default radius comes from a fixed sample of 400 items, and ignores distances that are 0 or infinite. The same input always gets the same answer, but reordering the items can change that sample, and how ties fall.
+- Where loops could be chosen in several ways, the shortest are. Among nodes that overlap three deep, a small one counts as longer, so a loop follows the bulk of a thick ring. A tie goes to the loop whose nodes are smaller.
+- A branch leaves out the node at its fork, and includes its twigs, which are dead ends that are too short to be branches. It runs on through a loop that isn't stable.
+- A stretch that meets a loop isn't a branch if it's at least as wide there as it's long.
+- Between two slicings, the most alike features are paired first, and each has at most one partner.
+- One slicing alone is allowed, and then nothing is stable. Two slicings are repeats if they differ only in how `second_bands` is written, or in that field when there's one score.
+- Of views with equally many stable features, the clearest is the one with the fewest unstable ones, and then the earliest.
