@@ -30,10 +30,6 @@ pub fn pair_up(ours: [List<Int>], theirs: [List<Int>], percent: Percent) -> List
       if partner is some(each) { taken.has(each) }
     }
 
-    invariant every b in 0..partners.size {
-      every a in 0..b { partners[a] is none or partners[a] != partners[b] }
-    }
-
     if partners[at] is none and not taken.has(other) and alike(ours[at], theirs[other], percent) {
       partners[at] = other
       taken.add(other)

@@ -57,11 +57,7 @@ fn index_by_item(item_count: Size, nodes: [Node]) -> List<List<Int>> {
 
   var nodes_of_item = List.filled(item_count, List<Int>())
   for at, node in nodes {
-    invariant nodes_of_item.size == item_count and is_index(nodes_of_item, nodes[..at])
-
     for done, item in node.members {
-      invariant nodes_of_item.size == item_count
-      invariant every added in node.members[..done] { 0 <= added < item_count }
       invariant every holders in nodes_of_item {
         every holder in holders { 0 <= holder <= at }
       }

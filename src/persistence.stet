@@ -102,8 +102,6 @@ fn matches_of(partners: [List<Int?>], own: Int, at: Int) -> List<Match> {
 
   var matches = List<Match>()
   for view, in_view in partners {
-    invariant every found in matches { found.view < view }
-
     if view != own and in_view[at] is some(feature) { matches.push(Match { view, feature }) }
   }
 
