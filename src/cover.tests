@@ -51,7 +51,7 @@ test "bad scores are refused" {
 type FewBands = Int where 1 <= it <= 12
 type Percent = Int where 1 <= it <= 99
 
-test "a band holds the scores between its ends" (
+test "a band holds the scores on and between its ends" (
   numbers: List<i8>,
   bands: FewBands,
   percent: Percent,
@@ -65,10 +65,8 @@ test "a band holds the scores between its ends" (
     for band in 0..bands {
       start = -128.0 + F64(band) * width * (1.0 - overlap)
       depth = min(score - start, start + width - score)
-
-      // Rounding decides for a score that's right at an end.
-      if depth.abs() < 1e-9 { continue }
-      expect found.any(cell => cell.band == band and cell.items.has(item)) == (depth > 0.0)
+      is_inside = depth >= -width * 1e-9
+      expect found.any(cell => cell.band == band and cell.items.has(item)) == is_inside
     }
   }
 }

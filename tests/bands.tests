@@ -56,3 +56,100 @@ test "a score that's a millionth outside a band isn't in it" {
   expect members(view) == [[0, 1], [2, 3], [4, 5]]
   expect view.graph.links == []
 }
+
+type FewBands = Int where 1 <= it <= 12
+type Percent = Int where 1 <= it <= 99
+
+// The rule for bands in whole numbers, where nothing rounds. The scores run from 0 to `highest`,
+// and the overlap is a percentage.
+data Model { highest: Int, bands: Int, percent: Int }
+
+fn Model.slicing(self) -> Slicing { Slicing { bands: @bands, overlap: F64(@percent) / 100.0 } }
+
+fn Model.holds(self, band: Int, score: Int) -> Bool {
+  // Lengths are scaled so that a band is 100 times `highest` wide.
+  width = 100 * i128(@highest)
+  step = i128(100 - @percent) * i128(@highest)
+  place = i128(score) * (i128(@bands - 1) * i128(100 - @percent) + 100)
+  start = i128(band) * step
+  billionth = width / 1_000_000_000
+  0 <= band < @bands and start - billionth <= place <= start + width + billionth
+}
+
+// The bands that hold a score are all in a row, so it's enough to look one past each side.
+fn Model.expect_bands(self, score: Int, found: [Int]) {
+  expect not found.is_empty()
+  for band in found[0] - 1..=found[found.size - 1] + 1 {
+    expect found.has(band) == @holds(band, score)
+  }
+}
+
+// Checks both scores, with the other one constant. The package is given `scores`, which have to be
+// spaced as `numbers` are.
+fn Model.expect_followed(self, numbers: [Int], scores: [F64], is_ranked: Bool = false) {
+  flat = List.filled(scores.size, 7.0)
+  for is_second in [false, true] {
+    given = if is_second { Scores.two(flat, scores) } else { Scores.one(scores) }
+    chosen = if is_ranked { given.ranked() } else { given }
+    graph = mapper.summarize(numbers, chosen, (_, _) => 0.0, only(@slicing())).views[0].graph
+    bands = graph.nodes.map(node => if is_second { node.second_band } else { node.band })
+    for item, nodes in graph.nodes_of_item {
+      @expect_bands(numbers[item], nodes.map(node => bands[node]))
+    }
+  }
+}
+
+// Fits the range to the bands, so that each is `width` wide, and all their ends are whole numbers.
+fn fitted(bands: Int, percent: Percent, width: Int) -> Model {
+  Model { highest: (bands - 1) * (width / 100) * (100 - percent) + width, bands, percent }
+}
+
+// Returns the lowest and the highest score, and those at each of these distances from a band's
+// ends.
+fn Model.around_ends(self, band: Int, width: Int, distances: [Int]) -> List<Int> {
+  start = band * (width / 100) * (100 - @percent)
+  near = distances.flat_map(distance => [start + distance, start + width + distance].list())
+  near.filter(score => 0 < score < @highest) + [0, @highest]
+}
+
+test "whole numbers and decimals are in just the bands that have them" (
+  bands: FewBands,
+  percent: Percent,
+  lowest: i16,
+) {
+  model = fitted(bands, percent, 100)
+  numbers = List.filled_by(model.highest + 1, n => n)
+  exponent = each(0, -1, -3)
+  model.expect_followed(numbers, numbers.map(n => F64.from_decimal(n + lowest, exponent)))
+}
+
+test "ranks are in just the bands that have them" (bands: FewBands, percent: Percent) {
+  model = fitted(bands, percent, 100)
+  numbers = List.filled_by(model.highest + 1, n => n)
+  model.expect_followed(numbers, numbers.map(n => F64(n).powi(3)), is_ranked: true)
+}
+
+test "a score counts as on an end within a billionth of the band's width, and no farther" (
+  bands: FewBands,
+  percent: Percent,
+) {
+  width = 100_000_000_000
+  model = fitted(bands, percent, width)
+  for band in 0..bands {
+    numbers = model.around_ends(band, width, [-101, -99, 0, 99, 101])
+    model.expect_followed(numbers, numbers.map(n => F64(n)))
+  }
+}
+
+test "the default slicings put the whole numbers in just the bands that have them" {
+  highest = each(2..=200)
+  scores = whole_numbers(highest)
+  for view in mapper.summarize(scores, Scores.one(scores), (_, _) => 0.0, Options {
+    min_neighbors: 0,
+  }).views {
+    model = Model { highest, bands: view.slicing.bands, percent: 40 }
+    for item, nodes in view.graph.nodes_of_item {
+      model.expect_bands(item, nodes.map(node => view.graph.nodes[node].band))
+    }
+  }
+}
