@@ -12,9 +12,10 @@
 4. A loop goes around a real gap in the graph. Bands that only overlap each other don't make one, and no gap is reported twice.
 5. A branch's or a loop's members are exactly the items of its nodes.
 6. A score or a distance that makes no sense is refused, and never shapes the answer.
+7. An item is in every band whose range has its score, ends included, and in no other. A score within a billionth of a band's width of an end counts as on it. Clustering may then leave the item out of that band's nodes.
 
 ## Other rules
-- A band includes both of its ends. A score that never varies gets one band, and bands with no items are skipped.
+- A score that never varies gets one band, and bands with no items are skipped.
 - An item with too few neighbors to grow a cluster joins that of its nearest neighbor which has enough. A tie goes to the earlier item.
 - The distance is given the earlier item first, and never an item and itself. It isn't asked about every pair, so a bad distance is refused only if it's asked for.
 - The default radius comes from a fixed sample of 400 items, and ignores distances that are 0 or infinite. The same input always gets the same answer, but reordering the items can change that sample, and how ties fall.

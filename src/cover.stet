@@ -118,12 +118,17 @@ fn position(score: F64, low: F64, high: F64) -> F64 {
   (score / 2.0 - low / 2.0) / (high / 2.0 - low / 2.0)
 }
 
+// A score that's within this share of a band's width of an end is on it. Numbers such as 0.1 and
+// 0.4 can't be given exactly, so one that's meant to be on an end may come out just past it.
+const end_tolerance = 1e-9
+
 fn span_at(share: F64, bands: BandCount, overlap: Overlap) -> Span {
   // The unit here is the step from one band to the next, so band k runs from k to k + width.
   width = 1.0 / (1.0 - overlap)
   at = share * (F64(bands - 1) + width)
+  slack = width * end_tolerance
 
   // Near either end, some of the bands that would hold this place don't exist.
-  last = at.floor().to_int_clamped(0, bands - 1)
-  Span { first: (at - width).ceil().to_int_clamped(0, last), last }
+  last = (at + slack).floor().to_int_clamped(0, bands - 1)
+  Span { first: (at - width - slack).ceil().to_int_clamped(0, last), last }
 }
