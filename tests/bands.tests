@@ -57,6 +57,15 @@ test "a score that's a millionth outside a band isn't in it" {
   expect view.graph.links == []
 }
 
+test "a score on an end is in its band among a hundred million bands" {
+  // Band k runs from 3k to 3k + 4.
+  scores = Scores.one([0.0, 299_999_985.0, 299_999_989.0, 300_000_001.0])
+  view = line_view(scores, Slicing { bands: 100_000_000, overlap: 0.25 })
+  expect view.graph.nodes.map(node => node.band)
+    == [0, 99_999_994, 99_999_995, 99_999_996, 99_999_999]
+  expect members(view) == [[0], [1], [1, 2], [2], [3]]
+}
+
 type FewBands = Int where 1 <= it <= 12
 type Percent = Int where 1 <= it <= 99
 
