@@ -162,3 +162,37 @@ test "the default slicings put the whole numbers in just the bands that have the
     }
   }
 }
+
+// With more, a float couldn't hold every end.
+type ManyBands = Int where 1 <= it <= 90_000_000_000_000
+
+test "a band holds its ends, however many bands there are" (bands: ManyBands, percent: Percent) {
+  model = fitted(bands, percent, 100)
+  for eighths in 0..=8 {
+    numbers = model.around_ends((bands - 1) * eighths / 8, 100, [-1, 0, 1])
+    model.expect_followed(numbers, numbers.map(n => F64(n)))
+  }
+}
+
+test "scores of any size are in just the bands that have them, for any number of bands" (
+  drawn: List<u8>,
+  bands: mapper.BandCount,
+  percent: Percent,
+) {
+  numbers = drawn.map(n => Int(n)) + [0, 255]
+
+  // At one extreme the scores are the smallest floats, and at the other their range is too wide for
+  // one.
+  exponent = each(-1074, 0, 1016)
+  model = Model { highest: 255, bands, percent }
+  model.expect_followed(numbers, numbers.map(n => F64(n - 128).ldexp(exponent)))
+}
+
+test "a band holds its ends when a float can't hold their distances from the lowest score" (
+  percent: Percent,
+) {
+  // The scores are whole numbers on both sides of 0, and run over more than 2^53.
+  model = fitted(17_000_000_000_000_000 / (100 - percent), percent, 100)
+  numbers = model.around_ends(model.bands / 8 * 7, 100, [-1, 0, 1])
+  model.expect_followed(numbers, numbers.map(n => F64(n - model.highest / 2)))
+}
