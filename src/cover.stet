@@ -110,25 +110,49 @@ fn spans(scores: [F64], bands: BandCount, overlap: Overlap) -> List<Span> {
   scores.map(score => span_at(position(score, low, high), bands, overlap))
 }
 
-// Says how far a score is along the way from `low` to `high`, from 0 to 1.
-fn position(score: F64, low: F64, high: F64) -> F64 {
-  if (high - low).is_finite() { return (score - low) / (high - low) }
+// A number with twice a float's precision, which is the sum of its fields. Among millions of bands,
+// one float can't place a score to within `end_tolerance`.
+data Precise { rounded: F64, error: F64 }
 
-  // The range is too wide for a float, but half of it isn't.
-  (score / 2.0 - low / 2.0) / (high / 2.0 - low / 2.0)
+// This is exact (Knuth's two-sum).
+fn difference(a: F64, b: F64) -> Precise {
+  rounded = a - b
+  subtracted = a - rounded
+  Precise { rounded, error: (a - (rounded + subtracted)) + (subtracted - b) }
+}
+
+// Says how far a score is along the way from `low` to `high`, from 0 to 1.
+fn position(score: F64, low: F64, high: F64) -> Precise {
+  // Scaled to below 1 by a power of two, no range is too wide or too narrow for a float.
+  (_, exponent) = max(low.abs(), high.abs()).frexp()
+  part = difference(score.ldexp(-exponent), low.ldexp(-exponent))
+  range = difference(high.ldexp(-exponent), low.ldexp(-exponent))
+
+  share = part.rounded / range.rounded
+  remainder = share.mul_add(-range.rounded, part.rounded) + part.error - share * range.error
+  Precise { rounded: share, error: remainder / range.rounded }
 }
 
 // A score that's within this share of a band's width of an end is on it. Numbers such as 0.1 and
 // 0.4 can't be given exactly, so one that's meant to be on an end may come out just past it.
 const end_tolerance = 1e-9
 
-fn span_at(share: F64, bands: BandCount, overlap: Overlap) -> Span {
+fn span_at(share: Precise, bands: BandCount, overlap: Overlap) -> Span {
   // The unit here is the step from one band to the next, so band k runs from k to k + width.
   width = 1.0 / (1.0 - overlap)
-  at = share * (F64(bands - 1) + width)
   slack = width * end_tolerance
 
+  // The score is at share * (bands - 1 + width). That's measured from a band `near` it, so that
+  // `at` stays small enough to keep its fraction. Any Int that's a multiple of 1024 is exact as a
+  // float.
+  few_steps = (bands - 1) % 1024
+  many_steps = F64(bands - 1 - few_steps)
+  near = (share.rounded * many_steps).to_int_clamped(0, bands - 1)
+  at = share.rounded.mul_add(many_steps, -F64(near))
+    + share.error * many_steps
+    + share.rounded * (F64(few_steps) + width)
+
   // Near either end, some of the bands that would hold this place don't exist.
-  last = (at + slack).floor().to_int_clamped(0, bands - 1)
-  Span { first: (at - width - slack).ceil().to_int_clamped(0, last), last }
+  last = near + (at + slack).floor().to_int_clamped(-near, bands - 1 - near)
+  Span { first: near + (at - width - slack).ceil().to_int_clamped(-near, last - near), last }
 }
