@@ -15,6 +15,7 @@
 7. An item is in every band whose range has its score, ends included, and in no other. A score within a billionth of a band's width of an end counts as on it. Clustering may then leave the item out of that band's nodes.
 
 ## Other rules
+- Rounding decides for a score whose distance from a band is a billionth of its width, to about three digits.
 - A score that never varies gets one band, and bands with no items are skipped.
 - An item with too few neighbors to grow a cluster joins that of its nearest neighbor which has enough. A tie goes to the earlier item.
 - The distance is given the earlier item first, and never an item and itself. It isn't asked about every pair, so a bad distance is refused only if it's asked for.

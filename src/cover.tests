@@ -30,6 +30,15 @@ test "the widest and the narrowest ranges are sliced like any other" {
   expect items_by_band([0.0, F64.from_bits(1), F64.from_bits(2)], slicing) == [[0, 1], [1, 2]]
 }
 
+test "the smallest and the largest overlaps keep the ends of their bands" {
+  scores = [0.0, 1.0, 2.0]
+  expect items_by_band(scores, Slicing { bands: 2, overlap: 1e-300 }) == [[0, 1], [1, 2]]
+
+  // These two bands are less than a billionth of their width apart.
+  expect items_by_band(scores, Slicing { bands: 2, overlap: 1.0 - F64.epsilon() })
+    == [[0, 1, 2], [0, 1, 2]]
+}
+
 test "empty bands cost nothing" {
   found = cells(Scores.one([0.0, 1.0]), Slicing { bands: 1_000_000_000_000 })
   expect found.map(cell => cell.band) == [0, 999_999_999_999]
