@@ -1,18 +1,18 @@
 # Notes
 
 ## Open questions
-- **Does a feature's own slicing count toward "the required number of slicings"?** Here it doesn't. Only matches in other slicings count, which is the stricter reading.
-- **What is a branch?** The spec doesn't say. Here it's a stretch with no fork in it, which leaves a fork or a loop. So a Y has three branches, and a plain line has none.
-- **How alike is "matched by membership"?** Here the two features have to share half of the items that are in either, unless the caller asks for another share.
+None.
 
 ## Rules that must always hold
 1. No item is lost. Each is in at least one node or is listed as noise, and never both.
 2. Two nodes are linked exactly when they share an item.
-3. A branch or a loop is called stable only if the required number of other slicings each have one with much the same members.
+3. A branch or a loop is called stable only if the required number of other slicings each have one with much the same members. A feature's own slicing doesn't count toward that number.
 4. A loop goes around a real gap in the graph. Bands that only overlap each other don't make one, and no gap is reported twice.
 5. A branch's or a loop's members are exactly the items of its nodes.
 6. A score or a distance that makes no sense is refused, and never shapes the answer.
 7. An item is in every band whose range has its score, ends included, and in no other. A score within a billionth of a band's width of an end counts as on it. Clustering may then leave the item out of that band's nodes.
+8. A branch is a stretch with no fork in it, which leaves a fork or a stable loop. A plain line has none.
+9. By default, two features match if at least half of the items in either are in both.
 
 ## Other rules
 - Rounding decides for a score whose distance from a band is a billionth of its width, to about three digits.

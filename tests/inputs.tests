@@ -82,3 +82,7 @@ test "by default, more than half of the other slicings have to match" {
 
   expect required == [1, 1, 2, 2, 3]
 }
+
+test "by default, two features match if they share half of their items" {
+  expect shape_with(options).stability.min_shared_percent == 50
+}
