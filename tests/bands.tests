@@ -71,11 +71,11 @@ type Percent = Int where 1 <= it <= 99
 
 // The rule for bands in whole numbers, where nothing rounds. The scores run from 0 to `highest`,
 // and the overlap is a percentage.
-data Model { highest: Int, bands: Int, percent: Int }
+pub data Model { highest: Int, bands: Int, percent: Int }
 
-fn Model.slicing(self) -> Slicing { Slicing { bands: @bands, overlap: F64(@percent) / 100.0 } }
+pub fn Model.slicing(self) -> Slicing { Slicing { bands: @bands, overlap: F64(@percent) / 100.0 } }
 
-fn Model.holds(self, band: Int, score: Int) -> Bool {
+pub fn Model.holds(self, band: Int, score: Int) -> Bool {
   // Lengths are scaled so that a band is 100 times `highest` wide.
   width = 100 * i128(@highest)
   step = i128(100 - @percent) * i128(@highest)

@@ -1,0 +1,122 @@
+// Compares each view's nodes with the clusters of its bands, from outside the package.
+
+import mapper { Node, Options, Scores, Slicing }
+import ./bands { Model }
+
+type Coordinate = Int where 0 <= it <= 7
+type Few = Int where 0 <= it <= 4
+type FewBands = Int where 1 <= it <= 5
+type Percent = Int where 1 <= it <= 90
+
+data Place { x: Coordinate, y: Coordinate, is_apart: Bool }
+type Places = List<Place> where it.size <= 40
+
+// This breaks the triangle inequality, has many ties, and can be 0 or infinite. It's lopsided too,
+// so the answer changes if the later item is ever given first.
+fn gap(earlier: Place, later: Place) -> F64 {
+  if earlier.is_apart and later.is_apart { return F64.infinity() }
+  F64((earlier.x - later.x).pow(2) + (earlier.y - later.y).pow(2) + Int(earlier.is_apart))
+}
+
+// The items in each band of one score.
+fn plain_bands(scores: [Int], bands: Int, percent: Int) -> List<List<Int>> {
+  items = List.filled_by(scores.size, item => item)
+  low = scores.min() else 0
+  model = Model { highest: (scores.max() else 0) - low, bands, percent }
+  if model.highest == 0 { return [items] }
+  List.filled_by(bands, band => items.filter(item => model.holds(band, scores[item] - low)))
+}
+
+fn plain_clusters(places: [Place], items: [Int], radius: F64, needed: Int) -> List<List<Int>> {
+  apart = List.filled_by(places.size, a => {
+    List.filled_by(places.size, b => if a == b {
+      0.0
+    } else {
+      gap(places[min(a, b)], places[max(a, b)])
+    })
+  })
+
+  cores = items.filter(a => items.count(b => a != b and apart[a][b] <= radius) >= needed)
+  var groups = List<List<Int>>()
+  for core in cores {
+    touched = groups.filter(group => group.any(other => apart[core][other] <= radius))
+    groups = groups.filter(group => not touched.has(group)) + [touched.flatten() + [core]]
+  }
+
+  groups
+    .map(group => items.filter(item => {
+      near = cores.filter(core => apart[item][core] <= radius)
+      near.min_by(core => (core != item, apart[item][core], core)) is some(core) and group.has(core)
+    }))
+    .sorted()
+}
+
+fn plain_nodes(
+  places: [Place],
+  has_two_scores: Bool,
+  slicing: Slicing,
+  radius: F64,
+  needed: Int,
+) -> List<Node> {
+  percent = (slicing.overlap * 100.0).round().to_int() else panic("an overlap is below 1")
+  seconds = places.map(place => if has_two_scores { Int(place.y) } else { 0 })
+  var nodes = List<Node>()
+  for band, in_first in plain_bands(places.map(place => Int(place.x)), slicing.bands, percent) {
+    for second_band, in_second in plain_bands(
+      seconds,
+      slicing.second_bands else slicing.bands,
+      percent,
+    ) {
+      items = in_first.filter(item => in_second.has(item))
+      for members in plain_clusters(places, items, radius, needed) {
+        nodes.push(Node { band, second_band, members })
+      }
+    }
+  }
+
+  nodes
+}
+
+fn scores_of(places: [Place], has_two_scores: Bool) -> Scores {
+  xs = places.map(place => F64(place.x))
+  if has_two_scores { Scores.two(xs, places.map(place => F64(place.y))) } else { Scores.one(xs) }
+}
+
+test "a view's nodes are the clusters of its bands, for the caller's options" (
+  places: Places,
+  has_two_scores: Bool,
+  bands: FewBands,
+  second_bands: FewBands?,
+  percent: Percent,
+  reach: Few,
+  min_neighbors: Few,
+) {
+  slicings: List<Slicing> = [
+    Slicing { bands: bands + 1 },
+    Slicing {
+      bands,
+      overlap: F64(percent) / 100.0,
+      second_bands: second_bands.map(n => mapper.BandCount(n)),
+    },
+  ]
+
+  radius = F64(reach * reach)
+  options = Options { slicings, radius, min_neighbors }
+  shape = mapper.summarize(places, scores_of(places, has_two_scores), gap, options)
+  expect shape.radius == radius
+  expect shape.views.map(view => view.slicing) == slicings
+  for view in shape.views {
+    expect view.graph.nodes
+      == plain_nodes(places, has_two_scores, view.slicing, radius, min_neighbors)
+  }
+}
+
+test "by default, the nodes are the clusters for the radius that's reported, and three neighbors" (
+  places: Places,
+  has_two_scores: Bool,
+) {
+  shape = mapper.summarize(places, scores_of(places, has_two_scores), gap)
+  for view in shape.views {
+    expect view.graph.nodes == plain_nodes(places, has_two_scores, view.slicing, shape.radius, 3)
+  }
+}
