@@ -79,3 +79,23 @@ test "a band holds the scores on and between its ends" (
     }
   }
 }
+
+// The ranks that the item could have, were its ties broken, are all in a row.
+fn plain_ranks(scores: [F64]) -> List<F64> {
+  scores.map(score => {
+    lowest = scores.count(other => other < score)
+    highest = scores.size - 1 - scores.count(other => other > score)
+    F64(lowest + highest) / 2.0
+  })
+}
+
+const odd_scores = [-F64.max_value(), -1.0, -0.0, 0.0, F64.from_bits(1), 1.0, F64.max_value()]
+type Pick = Int where 0 <= it < 7
+
+test "tied scores share the middle of their ranks" (rows: List<(Pick, F64)>) {
+  first = rows.map(row => odd_scores[row.0])
+  second = rows.map(row => if row.1.is_finite() { row.1 } else { 0.0 })
+  ranked = Scores.two(first, second).ranked()
+  expect ranked.first == plain_ranks(first) and ranked.second == plain_ranks(second)
+  expect Scores.one(first).ranked() == Scores.one(plain_ranks(first))
+}

@@ -26,3 +26,37 @@ test "it's 0 if no two items are a finite way apart" {
   expect radius_for([3.0, 3.0]) == 0.0
   expect choose_radius(5, (_, _) => F64.infinity()) == 0.0
 }
+
+type Place = Int where 0 <= it <= 30
+
+// 0 is a duplicate of every item, and 30 can't be compared with any.
+fn odd_gap(a: Place, b: Place) -> F64 {
+  if a == 30 or b == 30 { F64.infinity() } else { F64(min(a, b) * (a - b).abs()) / 8.0 }
+}
+
+// How far each item has to reach for √n others, or for all that it can be compared with.
+fn plain_reaches(places: [Place]) -> List<F64> {
+  places.filter_map(place => {
+    gaps = places.map(other => odd_gap(place, other)).filter(gap => 0.0 < gap < F64.infinity())
+    gaps.sorted_by(gap => gap).first_items(places.size.isqrt()).last()
+  })
+}
+
+type Unsampled = List<Place> where it.size <= 400
+
+test "the radius is the 90th percentile of how far the items have to reach" (places: Unsampled) {
+  radius = choose_radius(places.size, (a, b) => odd_gap(places[a], places[b]))
+  reaches = plain_reaches(places).sorted_by(each => each)
+  expect radius == if reaches.is_empty() { 0.0 } else { reaches[(reaches.size - 1) * 9 / 10] }
+}
+
+type Period = Int where 2 <= it <= 30
+
+test "a sample gives about the same radius, even if the items come in a cycle" (period: Period) {
+  places = List.filled_by(401 + 20 * period, at => Place(at % period))
+  radius = choose_radius(places.size, (a, b) => odd_gap(places[a], places[b]))
+  reaches = plain_reaches(places).sorted_by(each => each)
+  if not reaches.is_empty() {
+    expect reaches[reaches.size * 85 / 100] <= radius <= reaches[reaches.size * 95 / 100]
+  }
+}

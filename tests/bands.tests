@@ -196,3 +196,20 @@ test "a band holds its ends when a float can't hold their distances from the low
   numbers = model.around_ends(model.bands / 8 * 7, 100, [-1, 0, 1])
   model.expect_followed(numbers, numbers.map(n => F64(n - model.highest / 2)))
 }
+
+test "ranks with ties are in just the bands that have them" (
+  drawn: List<FewBands>,
+  bands: FewBands,
+  percent: Percent,
+) {
+  scores = drawn.map(n => F64(n).exp()) + [0.0, 0.0]
+  if drawn.is_empty() { return }
+
+  // Ranks are doubled here, so that their middles are whole. The two lowest tie, at a half.
+  numbers = scores.map(score => {
+    2 * scores.count(other => other < score) + scores.count(other => other == score) - 2
+  })
+
+  model = Model { highest: numbers.max() else 0, bands, percent }
+  model.expect_followed(numbers, scores, is_ranked: true)
+}

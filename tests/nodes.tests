@@ -120,3 +120,12 @@ test "by default, the nodes are the clusters for the radius that's reported, and
     expect view.graph.nodes == plain_nodes(places, has_two_scores, view.slicing, shape.radius, 3)
   }
 }
+
+test "the default radius follows a change of unit, so the nodes stay as they are" (places: Places) {
+  scores = scores_of(places, false)
+  scale = F64(1).ldexp(each(-900, 900))
+  shape = mapper.summarize(places, scores, gap)
+  scaled = mapper.summarize(places, scores, (a, b) => gap(a, b) * scale)
+  expect scaled.radius == shape.radius * scale
+  expect scaled.views.map(view => view.graph.nodes) == shape.views.map(view => view.graph.nodes)
+}
