@@ -86,3 +86,51 @@ test "by default, more than half of the other slicings have to match" {
 test "by default, two features match if they share half of their items" {
   expect shape_with(options).stability.min_shared_percent == 50
 }
+
+type Spot = Int where 0 <= it <= 9
+type Spots = List<Spot> where it.size <= 8
+type Few = Int where 0 <= it <= 3
+
+const bad_distances = [-1.0, -F64.from_bits(1), -F64.infinity(), 0.0 / 0.0]
+
+test "a bad distance is refused whenever it's asked for, and the first one is named" (
+  spots: Spots,
+  radius: Few?,
+  min_neighbors: Few,
+  pick: Few,
+) {
+  items = List.filled_by(spots.size, item => item)
+  places = spots.map(spot => F64(spot))
+  scores = Scores.one(places)
+  chosen = Options {
+    slicings: [Slicing { bands: 1 }, Slicing { bands: 2 }],
+    radius: radius.map(each => mapper.Radius(F64(each))),
+    min_neighbors,
+  }
+
+  var asked = List<(Int, Int)>()
+  _ = mapper.summarize(items, scores, (a, b) => {
+    asked.push((a, b))
+    gap(places[a], places[b])
+  }, chosen)
+
+  // The distance goes bad from each of its calls in turn, so every stage gets to meet that first.
+  for good_calls, (earlier, later) in asked {
+    expect earlier < later
+    var calls = 0
+    _ = mapper.summarize(items, scores, (a, b) => {
+      calls += 1
+      if calls > good_calls { bad_distances[pick] } else { gap(places[a], places[b]) }
+    }, chosen) catch problem {
+      expect problem == Problem.bad_distance(earlier, later) and calls == good_calls + 1
+      continue
+    }
+
+    panic("call {good_calls} gave a bad distance, which wasn't refused")
+  }
+}
+
+test "a distance of minus zero is as good as zero" {
+  shape = mapper.summarize(few, Scores.one(few), (_, _) => -0.0, options)
+  expect shape.views.all(view => view.graph.noise == [4])
+}
