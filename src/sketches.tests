@@ -1,5 +1,6 @@
 // Graphs that are written out by hand, for tests.
 
+import random
 import ./nerve { Graph, Node, graph_of }
 
 pub type Item = Int where 0 <= it < 12
@@ -39,4 +40,57 @@ pub fn graph_drawn(rows: [Str]) -> Graph {
   }
 
   graph_with(members)
+}
+
+// A graph that's mostly thin, with some rings and some thick parts. The tests' models take cubic
+// time, so it's small.
+pub data Tangle { growths: Growths, seed: u8 }
+
+pub type Growths = List<Growth> where it.size <= 14
+pub type Length = Int where 1 <= it <= 4
+
+// Each starts from the node that's so many before the latest.
+pub type Growth =
+  | path(u8, Length)
+  | ring(u8, Length)
+  | ribbon(u8, Length)  // A path that's two nodes wide, with no gap in it.
+  | chord(u8, u8)
+  | island
+
+// The nodes are numbered at random, since no rule may depend on which comes first.
+pub fn Tangle.graph(self) -> Graph {
+  var count = 1, holders = List<List<Int>>()
+  for growth in @growths {
+    match growth {
+      :path(back, length) => {
+        way = way_out(edit count, back, length)
+        for at in 1..way.size { holders.push(way[at - 1..=at]) }
+      }
+      :ring(back, length) => {
+        way = way_out(edit count, back, length + 1)
+        for at in 0..way.size { holders.push([way[at], way[(at + 1) % way.size]]) }
+      }
+      :ribbon(back, length) => {
+        way = way_out(edit count, back, 2 * length)
+        for at in 2..way.size { holders.push(way[at - 2..=at]) }
+      }
+      :chord(a, b) => holders.push([node_before(count, a), node_before(count, b)])
+      :island => count += 1
+    }
+  }
+
+  var order = List.filled_by(count, node => node), rng = random.new(@seed)
+  rng.shuffle(edit order)
+  all = holders + order.map(node => [node].list())
+  items = List.filled_by(all.size, item => item)
+  graph_with(order.map(node => items.filter(item => all[item].has(node))))
+}
+
+fn node_before(count: Int, back: u8) -> Int { count - 1 - Int(back) % count }
+
+// Returns an old node, and then some new ones.
+fn way_out(edit count: Int, back: u8, length: Int) -> List<Int> {
+  way = [node_before(count, back)] + List.filled_by(length, at => count + at)
+  count += length
+  way
 }
