@@ -1,7 +1,7 @@
 // Finds the graph's branches: the stretches with no fork in them, which leave a fork or a loop.
 
 import ./nerve { Graph }
-import ./skeleton { Section, sections }
+import ./skeleton { Section, hung_from, sections }
 
 // A length is a number of sections, which in a thin graph is a number of nodes.
 pub type BranchLength = Int where it >= 1
@@ -12,7 +12,7 @@ pub data Branch { nodes: List<Int>, tip: Int? }
 // A stretch that's shorter than `min_length` isn't a branch. If it's a dead end, it's a twig, which
 // makes no fork and belongs to the branch that it's on.
 pub fn find_branches(graph: Graph, loop_nodes: Set<Int>, min_length: BranchLength) -> List<Branch> {
-  joints = prune(sections(graph), loop_nodes, min_length)
+  joints = prune(hung_from_loops(sections(graph), loop_nodes), loop_nodes, min_length)
   var branches = List<Branch>()
   for start, joint in joints {
     if not joint.is_plain() { continue }
@@ -23,6 +23,17 @@ pub fn find_branches(graph: Graph, loop_nodes: Set<Int>, min_length: BranchLengt
   }
 
   branches.sorted_by(branch => branch.nodes[0])
+}
+
+// Pruning never takes the way to a root for a twig. That's right if the root is on a loop, or is
+// the far end of a piece that has none. But beside a small loop, the far end may be a twig's.
+fn hung_from_loops(found: [Section], loop_nodes: Set<Int>) -> List<Section> {
+  var on_loops = List<Int>()
+  for at, section in reverse found {
+    if section.nodes.any(node => loop_nodes.has(node)) { on_loops.push(at) }
+  }
+
+  hung_from(found, on_loops)
 }
 
 // A section, once twigs have been told from the limbs that are worth following.

@@ -1,5 +1,5 @@
 import ./loops { find_loops }
-import ./sketches { graph_drawn, graph_with_links }
+import ./sketches { Tangle, graph_drawn, graph_with_links }
 
 fn branches_of(graph: Graph, min_length: BranchLength = 2) -> List<Branch> {
   find_branches(graph, Set.of(find_loops(graph).flatten()), min_length)
@@ -99,4 +99,109 @@ test "branches are connected, and keep clear of each other and of loops" (
 
     expect reached.size == branch.nodes.size
   }
+}
+
+// The rule for branches, on sections that have no root and no direction.
+data Model { graph: Graph, nodes: List<List<Int>>, beside: List<List<Int>>, is_on_loop: List<Bool> }
+
+fn Model.of(graph: Graph, loop_nodes: Set<Int>) -> Model {
+  nodes = sections(graph).map(section => section.nodes)
+  var section_of = Map<Int, Int>(), beside = List.filled(nodes.size, List<Int>())
+  for at, group in nodes {
+    for node in group { section_of[node] = at }
+  }
+
+  for (a, b) in graph.links.map(link => (section_of[link.0], section_of[link.1])) {
+    if a != b {
+      beside[a].push_unique(b)
+      beside[b].push_unique(a)
+    }
+  }
+
+  Model {
+    graph,
+    nodes,
+    beside,
+    is_on_loop: nodes.map(group => group.any(node => loop_nodes.has(node))),
+  }
+}
+
+// Returns the sections that are reached by stepping from `from` to `to`, and never back or onto one
+// of the stops. Each comes with the number of steps.
+fn Model.beyond(self, from: Int, to: Int, stops: [Int]) -> List<(Int, Int)> {
+  if stops.has(to) { return [] }
+  rest = @beside[to].filter(next => next != from).flat_map(next => @beyond(to, next, stops))
+  [(to, 1)] + rest.map(((at, steps)) => (at, steps + 1))
+}
+
+// A fork has three ways out that aren't twigs.
+fn Model.is_fork(self, at: Int, min_length: Int) -> Bool {
+  @beside[at].count(next => {
+    @beyond(at, next, []).any(((far, steps)) => steps >= min_length or @is_on_loop[far])
+  }) >= 3
+}
+
+fn Model.is_rim(self, stop: Int, next_to_it: Int, length: Int) -> Bool {
+  groups = @nodes[next_to_it].map(node => @graph.nodes[node].members)
+  @is_on_loop[stop]
+    and groups.size > 1
+    and groups.all(group => Set.of(groups.flatten()).size >= length * group.size)
+}
+
+// Maps each branch's nodes, in ascending order, to those that could be its tip.
+fn Model.branches(self, min_length: Int) -> Map<List<Int>, List<Int>> {
+  all = List.filled_by(@nodes.size, at => at)
+  stops = all.filter(at => @is_on_loop[at] or @is_fork(at, min_length))
+  var found = Map<List<Int>, List<Int>>()
+  for stop in stops {
+    for first in @beside[stop] {
+      stretch = @beyond(stop, first, stops)
+      (_, farthest) = stretch.max_by(each => each.1) else continue
+      nodes = stretch.flat_map(each => @nodes[each.0]).sorted()
+      ends = stretch.flat_map(((at, steps)) => {
+        @beside[at].filter(next => next != stop and stops.has(next)).map(next => (next, at, steps))
+      })
+
+      if ends is [(other_stop, last, length)] {
+        is_rim = @is_rim(stop, first, length) or @is_rim(other_stop, last, length)
+        if length >= min_length and not is_rim { found[nodes] = [] }
+      } else if farthest >= min_length and not @is_rim(stop, first, farthest) {
+        expect ends.is_empty()
+        found[nodes] = stretch.filter(each => each.1 == farthest).flat_map(each => @nodes[each.0])
+      }
+    }
+  }
+
+  found
+}
+
+fn expect_plain_branches(graph: Graph, loop_nodes: Set<Int>, min_length: BranchLength) {
+  expected = Model.of(graph, loop_nodes).branches(min_length)
+  found = find_branches(graph, loop_nodes, min_length)
+  expect found.map(branch => branch.nodes.sorted()).sorted() == expected.keys().sorted()
+  for branch in found {
+    tips = expected[branch.nodes.sorted()]
+    expect if branch.tip is some(tip) { tips.has(tip) } else { tips.is_empty() }
+  }
+}
+
+test "any graph's branches are the stretches between its forks and its stable loops" (
+  tangle: Tangle,
+  unstable: Set<Short>,
+  min_length: Short,
+) {
+  graph = tangle.graph()
+  var loop_nodes = Set<Int>()
+  for at, ring in find_loops(graph) {
+    if not unstable.has(1 + at % 4) { loop_nodes.extend(ring) }
+  }
+
+  expect_plain_branches(graph, loop_nodes, min_length)
+}
+
+test "a twig beside a small loop makes no fork, however the nodes are numbered" {
+  (twig, hub) = each((4, 6), (5, 4))
+  graph = graph_with_paths([[0, 1, 2, 3, hub], [3, twig, twig + 1], [hub, 7, 8, hub]])
+  expect branches_of(graph, min_length: 3)
+    == [Branch { nodes: [twig, twig + 1, 3, 2, 1, 0], tip: 0 }]
 }

@@ -14,21 +14,43 @@ pub data Section { nodes: List<Int>, parent: Int? = none, children: List<Int> = 
 // Each section comes after its children.
 pub fn sections(graph: Graph) -> List<Section> {
   neighbors = graph.neighbors()
-  var found = List<Section>(), is_seen = List.filled(neighbors.size, false)
+  var found = List<Section>(), probed = Set<Int>(), reached = Set<Int>()
   for start in 0..neighbors.size {
-    if is_seen[start] { continue }
-    far_end = fronts_from(neighbors, start).last()?.first() else panic("the start is a front")
-    fronts = fronts_from(neighbors, far_end)
-    for node in fronts.flatten() { is_seen[node] = true }
-    add_sections(edit found, neighbors, fronts)
+    farthest = fronts_from(neighbors, start, edit probed).last() else continue
+    add_sections(edit found, neighbors, fronts_from(neighbors, farthest[0], edit reached))
   }
 
   found
 }
 
-// Groups the nodes that `start` reaches by their distance from it.
-fn fronts_from(neighbors: [List<Int>], start: Int) -> List<List<Int>> {
-  var fronts = List<List<Int>>(), front: List<Int> = [start], reached = Set.of([start])
+// Returns the same forest, with each tree that has one of `roots` hanging from the first of them.
+// Each section still comes after its children.
+pub fn hung_from(found: [Section], roots: [Int]) -> List<Section> {
+  beside = found.map(section => {
+    if section.parent is some(parent) { [parent] + section.children } else { section.children }
+  })
+
+  // A tree's old root is its last section.
+  var reached = Set<Int>()
+  for root in roots { _ = fronts_from(beside, root, edit reached) }
+  for root in reverse 0..found.size { _ = fronts_from(beside, root, edit reached) }
+
+  order = reached.keys().reversed()
+  List.filled_by(order.size, at => {
+    places = beside[order[at]].map(other => order.size - 1 - number(reached, other))
+    Section {
+      nodes: found[order[at]].nodes,
+      parent: places.first_where(place => place > at),
+      children: places.filter(place => place < at),
+    }
+  })
+}
+
+// Groups the nodes that `start` reaches by their distance from it, and adds them to `reached`. It
+// passes over those that are there already.
+fn fronts_from(neighbors: [List<Int>], start: Int, edit reached: Set<Int>) -> List<List<Int>> {
+  var fronts = List<List<Int>>(), front = List<Int>()
+  if reached.add(start) { front.push(start) }
   while not front.is_empty() {
     next = front.flat_map(node => neighbors[node].filter(neighbor => reached.add(neighbor)))
     fronts.push(replace(edit front, next))
