@@ -11,7 +11,7 @@ import ./src/cover
 import ./src/loops { find_loops }
 import ./src/matching
 import ./src/nerve { are_members, graph_of }
-import ./src/persistence { are_judged, judge }
+import ./src/persistence { are_fully_matched, are_judged, judge }
 import ./src/problem
 import ./src/scale { choose_radius, choose_slicings }
 
@@ -63,6 +63,8 @@ pub type Shape {
   claim @views.size >= 1
   claim are_judged(@views.map(view => view.branches), @stability)
   claim are_judged(@views.map(view => view.loops), @stability)
+  claim are_fully_matched(@views.map(view => view.branches), @stability.min_shared_percent)
+  claim are_fully_matched(@views.map(view => view.loops), @stability.min_shared_percent)
   claim every view in @views {
     have_their_members(view.branches, view.graph) and have_their_members(view.loops, view.graph)
   }

@@ -24,8 +24,24 @@ pub fn pair_up(ours: [List<Int>], theirs: [List<Int>], percent: Percent) -> List
     every a in 0..b { result[a] is none or result[a] != result[b] }
   }
 
+  // Two groups that are alike are never both left without a partner.
+  claim every at, our in ours {
+    every other, their in theirs {
+      if are_alike(our, their, percent) { result[at] is not none or result.has(other) }
+    }
+  }
+
   var partners: List<Int?> = List.filled(ours.size, none), taken = Set<Int>()
-  for (at, other) in most_alike_first(ours, theirs) {
+  pairs = most_alike_first(ours, theirs)
+  for done, (at, other) in pairs {
+    invariant every each in taken { partners.has(each) }
+    invariant every pair in pairs[..done] {
+      0 <= pair.0 < ours.size
+        and if 0 <= pair.1 < theirs.size and are_alike(ours[pair.0], theirs[pair.1], percent) {
+          partners[pair.0] is not none or taken.has(pair.1)
+        }
+    }
+
     invariant every partner in partners {
       if partner is some(each) { taken.has(each) }
     }
@@ -49,24 +65,59 @@ fn alike(a: [Int], b: [Int], percent: Percent) -> Bool {
 
 // Lists only the pairs that share an item, since a fine slicing can have thousands of features.
 fn most_alike_first(ours: [List<Int>], theirs: [List<Int>]) -> List<(Int, Int)> {
-  var holders = Map<Int, List<Int>>()
-  for other, group in theirs {
-    for item in group { holders.get_or_insert(item, []).push(other) }
+  claim every at, our in ours {
+    every other, their in theirs {
+      if our.any(item => their.has(item)) { result.has((at, other)) }
+    }
   }
 
+  holders = holders_of_items(theirs)
   var pairs = List<(F64, Int, Int)>()
   for at, group in ours {
-    var shared = Map<Int, Int>()
-    for item in group {
-      others = holders.get(item) else continue
-      for other in others { shared.increment(other) }
+    invariant every done in 0..at {
+      every other, their in theirs {
+        if ours[done].any(item => their.has(item)) {
+          any pair in pairs { pair.1 == done and pair.2 == other }
+        }
+      }
     }
 
-    for other, in_both in shared {
-      pairs.push((F64(in_both) / F64(group.size + theirs[other].size - in_both), at, other))
-    }
+    pairs.append(shared_counts(group, holders).map((other, in_both) => {
+      (F64(in_both) / F64(group.size + theirs[other].size - in_both), at, other)
+    }))
   }
 
   pairs.sort_by(pair => (-pair.0, pair.1, pair.2))
   pairs.map(pair => (pair.1, pair.2))
+}
+
+// Maps each item to the groups that have it.
+fn holders_of_items(groups: [List<Int>]) -> Map<Int, List<Int>> {
+  claim every at, group in groups {
+    every item in group { result.has(item) and result[item].has(at) }
+  }
+
+  var holders = Map<Int, List<Int>>()
+  for at, group in groups {
+    for item in group { holders.get_or_insert(item, []).push(at) }
+  }
+
+  holders
+}
+
+// Counts how many of these items each holder has.
+fn shared_counts(items: [Int], holders: Map<Int, List<Int>>) -> Map<Int, Int> {
+  claim every item in items {
+    if holders.get(item) is some(others) {
+      every other in others { result.has(other) }
+    }
+  }
+
+  var shared = Map<Int, Int>()
+  for item in items {
+    others = holders.get(item) else continue
+    for other in others { shared.increment(other) }
+  }
+
+  shared
 }

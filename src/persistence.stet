@@ -43,6 +43,26 @@ spec fn is_match(
     and are_alike(members, views[found.view][found.feature].members, rule.min_shared_percent)
 }
 
+// Whether no match is overlooked. If two features of different views are alike, then the first has
+// a match in the second's view, or the second has gone to another feature of the first's.
+pub spec fn are_fully_matched(views: [List<Feature>], percent: Int) -> Bool {
+  every own, ours in views {
+    every view, theirs in views { view == own or overlook_none(ours, view, theirs, percent) }
+  }
+}
+
+spec fn overlook_none(ours: [Feature], view: Int, theirs: [Feature], percent: Int) -> Bool {
+  every our in ours {
+    every at, their in theirs {
+      if are_alike(our.members, their.members, percent) {
+        (any found in our.matches { found.view == view }) or any rival in ours {
+          any found in rival.matches { found.view == view and found.feature == at }
+        }
+      }
+    }
+  }
+}
+
 pub spec fn are_judged(views: [List<Feature>], rule: Stability) -> Bool {
   every own, features in views {
     every feature in features { is_judged(feature, own, views, rule) }
@@ -61,6 +81,7 @@ pub fn judge(views: [List<Feature>], rule: Stability) -> List<List<Feature>> {
   claim result.size == views.size
     and every own, features in result { are_same(features, views[own]) }
   claim are_judged(result, rule)
+  claim are_fully_matched(result, rule.min_shared_percent)
 
   List.filled_by(views.size, own => judge_view(views, own, rule))
 }
@@ -69,6 +90,9 @@ fn judge_view(views: [List<Feature>], own: Size, rule: Stability) -> List<Featur
   require own < views.size
   claim are_same(result, views[own])
   claim every feature in result { is_judged(feature, own, views, rule) }
+  claim every view, theirs in views {
+    view == own or overlook_none(result, view, theirs, rule.min_shared_percent)
+  }
 
   partners = views.map(theirs => partners_among(views[own], theirs, rule.min_shared_percent))
   List.filled_by(views[own].size, at => {
@@ -85,6 +109,14 @@ fn partners_among(ours: [Feature], theirs: [Feature], percent: Percent) -> List<
     }
   }
 
+  claim every at, our in ours {
+    every other, their in theirs {
+      if are_alike(our.members, their.members, percent) {
+        result[at] is not none or result.has(other)
+      }
+    }
+  }
+
   pair_up(ours.map(feature => feature.members), theirs.map(feature => feature.members), percent)
 }
 
@@ -98,6 +130,12 @@ fn matches_of(partners: [List<Int?>], own: Int, at: Int) -> List<Match> {
 
   claim every b in 0..result.size {
     every a in 0..b { result[a].view < result[b].view }
+  }
+
+  claim every view, in_view in partners {
+    if view != own and in_view.get(at) is some(partner) and partner is some(feature) {
+      any found in result { found.view == view and found.feature == feature }
+    }
   }
 
   var matches = List<Match>()
