@@ -8,7 +8,7 @@ pub module
 import ./src/branches { find_branches }
 import ./src/clusters { Density, clusters }
 import ./src/cover
-import ./src/loops { find_loops }
+import ./src/loops { find_loops, is_closed }
 import ./src/matching
 import ./src/nerve { are_members, graph_of }
 import ./src/persistence { are_fully_matched, are_judged, judge }
@@ -69,8 +69,14 @@ pub type Shape {
     have_their_members(view.branches, view.graph) and have_their_members(view.loops, view.graph)
   }
 
+  claim every view in @views { are_rings(view.loops, view.graph) }
+
 spec fn have_their_members(features: [Feature], graph: Graph) -> Bool {
   every feature in features { are_members(feature.members, feature.nodes, graph.nodes) }
+}
+
+spec fn are_rings(loops: [Feature], graph: Graph) -> Bool {
+  every found in loops { is_closed(found.nodes, graph.links) }
 }
 
 // Finds the shape of the items. `distance` is always given the earlier of two different items
@@ -206,7 +212,7 @@ fn shape_of(
 }
 
 fn loops_in(graph: Graph) -> List<Feature> {
-  claim have_their_members(result, graph)
+  claim have_their_members(result, graph) and are_rings(result, graph)
 
   find_loops(graph).map(nodes => Feature { nodes, members: graph.members_of(nodes) })
 }

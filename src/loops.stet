@@ -5,7 +5,7 @@
 // minimum basis of what's left: the nerve's first homology, mod 2. The method is de Pina's.
 
 import graph as graphs
-import ./nerve { Graph }
+import ./nerve { Graph, are_linked }
 
 type Link = (Int, Int)
 
@@ -13,13 +13,24 @@ type Link = (Int, Int)
 // goes around a gap, since a filled triangle crosses it twice or not at all.
 type Cut = Set<Link>
 
+// Whether each node is linked to the next, and the last to the first.
+pub spec fn is_closed(ring: [Int], links: [(Int, Int)]) -> Bool {
+  ring.size >= 3
+    and are_linked(ring[ring.size - 1], ring[0], links)
+    and every at in 1..ring.size { are_linked(ring[at - 1], ring[at], links) }
+}
+
 // Returns each loop's nodes in order, from its lowest node toward the lower of that one's
 // neighbors.
 pub fn find_loops(graph: Graph) -> List<List<Int>> {
+  claim every ring in result { is_closed(ring, graph.links) }
+
   neighbors = graph.neighbors()
   costs = node_costs(graph)
   var loops = List<List<Int>>(), cuts = independent_cuts(graph)
   while cuts.pop() is some(cut) {
+    invariant every ring in loops { is_closed(ring, graph.links) }
+
     ring = shortest_cycle_across(costs, neighbors, cut)
 
     // No other cut may lead to this loop again, or to a sum of the loops so far.
@@ -140,9 +151,40 @@ data Cycle { cost: Cost, nodes: List<Int> }
 // A node, and whether the way there has crossed the cut an odd number of times.
 type Place = (Int, Bool)
 
+spec fn is_step(from: Int, to: Int, neighbors: [List<Int>]) -> Bool {
+  0 <= from < neighbors.size and neighbors[from].has(to)
+}
+
+// Whether this is a walk that's traced backward, and ends where it began. It's never just a step
+// there and the same step back, which would cross a cut twice or not at all.
+spec fn is_round_trip(nodes: [Int], neighbors: [List<Int>]) -> Bool {
+  nodes.size >= 1
+    and nodes.size != 2
+    and is_step(nodes[0], nodes[nodes.size - 1], neighbors)
+    and every at in 1..nodes.size { is_step(nodes[at], nodes[at - 1], neighbors) }
+}
+
+// Whether each place but the first was reached by one step from the place that's recorded for it.
+spec fn is_trail(
+  came_from: Map<Place, Place>,
+  start: Int,
+  neighbors: [List<Int>],
+  cut: Cut,
+) -> Bool {
+  every to, from in came_from {
+    to == (start, false)
+      or (is_step(from.0, to.0, neighbors)
+        and to.1 == (from.1 != cut.has(link_between(from.0, to.0))))
+  }
+}
+
 fn shortest_cycle_across(costs: [Cost], neighbors: [List<Int>], cut: Cut) -> List<Int> {
+  claim is_round_trip(result, neighbors)
+
   var best: Cycle? = none
   for start in Set.of(cut.map(link => link.0)) {
+    invariant if best is some(cycle) { is_round_trip(cycle.nodes, neighbors) }
+
     if cycle_from(costs, neighbors, cut, start, best?.cost) is some(cycle) { best = cycle }
   }
 
@@ -157,15 +199,26 @@ fn cycle_from(
   start: Int,
   to_beat: Cost?,
 ) -> Cycle? {
+  claim if result is some(cycle) { is_round_trip(cycle.nodes, neighbors) }
+
   var came_from = Map<Place, Place>(), queue = Heap<(Cost, Place)>()
   came_from[(start, false)] = (start, false)
   queue.push((Cost { length: 0, size: 0 }, (start, false)), (a, b) => a < b)
   while queue.pop((a, b) => a < b) is some((cost, place)) {
+    invariant is_trail(came_from, start, neighbors, cut)
+
     if to_beat is some(limit) and cost >= limit { return none }
-    if place == (start, true) { return Cycle { cost, nodes: way_back(came_from, start) } }
+    if place == (start, true) {
+      return Cycle {
+        cost,
+        nodes: way_back(came_from, start, proof_only(neighbors), proof_only(cut)),
+      }
+    }
 
     // A step's cost depends only on where it ends, so the first way to a place is the cheapest.
     for node in neighbors[place.0] {
+      invariant is_trail(came_from, start, neighbors, cut)
+
       next = (node, place.1 != cut.has(link_between(place.0, node)))
       if came_from.has(next) { continue }
       came_from[next] = place
@@ -177,9 +230,27 @@ fn cycle_from(
   none
 }
 
-fn way_back(came_from: Map<Place, Place>, start: Int) -> List<Int> {
+fn way_back(
+  came_from: Map<Place, Place>,
+  start: Int,
+  neighbors: ProofOnly<List<List<Int>>>,
+  cut: ProofOnly<Cut>,
+) -> List<Int> {
+  proved require is_trail(came_from, start, neighbors, cut)
+  claim is_round_trip(result, neighbors)
+
   var nodes = List<Int>(), place = (start, true)
   while place != (start, false) {
+    invariant if nodes.is_empty() {
+      place == (start, true)
+    } else {
+      nodes[0] == start and is_step(place.0, nodes[nodes.size - 1], neighbors)
+    }
+
+    invariant every at in 1..nodes.size { is_step(nodes[at], nodes[at - 1], neighbors) }
+    invariant if nodes.size == 1 { place.1 != cut.has(link_between(place.0, start)) }
+    invariant if nodes.size == 2 { place != (start, false) }
+
     nodes.push(place.0)
     place = came_from.get(place) else panic("the search records how it reached each place")
   }
@@ -188,7 +259,15 @@ fn way_back(came_from: Map<Place, Place>, start: Int) -> List<Int> {
 }
 
 fn in_standard_order(take ring: List<Int>) -> List<Int> {
+  claim every links: List<Link> {
+    if is_closed(old ring, links) { is_closed(result, links) }
+  }
+
   ring.rotate_left(ring.find_min_by(node => node) else panic("a cycle has nodes"))
+  prove every links: List<Link> {
+    if is_closed(old ring, links) { is_closed(ring, links) }
+  }
+
   if ring[1] > ring[ring.size - 1] { ring[1..].reverse() }
   ring
 }

@@ -172,10 +172,23 @@ pub spec fn are_members(members: [Int], chosen: [Int], nodes: [Node]) -> Bool {
     }
 }
 
+pub spec fn are_linked(a: Int, b: Int, links: [(Int, Int)]) -> Bool {
+  if a < b { links.has((a, b)) } else { b < a and links.has((b, a)) }
+}
+
 // Returns the nodes that each node is linked to, in ascending order.
 pub fn Graph.neighbors(self) -> List<List<Int>> {
+  claim result.size == @nodes.size
+  claim every node, others in result {
+    every other: Int { others.has(other) == are_linked(node, other, @links) }
+  }
+
   var neighbors = List.filled(@nodes.size, List<Int>())
-  for (a, b) in @links {
+  for done, (a, b) in @links {
+    invariant every node, others in neighbors {
+      every other: Int { others.has(other) == are_linked(node, other, @links[..done]) }
+    }
+
     neighbors[a].push(b)
     neighbors[b].push(a)
   }
