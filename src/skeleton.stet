@@ -11,11 +11,34 @@ import ./nerve { Graph }
 
 pub data Section { nodes: List<Int>, parent: Int? = none, children: List<Int> = [] }
 
+pub spec fn are_apart(a: [Int], b: [Int]) -> Bool {
+  every node in a { not b.has(node) }
+}
+
+pub spec fn share_no_node(found: [Section]) -> Bool {
+  every b in 0..found.size {
+    every a in 0..b { are_apart(found[a].nodes, found[b].nodes) }
+  }
+}
+
+spec fn are_all_apart(fronts: [List<Int>]) -> Bool {
+  every b in 0..fronts.size {
+    every a in 0..b { are_apart(fronts[a], fronts[b]) }
+  }
+}
+
 // Each section comes after its children.
 pub fn sections(graph: Graph) -> List<Section> {
+  claim share_no_node(result)
+
   neighbors = graph.neighbors()
   var found = List<Section>(), probed = Set<Int>(), reached = Set<Int>()
   for start in 0..neighbors.size {
+    invariant share_no_node(found)
+    invariant every section in found {
+      every node in section.nodes { reached.has(node) }
+    }
+
     farthest = fronts_from(neighbors, start, edit probed).last() else continue
     add_sections(edit found, neighbors, fronts_from(neighbors, farthest[0], edit reached))
   }
@@ -26,6 +49,8 @@ pub fn sections(graph: Graph) -> List<Section> {
 // Returns the same forest, with each tree that has one of `roots` hanging from the first of them.
 // Each section still comes after its children.
 pub fn hung_from(found: [Section], roots: [Int]) -> List<Section> {
+  claim if share_no_node(found) { share_no_node(result) }
+
   beside = found.map(section => {
     if section.parent is some(parent) { [parent] + section.children } else { section.children }
   })
@@ -49,20 +74,77 @@ pub fn hung_from(found: [Section], roots: [Int]) -> List<Section> {
 // Groups the nodes that `start` reaches by their distance from it, and adds them to `reached`. It
 // passes over those that are there already.
 fn fronts_from(neighbors: [List<Int>], start: Int, edit reached: Set<Int>) -> List<List<Int>> {
+  claim are_all_apart(result)
+  claim every front in result {
+    every node in front { reached.has(node) and not (old reached).has(node) }
+  }
+
+  claim every node in old reached { reached.has(node) }
+
   var fronts = List<List<Int>>(), front = List<Int>()
   if reached.add(start) { front.push(start) }
   while not front.is_empty() {
-    next = front.flat_map(node => neighbors[node].filter(neighbor => reached.add(neighbor)))
+    invariant are_all_apart(fronts) and every done in fronts { are_apart(done, front) }
+    invariant every done in fronts {
+      every node in done { reached.has(node) and not (old reached).has(node) }
+    }
+
+    invariant every node in front { reached.has(node) and not (old reached).has(node) }
+    invariant every node in old reached { reached.has(node) }
+
+    next = next_front(neighbors, front, edit reached)
     fronts.push(replace(edit front, next))
   }
 
   fronts
 }
 
+fn next_front(neighbors: [List<Int>], front: [Int], edit reached: Set<Int>) -> List<Int> {
+  claim every node: Int {
+    reached.has(node) == ((old reached).has(node) or result.has(node))
+  }
+
+  claim every node in result { not (old reached).has(node) }
+
+  var next = List<Int>()
+  for node in front {
+    for neighbor in neighbors[node] {
+      if reached.add(neighbor) { next.push(neighbor) }
+    }
+  }
+
+  next
+}
+
 fn add_sections(edit found: List<Section>, neighbors: [List<Int>], fronts: [List<Int>]) {
+  proved require share_no_node(found) and are_all_apart(fronts)
+  proved require every section in found {
+    every front in fronts { are_apart(section.nodes, front) }
+  }
+
+  claim share_no_node(found)
+  claim every section in found {
+    every node in section.nodes {
+      (any earlier in old found { earlier.nodes.has(node) })
+        or any front in fronts { front.has(node) }
+    }
+  }
+
   // Nodes are renumbered as they're swept, so a small piece of a large graph costs little.
   var swept = Set<Int>(), joined = graphs.UnionFind.new(), children = List<Int>()
-  for front in reverse fronts {
+  for at, front in reverse fronts {
+    invariant share_no_node(found)
+    invariant every section in found {
+      every ahead in 0..at { are_apart(section.nodes, fronts[ahead]) }
+    }
+
+    invariant every section in found {
+      every node in section.nodes {
+        (any earlier in old found { earlier.nodes.has(node) })
+          or any each in fronts { each.has(node) }
+      }
+    }
+
     swept.extend(front)
     for node in front {
       for neighbor in neighbors[node] {
@@ -70,13 +152,23 @@ fn add_sections(edit found: List<Section>, neighbors: [List<Int>], fronts: [List
       }
     }
 
+    parts = parts_of(front, swept, edit joined)
     var section_of_part = Map<Int, Int>()
-    for part, nodes in front.group_by(node => Int(joined.find(number(swept, node)))) {
+    for part, nodes in parts {
+      invariant share_no_node(found)
+      invariant every section in found {
+        every other, others in parts {
+          if _rest.has(other) { are_apart(section.nodes, others) }
+        }
+      }
+
       section_of_part[part] = found.size
       found.push(Section { nodes: nodes.sorted() })
     }
 
     for child in children {
+      invariant share_no_node(found)
+
       part = joined.find(number(swept, found[child].nodes[0]))
       parent = section_of_part.get(part) else panic("each node is linked to the front before it")
       found[child].parent = parent
@@ -85,6 +177,20 @@ fn add_sections(edit found: List<Section>, neighbors: [List<Int>], fronts: [List
 
     children = section_of_part.values()
   }
+}
+
+// Groups the front's nodes by the parts that they're in.
+fn parts_of(front: [Int], swept: Set<Int>, edit joined: graphs.UnionFind) -> Map<Int, List<Int>> {
+  claim every _, nodes in result {
+    every node in nodes { front.has(node) }
+  }
+
+  claim every part, nodes in result {
+    every other, others in result { part == other or are_apart(nodes, others) }
+  }
+
+  part_of = Map.of(front, node => (node, Int(joined.find(number(swept, node)))))
+  front.group_by(node => part_of[node])
 }
 
 fn number(swept: Set<Int>, node: Int) -> Size { swept.position(node) else panic("it's been swept") }
