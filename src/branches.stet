@@ -1,7 +1,7 @@
 // Finds the graph's branches: the stretches with no fork in them, which leave a fork or a loop.
 
 import ./nerve { Graph }
-import ./skeleton { Section, hung_from, sections }
+import ./skeleton { Section, are_apart, hung_from, sections, share_no_node }
 
 // A length is a number of sections, which in a thin graph is a number of nodes.
 pub type BranchLength = Int where it >= 1
@@ -12,22 +12,43 @@ pub data Branch { nodes: List<Int>, tip: Int? }
 // A stretch that's shorter than `min_length` isn't a branch. If it's a dead end, it's a twig, which
 // makes no fork and belongs to the branch that it's on.
 pub fn find_branches(graph: Graph, loop_nodes: Set<Int>, min_length: BranchLength) -> List<Branch> {
-  joints = prune(hung_from_loops(sections(graph), loop_nodes), loop_nodes, min_length)
+  claim are_disjoint(result)
+  claim every branch in result { keep_off(branch.nodes, loop_nodes) }
+  claim every branch in result { branch.tip is none or branch.tip == branch.nodes.last() }
+
+  var joints = prune(hung_from_loops(sections(graph), loop_nodes), loop_nodes, min_length)
   var branches = List<Branch>()
-  for start, joint in joints {
-    if not joint.is_plain() { continue }
-    if joint.parent is some(parent) and joints[parent].is_plain() { continue }
+  for start in 0..joints.size {
+    invariant hold_apart(joints) and are_marked(joints, loop_nodes) and are_disjoint(branches)
+    invariant every branch in branches { is_taken(branch.nodes, joints) }
+    invariant every branch in branches { keep_off(branch.nodes, loop_nodes) }
+    invariant every branch in branches { branch.tip is none or branch.tip == branch.nodes.last() }
+
+    if not joints[start].is_plain() { continue }
+    if joints[start].parent is some(parent) and joints[parent].is_plain() { continue }
     stretch = stretch_from(joints, start)
     if stretch.size < min_length or is_rim(graph, joints, stretch) { continue }
-    if branch_of(joints, stretch) is some(branch) { branches.push(branch) }
+    if take_branch(edit joints, stretch) is some(branch) { branches.push(branch) }
   }
 
   branches.sorted_by(branch => branch.nodes[0])
 }
 
+spec fn are_disjoint(branches: [Branch]) -> Bool {
+  every b in 0..branches.size {
+    every a in 0..b { are_apart(branches[a].nodes, branches[b].nodes) }
+  }
+}
+
+spec fn keep_off(nodes: [Int], loop_nodes: Set<Int>) -> Bool {
+  every node in nodes { not loop_nodes.has(node) }
+}
+
 // Pruning never takes the way to a root for a twig. That's right if the root is on a loop, or is
 // the far end of a piece that has none. But beside a small loop, the far end may be a twig's.
 fn hung_from_loops(found: [Section], loop_nodes: Set<Int>) -> List<Section> {
+  claim if share_no_node(found) { share_no_node(result) }
+
   var on_loops = List<Int>()
   for at, section in reverse found {
     if section.nodes.any(node => loop_nodes.has(node)) { on_loops.push(at) }
@@ -36,49 +57,122 @@ fn hung_from_loops(found: [Section], loop_nodes: Set<Int>) -> List<Section> {
   hung_from(found, on_loops)
 }
 
-// A section, once twigs have been told from the limbs that are worth following.
+// A section, once twigs have been told from the limbs that are worth following. A twig's nodes move
+// to the joint that it's on, and from there to a branch, so none is ever in two places.
 data Joint {
   nodes: List<Int>,
   parent: Int?,
   limbs: List<Int>,
   twig_nodes: List<Int>,
   is_on_loop: Bool,
+  leads_to_loop: Bool,  // It's on one, or has one beyond it.
   is_twig: Bool = false,
 }
 
 fn Joint.is_plain(self) -> Bool { not @is_twig and not @is_on_loop and @limbs.size <= 1 }
 
-fn prune(found: [Section], loop_nodes: Set<Int>, min_length: BranchLength) -> List<Joint> {
-  var joints = List<Joint>(), reach = List<Int>()
-  for section in found {
-    // The longest child is never a twig, or each branch would be pruned back from its tip.
-    longest = section.children.max_by(child => reach[child])
-    limbs = section.children.filter(child => reach[child] >= min_length or child == longest)
-    twigs = section.children.filter(child => reach[child] < min_length and child != longest)
-    twig_nodes = mark_twigs(edit joints, twigs)
+spec fn Joint.holds(self, node: Int) -> Bool { @nodes.has(node) or @twig_nodes.has(node) }
 
-    // The way to a loop is never a dead end, so it counts as longer than any.
+spec fn is_taken(nodes: [Int], joints: [Joint]) -> Bool {
+  every joint in joints {
+    every node in nodes { not joint.holds(node) }
+  }
+}
+
+spec fn hold_apart(joints: [Joint]) -> Bool {
+  every b in 0..joints.size {
+    every a in 0..b {
+      every node: Int { not (joints[a].holds(node) and joints[b].holds(node)) }
+    }
+  }
+}
+
+// Whether every joint that has a loop's node says so, and so does each on the way to it.
+spec fn are_marked(joints: [Joint], loop_nodes: Set<Int>) -> Bool {
+  lead_nowhere_unmarked(joints) and every joint in joints {
+    keep_off(joint.twig_nodes, loop_nodes)
+      and (joint.is_on_loop or keep_off(joint.nodes, loop_nodes))
+  }
+}
+
+spec fn lead_nowhere_unmarked(joints: [Joint]) -> Bool {
+  every joint in joints {
+    joint.leads_to_loop or (not joint.is_on_loop and are_dead_ends(joint.limbs, joints))
+  }
+}
+
+spec fn are_dead_ends(chosen: [Int], joints: [Joint]) -> Bool {
+  every at in chosen { 0 <= at < joints.size and not joints[at].leads_to_loop }
+}
+
+// Whether the joints are as they were, but that some have given up their nodes.
+spec fn are_left_of(joints: [Joint], before: [Joint]) -> Bool {
+  joints.size == before.size and every at, joint in joints {
+    joint.limbs == before[at].limbs
+      and joint.is_on_loop == before[at].is_on_loop
+      and joint.leads_to_loop == before[at].leads_to_loop
+      and (every node in joint.nodes { before[at].nodes.has(node) })
+      and (every node in joint.twig_nodes { before[at].twig_nodes.has(node) })
+  }
+}
+
+fn prune(found: [Section], loop_nodes: Set<Int>, min_length: BranchLength) -> List<Joint> {
+  proved require share_no_node(found)
+  claim hold_apart(result) and are_marked(result, loop_nodes)
+
+  var joints = List<Joint>(), reach = List<Int>()
+  for at, section in found {
+    invariant hold_apart(joints) and are_marked(joints, loop_nodes)
+    invariant every later in at..found.size { is_taken(found[later].nodes, joints) }
+
+    // The way to a loop is never a dead end. The longest child is never a twig either, or each
+    // branch would be pruned back from its tip.
+    longest = section.children.max_by(child => (joints[child].leads_to_loop, reach[child]))
+    var limbs = List<Int>(), twigs = List<Int>()
+    for child in section.children {
+      is_limb = joints[child].leads_to_loop or reach[child] >= min_length or child == longest
+      if is_limb { limbs.push(child) } else { twigs.push(child) }
+    }
+
+    twig_nodes = take_twigs(edit joints, twigs)
+
     is_on_loop = section.nodes.any(node => loop_nodes.has(node))
-    length = 1 + (limbs.map(limb => reach[limb]).max() else 0)
-    reach.push(if is_on_loop { found.size } else { length })
+    leads_to_loop = is_on_loop or limbs.any(limb => joints[limb].leads_to_loop)
+    reach.push(1 + (limbs.map(limb => reach[limb]).max() else 0))
     joints.push(Joint {
       nodes: section.nodes,
       parent: section.parent,
       limbs,
       twig_nodes,
       is_on_loop,
+      leads_to_loop,
     })
   }
 
   joints
 }
 
-// Marks these joints and all that's beyond them, and returns their nodes.
-fn mark_twigs(edit joints: List<Joint>, take pending: List<Int>) -> List<Int> {
+// Marks these joints and all that's beyond them as twigs, and takes their nodes.
+fn take_twigs(edit joints: List<Joint>, take pending: List<Int>) -> List<Int> {
+  proved require hold_apart(joints)
+    and lead_nowhere_unmarked(joints)
+    and are_dead_ends(pending, joints)
+  claim are_left_of(joints, old joints) and is_taken(result, joints)
+  claim every node in result {
+    any joint in old joints { not joint.is_on_loop and joint.holds(node) }
+  }
+
   var nodes = List<Int>()
   while pending.pop() is some(at) {
+    invariant are_left_of(joints, old joints)
+      and is_taken(nodes, joints)
+      and are_dead_ends(pending, joints)
+    invariant every node in nodes {
+      any joint in old joints { not joint.is_on_loop and joint.holds(node) }
+    }
+
     joints[at].is_twig = true
-    nodes.extend(joints[at].nodes + joints[at].twig_nodes)
+    nodes.append(replace(edit joints[at].nodes, []) + replace(edit joints[at].twig_nodes, []))
     pending.extend(joints[at].limbs)
   }
 
@@ -86,6 +180,10 @@ fn mark_twigs(edit joints: List<Joint>, take pending: List<Int>) -> List<Int> {
 }
 
 fn stretch_from(joints: [Joint], start: Int) -> List<Int> {
+  claim if 0 <= start < joints.size and not joints[start].is_on_loop {
+    every at in result { 0 <= at < joints.size and not joints[at].is_on_loop }
+  }
+
   var stretch: List<Int> = [start], at = start
   while joints[at].limbs is [next] and joints[next].is_plain() {
     stretch.push(next)
@@ -113,15 +211,32 @@ fn is_as_wide_as(graph: Graph, nodes: [Int], length: Int) -> Bool {
 }
 
 // Returns none for a stretch that's a whole piece of the graph, since it branches from nothing.
-fn branch_of(joints: [Joint], take stretch: List<Int>) -> Branch? {
+fn take_branch(edit joints: List<Joint>, take stretch: List<Int>) -> Branch? {
+  proved require hold_apart(joints)
+  proved require every at in stretch { 0 <= at < joints.size and not joints[at].is_on_loop }
+  claim are_left_of(joints, old joints)
+  claim if result is some(branch) {
+    is_taken(branch.nodes, joints)
+      and (branch.tip is none or branch.tip == branch.nodes.last())
+      and every node in branch.nodes {
+        any joint in old joints { not joint.is_on_loop and joint.holds(node) }
+      }
+  }
+
   starts_free = joints[stretch[0]].parent is none
   ends_free = joints[stretch[stretch.size - 1]].limbs.is_empty()
   if starts_free and ends_free { return none }
 
   if starts_free { stretch.reverse() }
-  last = joints[stretch[stretch.size - 1]]
-  Branch {
-    nodes: stretch.flat_map(at => joints[at].twig_nodes + joints[at].nodes),
-    tip: if starts_free or ends_free { last.nodes.last() } else { none },
+  var nodes = List<Int>()
+  for at in stretch {
+    invariant are_left_of(joints, old joints) and is_taken(nodes, joints)
+    invariant every node in nodes {
+      any joint in old joints { not joint.is_on_loop and joint.holds(node) }
+    }
+
+    nodes.append(replace(edit joints[at].twig_nodes, []) + replace(edit joints[at].nodes, []))
   }
+
+  Branch { tip: if starts_free or ends_free { nodes.last() } else { none }, nodes }
 }
