@@ -14,6 +14,7 @@ import ./src/nerve { are_members, graph_of }
 import ./src/persistence { are_fully_matched, are_judged, judge }
 import ./src/problem
 import ./src/scale { choose_radius, choose_slicings }
+import ./src/skeleton { are_apart }
 
 pub type Scores = cover.Scores
 pub type Slicing = cover.Slicing
@@ -70,6 +71,7 @@ pub type Shape {
   }
 
   claim every view in @views { are_rings(view.loops, view.graph) }
+  claim every view in @views { are_branches(view.branches, view.loops) }
 
 spec fn have_their_members(features: [Feature], graph: Graph) -> Bool {
   every feature in features { are_members(feature.members, feature.nodes, graph.nodes) }
@@ -77,6 +79,16 @@ spec fn have_their_members(features: [Feature], graph: Graph) -> Bool {
 
 spec fn are_rings(loops: [Feature], graph: Graph) -> Bool {
   every found in loops { is_closed(found.nodes, graph.links) }
+}
+
+// Whether no node is in two branches, or in a branch and a stable loop, and each tip is the last of
+// its branch's nodes.
+spec fn are_branches(features: [Feature], loops: [Feature]) -> Bool {
+  every at, branch in features {
+    (branch.tip is none or branch.tip == branch.nodes.last())
+      and (every earlier in 0..at { are_apart(features[earlier].nodes, branch.nodes) })
+      and every found in loops { not found.is_stable or are_apart(branch.nodes, found.nodes) }
+  }
 }
 
 // Finds the shape of the items. `distance` is always given the earlier of two different items
@@ -220,7 +232,7 @@ fn loops_in(graph: Graph) -> List<Feature> {
 // Only a stable loop ends a branch. If an accident of one slicing did, it would cut the branch into
 // pieces that no other slicing matches.
 fn branches_in(graph: Graph, judged_loops: [Feature], min_length: BranchLength) -> List<Feature> {
-  claim have_their_members(result, graph)
+  claim have_their_members(result, graph) and are_branches(result, judged_loops)
 
   loop_nodes = Set.of(judged_loops.filter(each => each.is_stable).flat_map(each => each.nodes))
   find_branches(graph, loop_nodes, min_length).map(branch => {

@@ -72,7 +72,7 @@ pub spec fn are_judged(views: [List<Feature>], rule: Stability) -> Bool {
 // Whether these are the same features, however they've been judged.
 pub spec fn are_same(a: [Feature], b: [Feature]) -> Bool {
   a.size == b.size and every at, feature in a {
-    feature.nodes == b[at].nodes and feature.members == b[at].members
+    feature.nodes == b[at].nodes and feature.members == b[at].members and feature.tip == b[at].tip
   }
 }
 
