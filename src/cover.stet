@@ -71,6 +71,167 @@ pub data Cell { band: Int, second_band: Int, items: List<Int> }
 
 // Returns the cells that have items, in the order of their bands.
 pub fn cells(scores: Scores, slicing: Slicing) -> List<Cell> {
+  claim are_cells(result, places(scores, slicing))
+
+  // No item is left out.
+  claim every item in 0..scores.item_count() {
+    any cell in result { cell.items.has(item) }
+  }
+
+  claim every cell in result {
+    is_ascending(cell.items) and every item in cell.items { 0 <= item < scores.item_count() }
+  }
+
+  all = places(scores, slicing)
+  items_in = items_by_bands(all)
+  var found = items_in.map((bands, items) => Cell { band: bands.0, second_band: bands.1, items })
+  prove are_cells(found, all)
+  found.sort_by(cell => (cell.band, cell.second_band))
+  prove are_cells(found, all)
+  prove every item, place in all {
+    any cell in found {
+      cell.band == place.first.first
+        and cell.second_band == place.second.first
+        and cell.items.has(item)
+    }
+  }
+
+  found
+}
+
+// Whether there's just one cell for each pair of bands that an item is in, which has just those
+// items.
+spec fn are_cells(found: [Cell], all: [Place]) -> Bool {
+  (every cell in found {
+    are_first_items(cell.items, (cell.band, cell.second_band), all, all.size)
+      and not cell.items.is_empty()
+  })
+    and (every place in all {
+      every a: Int, b: Int {
+        if place.is_in((a, b)) {
+          any cell in found { cell.band == a and cell.second_band == b }
+        }
+      }
+    })
+    and every b in 0..found.size {
+      every a in 0..b {
+        found[a].band != found[b].band or found[a].second_band != found[b].second_band
+      }
+    }
+}
+
+spec fn are_first_items(items: [Int], bands: (Int, Int), all: [Place], count: Int) -> Bool {
+  is_ascending(items) and every item: Int {
+    items.has(item) == (0 <= item < min(count, all.size) and all[item].is_in(bands))
+  }
+}
+
+pub spec fn is_ascending(items: [Int]) -> Bool {
+  every b in 0..items.size {
+    every a in 0..b { items[a] < items[b] }
+  }
+}
+
+fn items_by_bands(all: [Place]) -> Map<(Int, Int), List<Int>> {
+  claim every bands, items in result {
+    are_first_items(items, bands, all, all.size) and not items.is_empty()
+  }
+
+  claim every place in all {
+    every a: Int, b: Int {
+      if place.is_in((a, b)) { result.has((a, b)) }
+    }
+  }
+
+  var items_in = Map<(Int, Int), List<Int>>()
+  for item, place in all {
+    invariant every bands, items in items_in {
+      are_first_items(items, bands, all, item) and not items.is_empty()
+    }
+
+    invariant every done in 0..item {
+      every a: Int, b: Int {
+        if all[done].is_in((a, b)) { items_in.has((a, b)) }
+      }
+    }
+
+    spec before = items_in
+    add_item(edit items_in, item, place)
+    prove every bands, items in items_in {
+      are_first_items(items, bands, all, item + 1) and not items.is_empty()
+    } by {
+      prove has_gained(items_in, before, bands, item, place.is_in(bands))
+      if before.has(bands) {
+        one_more(before[bands], bands, all, item)
+      } else {
+        one_more([], bands, all, item)
+      }
+    }
+  }
+
+  items_in
+}
+
+proof fn one_more(items: [Int], bands: (Int, Int), all: [Place], item: Int) {
+  require 0 <= item < all.size and are_first_items(items, bands, all, item)
+  claim are_first_items(
+    if all[item].is_in(bands) { items + [item] } else { items },
+    bands,
+    all,
+    item + 1,
+  )
+
+  prove every each in items { items.has(each) and each < item }
+}
+
+fn add_item(edit items_in: Map<(Int, Int), List<Int>>, item: Int, place: Place) {
+  claim every a: Int, b: Int {
+    has_gained(items_in, old items_in, (a, b), item, place.is_in((a, b)))
+  }
+
+  for band in place.first.first..place.first.last + 1 {
+    invariant every a: Int, b: Int {
+      has_gained(items_in, old items_in, (a, b), item, place.is_in((a, b)) and a < band)
+    }
+
+    for second_band in place.second.first..place.second.last + 1 {
+      invariant every a: Int, b: Int {
+        has_gained(
+          items_in,
+          old items_in,
+          (a, b),
+          item,
+          place.is_in((a, b)) and (a < band or (a == band and b < second_band)),
+        )
+      }
+
+      items_in.get_or_insert((band, second_band), []).push(item)
+    }
+  }
+}
+
+spec fn has_gained(
+  now: Map<(Int, Int), List<Int>>,
+  before: Map<(Int, Int), List<Int>>,
+  bands: (Int, Int),
+  item: Int,
+  is_added: Bool,
+) -> Bool {
+  if not is_added { return now.get(bands) == before.get(bands) }
+  now.has(bands) and now[bands] == if before.has(bands) { before[bands] + [item] } else { [item] }
+}
+
+// The bands of each score that an item is in.
+data Place { first: Span, second: Span }
+
+spec fn Place.is_in(self, bands: (Int, Int)) -> Bool {
+  @first.first <= bands.0 <= @first.last and @second.first <= bands.1 <= @second.last
+}
+
+fn places(scores: Scores, slicing: Slicing) -> List<Place> {
+  claim result.size == scores.item_count()
+  claim every place in result { place.is_in((place.first.first, place.second.first)) }
+
   first_spans = spans(scores.first, slicing.bands, slicing.overlap)
   second_spans = if scores.second is some(second) {
     spans(second, slicing.second_bands else slicing.bands, slicing.overlap)
@@ -78,18 +239,10 @@ pub fn cells(scores: Scores, slicing: Slicing) -> List<Cell> {
     List.filled(scores.first.size, only_band)
   }
 
-  var items_in = Map<(Int, Int), List<Int>>()
-  for item, span in first_spans {
-    for band in span.first..=span.last {
-      for second_band in second_spans[item].first..=second_spans[item].last {
-        items_in.get_or_insert((band, second_band), []).push(item)
-      }
-    }
-  }
-
-  var found = items_in.map((bands, items) => Cell { band: bands.0, second_band: bands.1, items })
-  found.sort_by(cell => (cell.band, cell.second_band))
-  found
+  List.filled_by(first_spans.size, item => Place {
+    first: first_spans[item],
+    second: second_spans[item],
+  })
 }
 
 // The bands that a score is in.
