@@ -20,22 +20,30 @@ pub fn clusters<E>(
   density: Density,
   distance: fn(Int, Int) -> F64 fails E,
 ) -> List<List<Int>> fails E {
-  spec applies = is_ascending(items) and is_symmetric(items, distance)
-  claim if succeeds and applies { are_clusters(result, items, density, distance) }
+  claim every gaps: Gaps {
+    if succeeds and is_ascending(items) and agree(distance, gaps, items) {
+      are_clusters(result, items, density, gaps)
+    }
+  }
 
   var cores = List<Int>(), others = List<Int>()
   for at, item in items {
-    invariant if applies {
-      cores == items[..at].filter(each => is_dense(each, items, density, distance))
-        and others == items[..at].filter(each => not is_dense(each, items, density, distance))
+    invariant if is_ascending(items) {
+      is_ascending(cores) and is_ascending(others) and are_apart(others, cores)
+    }
+
+    invariant every each: Int {
+      items[..at].has(each) == (cores.has(each) or others.has(each))
+    }
+
+    invariant every gaps: Gaps {
+      if is_ascending(items) and agree(distance, gaps, items) {
+        (every core in cores { is_dense(core, items, density, gaps) })
+          and every other in others { not is_dense(other, items, density, gaps) }
+      }
     }
 
     if is_core(items, at, density, distance) { cores.push(item) } else { others.push(item) }
-  }
-
-  prove if applies { are_cores(cores, items, density, distance) }
-  prove if applies {
-    is_ascending(cores) and is_ascending(others) and are_apart(others, cores)
   }
 
   var found = linked_groups(cores, density.radius, distance)
@@ -50,16 +58,24 @@ pub fn clusters<E>(
     found[at].sort()
   }
 
-  prove if applies {
-    are_clusters_around(found, items, cores, density.radius, distance)
-  } by {
-    grown_groups_are_clusters(grown, groups, items, cores, others, density.radius, distance)
-    order_is_ignored(grown, found, items, cores, density.radius, distance)
-  }
-
+  spec unsorted = found
   found.sort()
-  prove if applies {
-    are_clusters_around(found, items, cores, density.radius, distance)
+  prove every gaps: Gaps {
+    if is_ascending(items) and agree(distance, gaps, items) {
+      are_clusters(found, items, density, gaps)
+    }
+  } by {
+    prove every each: Int { items.has(each) == (cores.has(each) or others.has(each)) }
+    prove agree(distance, gaps, cores)
+    prove agree(distance, gaps, cores + others)
+    prove are_linked_groups(groups, cores, density.radius, gaps)
+    prove are_disjoint(groups)
+    prove every group in groups { are_apart(others, group) }
+    prove are_grown(grown, groups, cores, others, density.radius, gaps)
+    grown_groups_are_clusters(grown, groups, items, cores, others, density.radius, gaps)
+    order_is_ignored(grown, unsorted, items, cores, density.radius, gaps)
+    prove are_cores(cores, items, density, gaps)
+    prove are_clusters_around(found, items, cores, density.radius, gaps)
   }
 
   found
@@ -72,22 +88,22 @@ fn is_core<E>(
   distance: fn(Int, Int) -> F64 fails E,
 ) -> Bool fails E {
   require at < items.size
-  claim if succeeds and is_ascending(items) {
-    result == is_dense(items[at], items, density, distance)
+  claim every gaps: Gaps {
+    if succeeds and is_ascending(items) and agree(distance, gaps, items) {
+      result == is_dense(items[at], items, density, gaps)
+    }
   }
 
   var missing = density.min_neighbors
 
   // Readings that were taken in turn tend to be alike, so the search starts just after this one.
   for step in 1..items.size {
-    invariant if is_ascending(items) {
-      density.min_neighbors - missing
-        == items[at + 1..min(at + step, items.size)].count(
-          other => are_near(items[at], other, density.radius, distance)
-        )
-          + items[..max(at + step - items.size, 0)].count(
-            other => are_near(items[at], other, density.radius, distance)
-          )
+    invariant every gaps: Gaps {
+      if is_ascending(items) and agree(distance, gaps, items) {
+        density.min_neighbors - missing
+          == count_near(items[at], items[at + 1..min(at + step, items.size)], density.radius, gaps)
+            + count_near(items[at], items[..max(at + step - items.size, 0)], density.radius, gaps)
+      }
     }
 
     if missing == 0 { break }
@@ -104,21 +120,18 @@ fn linked_groups<E>(
   radius: Radius,
   distance: fn(Int, Int) -> F64 fails E,
 ) -> List<List<Int>> fails E {
-  claim if succeeds and is_ascending(items) { are_linked_groups(result, items, radius, distance) }
+  claim every gaps: Gaps {
+    if succeeds and is_ascending(items) and agree(distance, gaps, items) {
+      are_linked_groups(result, items, radius, gaps)
+    }
+  }
 
   var groups = List<List<Int>>(), unreached = items.list()
   while not unreached.is_empty() {
-    invariant if is_ascending(items) {
-      is_ascending(unreached)
-        and (every item: Int {
-          items.has(item) == (unreached.has(item) or any group in groups { group.has(item) })
-        })
-        and (every group in groups {
-          is_chained(group, radius, distance) and are_far(group, unreached, radius, distance)
-        })
-        and every b in 0..groups.size {
-          every a in 0..b { are_far(groups[a], groups[b], radius, distance) }
-        }
+    invariant every gaps: Gaps {
+      if is_ascending(items) and agree(distance, gaps, items) {
+        are_grouped_but(unreached, groups, items, radius, gaps)
+      }
     }
 
     groups.push(take_group(edit unreached, radius, distance))
@@ -134,32 +147,20 @@ fn take_group<E>(
   distance: fn(Int, Int) -> F64 fails E,
 ) -> List<Int> fails E {
   require not unreached.is_empty()
-  claim if succeeds and is_ascending(old unreached) {
-    is_ascending(unreached)
-      and is_chained(result, radius, distance)
-      and are_far(result, unreached, radius, distance)
-      and every item: Int {
-        (old unreached).has(item) == (unreached.has(item) or result.has(item))
-      }
+  claim every gaps: Gaps {
+    if succeeds and is_ascending(old unreached) and agree(distance, gaps, old unreached) {
+      is_chained(result, radius, gaps)
+        and is_growing(result, [], unreached, old unreached, radius, gaps)
+    }
   }
 
   // Going depth first reaches new ground sooner, which leaves fewer items for each later scan.
   var group = List<Int>(), pending: List<Int> = [unreached.remove(unreached.size - 1)]
   while pending.pop() is some(item) {
-    invariant if is_ascending(old unreached) {
-      is_ascending(unreached)
-        and are_far(group, unreached, radius, distance)
-        and (every each in pending { not unreached.has(each) })
-        and every each: Int {
-          (old unreached).has(each) == (unreached.has(each) or group.has(each) or pending.has(each))
-        }
-    }
-
-    invariant if group.is_empty() {
-      pending.size == 1
-    } else {
-      is_chained(group, radius, distance) and every each in pending {
-        any done in group { gap(done, each, distance) <= radius }
+    invariant every gaps: Gaps {
+      if is_ascending(old unreached) and agree(distance, gaps, old unreached) {
+        is_growing(group, pending, unreached, old unreached, radius, gaps)
+          and can_chain(group, pending, radius, gaps)
       }
     }
 
@@ -177,13 +178,14 @@ fn move_neighbors<E>(
   radius: Radius,
   distance: fn(Int, Int) -> F64 fails E,
 ) fails E {
-  claim if succeeds and is_ascending(old from) { is_ascending(from) }
-  claim if succeeds {
-    every other: Int {
-      if (old from).has(other) and gap(item, other, distance) <= radius {
-        to.has(other) and not from.has(other)
-      } else {
-        to.has(other) == (old to).has(other) and from.has(other) == (old from).has(other)
+  claim every gaps: Gaps {
+    if succeeds and agree(distance, gaps, old from + [item]) {
+      (not is_ascending(old from) or is_ascending(from)) and every other: Int {
+        if (old from).has(other) and gap(item, other, gaps) <= radius {
+          to.has(other) and not from.has(other)
+        } else {
+          to.has(other) == (old to).has(other) and from.has(other) == (old from).has(other)
+        }
       }
     }
   }
@@ -191,9 +193,12 @@ fn move_neighbors<E>(
   var kept: Size = 0
   for at in 0..from.size {
     invariant kept <= at and from.size == (old from).size and from[at..] == (old from)[at..]
-    invariant from[..kept]
-      == (old from)[..at].filter(other => not (gap(item, other, distance) <= radius))
-    invariant to == old to + (old from)[..at].filter(other => gap(item, other, distance) <= radius)
+    invariant every gaps: Gaps {
+      if agree(distance, gaps, old from + [item]) {
+        from[..kept] == (old from)[..at].filter(other => not (gap(item, other, gaps) <= radius))
+          and to == old to + (old from)[..at].filter(other => gap(item, other, gaps) <= radius)
+      }
+    }
 
     other = from[at]
     if distance(item, other) <= radius {
@@ -207,6 +212,7 @@ fn move_neighbors<E>(
   from.truncate(kept)
 }
 
+// Adds each of the others to the group of its nearest core, if that's a neighbor.
 fn add_to_nearest<E>(
   edit groups: List<List<Int>>,
   cores: [Int],
@@ -214,12 +220,14 @@ fn add_to_nearest<E>(
   radius: Radius,
   distance: fn(Int, Int) -> F64 fails E,
 ) fails E {
-  spec applies = are_disjoint(old groups)
+  spec are_new = are_disjoint(old groups)
     and is_ascending(others)
     and are_apart(others, cores)
     and every group in old groups { are_apart(others, group) }
-  claim if succeeds and applies {
-    are_grown(groups, old groups, cores, others, radius, distance)
+  claim every gaps: Gaps {
+    if succeeds and are_new and agree(distance, gaps, cores + others) {
+      are_grown(groups, old groups, cores, others, radius, gaps)
+    }
   }
 
   var group_of = Map<Int, Int>()
@@ -230,8 +238,10 @@ fn add_to_nearest<E>(
   }
 
   for done, item in others {
-    invariant if applies {
-      are_grown(groups, old groups, cores, others[..done], radius, distance)
+    invariant every gaps: Gaps {
+      if are_new and agree(distance, gaps, cores + others) {
+        are_grown(groups, old groups, cores, others[..done], radius, gaps)
+      }
     }
 
     core = nearest(item, cores, radius, distance) else continue
@@ -246,24 +256,36 @@ fn nearest<E>(
   radius: Radius,
   distance: fn(Int, Int) -> F64 fails E,
 ) -> Int? fails E {
-  claim if succeeds and not candidates.has(item) {
-    if result is some(core) {
-      is_nearest(core, item, candidates, radius, distance)
-    } else {
-      every other in candidates { not are_near(item, other, radius, distance) }
+  claim every gaps: Gaps {
+    if succeeds and not candidates.has(item) and agree(distance, gaps, candidates + [item]) {
+      if result is some(core) {
+        is_nearest(core, item, candidates, radius, gaps)
+      } else {
+        every other in candidates { not are_near(item, other, radius, gaps) }
+      }
     }
   }
 
   var best: Int? = none, least = F64.infinity()
   for done, candidate in candidates {
     invariant if best is some(found) {
-      candidates.has(found) and least <= radius and identical(least, gap(item, found, distance))
+      candidates.has(found) and least <= radius
     } else {
       least == F64.infinity()
     }
 
-    invariant every other in candidates[..done] {
-      not (gap(item, other, distance) <= radius and gap(item, other, distance) < least)
+    invariant every gaps: Gaps {
+      if agree(distance, gaps, candidates + [item]) and best is some(found) {
+        identical(least, gap(item, found, gaps))
+      }
+    }
+
+    invariant every gaps: Gaps {
+      if agree(distance, gaps, candidates + [item]) {
+        every other in candidates[..done] {
+          not (gap(item, other, gaps) <= radius and gap(item, other, gaps) < least)
+        }
+      }
     }
 
     apart = distance(item, candidate)
