@@ -6,11 +6,12 @@
 pub module
 
 import ./src/branches { find_branches }
-import ./src/clusters { Density, clusters }
+import ./src/clusters { Density, Gaps, gap }
 import ./src/cover
 import ./src/loops { find_loops, is_closed }
 import ./src/matching
 import ./src/nerve { are_members, graph_of }
+import ./src/nodes { are_nodes, nodes_in }
 import ./src/persistence { are_fully_matched, are_judged, judge }
 import ./src/problem
 import ./src/scale { choose_radius, choose_slicings }
@@ -91,6 +92,19 @@ spec fn are_branches(features: [Feature], loops: [Feature]) -> Bool {
   }
 }
 
+// Whether the table has the distance from each item to each later one.
+spec fn is_table_for<T: Exact, E>(
+  items: [T],
+  distance: fn(T, T) -> F64 fails E,
+  gaps: Gaps,
+) -> Bool {
+  gaps.size == items.size and every b in 0..items.size {
+    every a in 0..b + 1 {
+      if distance(items[a], items[b]) returns apart { identical(apart, gap(a, b, gaps)) }
+    }
+  }
+}
+
 // Finds the shape of the items. `distance` is always given the earlier of two different items
 // first. It may return infinity for two that can't be compared, and a failure of its own passes
 // through.
@@ -103,6 +117,25 @@ pub fn summarize<T: Any, E>(
   // Each graph accounts for all of the caller's items.
   claim if succeeds {
     every view in result.views { view.graph.nodes_of_item.size == items.size }
+  }
+
+  // Each view's nodes are the clusters of its cells, by the caller's distance and options.
+  claim every gaps: Gaps {
+    if succeeds and is_table_for(items, distance, gaps) {
+      every view in result.views {
+        are_nodes(
+          view.graph.nodes,
+          cover.cells(scores, view.slicing),
+          Density { radius: result.radius, min_neighbors: options.min_neighbors },
+          gaps,
+        )
+      }
+    }
+  }
+
+  claim if succeeds and options.radius is some(given) { result.radius == given }
+  claim if succeeds and options.slicings is some(given) {
+    identical(result.views.map(view => view.slicing), given)
   }
 
   // Stability is judged by the caller's rule, over slicings that all differ.
@@ -128,9 +161,14 @@ pub fn summarize<T: Any, E>(
 
   radius = options.radius else choose_radius(items.size, (a, b) => measure(items, a, b, distance))
   density = Density { radius, min_neighbors: options.min_neighbors }
-  graphs = slicings.map(slicing => {
-    graph_for(scores, slicing, density, (a, b) => measure(items, a, b, distance))
-  })
+  graphs = slicings.map(slicing => graph_for(items, scores, slicing, density, distance))
+  prove every gaps: Gaps {
+    if is_table_for(items, distance, gaps) {
+      every at, graph in graphs {
+        are_nodes(graph.nodes, cover.cells(scores, slicings[at]), density, gaps)
+      }
+    }
+  }
 
   shape_of(slicings, graphs, options.min_branch_length, radius, stability)
 }
@@ -146,6 +184,12 @@ pub fn Shape.clearest(self) -> read View {
 
 // A slicing that came twice would match itself, and make any accident look stable.
 fn check_slicings(scores: Scores, slicings: [Slicing]) fails Problem {
+  claim if succeeds {
+    slicings.size >= 1 and every b in 0..slicings.size {
+      every a in 0..b { slicings[a] != slicings[b] }
+    }
+  }
+
   if slicings.is_empty() { fail :no_slicings }
   for at, slicing in slicings {
     if slicings[..at].any(earlier => cover.slice_alike(scores, earlier, slicing)) {
@@ -176,22 +220,23 @@ fn measure<T: Any, E>(items: [T], a: Int, b: Int, distance: fn(T, T) -> F64 fail
   apart
 }
 
-fn graph_for<E>(
+fn graph_for<T: Any, E>(
+  items: [T],
   scores: Scores,
   slicing: Slicing,
   density: Density,
-  distance: fn(Int, Int) -> F64 fails E,
-) -> Graph fails E {
-  claim if succeeds { result.nodes_of_item.size == scores.item_count() }
-
-  var nodes = List<Node>()
-  for cell in cover.cells(scores, slicing) {
-    for members in take clusters(cell.items, density, distance) {
-      nodes.push(Node { band: cell.band, second_band: cell.second_band, members })
+  distance: fn(T, T) -> F64 fails E,
+) -> Graph fails Problem | E {
+  require scores.item_count() == items.size
+  claim if succeeds { result.nodes_of_item.size == items.size }
+  claim every gaps: Gaps {
+    if succeeds and is_table_for(items, distance, gaps) {
+      are_nodes(result.nodes, cover.cells(scores, slicing), density, gaps)
     }
   }
 
-  graph_of(scores.item_count(), nodes)
+  cells = cover.cells(scores, slicing)
+  graph_of(items.size, nodes_in(cells, density, (a, b) => measure(items, a, b, distance)))
 }
 
 fn shape_of(

@@ -113,11 +113,15 @@ spec fn are_cells(found: [Cell], all: [Place]) -> Bool {
         }
       }
     })
-    and every b in 0..found.size {
-      every a in 0..b {
-        found[a].band != found[b].band or found[a].second_band != found[b].second_band
-      }
+    and are_distinct(found)
+}
+
+pub spec fn are_distinct(found: [Cell]) -> Bool {
+  every b in 0..found.size {
+    every a in 0..b {
+      found[a].band != found[b].band or found[a].second_band != found[b].second_band
     }
+  }
 }
 
 spec fn are_first_items(items: [Int], bands: (Int, Int), all: [Place], count: Int) -> Bool {

@@ -41,7 +41,7 @@ spec fn is_index(nodes_of_item: [List<Int>], nodes: [Node]) -> Bool {
 
 // Links the nodes. Their members have to be in `0..item_count`.
 pub fn graph_of(item_count: Size, take nodes: List<Node>) -> Graph {
-  claim result.nodes == old nodes and result.nodes_of_item.size == item_count
+  claim identical(result.nodes, old nodes) and result.nodes_of_item.size == item_count
 
   nodes_of_item = index_by_item(item_count, nodes)
   links = pairs_within(nodes_of_item)

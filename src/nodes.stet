@@ -1,0 +1,93 @@
+// Makes a node of each cluster in each cell.
+
+import ./clusters { Density, Gaps, are_clusters, clusters, is_table_of }
+import ./cover { Cell, are_distinct, is_ascending }
+import ./nerve { Node }
+
+// Whether every node is in one of the cells, and each cell's nodes are its clusters.
+pub spec fn are_nodes(nodes: [Node], cells: [Cell], density: Density, gaps: Gaps) -> Bool {
+  opaque
+  (every node in nodes {
+    any cell in cells { is_in(node, cell) }
+  })
+    and every cell in cells {
+      are_clusters(members_in(cell, nodes), cell.items, density, gaps)
+    }
+}
+
+spec fn is_in(node: Node, cell: Cell) -> Bool {
+  node.band == cell.band and node.second_band == cell.second_band
+}
+
+spec fn members_in(cell: Cell, nodes: [Node]) -> [List<Int>] {
+  nodes.filter(node => is_in(node, cell)).map(node => node.members)
+}
+
+spec fn are_listed(cells: [Cell], gaps: Gaps) -> Bool {
+  are_distinct(cells) and every cell in cells {
+    is_ascending(cell.items) and every item in cell.items { 0 <= item < gaps.size }
+  }
+}
+
+pub fn nodes_in<E>(
+  cells: [Cell],
+  density: Density,
+  distance: fn(Int, Int) -> F64 fails E,
+) -> List<Node> fails E {
+  claim every gaps: Gaps {
+    if succeeds and are_listed(cells, gaps) and is_table_of(distance, gaps) {
+      are_nodes(result, cells, density, gaps)
+    }
+  }
+
+  var nodes = List<Node>()
+  for at, cell in cells {
+    invariant every node in nodes {
+      any done in cells[..at] { is_in(node, done) }
+    }
+
+    invariant every gaps: Gaps {
+      if are_listed(cells, gaps) and is_table_of(distance, gaps) {
+        every done in 0..at {
+          are_clusters(members_in(cells[done], nodes), cells[done].items, density, gaps)
+        }
+      }
+    }
+
+    found = clusters(cell.items, density, distance)
+    spec before = nodes
+    spec added = found
+    add_nodes(edit nodes, cell, found)
+    prove if are_distinct(cells) {
+      every node in before { not is_in(node, cell) }
+    }
+
+    prove if are_distinct(cells) { members_in(cell, nodes) == added }
+    prove if are_distinct(cells) {
+      every done in 0..at {
+        members_in(cells[done], nodes) == members_in(cells[done], before)
+      }
+    }
+  }
+
+  nodes
+}
+
+fn add_nodes(edit nodes: List<Node>, cell: Cell, take found: List<List<Int>>) {
+  claim every node in nodes { is_in(node, cell) or (old nodes).has(node) }
+  claim have_gained(nodes, old nodes, cell, old found)
+
+  for done, members in take found {
+    invariant have_gained(nodes, old nodes, cell, (old found)[..done])
+
+    nodes.push(Node { band: cell.band, second_band: cell.second_band, members })
+  }
+}
+
+spec fn have_gained(nodes: [Node], before: [Node], cell: Cell, added: [List<Int>]) -> Bool {
+  every other: Cell {
+    is_same = other.band == cell.band and other.second_band == cell.second_band
+    members_in(other, nodes)
+      == if is_same { members_in(other, before) + added } else { members_in(other, before) }
+  }
+}
