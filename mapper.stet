@@ -92,6 +92,19 @@ spec fn are_branches(features: [Feature], loops: [Feature]) -> Bool {
   }
 }
 
+spec fn is_valid(item_count: Int, scores: Scores, options: Options) -> Bool {
+  others = (options.slicings?.size else 5) - 1
+  scores.item_count() == item_count
+    and (options.required_matches else 0) <= others
+    and if options.slicings is some(slicings) { all_differ(scores, slicings) }
+}
+
+spec fn all_differ(scores: Scores, slicings: [Slicing]) -> Bool {
+  every b in 0..slicings.size {
+    every a in 0..b { not cover.slice_alike(scores, slicings[a], slicings[b]) }
+  }
+}
+
 // Whether the table has the distance from each item to each later one.
 spec fn is_table_for<T: Exact, E>(
   items: [T],
@@ -114,6 +127,10 @@ pub fn summarize<T: Any, E>(
   distance: fn(T, T) -> F64 fails E,
   options: Options = Options {},
 ) -> Shape fails Problem | E {
+  // A call is refused exactly when its scores or its slicings don't fit, or a distance that it asks
+  // for is bad. So a bad one is never passed over, and nothing else is refused.
+  claim succeeds == (is_valid(items.size, scores, options) and measure never failed)
+
   // Each graph accounts for all of the caller's items.
   claim if succeeds {
     every view in result.views { view.graph.nodes_of_item.size == items.size }
@@ -184,11 +201,7 @@ pub fn Shape.clearest(self) -> read View {
 
 // A slicing that came twice would match itself, and make any accident look stable.
 fn check_slicings(scores: Scores, slicings: [Slicing]) fails Problem {
-  claim if succeeds {
-    slicings.size >= 1 and every b in 0..slicings.size {
-      every a in 0..b { slicings[a] != slicings[b] }
-    }
-  }
+  claim succeeds == (slicings.size >= 1 and all_differ(scores, slicings))
 
   if slicings.is_empty() { fail :no_slicings }
   for at, slicing in slicings {
@@ -213,6 +226,15 @@ fn stability_of(options: Options, others: Size) -> Stability fails Problem {
 fn measure<T: Any, E>(items: [T], a: Int, b: Int, distance: fn(T, T) -> F64 fails E) -> F64
     fails Problem | E {
   claim if succeeds { result >= 0.0 }
+  claim if 0 <= a < items.size
+      and 0 <= b < items.size
+      and distance(items[min(a, b)], items[max(a, b)]) returns given {
+    if given >= 0.0 {
+      succeeds and identical(result, given)
+    } else {
+      fails Problem.bad_distance(_, _)
+    }
+  }
 
   (earlier, later) = (min(a, b), max(a, b))
   apart = distance(items[earlier], items[later])
@@ -228,6 +250,7 @@ fn graph_for<T: Any, E>(
   distance: fn(T, T) -> F64 fails E,
 ) -> Graph fails Problem | E {
   require scores.item_count() == items.size
+  claim succeeds == (measure never failed)
   claim if succeeds { result.nodes_of_item.size == items.size }
   claim every gaps: Gaps {
     if succeeds and is_table_for(items, distance, gaps) {

@@ -7,6 +7,8 @@ import ./cover { Slicing }
 // A link needs an item in an overlap, so few items need few bands. Past a dozen or so, a figure's
 // thickness starts to show as branches.
 pub fn choose_slicings(item_count: Size) -> List<Slicing> {
+  claim result.size == 5 and every at in 1..5 { result[at].bands == result[at - 1].bands + 1 }
+
   fewest = (item_count.isqrt() / 2).clamp(3, 8)
   List.filled_by(5, more => Slicing { bands: fewest + more })
 }
