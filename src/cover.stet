@@ -5,6 +5,8 @@ import ./problem { Problem }
 // One or two finite scores for each item.
 pub type Scores { first: List<F64>, second: List<F64>? }
   where second is none or second?.size == first.size
+  claim are_finite(@first)
+  claim if @second is some(scores) { are_finite(scores) }
 
 pub fn Scores.one(scores: [F64]) -> Scores fails Problem {
   claim fails == scores.any(score => not score.is_finite())
@@ -29,17 +31,61 @@ pub fn Scores.two(first: [F64], second: [F64]) -> Scores fails Problem {
 // that, one wild score can squeeze all the rest into a single band.
 pub fn Scores.ranked(self) -> Scores {
   claim result.item_count() == @item_count()
+  claim are_ranks(result.first, @first)
+  claim if @second is some(scores) {
+    result.second is some(found) and are_ranks(found, scores)
+  } else {
+    result.second is none
+  }
 
   Scores { first: ranks(@first), second: @second.map(scores => ranks(scores)) }
 }
 
 // Equal scores all get the middle of their ranks, so that the items' order doesn't part them.
 fn ranks(scores: [F64]) -> List<F64> {
+  claim result.size == scores.size
+  claim are_finite(result)
+  claim if are_finite(scores) { are_ranks(result, scores) }
+
   sorted = scores.sorted_by(score => score)
-  scores.map(score => {
-    below = sorted.partition_point(other => other < score)
-    F64(below + sorted.partition_point(other => other <= score) - 1) / 2.0
-  })
+  prove every score in scores {
+    sorted.count(other => other < score) == scores.count(other => other < score)
+  }
+
+  prove every score in scores {
+    sorted.count(other => other <= score) == scores.count(other => other <= score)
+  }
+
+  prove if are_finite(scores) {
+    are_finite(sorted) and every b in 0..sorted.size {
+      every a in 0..b { sorted[a] <= sorted[b] }
+    }
+  }
+
+  scores.map(score => F64(doubled_rank(score, sorted)) / 2.0)
+}
+
+fn doubled_rank(score: F64, sorted: [F64]) -> Int {
+  claim if are_finite(sorted) and score.is_finite() and every b in 0..sorted.size {
+    every a in 0..b { sorted[a] <= sorted[b] }
+  } {
+    result == sorted.count(other => other < score) + sorted.count(other => other <= score) - 1
+  }
+
+  below = sorted.partition_point(other => other < score)
+  below + sorted.partition_point(other => other <= score) - 1
+}
+
+spec fn are_finite(scores: [F64]) -> Bool {
+  every score in scores { score.is_finite() }
+}
+
+spec fn are_ranks(found: [F64], scores: [F64]) -> Bool {
+  found.size == scores.size and every item, score in scores {
+    lowest = scores.count(other => other < score)
+    highest = scores.count(other => other <= score) - 1
+    identical(found[item], F64(lowest + highest) / 2.0)
+  }
 }
 
 pub fn Scores.item_count(self) -> Size { @first.size }
