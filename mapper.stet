@@ -11,7 +11,7 @@ import ./src/cover
 import ./src/loops { find_loops, is_closed }
 import ./src/matching
 import ./src/nerve { are_members, graph_of }
-import ./src/nodes { are_nodes, nodes_in }
+import ./src/nodes { are_nodes, no_item_is_left_out, nodes_in }
 import ./src/persistence { are_fully_matched, are_judged, judge }
 import ./src/problem
 import ./src/scale { choose_radius, choose_slicings }
@@ -150,6 +150,13 @@ pub fn summarize<T: Any, E>(
     }
   }
 
+  // A caller who asks for no noise gets none, whatever the scores and the distances are.
+  claim every gaps: Gaps {
+    if succeeds and options.min_neighbors == 0 and is_table_for(items, distance, gaps) {
+      every view in result.views { view.graph.noise.is_empty() }
+    }
+  }
+
   claim if succeeds and options.radius is some(given) { result.radius == given }
   claim if succeeds and options.slicings is some(given) {
     identical(result.views.map(view => view.slicing), given)
@@ -258,8 +265,24 @@ fn graph_for<T: Any, E>(
     }
   }
 
+  claim every gaps: Gaps {
+    if succeeds and density.min_neighbors == 0 and is_table_for(items, distance, gaps) {
+      result.noise.is_empty()
+    }
+  }
+
   cells = cover.cells(scores, slicing)
-  graph_of(items.size, nodes_in(cells, density, (a, b) => measure(items, a, b, distance)))
+  graph = graph_of(items.size, nodes_in(cells, density, (a, b) => measure(items, a, b, distance)))
+  prove every gaps: Gaps {
+    if density.min_neighbors == 0 and is_table_for(items, distance, gaps) { graph.noise.is_empty() }
+  } by {
+    prove are_nodes(graph.nodes, cells, density, gaps)
+    no_item_is_left_out(graph.nodes, cells, density, gaps)
+    prove every item in 0..items.size { not graph.noise.has(item) }
+    if not graph.noise.is_empty() { prove graph.noise.has(graph.noise[0]) }
+  }
+
+  graph
 }
 
 fn shape_of(

@@ -15,6 +15,8 @@ pub type Graph {
     @noise.has(item) == not any node in @nodes { node.members.has(item) }
   }
 
+  claim every item in @noise { 0 <= item < @nodes_of_item.size }
+
   // Two nodes are linked exactly when they share an item.
   claim every b in 0..@nodes.size {
     every a in 0..b { @links.has((a, b)) == share_an_item(@nodes[a], @nodes[b]) }
@@ -76,6 +78,7 @@ fn index_by_item(item_count: Size, nodes: [Node]) -> List<List<Int>> {
 
 fn empty_positions(lists: [List<Int>]) -> List<Int> {
   claim every at, list in lists { result.has(at) == list.is_empty() }
+  claim every at in result { 0 <= at < lists.size }
 
   var positions = List<Int>()
   for at, list in lists {

@@ -15,6 +15,24 @@ pub spec fn are_nodes(nodes: [Node], cells: [Cell], density: Density, gaps: Gaps
     }
 }
 
+// If no neighbors are needed, each item of a cell is in a node.
+pub proof fn no_item_is_left_out(nodes: [Node], cells: [Cell], density: Density, gaps: Gaps) {
+  require are_nodes(nodes, cells, density, gaps) and density.min_neighbors == 0
+  claim every cell in cells {
+    every item in cell.items {
+      any node in nodes { node.members.has(item) }
+    }
+  }
+
+  prove every cell in cells {
+    every item in cell.items {
+      any members in members_in(cell, nodes) { members.has(item) }
+    }
+  } by {
+    prove are_clusters(members_in(cell, nodes), cell.items, density, gaps)
+  }
+}
+
 spec fn is_in(node: Node, cell: Cell) -> Bool {
   node.band == cell.band and node.second_band == cell.second_band
 }
