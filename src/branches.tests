@@ -205,3 +205,31 @@ test "a twig beside a small loop makes no fork, however the nodes are numbered" 
   expect branches_of(graph, min_length: 3)
     == [Branch { nodes: [twig, twig + 1, 3, 2, 1, 0], tip: 0 }]
 }
+
+// A row has a hole for each bit that's set in both of its numbers.
+type Rows = List<(u8, u8)> where it.size <= 7
+
+test "the same goes for a sheet with holes in it, such as two scores give" (
+  rows: Rows,
+  min_length: Short,
+) {
+  graph = graph_drawn(
+    rows
+      .map(((a, b)) => {
+        List.filled_by(8, x => if ((a & b) >> x) & 1 == 1 { "." } else { "#" }).join("")
+      })
+      .map(row => row[..])
+  )
+
+  expect_plain_branches(graph, Set.of(find_loops(graph).flatten()), min_length)
+}
+
+test "a stretch between two loops is a rim if it's wide at either end" {
+  rings: List<List<Int>> = [[0, 1, 2, 0], [7, 8, 9, 7]]
+  wedge: List<List<Int>> = [[2, 3, 4, 7], [3, 5, 7], [3, 6, 7]]
+  is_mirrored = each(false, true)
+  paths = (rings + wedge).map(path => path.map(node => if is_mirrored { 9 - node } else { node }))
+  loop_nodes = Set.of(rings.flatten())
+  expect find_branches(graph_with_paths(paths), loop_nodes, 2) == []
+  expect find_branches(graph_with_paths(paths[..3]), loop_nodes, 2).size == 1
+}

@@ -89,3 +89,16 @@ test "by default, a feature is stable if three of the four other views share hal
   shape = mapper.summarize(points, Scores.one(points.map(point => point.y)), apart)
   expect_all_matched(shape, 3, 50)
 }
+
+test "the clearest view has the most stable features, then the fewest others, and is the first" (
+  seed: u32,
+) {
+  points = sample(clouds.lollipop + clouds.fork, 150, 0.05, seed)
+  shape = mapper.summarize(points, Scores.one(points.map(point => point.y)), apart)
+  ranking = List.filled_by(shape.views.size, at => {
+    features = shape.views[at].branches + shape.views[at].loops
+    (-features.count(each => each.is_stable), features.count(each => not each.is_stable), at)
+  })
+
+  expect shape.clearest().slicing == shape.views[ranking.sorted()[0].2].slicing
+}
