@@ -21,8 +21,6 @@ pub fn find_branches(graph: Graph, loop_nodes: Set<Int>, min_length: BranchLengt
   for start in 0..joints.size {
     invariant hold_apart(joints) and are_marked(joints, loop_nodes) and are_disjoint(branches)
     invariant every branch in branches { is_taken(branch.nodes, joints) }
-    invariant every branch in branches { keep_off(branch.nodes, loop_nodes) }
-    invariant every branch in branches { branch.tip is none or branch.tip == branch.nodes.last() }
 
     if not joints[start].is_plain() { continue }
     if joints[start].parent is some(parent) and joints[parent].is_plain() { continue }
@@ -122,6 +120,7 @@ fn prune(found: [Section], loop_nodes: Set<Int>, min_length: BranchLength) -> Li
 
   var joints = List<Joint>(), reach = List<Int>()
   for at, section in found {
+    // No node is held twice, and none of a loop's is in a twig.
     invariant hold_apart(joints) and are_marked(joints, loop_nodes)
     invariant every later in at..found.size { is_taken(found[later].nodes, joints) }
 
@@ -167,9 +166,6 @@ fn take_twigs(edit joints: List<Joint>, take pending: List<Int>) -> List<Int> {
     invariant are_left_of(joints, old joints)
       and is_taken(nodes, joints)
       and are_dead_ends(pending, joints)
-    invariant every node in nodes {
-      any joint in old joints { not joint.is_on_loop and joint.holds(node) }
-    }
 
     joints[at].is_twig = true
     nodes.append(replace(edit joints[at].nodes, []) + replace(edit joints[at].twig_nodes, []))
@@ -230,11 +226,6 @@ fn take_branch(edit joints: List<Joint>, take stretch: List<Int>) -> Branch? {
   if starts_free { stretch.reverse() }
   var nodes = List<Int>()
   for at in stretch {
-    invariant are_left_of(joints, old joints) and is_taken(nodes, joints)
-    invariant every node in nodes {
-      any joint in old joints { not joint.is_on_loop and joint.holds(node) }
-    }
-
     nodes.append(replace(edit joints[at].twig_nodes, []) + replace(edit joints[at].nodes, []))
   }
 

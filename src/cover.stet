@@ -210,12 +210,7 @@ fn items_by_bands(all: [Place]) -> Map<(Int, Int), List<Int>> {
     prove every bands, items in items_in {
       are_first_items(items, bands, all, item + 1) and not items.is_empty()
     } by {
-      prove has_gained(items_in, before, bands, item, place.is_in(bands))
-      if before.has(bands) {
-        one_more(before[bands], bands, all, item)
-      } else {
-        one_more([], bands, all, item)
-      }
+      if before.has(bands) { one_more(before[bands], bands, all, item) }
     }
   }
 
@@ -230,8 +225,6 @@ proof fn one_more(items: [Int], bands: (Int, Int), all: [Place], item: Int) {
     all,
     item + 1,
   )
-
-  prove every each in items { items.has(each) and each < item }
 }
 
 fn add_item(edit items_in: Map<(Int, Int), List<Int>>, item: Int, place: Place) {

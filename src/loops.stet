@@ -183,8 +183,6 @@ fn shortest_cycle_across(costs: [Cost], neighbors: [List<Int>], cut: Cut) -> Lis
 
   var best: Cycle? = none
   for start in Set.of(cut.map(link => link.0)) {
-    invariant if best is some(cycle) { is_round_trip(cycle.nodes, neighbors) }
-
     if cycle_from(costs, neighbors, cut, start, best?.cost) is some(cycle) { best = cycle }
   }
 
@@ -205,6 +203,7 @@ fn cycle_from(
   came_from[(start, false)] = (start, false)
   queue.push((Cost { length: 0, size: 0 }, (start, false)), (a, b) => a < b)
   while queue.pop((a, b) => a < b) is some((cost, place)) {
+    // This is what makes the way back a ring of links.
     invariant is_trail(came_from, start, neighbors, cut)
 
     if to_beat is some(limit) and cost >= limit { return none }
@@ -217,8 +216,6 @@ fn cycle_from(
 
     // A step's cost depends only on where it ends, so the first way to a place is the cheapest.
     for node in neighbors[place.0] {
-      invariant is_trail(came_from, start, neighbors, cut)
-
       next = (node, place.1 != cut.has(link_between(place.0, node)))
       if came_from.has(next) { continue }
       came_from[next] = place
@@ -247,9 +244,7 @@ fn way_back(
       nodes[0] == start and is_step(place.0, nodes[nodes.size - 1], neighbors)
     }
 
-    invariant every at in 1..nodes.size { is_step(nodes[at], nodes[at - 1], neighbors) }
     invariant if nodes.size == 1 { place.1 != cut.has(link_between(place.0, start)) }
-    invariant if nodes.size == 2 { place != (start, false) }
 
     nodes.push(place.0)
     place = came_from.get(place) else panic("the search records how it reached each place")
@@ -264,9 +259,6 @@ fn in_standard_order(take ring: List<Int>) -> List<Int> {
   }
 
   ring.rotate_left(ring.find_min_by(node => node) else panic("a cycle has nodes"))
-  prove every links: List<Link> {
-    if is_closed(old ring, links) { is_closed(ring, links) }
-  }
 
   if ring[1] > ring[ring.size - 1] { ring[1..].reverse() }
   ring

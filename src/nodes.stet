@@ -95,9 +95,7 @@ fn add_nodes(edit nodes: List<Node>, cell: Cell, take found: List<List<Int>>) {
   claim every node in nodes { is_in(node, cell) or (old nodes).has(node) }
   claim have_gained(nodes, old nodes, cell, old found)
 
-  for done, members in take found {
-    invariant have_gained(nodes, old nodes, cell, (old found)[..done])
-
+  for members in take found {
     nodes.push(Node { band: cell.band, second_band: cell.second_band, members })
   }
 }

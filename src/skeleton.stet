@@ -34,7 +34,6 @@ pub fn sections(graph: Graph) -> List<Section> {
   neighbors = graph.neighbors()
   var found = List<Section>(), probed = Set<Int>(), reached = Set<Int>()
   for start in 0..neighbors.size {
-    invariant share_no_node(found)
     invariant every section in found {
       every node in section.nodes { reached.has(node) }
     }

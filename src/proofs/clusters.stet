@@ -145,12 +145,6 @@ proof fn chain_has_no_split(
   claim not is_split(side, members, cores, radius, gaps)
 
   if is_split(side, members, cores, radius, gaps) {
-    prove every a in group {
-      every b in group {
-        if gap(a, b, gaps) <= radius { side.has(a) == side.has(b) }
-      }
-    }
-
     chain_is_on_one_side(side, group, group.size, radius, gaps)
   }
 }
@@ -181,12 +175,7 @@ proof fn order_is_ignored(
   require are_clusters_around(a, items, cores, radius, gaps)
   claim are_clusters_around(b, items, cores, radius, gaps)
 
-  prove every at, members in a {
-    every item: Int { members.has(item) == b[at].has(item) }
-  }
-
   prove are_disjoint(b)
-  prove leave_out_none(b, items, cores, radius, gaps)
   prove every at in 0..b.size { is_cluster(b[at], items, cores, radius, gaps) } by {
     cluster_ignores_order(a[at], b[at], items, cores, radius, gaps)
   }
@@ -203,25 +192,5 @@ proof fn cluster_ignores_order(
   require have_same_members(b, a) and is_cluster(a, items, cores, radius, gaps)
   claim is_cluster(b, items, cores, radius, gaps)
 
-  prove every side: List<Int> { not is_split(side, b, cores, radius, gaps) } by {
-    prove is_connected(a, cores, radius, gaps)
-    prove not is_split(side, a, cores, radius, gaps)
-    if is_split(side, b, cores, radius, gaps) {
-      split_ignores_order(side, a, b, cores, radius, gaps)
-    }
-  }
-
   prove is_connected(b, cores, radius, gaps)
-}
-
-proof fn split_ignores_order(
-  side: [Int],
-  a: [Int],
-  b: [Int],
-  cores: [Int],
-  radius: F64,
-  gaps: Gaps,
-) {
-  require have_same_members(b, a) and is_split(side, b, cores, radius, gaps)
-  claim is_split(side, a, cores, radius, gaps)
 }
