@@ -13,6 +13,9 @@ None.
 7. An item is in every band whose range has its score, ends included, and in no other. A score within a billionth of a band's width of an end counts as on it. Clustering may then leave the item out of that band's nodes.
 8. A branch is a stretch with no fork in it, which leaves a fork or a stable loop. A plain line has none.
 9. By default, two features match if at least half of the items in either are in both.
+10. A view's nodes are the clusters of its bands, by the caller's distance, radius and `min_neighbors`.
+11. No match is overlooked. Two features of different slicings that are alike enough are partners, unless one of them has a partner there that's at least as alike.
+12. A loop is a closed ring of links, with no node twice. No node is in two branches, or in a branch and a stable loop. A tip is the last of its branch's nodes.
 
 ## Other rules
 - Rounding decides for a score whose distance from a band is a billionth of its width, to about three digits.
@@ -21,7 +24,7 @@ None.
 - The distance is given the earlier item first, and never an item and itself. It isn't asked about every pair, so a bad distance is refused only if it's asked for.
 - The default radius comes from a fixed sample of 400 items, and ignores distances that are 0 or infinite. The same input always gets the same answer, but reordering the items can change that sample, and how ties fall.
 - Where loops could be chosen in several ways, the shortest are. Among nodes that overlap three deep, a small one counts as longer, so a loop follows the bulk of a thick ring. A tie goes to the loop whose nodes are smaller.
-- A branch leaves out the node at its fork, and includes its twigs, which are dead ends that are too short to be branches. It runs on through a loop that isn't stable.
+- A branch leaves out the node at its fork, and includes its twigs, which are dead ends that are too short to be branches. It runs on through a loop that isn't stable. One that has no tip may list its nodes from either end.
 - A stretch that meets a loop isn't a branch if it's at least as wide there as it's long.
 - Between two slicings, the most alike features are paired first, and each has at most one partner.
 - One slicing alone is allowed, and then nothing is stable. Two slicings are repeats if they differ only in how `second_bands` is written, or in that field when there's one score.

@@ -92,6 +92,8 @@ spec fn are_branches(features: [Feature], loops: [Feature]) -> Bool {
   }
 }
 
+// Whether each item has a score, no slicing repeats, and there are enough of them: at least one,
+// and as many others as have to match.
 spec fn is_valid(item_count: Int, scores: Scores, options: Options) -> Bool {
   others = (options.slicings?.size else 5) - 1
   scores.item_count() == item_count

@@ -105,7 +105,7 @@ spec fn are_near(a: Int, b: Int, radius: F64, gaps: Gaps) -> Bool {
   a != b and gap(a, b, gaps) <= radius
 }
 
-// A row for each item, with its distances to the later ones. Claims are about any such table that
+// The distance from item a to a later item b is at [a][b]. Claims are about any such table that
 // agrees with the caller's function, since that may fail on a pair that's never asked for.
 pub type Gaps = List<List<F64>>
 
