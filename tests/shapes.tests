@@ -114,3 +114,13 @@ test "the clearest view is the first that shows the most" {
   shape = mapper.summarize(points, scores, apart, Options { slicings, required_matches: 1 })
   expect shape.clearest().slicing.bands == 8
 }
+
+test "the readings of a machine that's switched off don't hide its ring" {
+  off = List.filled(each(100, 2000), Point { x: 4.0, y: 0.0 })
+  expect stable(by_height(sample(clouds.ring, 600, 0.02, 1) + off).clearest()) == (0, 1)
+}
+
+test "a ring that's gone round ten times is still a ring" {
+  once = sample(clouds.ring, 500, 0.02, 1)
+  expect stable(by_height(List.filled(10, once).flatten()).clearest()) == (0, 1)
+}
