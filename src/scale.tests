@@ -60,3 +60,27 @@ test "a sample gives about the same radius, even if the items come in a cycle" (
     expect reaches[reaches.size * 85 / 100] <= radius <= reaches[reaches.size * 95 / 100]
   }
 }
+
+type Spots = List<(i8, i8)> where it.size <= 40
+type Copies = Int where 1 <= it <= 200
+type Repeats = List<(u8, Copies)> where it.size <= 6
+
+fn radius_on_a_grid(spots: [(i8, i8)]) -> Radius {
+  choose_radius(spots.size, (a, b) => {
+    (F64(spots[a].0) - F64(spots[b].0)).hypot(F64(spots[a].1) - F64(spots[b].1))
+  })
+}
+
+test "repeats don't change the radius, however many there are and wherever they come" (
+  spots: Spots,
+  repeats: Repeats,
+  seed: u32,
+) {
+  if spots.is_empty() { return }
+  var all = spots
+    + repeats.flat_map(((pick, copies)) => { List.filled(copies, spots[Int(pick) % spots.size]) })
+
+  var rng = random.new(seed)
+  rng.shuffle(edit all)
+  expect radius_on_a_grid(all) == radius_on_a_grid(Set.of(spots).keys())
+}
