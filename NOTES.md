@@ -22,7 +22,7 @@ None.
 - A score that never varies gets one band, and bands with no items are skipped.
 - An item with too few neighbors to grow a cluster joins that of its nearest neighbor which has enough. A tie goes to the earlier item.
 - The distance is given the earlier item first, and never an item and itself. It isn't asked about every pair, so a bad distance is refused only if it's asked for.
-- The default radius comes from a fixed sample of 400 items, and ignores distances that are 0 or infinite. The same input always gets the same answer, but reordering the items can change that sample, and how ties fall.
+- The default radius comes from a fixed sample of 400 items, and ignores distances that are 0 or infinite. An item is a repeat if it's 0 from an earlier one, and the two are equally far from each item of a sample. The same input always gets the same answer, but reordering the items can change that sample, and how ties fall.
 - Where loops could be chosen in several ways, the shortest are. Among nodes that overlap three deep, a small one counts as longer, so a loop follows the bulk of a thick ring. A tie goes to the loop whose nodes are smaller.
 - A branch leaves out the node at its fork, and includes its twigs, which are dead ends that are too short to be branches. It runs on through a loop that isn't stable. One that has no tip may list its nodes from either end.
 - A stretch that meets a loop isn't a branch if it's at least as wide there as it's long.

@@ -18,7 +18,12 @@ test "the radius reaches √n neighbors, in any unit" {
 test "a few strays don't stretch it" { expect radius_for(evenly(200, 1.0) + [1e6, -1e9]) == 7.0 }
 
 test "duplicates don't shrink it to nothing" {
-  expect radius_for(List.filled(380, -1.0) + evenly(20, 1.0)) == 20.0
+  expect radius_for(List.filled(380, -1.0) + evenly(20, 1.0)) == 3.0
+}
+
+test "an item that's 0 from all the others doesn't make them its repeats" {
+  zero = each(0.0, -0.0)
+  expect choose_radius(101, (a, b) => if min(a, b) == 0 { zero } else { F64((a - b).abs()) }) == 5.0
 }
 
 test "it's 0 if no two items are a finite way apart" {
@@ -29,36 +34,39 @@ test "it's 0 if no two items are a finite way apart" {
 
 type Place = Int where 0 <= it <= 30
 
-// 0 is a duplicate of every item, and 30 can't be compared with any.
+// 0 is no way from any item, and 30 can't be compared with any, even another 30.
 fn odd_gap(a: Place, b: Place) -> F64 {
   if a == 30 or b == 30 { F64.infinity() } else { F64(min(a, b) * (a - b).abs()) / 8.0 }
 }
 
-// How far each item has to reach for √n others, or for all that it can be compared with.
-fn plain_reaches(places: [Place]) -> List<F64> {
-  places.filter_map(place => {
-    gaps = places.map(other => odd_gap(place, other)).filter(gap => 0.0 < gap < F64.infinity())
-    gaps.sorted_by(gap => gap).first_items(places.size.isqrt()).last()
+// How far each item has to reach for √n others, or for all that it can be compared with, in
+// ascending order.
+fn plain_reaches<T: Any>(items: [T], gap: fn(T, T) -> F64) -> List<F64> {
+  reaches = items.filter_map(item => {
+    gaps = items.map(other => gap(item, other)).filter(apart => 0.0 < apart < F64.infinity())
+    gaps.sorted_by(apart => apart).first_items(items.size.isqrt()).last()
   })
+
+  reaches.sorted_by(each => each)
 }
 
 type Unsampled = List<Place> where it.size <= 400
 
 test "the radius is the 90th percentile of how far the items have to reach" (places: Unsampled) {
   radius = choose_radius(places.size, (a, b) => odd_gap(places[a], places[b]))
-  reaches = plain_reaches(places).sorted_by(each => each)
+  different =
+    Set.of(places.filter(place => place != 30)).keys() + places.filter(place => place == 30)
+  reaches = plain_reaches(different, odd_gap)
   expect radius == if reaches.is_empty() { 0.0 } else { reaches[(reaches.size - 1) * 9 / 10] }
 }
 
 type Period = Int where 2 <= it <= 30
 
 test "a sample gives about the same radius, even if the items come in a cycle" (period: Period) {
-  places = List.filled_by(401 + 20 * period, at => Place(at % period))
-  radius = choose_radius(places.size, (a, b) => odd_gap(places[a], places[b]))
-  reaches = plain_reaches(places).sorted_by(each => each)
-  if not reaches.is_empty() {
-    expect reaches[reaches.size * 85 / 100] <= radius <= reaches[reaches.size * 95 / 100]
-  }
+  // Each phase drifts at a speed of its own, so that no item is a repeat.
+  places = List.filled_by(401 + 20 * period, at => F64((at % period + 1) * (1_000_000 + at)))
+  reaches = plain_reaches(places, (a, b) => (a - b).abs())
+  expect reaches[reaches.size * 85 / 100] <= radius_for(places) <= reaches[reaches.size * 95 / 100]
 }
 
 type Spots = List<(i8, i8)> where it.size <= 40
