@@ -74,6 +74,18 @@ test "a slicing is a repeat if it makes the same bands, however it's written" {
   expect mapper.summarize(few, Scores.two(few, few), gap, oblong).views.size == 2
 }
 
+test "slicings are repeats if they differ only for a score that never varies" {
+  stuck = List.filled(few.size, 7.0)
+  square = Slicing { bands: 3, second_bands: 3 }
+  (scores, other) = each(
+    (Scores.two(few, stuck), Slicing { bands: 3, second_bands: 4 }),
+    (Scores.two(stuck, few), Slicing { bands: 4, second_bands: 3 }),
+  )
+
+  chosen = Options { ..options, slicings: [square, other] }
+  expect mapper.summarize(few, scores, gap, chosen) fails Problem.repeated_slicing(1)
+}
+
 test "by default, more than half of the other slicings have to match" {
   required = [1, 2, 3, 4, 5].map(count => {
     slicings = List.filled_by(count, at => Slicing { bands: at + 1 })
