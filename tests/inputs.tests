@@ -86,6 +86,61 @@ test "slicings are repeats if they differ only for a score that never varies" {
   expect mapper.summarize(few, scores, gap, chosen) fails Problem.repeated_slicing(1)
 }
 
+type Column = varied | stuck
+
+const line = List.filled_by(61, at => F64(at))
+
+fn Column.scores(self) -> List<F64> {
+  line.map(score => if self == :varied { score } else { 7.0 })
+}
+
+type FewBands = Int where 1 <= it <= 3
+
+data Cut { bands: FewBands, second_bands: FewBands?, is_deep: Bool }
+
+fn Cut.slicing(self) -> Slicing {
+  Slicing {
+    bands: @bands,
+    overlap: if @is_deep { 0.5 } else { 0.25 },
+    second_bands: @second_bands.map(count => mapper.BandCount(count)),
+  }
+}
+
+fn shape_of_line(scores: Scores, slicings: [Slicing]) -> Shape {
+  mapper.summarize(line, scores, gap, Options {
+    ..options,
+    slicings: slicings.list(),
+    min_neighbors: 0,
+  })
+}
+
+test "two slicings are refused just when they'd cut the items into the same nodes" (
+  first: Column,
+  second: Column?,
+  cuts: (Cut, Cut),
+) {
+  scores = if second is some(column) {
+    Scores.two(first.scores(), column.scores())
+  } else {
+    Scores.one(first.scores())
+  }
+
+  slicings = [cuts.0.slicing(), cuts.1.slicing()]
+  graphs = slicings.map(slicing => shape_of_line(scores, [slicing]).views[0].graph)
+
+  // A graph with no links has nothing to call stable, so a repeat of it does no harm.
+  if graphs[0].nodes != graphs[1].nodes {
+    expect shape_of_line(scores, slicings).views.size == 2
+  } else if not graphs[0].links.is_empty() {
+    expect shape_of_line(scores, slicings) fails Problem.repeated_slicing(1)
+  }
+}
+
+test "the default slicings are never refused, even if no score varies" {
+  scores = Scores.two(each(Column.all).scores(), each(Column.all).scores())
+  expect mapper.summarize(line, scores, gap).views.size == 5
+}
+
 test "by default, more than half of the other slicings have to match" {
   required = [1, 2, 3, 4, 5].map(count => {
     slicings = List.filled_by(count, at => Slicing { bands: at + 1 })
