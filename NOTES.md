@@ -27,5 +27,5 @@ None.
 - A branch leaves out the node at its fork, and includes its twigs, which are dead ends that are too short to be branches. It runs on through a loop that isn't stable. One that has no tip may list its nodes from either end.
 - A stretch that meets a loop isn't a branch if it's at least as wide there as it's long.
 - Between two slicings, the most alike features are paired first, and each has at most one partner.
-- One slicing alone is allowed, and then nothing is stable. Two slicings are repeats if they differ only in how `second_bands` is written, or in that field when there's one score.
+- One slicing alone is allowed, and then nothing is stable. Two slicings are repeats if they differ only in how `second_bands` is written, in that field when there's one score, or in the bands of a score that never varies when the other does.
 - Of views with equally many stable features, the clearest is the one with the fewest unstable ones, and then the earliest.

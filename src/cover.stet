@@ -105,11 +105,17 @@ pub type Overlap = F64 where 0.0 < it < 1.0
 // as the first, unless `second_bands` says otherwise.
 pub data Slicing { bands: BandCount, overlap: Overlap = 0.4, second_bands: BandCount? = none }
 
+// A score that never varies gets one band, so beside one that does, its number of bands makes no
+// difference. If neither varies, there's nothing to call stable, and no reason to refuse the call.
 pub fn slice_alike(scores: Scores, a: Slicing, b: Slicing) -> Bool {
-  a.bands == b.bands
-    and a.overlap == b.overlap
-    and (scores.second is none or (a.second_bands else a.bands) == (b.second_bands else b.bands))
+  if a.overlap != b.overlap { return false }
+  second = scores.second else return a.bands == b.bands
+  (a.bands == b.bands or (not varies(scores.first) and varies(second)))
+    and ((a.second_bands else a.bands) == (b.second_bands else b.bands)
+      or (not varies(second) and varies(scores.first)))
 }
+
+fn varies(scores: [F64]) -> Bool { scores.any(score => score != scores[0]) }
 
 // The items that are in one band of each score, in ascending order. With only one score,
 // `second_band` is 0.
