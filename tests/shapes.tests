@@ -124,3 +124,14 @@ test "a ring that's gone round ten times is still a ring" {
   once = sample(clouds.ring, 500, 0.02, 1)
   expect stable(by_height(List.filled(10, once).flatten()).clearest()) == (0, 1)
 }
+
+fn by_place_with(points: [Point], bands: mapper.BandCount, overlap: mapper.Overlap) -> Shape {
+  scores = Scores.two(points.map(point => point.x), points.map(point => point.y))
+  slicings = List.filled_by(3, more => Slicing { bands: bands + more, overlap })
+  mapper.summarize(points, scores, apart, Options { slicings })
+}
+
+test "a thick ring has no branch, even if its bands overlap by half" {
+  points = sample(clouds.ring, 3000, 0.08, each(1..=3))
+  expect stable(by_place_with(points, 20, 0.5).clearest()) == (0, 1)
+}
