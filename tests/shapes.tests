@@ -1,6 +1,7 @@
 // Runs the whole method on figures whose shapes are known.
 
 import mapper { Options, Scores, Shape, Slicing, View }
+import random
 import ./clouds { Point, apart, sample }
 
 fn by_height(points: [Point]) -> Shape {
@@ -134,4 +135,50 @@ fn by_place_with(points: [Point], bands: mapper.BandCount, overlap: mapper.Overl
 test "a thick ring has no branch, even if its bands overlap by half" {
   points = sample(clouds.ring, 3000, 0.08, each(1..=3))
   expect stable(by_place_with(points, 20, 0.5).clearest()) == (0, 1)
+}
+
+type OverlapPercent = Int where 35 <= it <= 65
+type SheetBands = Int where 10 <= it <= 14
+type Margin = Int where 8 <= it <= 16
+
+// A square of 36 by 36 with a hole of 12 by 12, how its items are scattered, and how it's sliced.
+data Sheet { hole_x: Margin, hole_y: Margin, seed: u32, bands: SheetBands, percent: OverlapPercent }
+
+// A tail is 2 wide, and twice as long as the sheet.
+fn Sheet.views(self, has_tail: Bool) -> List<View> {
+  sheets_long = if has_tail { 3 } else { 1 }
+  var points = List<Point>(), rng = random.new(@seed)
+  for x in 0..36 * sheets_long {
+    for y in 0..36 {
+      is_in_hole = @hole_x <= x < @hole_x + 12 and @hole_y <= y < @hole_y + 12
+      if is_in_hole or (x >= 36 and y is not 17 | 18) { continue }
+      for _ in 0..2 + rng.below(3) {
+        points.push(Point { x: F64(x) + rng.float(), y: F64(y) + rng.float() })
+      }
+    }
+  }
+
+  scores = Scores.two(points.map(point => point.x), points.map(point => point.y))
+  slicings = List.filled_by(3, more => Slicing {
+    bands: (@bands + more) * sheets_long,
+    second_bands: @bands + more,
+    overlap: F64(@percent) / 100.0,
+  })
+
+  // The loop is one node wide, so it shares few items with that of another slicing.
+  mapper.summarize(points, scores, apart, Options { slicings, min_shared_percent: 20 }).views
+}
+
+test "a sheet with a hole has no branch, wherever the hole is and however it's sliced" (
+  sheet: Sheet,
+) {
+  for view in sheet.views(has_tail: false) { expect stable(view) == (0, 1) }
+}
+
+test "a long tail on that sheet is its one branch" (sheet: Sheet) {
+  for view in sheet.views(has_tail: true) {
+    expect stable(view) == (1, 1)
+    last_item = view.graph.nodes_of_item.size - 1
+    expect view.branches.any(branch => branch.is_stable and branch.members.has(last_item))
+  }
 }
