@@ -25,7 +25,7 @@ None.
 - The default radius comes from a fixed sample of 400 items, and ignores distances that are 0 or infinite. An item is a repeat if it's 0 from an earlier one, and the two are equally far from each item of a sample. The same input always gets the same answer, but reordering the items can change that sample, and how ties fall.
 - Where loops could be chosen in several ways, the shortest are. Among nodes that overlap three deep, a small one counts as longer, so a loop follows the bulk of a thick ring. A tie goes to the loop whose nodes are smaller.
 - A branch leaves out the node at its fork, and includes its twigs, which are dead ends that are too short to be branches. It runs on through a loop that isn't stable. One that has no tip may list its nodes from either end.
-- A stretch that meets a loop isn't a branch if it's at least as wide there as it's long.
+- A stretch that meets a loop isn't a branch if it's at least as wide there as it's long. Both are estimated from counts of items, so a tail that's a little longer than it's wide can go either way.
 - Between two slicings, the most alike features are paired first, and each has at most one partner.
 - One slicing alone is allowed, and then nothing is stable. Two slicings are repeats if they differ only in how `second_bands` is written, in that field when there's one score, or in the bands of a score that never varies when the other does.
 - Of views with equally many stable features, the clearest is the one with the fewest unstable ones, and then the earliest.

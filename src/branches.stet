@@ -193,17 +193,26 @@ fn stretch_from(joints: [Joint], start: Int) -> List<Int> {
 // as wide as it's long.
 fn is_rim(graph: Graph, joints: [Joint], stretch: [Int]) -> Bool {
   (first, last) = (joints[stretch[0]], joints[stretch[stretch.size - 1]])
-  leaves_loop = first.parent is some(parent) and joints[parent].is_on_loop
-  reaches_loop = last.limbs.any(limb => joints[limb].is_on_loop)
-  (leaves_loop and is_as_wide_as(graph, first.nodes, stretch.size))
-    or (reaches_loop and is_as_wide_as(graph, last.nodes, stretch.size))
+  leaves_as_rim = first.parent is some(parent)
+    and joints[parent].is_on_loop
+    and is_as_wide_as(graph, first.nodes, joints[parent].nodes, stretch.size)
+  leaves_as_rim or last.limbs.any(limb => {
+    joints[limb].is_on_loop and is_as_wide_as(graph, last.nodes, joints[limb].nodes, stretch.size)
+  })
 }
 
-// A section's width is how many times its items would fill its largest node. A count of its nodes
-// would grow with the overlap, and with every stray at its edge.
-fn is_as_wide_as(graph: Graph, nodes: [Int], length: Int) -> Bool {
-  largest = nodes.map(node => graph.nodes[node].members.size).max() else panic("it has nodes")
-  nodes.size > 1 and graph.members_of(nodes).size >= length * largest
+// Compares the width of a section that's next to the loop's with the length of so many sections.
+// Both are measured in items, since a count of nodes would grow with the overlap, and with every
+// stray at an edge.
+fn is_as_wide_as(graph: Graph, nodes: [Int], on_loop: [Int], section_count: Int) -> Bool {
+  groups = nodes.map(node => graph.nodes[node].members)
+  largest = groups.map(items => items.size).max() else panic("it has nodes")
+
+  // Sections overlap, so each after the first adds only as much as this one adds to the loop's.
+  passed = Set.of(graph.members_of(on_loop))
+  step =
+    groups.map(items => items.count(item => not passed.has(item))).max() else panic("it has nodes")
+  nodes.size > 1 and graph.members_of(nodes).size >= largest + (section_count - 1) * step
 }
 
 // Returns none for a stretch that's a whole piece of the graph, since it branches from nothing.

@@ -143,9 +143,12 @@ fn Model.is_fork(self, at: Int, min_length: Int) -> Bool {
 
 fn Model.is_rim(self, stop: Int, next_to_it: Int, length: Int) -> Bool {
   groups = @nodes[next_to_it].map(node => @graph.nodes[node].members)
+  at_stop = Set.of(@nodes[stop].flat_map(node => @graph.nodes[node].members))
+  steps = groups.map(group => Set.of(group).difference(at_stop).size)
+  width = Set.of(groups.flatten()).size
   @is_on_loop[stop]
     and groups.size > 1
-    and groups.all(group => Set.of(groups.flatten()).size >= length * group.size)
+    and groups.all(group => steps.all(step => width >= group.size + (length - 1) * step))
 }
 
 // Maps each branch's nodes, in ascending order, to those that could be its tip.
