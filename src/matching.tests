@@ -49,3 +49,15 @@ test "two groups that are alike stay apart only if one has as good a partner" (
     }
   }
 }
+
+// Each group has all the items of the hub, and ten of its own.
+fn petals(count: Size, hub_size: Size) -> List<List<Int>> {
+  List.filled_by(count, at => List.filled_by(hub_size + 10, place => {
+    if place < hub_size { place } else { place + 10 * at }
+  }))
+}
+
+test "a thousand loops through one large node are paired in seconds" {
+  loops = petals(1000, 3000)
+  expect pair_up(loops, loops, 50) == List.filled_by(1000, at => some(at))
+}
