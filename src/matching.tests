@@ -61,3 +61,19 @@ test "a thousand loops through one large node are paired in seconds" {
   loops = petals(1000, 3000)
   expect pair_up(loops, loops, 50) == List.filled_by(1000, at => some(at))
 }
+
+test "shared items don't slow pairing, however they're shared and whether or not anything matches" {
+  (hub_count, percent) = (each(1, 8), each(50, 100))
+
+  // With several hubs, whose items take turns, each group skips one of them.
+  var ours = petals(1000, 3000)
+  if hub_count > 1 {
+    for at in 0..ours.size {
+      ours[at].retain(item => item >= 3000 or (item + at) % hub_count != 0)
+    }
+  }
+
+  theirs = ours.map(group => group[..group.size - 1].list())
+  expect pair_up(ours, theirs, percent)
+    == List.filled_by(1000, at => if percent < 100 { some(at) } else { none })
+}
