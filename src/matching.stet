@@ -32,7 +32,7 @@ pub fn pair_up(ours: [List<Int>], theirs: [List<Int>], percent: Percent) -> List
   }
 
   var partners: List<Int?> = List.filled(ours.size, none), taken = Set<Int>()
-  pairs = most_alike_first(ours, theirs)
+  pairs = most_alike_first(ours, theirs, percent)
   for done, (at, other) in pairs {
     invariant every each in taken { partners.has(each) }
     invariant every pair in pairs[..done] {
@@ -63,32 +63,66 @@ fn alike(a: [Int], b: [Int], percent: Percent) -> Bool {
   in_both > 0 and in_both * 100 >= percent * (a.size + b.size - in_both)
 }
 
-// Lists only the pairs that share an item, since a fine slicing can have thousands of features.
-fn most_alike_first(ours: [List<Int>], theirs: [List<Int>]) -> List<(Int, Int)> {
+// Lists only the pairs that are alike, since a fine slicing can have thousands of features.
+fn most_alike_first(ours: [List<Int>], theirs: [List<Int>], percent: Percent) -> List<(Int, Int)> {
   claim every at, our in ours {
     every other, their in theirs {
-      if our.any(item => their.has(item)) { result.has((at, other)) }
+      if are_alike(our, their, percent) { result.has((at, other)) }
     }
   }
 
   holders = holders_of_items(theirs)
+  stand_in_for = stand_ins(holders)
   var pairs = List<(F64, Int, Int)>()
   for at, group in ours {
     invariant every done in 0..at {
       every other, their in theirs {
-        if ours[done].any(item => their.has(item)) {
+        if are_alike(ours[done], their, percent) {
           any pair in pairs { pair.1 == done and pair.2 == other }
         }
       }
     }
 
-    pairs.append(shared_counts(group, holders).map((other, in_both) => {
-      (F64(in_both) / F64(group.size + theirs[other].size - in_both), at, other)
-    }))
+    shared = shared_counts(group.map(item => stand_in_for.get(item) else item), holders)
+    prove every other, their in theirs {
+      (shared.get(other) else 0) >= group.count(item => their.has(item))
+    } by {
+      prove every item in group {
+        if their.has(item) { is_held(stand_in_for.get(item) else item, other, holders) }
+      }
+
+      prove group.count(item => is_held(stand_in_for.get(item) else item, other, holders))
+        >= group.count(item => their.has(item))
+    }
+
+    pairs.append(
+      likenesses(group, theirs, shared, percent).map(((other, likeness)) => (likeness, at, other))
+    )
   }
 
   pairs.sort_by(pair => (-pair.0, pair.1, pair.2))
   pairs.map(pair => (pair.1, pair.2))
+}
+
+// Returns the positions of their groups that share enough with ours, and how alike each is.
+fn likenesses(
+  our: [Int],
+  theirs: [List<Int>],
+  shared: Map<Int, Int>,
+  percent: Percent,
+) -> List<(Int, F64)> {
+  claim every other, their in theirs {
+    if are_alike(our, their, percent)
+        and (shared.get(other) else 0) >= our.count(item => their.has(item)) {
+      any found in result { found.0 == other }
+    }
+  }
+
+  shared.filter_map((other, in_both) => {
+    in_either = our.size + theirs[other].size - in_both
+    if in_both * 100 < percent * in_either { return none }
+    (other, F64(in_both) / F64(in_either))
+  })
 }
 
 // Maps each item to the groups that have it.
@@ -105,19 +139,103 @@ fn holders_of_items(groups: [List<Int>]) -> Map<Int, List<Int>> {
   holders
 }
 
-// Counts how many of these items each holder has.
-fn shared_counts(items: [Int], holders: Map<Int, List<Int>>) -> Map<Int, Int> {
-  claim every item in items {
-    if holders.get(item) is some(others) {
-      every other in others { result.has(other) }
-    }
+// Maps each item to the first that has the same holders. Many loops can pass through one large
+// node, and this lets its items be counted together.
+fn stand_ins(holders: Map<Int, List<Int>>) -> Map<Int, Int> {
+  claim every item, stand_in in result { holders.get(stand_in) == holders.get(item) }
+
+  var first_with = Map<List<Int>, Int>(), stand_in_for = Map<Int, Int>()
+  for item, groups in holders {
+    invariant every same, first in first_with { holders.get(first) == same }
+    invariant every done, stand_in in stand_in_for { holders.get(stand_in) == holders.get(done) }
+
+    stand_in_for[item] = first_with.get_or_insert(groups, item)
   }
 
+  stand_in_for
+}
+
+spec fn is_held(item: Int, holder: Int, holders: Map<Int, List<Int>>) -> Bool {
+  holders.get(item) is some(groups) and groups.has(holder)
+}
+
+// Counts how many of these items each holder has. An item that repeats counts each time.
+fn shared_counts(items: [Int], holders: Map<Int, List<Int>>) -> Map<Int, Int> {
+  claim every other: Int {
+    (result.get(other) else 0) >= items.count(item => is_held(item, other, holders))
+  }
+
+  counts = tally(items)
+  different = counts.keys()
   var shared = Map<Int, Int>()
-  for item in items {
-    others = holders.get(item) else continue
-    for other in others { shared.increment(other) }
+  for at, item in different {
+    invariant every other: Int {
+      (shared.get(other) else 0) >= held_count(items, different[..at], other, holders)
+    }
+
+    prove every other: Int {
+      held_count(items, different[..at + 1], other, holders)
+        <= held_count(items, different[..at], other, holders)
+          + if is_held(item, other, holders) { counts[item] } else { 0 }
+    } by {
+      one_more(items, different, at, other, holders)
+    }
+
+    if holders.get(item) is some(others) { add_to_each(edit shared, others, counts[item]) }
+  }
+
+  prove every other: Int {
+    held_count(items, different, other, holders)
+      == items.count(item => is_held(item, other, holders))
   }
 
   shared
+}
+
+spec fn held_count(items: [Int], done: [Int], holder: Int, holders: Map<Int, List<Int>>) -> Int {
+  items.count(item => done.has(item) and is_held(item, holder, holders))
+}
+
+proof fn one_more(
+  items: [Int],
+  different: [Int],
+  at: Int,
+  holder: Int,
+  holders: Map<Int, List<Int>>,
+) {
+  require 0 <= at < different.size
+  claim held_count(items, different[..at + 1], holder, holders)
+    <= held_count(items, different[..at], holder, holders)
+      + if is_held(different[at], holder, holders) {
+        items.count(item => item == different[at])
+      } else {
+        0
+      }
+}
+
+fn tally(items: [Int]) -> Map<Int, Int> {
+  claim every item in items { result.has(item) }
+  claim every item, count in result { count == items.count(each => each == item) }
+
+  var counts = Map<Int, Int>()
+  for at, item in items {
+    invariant every each: Int {
+      (counts.get(each) else 0) == items[..at].count(other => other == each)
+    }
+
+    counts.increment(item)
+  }
+
+  counts
+}
+
+fn add_to_each(edit counts: Map<Int, Int>, keys: [Int], amount: Int) {
+  claim every key: Int {
+    if amount >= 0 {
+      (counts.get(key) else 0)
+        >= ((old counts).get(key) else 0) + if keys.has(key) { amount } else { 0 }
+    }
+  }
+
+  for key in keys { counts.get_or_insert(key, 0) += amount }
 }
