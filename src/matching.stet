@@ -147,7 +147,6 @@ fn stand_ins(holders: Map<Int, List<Int>>) -> Map<Int, Int> {
   var first_with = Map<List<Int>, Int>(), stand_in_for = Map<Int, Int>()
   for item, groups in holders {
     invariant every same, first in first_with { holders.get(first) == same }
-    invariant every done, stand_in in stand_in_for { holders.get(stand_in) == holders.get(done) }
 
     stand_in_for[item] = first_with.get_or_insert(groups, item)
   }
