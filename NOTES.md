@@ -1,7 +1,11 @@
 # Notes
 
 ## Open questions
-None.
+1. Should chance holes in a small sample be stable loops? With two scores and the defaults, 19 of 20 samples of 300 random points in a square have one. They meet the spec's rule. Fewer default bands for two scores should give fewer, but would hide short branches.
+2. Should the defaults suit items that are nearly all one state? If 95% of the readings are idle, with a little jitter, the radius shrinks to the jitter and the rest are noise. With a few dozen states that each repeat, the bands are too fine to link them. And if 90% of the scores tie, `ranked` squeezes the rest into two or three bands. For now the caller has to give a radius or slicings, or thin the items.
+3. Should the items of a node that several loops pass through count toward a match? They do, so two different rings that meet at a busy idle state can share 86% of their members, and one could stand in for the other. They could be left out, or weighted.
+4. Should a loop that isn't stable end a branch? It doesn't, so its two sides can make one branch whose halves aren't linked, and with one slicing, a ring with a tail has no branch. If it did, an accident of one slicing would cut a branch in pieces.
+5. Should a distance that's just below 0 be taken as 0? It's refused, and the usual `1 - cosine` can round to that for two equal items.
 
 ## Rules that must always hold
 1. No item is lost. Each is in at least one node or is listed as noise, and never both.

@@ -46,6 +46,7 @@ pub fn pair_up(ours: [List<Int>], theirs: [List<Int>], percent: Percent) -> List
       if partner is some(each) { taken.has(each) }
     }
 
+    // The counts behind `pairs` are only proved not to be too low, so a pair is compared in full.
     if partners[at] is none and not taken.has(other) and alike(ours[at], theirs[other], percent) {
       partners[at] = other
       taken.add(other)
