@@ -10,7 +10,7 @@ import ./src/clusters { Density, Gaps, gap }
 import ./src/cover
 import ./src/loops { find_loops, is_closed }
 import ./src/matching
-import ./src/nerve { are_members, graph_of }
+import ./src/nerve { are_members, graph_of, is_one_piece }
 import ./src/nodes { are_nodes, no_item_is_left_out, nodes_in }
 import ./src/persistence { are_fully_matched, are_judged, judge }
 import ./src/problem
@@ -73,6 +73,7 @@ pub type Shape {
 
   claim every view in @views { are_rings(view.loops, view.graph) }
   claim every view in @views { are_branches(view.branches, view.loops) }
+  claim every view in @views { are_unbroken(view.branches, view.graph) }
 
 spec fn have_their_members(features: [Feature], graph: Graph) -> Bool {
   every feature in features { are_members(feature.members, feature.nodes, graph.nodes) }
@@ -80,6 +81,10 @@ spec fn have_their_members(features: [Feature], graph: Graph) -> Bool {
 
 spec fn are_rings(loops: [Feature], graph: Graph) -> Bool {
   every found in loops { is_closed(found.nodes, graph.links) }
+}
+
+spec fn are_unbroken(features: [Feature], graph: Graph) -> Bool {
+  every branch in features { is_one_piece(branch.nodes, graph.links) }
 }
 
 // Whether no node is in two branches, or in a branch and a stable loop, and each tip is the last of
@@ -326,6 +331,7 @@ fn loops_in(graph: Graph) -> List<Feature> {
 // pieces that no other slicing matches.
 fn branches_in(graph: Graph, judged_loops: [Feature], min_length: BranchLength) -> List<Feature> {
   claim have_their_members(result, graph) and are_branches(result, judged_loops)
+  claim are_unbroken(result, graph)
 
   loop_nodes = Set.of(judged_loops.filter(each => each.is_stable).flat_map(each => each.nodes))
   find_branches(graph, loop_nodes, min_length).map(branch => {

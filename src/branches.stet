@@ -1,6 +1,6 @@
 // Finds the graph's branches: the stretches with no fork in them, which leave a fork or a loop.
 
-import ./nerve { Graph }
+import ./nerve { Graph, is_one_piece }
 import ./skeleton { Section, are_apart, hung_from, sections, share_no_node }
 
 // A length is a number of sections, which in a thin graph is a number of nodes.
@@ -15,6 +15,7 @@ pub fn find_branches(graph: Graph, loop_nodes: Set<Int>, min_length: BranchLengt
   claim are_disjoint(result)
   claim every branch in result { keep_off(branch.nodes, loop_nodes) }
   claim every branch in result { branch.tip is none or branch.tip == branch.nodes.last() }
+  claim every branch in result { is_one_piece(branch.nodes, graph.links) }
 
   var joints = prune(hung_from_loops(sections(graph), loop_nodes), loop_nodes, min_length)
   var branches = List<Branch>()

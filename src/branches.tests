@@ -79,25 +79,79 @@ test "a tree's branches are what's left when its forks are taken out" (picks: Pi
 
 type Short = Int where 1 <= it <= 4
 
-test "branches are connected, and keep clear of each other and of loops" (
+// Returns those of the nodes that `start` reaches by links between them.
+fn joined_to(start: Int, nodes: [Int], graph: Graph) -> List<Int> {
+  neighbors = graph.neighbors()
+  var reached = Set.of([start])
+  for _ in nodes {
+    reached.extend(nodes.filter(node => neighbors[node].any(other => reached.has(other))))
+  }
+
+  reached.keys().sorted()
+}
+
+fn stable_loop_nodes(graph: Graph, unstable: Set<Short>) -> Set<Int> {
+  var loop_nodes = Set<Int>()
+  for at, ring in find_loops(graph) {
+    if not unstable.has(1 + at % 4) { loop_nodes.extend(ring) }
+  }
+
+  loop_nodes
+}
+
+test "branches are connected, and keep clear of each other and of stable loops" (
   picks: Picks,
   extra: List<(u8, u8)>,
+  unstable: Set<Short>,
   min_length: Short,
 ) {
   count = picks.size + 1
   chords = extra.first_items(3).map(pair => (Int(pair.0) % count, Int(pair.1) % count))
   graph = graph_with_links(count, tree_of(picks).links + chords.filter(link => link.0 != link.1))
-  neighbors = graph.neighbors()
-  var used = Set.of(find_loops(graph).flatten())
-  for branch in branches_of(graph, min_length) {
-    expect branch.nodes.size >= min_length
-    for node in branch.nodes { expect used.add(node) }
-    var reached = Set.of([branch.nodes[0]])
-    for _ in branch.nodes {
-      reached.extend(branch.nodes.filter(node => neighbors[node].any(other => reached.has(other))))
+  for loop_nodes in [stable_loop_nodes(graph, Set()), stable_loop_nodes(graph, unstable)] {
+    var used = copy loop_nodes
+    for branch in find_branches(graph, loop_nodes, min_length) {
+      expect branch.nodes.size >= min_length
+      for node in branch.nodes { expect used.add(node) }
+      expect joined_to(branch.nodes[0], branch.nodes, graph) == branch.nodes.sorted()
+    }
+  }
+}
+
+// Each side is a path between the same two forks, and has twigs at some of its nodes.
+type Side = List<Bool> where it.size <= 5
+type Sides = List<Side> where it.size <= 4
+
+test "sides of equal length between two forks are each a branch, in order and with their twigs" (
+  sides: Sides,
+  length: Short,
+) {
+  // Nodes 0 and 1 are the forks, whose tails are too long for a twig to be the graph's far end.
+  var paths: List<List<Int>> = [[0, 2, 3, 4], [0, 5, 6, 7], [1, 8, 9, 10], [1, 11, 12, 13]]
+  var count = 14, expected = List<List<Int>>()
+  for has_twig in sides {
+    var path = List<Int>(), nodes = List<Int>()
+    for at in 0..=length {
+      path.push(count)
+      nodes.push(count)
+      if has_twig.get(at) == true {
+        paths.push([count, count + 1])
+        nodes.push(count + 1)
+      }
+
+      count = nodes[nodes.size - 1] + 1
     }
 
-    expect reached.size == branch.nodes.size
+    paths.push([0] + path + [1])
+    expected.push(nodes)
+  }
+
+  found = find_branches(graph_with_paths(paths), Set(), 2).filter(branch => branch.tip is none)
+  expect found.map(branch => branch.nodes.sorted()) == expected
+  for branch in found {
+    // A twig's node is in just one of the paths, at its end.
+    along = branch.nodes.filter(node => not paths.any(path => path.last() == node))
+    expect along.is_sorted() or along.reversed().is_sorted()
   }
 }
 
@@ -167,7 +221,8 @@ fn Model.branches(self, min_length: Int) -> Map<List<Int>, List<Int>> {
 
       if ends is [(other_stop, last, length)] {
         is_rim = @is_rim(stop, first, length) or @is_rim(other_stop, last, length)
-        if length >= min_length and not is_rim { found[nodes] = [] }
+        if length < min_length or is_rim { continue }
+        for node in nodes { found[joined_to(node, nodes, @graph)] = [] }
       } else if farthest >= min_length and not @is_rim(stop, first, farthest) {
         expect ends.is_empty()
         found[nodes] = stretch.filter(each => each.1 == farthest).flat_map(each => @nodes[each.0])
@@ -194,12 +249,7 @@ test "any graph's branches are the stretches between its forks and its stable lo
   min_length: Short,
 ) {
   graph = tangle.graph()
-  var loop_nodes = Set<Int>()
-  for at, ring in find_loops(graph) {
-    if not unstable.has(1 + at % 4) { loop_nodes.extend(ring) }
-  }
-
-  expect_plain_branches(graph, loop_nodes, min_length)
+  expect_plain_branches(graph, stable_loop_nodes(graph, unstable), min_length)
 }
 
 test "a twig beside a small loop makes no fork, however the nodes are numbered" {

@@ -179,6 +179,22 @@ pub spec fn are_linked(a: Int, b: Int, links: [(Int, Int)]) -> Bool {
   if a < b { links.has((a, b)) } else { b < a and links.has((b, a)) }
 }
 
+// Whether, however these nodes are split in two, a link joins the two sides.
+pub spec fn is_one_piece(nodes: [Int], links: [(Int, Int)]) -> Bool {
+  opaque
+  every side: List<Int> { not is_cut_off(side, nodes, links) }
+}
+
+pub spec fn is_cut_off(side: [Int], nodes: [Int], links: [(Int, Int)]) -> Bool {
+  (any a in nodes { side.has(a) })
+    and (any b in nodes { not side.has(b) })
+    and every a in nodes {
+      every b in nodes {
+        if are_linked(a, b, links) { side.has(a) == side.has(b) }
+      }
+    }
+}
+
 // Returns the nodes that each node is linked to, in ascending order.
 pub fn Graph.neighbors(self) -> List<List<Int>> {
   claim result.size == @nodes.size

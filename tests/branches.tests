@@ -1,7 +1,8 @@
 // Checks that a branch is in one piece, whichever loops are stable.
 
+import graph as graphs
 import mapper { Options, Scores, Slicing, View }
-import ./clouds { Point, apart }
+import ./clouds { Point, Stroke, apart, sample }
 
 fn rail(x: F64, from: Int, to: Int) -> List<Point> {
   List.filled_by(to - from + 1, at => Point { x, y: F64(from + at) })
@@ -43,5 +44,28 @@ test "the sides of a stable loop aren't branches" {
     expect view.loops.map(each => (each.members.size, each.is_stable)) == [(42, true)]
     expect view.branches.map(each => (each.members.size, each.is_stable))
       == [(8, true), (8, true), (8, true), (8, true)]
+  }
+}
+
+const ring_with_tails: List<Stroke> = [
+  :circle(0.0, 0.0, 1.0),
+  :line(0.0, 1.0, -1.0, 2.5),
+  :line(0.0, 1.0, 1.0, 2.5),
+  :line(0.0, -1.0, -1.0, -2.5),
+  :line(0.0, -1.0, 1.0, -2.5),
+]
+
+test "every branch of a noisy ring with two tails at each end is in one piece" (seed: u32) {
+  points = sample(ring_with_tails, 300, 0.05, seed)
+  scores = Scores.two(points.map(point => point.x), points.map(point => point.y))
+  for view in mapper.summarize(points, scores, apart).views {
+    neighbors = view.graph.neighbors()
+    for branch in view.branches {
+      reached = graphs.reachable(branch.nodes[..1], node => {
+        neighbors[node].filter(other => branch.nodes.has(other))
+      })
+
+      expect reached.size == branch.nodes.size
+    }
   }
 }
