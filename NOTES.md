@@ -4,8 +4,7 @@
 1. Should chance holes in a small sample be stable loops? With two scores and the defaults, 19 of 20 samples of 300 random points in a square have one. They meet the spec's rule. Fewer default bands for two scores should give fewer, but would hide short branches.
 2. Should the defaults suit items that are nearly all one state? If 95% of the readings are idle, with a little jitter, the radius shrinks to the jitter and the rest are noise. With a few dozen states that each repeat, the bands are too fine to link them. And if 90% of the scores tie, `ranked` squeezes the rest into two or three bands. For now the caller has to give a radius or slicings, or thin the items.
 3. Should the items of a node that several loops pass through count toward a match? They do, so two different rings that meet at a busy idle state can share 86% of their members, and one could stand in for the other. They could be left out, or weighted.
-4. Should a loop that isn't stable end a branch? It doesn't, so its two sides can make one branch whose halves aren't linked, and with one slicing, a ring with a tail has no branch. If it did, an accident of one slicing would cut a branch in pieces.
-5. Should a distance that's just below 0 be taken as 0? It's refused, and the usual `1 - cosine` can round to that for two equal items.
+4. Should a distance that's just below 0 be taken as 0? It's refused, and the usual `1 - cosine` can round to that for two equal items.
 
 ## Rules that must always hold
 1. No item is lost. Each is in at least one node or is listed as noise, and never both.
@@ -20,6 +19,7 @@
 10. A view's nodes are the clusters of its bands, by the caller's distance, radius and `min_neighbors`.
 11. No match is overlooked. Two features of different slicings that are alike enough are partners, unless one of them has a partner there that's at least as alike.
 12. A loop is a closed ring of links, with no node twice. No node is in two branches, or in a branch and a stable loop. A tip is the last of its branch's nodes.
+13. From any node of a branch, every other can be reached by links within that branch, whichever loops are stable.
 
 ## Other rules
 - Rounding decides for a score whose distance from a band is a billionth of its width, to about three digits.
@@ -28,8 +28,8 @@
 - The distance is given the earlier item first, and never an item and itself. It isn't asked about every pair, so a bad distance is refused only if it's asked for.
 - The default radius comes from a fixed sample of 400 items, and ignores distances that are 0 or infinite. An item is a repeat if it's 0 from an earlier one, and the two are equally far from each item of a sample. The same input always gets the same answer, but reordering the items can change that sample, and how ties fall.
 - Where loops could be chosen in several ways, the shortest are. Among nodes that overlap three deep, a small one counts as longer, so a loop follows the bulk of a thick ring. A tie goes to the loop whose nodes are smaller.
-- A branch leaves out the node at its fork, and includes its twigs, which are dead ends that are too short to be branches. It runs on through a loop that isn't stable. One that has no tip may list its nodes from either end.
-- A stretch that meets a loop isn't a branch if it's at least as wide there as it's long. Both are estimated from counts of items, so a tail that's a little longer than it's wide can go either way.
+- A branch leaves out the node at its fork, and includes its twigs, which are dead ends that are too short to be branches. One that has no tip may list its nodes from either end.
+- A stretch that meets a loop isn't a branch if it's at least as wide there as it's long. Both are estimated from counts of items, so a tail that's a little longer than it's wide can go either way. A stretch that's in several strands is measured whole, so all of them are branches or none is.
 - Between two slicings, the most alike features are paired first, and each has at most one partner.
 - One slicing alone is allowed, and then nothing is stable. Two slicings are repeats if they differ only in how `second_bands` is written, in that field when there's one score, or in the bands of a score that never varies when the other does.
 - Of views with equally many stable features, the clearest is the one with the fewest unstable ones, and then the earliest.

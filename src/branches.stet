@@ -1,6 +1,6 @@
 // Finds the graph's branches: the stretches with no fork in them, which leave a fork or a loop.
 
-import ./nerve { Graph, is_one_piece }
+import ./nerve { Graph, are_linked, chain_is_one_piece, is_chain, is_one_piece }
 import ./skeleton { Section, are_apart, hung_from, sections, share_no_node }
 
 // A length is a number of sections, which in a thin graph is a number of nodes.
@@ -30,7 +30,91 @@ pub fn find_branches(graph: Graph, loop_nodes: Set<Int>, min_length: BranchLengt
     if take_branch(edit joints, stretch) is some(branch) { branches.push(branch) }
   }
 
-  branches.sorted_by(branch => branch.nodes[0])
+  in_strands(branches, graph).sorted_by(branch => branch.nodes[0])
+}
+
+// A section has both sides of a loop that isn't stable. If the sides meet only at the stretch's
+// ends, which it leaves out, then each is a branch of its own.
+fn in_strands(branches: [Branch], graph: Graph) -> List<Branch> {
+  claim if are_disjoint(branches) { are_disjoint(result) }
+  claim every strand in result {
+    is_one_piece(strand.nodes, graph.links)
+      and (strand.tip is none or strand.tip == strand.nodes.last())
+      and every node in strand.nodes {
+        any branch in branches { branch.nodes.has(node) }
+      }
+  }
+
+  neighbors = graph.neighbors()
+  var strands = List<Branch>()
+  for at, branch in branches {
+    var rest = copy branch.nodes
+    while not rest.is_empty() {
+      invariant every node in rest { branch.nodes.has(node) }
+      invariant every strand in strands {
+        is_one_piece(strand.nodes, graph.links)
+          and (strand.tip is none or strand.tip == strand.nodes.last())
+          and every node in strand.nodes {
+            any done in 0..at + 1 { branches[done].nodes.has(node) }
+          }
+      }
+
+      invariant if are_disjoint(branches) {
+        are_disjoint(strands) and every strand in strands { are_apart(strand.nodes, rest) }
+      }
+
+      nodes = first_piece(rest, neighbors)
+      taken = Set.of(nodes)
+      rest.retain(node => not taken.has(node))
+      strands.push(Branch {
+        tip: if nodes.last() == branch.tip { branch.tip } else { none },
+        nodes,
+      })
+    }
+  }
+
+  strands
+}
+
+// Returns the first of the nodes, and all that links between them join to it, in the same order.
+fn first_piece(nodes: [Int], neighbors: [List<Int>]) -> List<Int> {
+  require not nodes.is_empty()
+  claim every node in result { nodes.has(node) }
+  claim every links: List<(Int, Int)> {
+    if are_neighbors(neighbors, links) { is_one_piece(result, links) }
+  }
+
+  within = Set.of(nodes)
+  var chain: List<Int> = [nodes[0]], joined = Set.of(chain), at = 0
+  while at < chain.size {
+    for other in neighbors[chain[at]] {
+      invariant 0 <= at < chain.size
+      invariant every node: Int { joined.has(node) == chain.has(node) }
+      invariant every node in chain { nodes.has(node) }
+      invariant every links: List<(Int, Int)> {
+        if are_neighbors(neighbors, links) { is_chain(chain, links) }
+      }
+
+      if within.has(other) and joined.add(other) { chain.push(other) }
+    }
+
+    at += 1
+  }
+
+  piece = nodes.filter(node => joined.has(node))
+  prove every links: List<(Int, Int)> {
+    if are_neighbors(neighbors, links) { is_one_piece(piece, links) }
+  } by {
+    chain_is_one_piece(chain, piece, links)
+  }
+
+  piece
+}
+
+spec fn are_neighbors(neighbors: [List<Int>], links: [(Int, Int)]) -> Bool {
+  every node, others in neighbors {
+    every other in others { are_linked(node, other, links) }
+  }
 }
 
 spec fn are_disjoint(branches: [Branch]) -> Bool {

@@ -185,14 +185,42 @@ pub spec fn is_one_piece(nodes: [Int], links: [(Int, Int)]) -> Bool {
   every side: List<Int> { not is_cut_off(side, nodes, links) }
 }
 
-pub spec fn is_cut_off(side: [Int], nodes: [Int], links: [(Int, Int)]) -> Bool {
-  (any a in nodes { side.has(a) })
-    and (any b in nodes { not side.has(b) })
-    and every a in nodes {
-      every b in nodes {
-        if are_linked(a, b, links) { side.has(a) == side.has(b) }
-      }
+spec fn is_cut_off(side: [Int], nodes: [Int], links: [(Int, Int)]) -> Bool {
+  (any a in nodes { side.has(a) }) and (any b in nodes { not side.has(b) }) and every a in nodes {
+    every b in nodes {
+      if are_linked(a, b, links) { side.has(a) == side.has(b) }
     }
+  }
+}
+
+// Whether each node but the first is linked to an earlier one.
+pub spec fn is_chain(nodes: [Int], links: [(Int, Int)]) -> Bool {
+  every at in 1..nodes.size {
+    any earlier in 0..at { are_linked(nodes[earlier], nodes[at], links) }
+  }
+}
+
+pub proof fn chain_is_one_piece(chain: [Int], nodes: [Int], links: [(Int, Int)]) {
+  require is_chain(chain, links) and every node: Int { chain.has(node) == nodes.has(node) }
+  claim is_one_piece(nodes, links)
+
+  prove every side: List<Int> { not is_cut_off(side, nodes, links) } by {
+    if is_cut_off(side, nodes, links) { chain_is_on_one_side(side, chain, chain.size, links) }
+  }
+}
+
+proof fn chain_is_on_one_side(side: [Int], chain: [Int], count: Int, links: [(Int, Int)]) {
+  require is_chain(chain, links) and 0 <= count <= chain.size
+  require every a in chain {
+    every b in chain {
+      if are_linked(a, b, links) { side.has(a) == side.has(b) }
+    }
+  }
+
+  decreases count
+  claim every at in 0..count { side.has(chain[at]) == side.has(chain[0]) }
+
+  if count > 0 { chain_is_on_one_side(side, chain, count - 1, links) }
 }
 
 // Returns the nodes that each node is linked to, in ascending order.
