@@ -112,7 +112,10 @@ spec fn all_differ(scores: Scores, slicings: [Slicing]) -> Bool {
   }
 }
 
-// Whether the table has the distance from each item to each later one.
+// What a distance that the caller gives counts as.
+spec fn counted(given: F64) -> F64 { if -1e-9 <= given < 0.0 { 0.0 } else { given } }
+
+// Whether the table has what the distance from each item to each later one counts as.
 spec fn is_table_for<T: Exact, E>(
   items: [T],
   distance: fn(T, T) -> F64 fails E,
@@ -120,7 +123,7 @@ spec fn is_table_for<T: Exact, E>(
 ) -> Bool {
   gaps.size == items.size and every b in 0..items.size {
     every a in 0..b + 1 {
-      if distance(items[a], items[b]) returns apart { identical(apart, gap(a, b, gaps)) }
+      if distance(items[a], items[b]) returns apart { identical(counted(apart), gap(a, b, gaps)) }
     }
   }
 }
@@ -243,8 +246,8 @@ fn measure<T: Any, E>(items: [T], a: Int, b: Int, distance: fn(T, T) -> F64 fail
   claim if 0 <= a < items.size
       and 0 <= b < items.size
       and distance(items[min(a, b)], items[max(a, b)]) returns given {
-    if given >= 0.0 {
-      succeeds and identical(result, given)
+    if given >= -1e-9 {
+      succeeds and identical(result, counted(given))
     } else {
       fails Problem.bad_distance(_, _)
     }

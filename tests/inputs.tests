@@ -24,7 +24,7 @@ test "each item needs a score" {
   )
 }
 
-test "a distance that's negative or isn't a number is refused" {
+test "a distance that's well below 0 or isn't a number is refused" {
   bad = each(-1.0, 0.0 / 0.0)
   expect mapper.summarize(few, Scores.one(few), (_, _) => bad, options) fails Problem.bad_distance(
     0,
@@ -158,7 +158,7 @@ type Spot = Int where 0 <= it <= 9
 type Spots = List<Spot> where it.size <= 8
 type Few = Int where 0 <= it <= 3
 
-const bad_distances = [-1.0, -F64.from_bits(1), -F64.infinity(), 0.0 / 0.0]
+const bad_distances = [-1.0, -F64.from_bits(F64(1e-9).bits() + 1), -F64.infinity(), 0.0 / 0.0]
 
 test "a bad distance is refused whenever it's asked for, and the first one is named" (
   spots: Spots,

@@ -129,3 +129,26 @@ test "the default radius follows a change of unit, so the nodes stay as they are
   expect scaled.radius == shape.radius * scale
   expect scaled.views.map(view => view.graph.nodes) == shape.views.map(view => view.graph.nodes)
 }
+
+const next_to_zero = [-1e-9, -2.2e-16, -F64.from_bits(1), -0.0, 0.0]
+
+test "distances from -1e-9 up to 0 give the same shape as 0 does" (
+  places: Places,
+  reach: Few?,
+  min_neighbors: Few,
+  seed: u8,
+) {
+  scores = scores_of(places, false)
+  options = Options { radius: reach.map(each => mapper.Radius(F64(each))), min_neighbors }
+
+  // Places that are side by side are 0 apart too, so they can tie for an item's nearest.
+  shape = mapper.summarize(places, scores, (a, b) => max(gap(a, b) - 1.0, 0.0), options)
+  var calls = Int(seed)
+  rounded = mapper.summarize(places, scores, (a, b) => {
+    calls += 1
+    if gap(a, b) > 1.0 { gap(a, b) - 1.0 } else { next_to_zero[calls % next_to_zero.size] }
+  }, options)
+
+  expect rounded.radius == shape.radius
+  expect rounded.views == shape.views
+}
