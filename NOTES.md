@@ -4,7 +4,6 @@
 1. Should chance holes in a small sample be stable loops? With two scores and the defaults, 19 of 20 samples of 300 random points in a square have one. They meet the spec's rule. Fewer default bands for two scores should give fewer, but would hide short branches.
 2. Should the defaults suit items that are nearly all one state? If 95% of the readings are idle, with a little jitter, the radius shrinks to the jitter and the rest are noise. With a few dozen states that each repeat, the bands are too fine to link them. And if 90% of the scores tie, `ranked` squeezes the rest into two or three bands. For now the caller has to give a radius or slicings, or thin the items.
 3. Should the items of a node that several loops pass through count toward a match? They do, so two different rings that meet at a busy idle state can share 86% of their members, and one could stand in for the other. They could be left out, or weighted.
-4. Should a distance that's just below 0 be taken as 0? It's refused, and the usual `1 - cosine` can round to that for two equal items.
 
 ## Rules that must always hold
 1. No item is lost. Each is in at least one node or is listed as noise, and never both.
@@ -12,7 +11,7 @@
 3. A branch or a loop is called stable only if the required number of other slicings each have one with much the same members. A feature's own slicing doesn't count toward that number.
 4. A loop goes around a real gap in the graph. Bands that only overlap each other don't make one, and no gap is reported twice.
 5. A branch's or a loop's members are exactly the items of its nodes.
-6. A score or a distance that makes no sense is refused, and never shapes the answer.
+6. A score or a distance that makes no sense is refused, and never shapes the answer. For a distance, that's NaN or anything below -1e-9. From there up to 0, it counts as 0 wherever it's used.
 7. An item is in every band whose range has its score, ends included, and in no other. A score within a billionth of a band's width of an end counts as on it. Clustering may then leave the item out of that band's nodes.
 8. A branch is a stretch with no fork in it, which leaves a fork or a stable loop. A plain line has none.
 9. By default, two features match if at least half of the items in either are in both.

@@ -14,7 +14,7 @@ import ./src/nerve { are_members, graph_of, is_one_piece }
 import ./src/nodes { are_nodes, no_item_is_left_out, nodes_in }
 import ./src/persistence { are_fully_matched, are_judged, judge }
 import ./src/problem
-import ./src/scale { choose_radius, choose_slicings }
+import ./src/scale { choose_radius, choose_slicings, rounding_error }
 import ./src/skeleton { are_apart }
 
 pub type Scores = cover.Scores
@@ -113,7 +113,9 @@ spec fn all_differ(scores: Scores, slicings: [Slicing]) -> Bool {
 }
 
 // What a distance that the caller gives counts as.
-spec fn counted(given: F64) -> F64 { if -1e-9 <= given < 0.0 { 0.0 } else { given } }
+spec fn counted(given: F64) -> F64 {
+  if -1e-9 <= given < 0.0 { 0.0 } else { given }
+}
 
 // Whether the table has what the distance from each item to each later one counts as.
 spec fn is_table_for<T: Exact, E>(
@@ -130,7 +132,7 @@ spec fn is_table_for<T: Exact, E>(
 
 // Finds the shape of the items. `distance` is always given the earlier of two different items
 // first. It may return infinity for two that can't be compared, and a failure of its own passes
-// through.
+// through. A distance from -1e-9 up to 0 counts as 0, and one that's lower or NaN is refused.
 pub fn summarize<T: Any, E>(
   items: [T],
   scores: Scores,
@@ -255,8 +257,8 @@ fn measure<T: Any, E>(items: [T], a: Int, b: Int, distance: fn(T, T) -> F64 fail
 
   (earlier, later) = (min(a, b), max(a, b))
   apart = distance(items[earlier], items[later])
-  if apart.is_nan() or apart < 0.0 { fail Problem.bad_distance(earlier, later) }
-  apart
+  if apart.is_nan() or apart < -rounding_error { fail Problem.bad_distance(earlier, later) }
+  if apart < 0.0 { 0.0 } else { apart }
 }
 
 fn graph_for<T: Any, E>(

@@ -13,6 +13,9 @@ pub fn choose_slicings(item_count: Size) -> List<Slicing> {
   List.filled_by(5, more => Slicing { bands: fewest + more })
 }
 
+// How far from 0, either way, rounding may leave the distance between two equal items.
+pub const rounding_error = 1e-9
+
 // Enough to place the 90th percentile within a few points.
 const sample_size = 400
 
