@@ -92,3 +92,75 @@ test "repeats don't change the radius, however many there are and wherever they 
   rng.shuffle(edit all)
   expect radius_on_a_grid(all) == radius_on_a_grid(Set.of(spots).keys())
 }
+
+// On so small a grid, many spots are equally far from all the rest.
+type Step = Int where 0 <= it <= 4
+type Spot = (Step, Step)
+type Crowd = List<Spot> where it.size <= 12
+
+const roundings = [0.0, 2.2e-16, 1e-12, 1e-9]
+
+// A distance in some unit, which rounds each spot's distance from its own copies in some way.
+data Ruler { is_tiny: Bool, is_blunt: Bool, rounding: u8 }
+
+fn Ruler.gap(self, a: Spot, b: Spot) -> F64 {
+  if a == b { return roundings[(Int(@rounding) + a.0) % roundings.size] }
+
+  // A blunt one puts spots that are side by side 0 apart, and those that are far at infinity.
+  steps = F64(a.0 - b.0).hypot(F64(a.1 - b.1))
+  if @is_blunt and steps == 1.0 { return 0.0 }
+  if @is_blunt and steps > 4.0 { return F64.infinity() }
+  if @is_tiny { steps * 1e-12 } else { steps }
+}
+
+fn Ruler.radius(self, spots: [Spot]) -> Radius {
+  choose_radius(spots.size, (a, b) => @gap(spots[a], spots[b]))
+}
+
+fn copies_of(spots: [Spot], repeats: Repeats) -> List<Spot> {
+  repeats.flat_map(((pick, copies)) => List.filled(copies, spots[Int(pick) % spots.size]))
+}
+
+test "copies at the end never change the radius, in any unit and however they round" (
+  spots: Crowd,
+  repeats: Repeats,
+  ruler: Ruler,
+) {
+  if Set.of(spots).size < 2 { return }
+  expect ruler.radius(spots + copies_of(spots, repeats)) == ruler.radius(spots)
+}
+
+test "copies count once wherever they come, and spots that a third tells apart each count" (
+  spots: Crowd,
+  repeats: Repeats,
+  ruler: Ruler,
+  seed: u32,
+) {
+  // With these among them, no two spots are equally far from all the others.
+  different = Set.of(spots + [(0, 0), (4, 0), (0, 1), (3, 4)]).keys()
+  var all = different + copies_of(different, repeats), rng = random.new(seed)
+  rng.shuffle(edit all)
+
+  sharp = Ruler { ..ruler, is_blunt: false }
+  reaches = plain_reaches(different, (a, b) => if a == b { 0.0 } else { sharp.gap(a, b) })
+  expect sharp.radius(all) == reaches[(reaches.size - 1) * 9 / 10]
+}
+
+test "items that are all copies of one are neighbors" (spot: Spot, more: Copies, ruler: Ruler) {
+  expect ruler.radius(List.filled(1 + more, spot)) == ruler.gap(spot, spot)
+}
+
+test "items that are more than 1e-9 apart aren't copies" {
+  apart = F64.from_bits(F64(1e-9).bits() + 1)
+  expect choose_radius(100, (a, b) => if a % 2 == b % 2 { apart } else { 1.0 }) == apart
+  expect choose_radius(100, (a, b) => if a % 2 == b % 2 { 1e-9 } else { 1.0 }) == 1.0
+}
+
+test "a crowd of copies doesn't keep small units from being told apart" {
+  // The crowd is as far from each place as from its mirror image, or else from all of them.
+  line = evenly(each(40, 500), 1e-12).flat_map(place => [place + 1e-12, -place - 1e-12].list())
+  idle = each(0.0, 1e6)
+  crowd = List.filled(20_000, idle)
+  expect radius_for([idle] + line + crowd) == radius_for([idle] + line)
+  expect radius_for(crowd + line) == radius_for([idle] + line)
+}
