@@ -4,6 +4,8 @@
 1. Should chance holes in a small sample be stable loops? With two scores and the defaults, 19 of 20 samples of 300 random points in a square have one. They meet the spec's rule. Fewer default bands for two scores should give fewer, but would hide short branches.
 2. Should the defaults suit items that are nearly all one state? If 95% of the readings are idle, with a little jitter, the radius shrinks to the jitter and the rest are noise. With a few dozen states that each repeat, the bands are too fine to link them. And if 90% of the scores tie, `ranked` squeezes the rest into two or three bands. For now the caller has to give a radius or slicings, or thin the items.
 3. Should the items of a node that several loops pass through count toward a match? They do, so two different rings that meet at a busy idle state can share 86% of their members, and one could stand in for the other. They could be left out, or weighted.
+4. Should copies be found when the distance depends on the order of its two items? They often aren't, so rule 14 doesn't hold for such a distance. That includes `1 - a·b / |a| / |b|`, which rounds differently in each order, but not `1 - a·b / (|a| |b|)`. An item between a copy and its original is given first with one and second with the other, so it seems to tell them apart. To mend that, the distance would have to be given the later item first, or be compared with some tolerance.
+5. In very small units, should two different items count as copies if no third tells them apart? They do, as with a mirrored pair whose other items are all on the mirror, so the radius can differ from what it was. No distance between two items shows that they aren't rounded copies, so rule 14 needs it. Asking for an item's distance from itself would settle it.
 
 ## Rules that must always hold
 1. No item is lost. Each is in at least one node or is listed as noise, and never both.
@@ -19,13 +21,15 @@
 11. No match is overlooked. Two features of different slicings that are alike enough are partners, unless one of them has a partner there that's at least as alike.
 12. A loop is a closed ring of links, with no node twice. No node is in two branches, or in a branch and a stable loop. A tip is the last of its branch's nodes.
 13. From any node of a branch, every other can be reached by links within that branch, whichever loops are stable.
+14. Adding copies of items to the end of the list never changes the default radius, even if rounding puts them up to 1e-9 from 0, unless all the items are copies of one. Those are neighbors at the default radius.
 
 ## Other rules
 - Rounding decides for a score whose distance from a band is a billionth of its width, to about three digits.
 - A score that never varies gets one band, and bands with no items are skipped.
 - An item with too few neighbors to grow a cluster joins that of its nearest neighbor which has enough. A tie goes to the earlier item.
 - The distance is given the earlier item first, and never an item and itself. It isn't asked about every pair, so a bad distance is refused only if it's asked for.
-- The default radius comes from a fixed sample of 400 items, and ignores distances that are 0 or infinite. An item is a repeat if it's 0 from an earlier one, and the two are equally far from each item of a sample. The same input always gets the same answer, but reordering the items can change that sample, and how ties fall.
+- The default radius comes from a fixed sample of 400 items, and ignores distances that are 0 or infinite. The same input always gets the same answer, but reordering the items can change that sample, and how ties fall.
+- An item is a copy if it's within 1e-9 of an earlier one, and the two are exactly as far from every other item. A copy that comes after both doesn't count as another item. If the two are exactly 0 apart, or an earlier third is just as near to both, they may be compared with only a sample of 400.
 - Where loops could be chosen in several ways, the shortest are. Among nodes that overlap three deep, a small one counts as longer, so a loop follows the bulk of a thick ring. A tie goes to the loop whose nodes are smaller.
 - A branch leaves out the node at its fork, and includes its twigs, which are dead ends that are too short to be branches. One that has no tip may list its nodes from either end.
 - A stretch that meets a loop isn't a branch if it's at least as wide there as it's long. Both are estimated from counts of items, so a tail that's a little longer than it's wide can go either way. A stretch that's in several strands is measured whole, so all of them are branches or none is.

@@ -7,6 +7,7 @@ pub module
 
 import ./src/branches { find_branches }
 import ./src/clusters { Density, Gaps, gap }
+import ./src/copies { rounding_error }
 import ./src/cover
 import ./src/loops { find_loops, is_closed }
 import ./src/matching
@@ -14,7 +15,7 @@ import ./src/nerve { are_members, graph_of, is_one_piece }
 import ./src/nodes { are_nodes, no_item_is_left_out, nodes_in }
 import ./src/persistence { are_fully_matched, are_judged, judge }
 import ./src/problem
-import ./src/scale { choose_radius, choose_slicings, rounding_error }
+import ./src/scale { choose_radius, choose_slicings }
 import ./src/skeleton { are_apart }
 
 pub type Scores = cover.Scores

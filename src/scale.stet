@@ -2,6 +2,7 @@
 
 import random
 import ./clusters { Radius }
+import ./copies { without_copies }
 import ./cover { Slicing }
 
 // A link needs an item in an overlap, so few items need few bands. Past a dozen or so, a figure's
@@ -12,9 +13,6 @@ pub fn choose_slicings(item_count: Size) -> List<Slicing> {
   fewest = (item_count.isqrt() / 2).clamp(3, 8)
   List.filled_by(5, more => Slicing { bands: fewest + more })
 }
-
-// How far from 0, either way, rounding may leave the distance between two equal items.
-pub const rounding_error = 1e-9
 
 // Enough to place the 90th percentile within a few points.
 const sample_size = 400
@@ -27,47 +25,14 @@ fn sample_of(items: [Int]) -> List<Int> {
 }
 
 // Returns the distance within which nine items in ten have √n others. That's wide enough to step
-// over the chance gaps in a sample, and the stray tenth can't stretch it. Repeats count once, or
+// over the chance gaps in a sample, and the stray tenth can't stretch it. Copies count once, or
 // the one reading of a machine that's switched off could outvote all the rest.
 pub fn choose_radius<E>(item_count: Size, distance: fn(Int, Int) -> F64 fails E) -> Radius fails E {
-  items = without_repeats(List.filled_by(item_count, item => item), distance)
+  items = without_copies(item_count, distance)
   var reaches = sample_of(items).filter_map(item => reach(item, items, distance))
   if reaches.is_empty() { return 0.0 }
   reaches.sort_by(each => each)
   reaches[(reaches.size - 1) * 9 / 10]
-}
-
-// Leaves out each item that's 0 from an earlier one, and as far as that is from the whole sample.
-// A distance of 0 isn't enough, since without the triangle inequality one item can be 0 from all.
-fn without_repeats<E>(items: [Int], distance: fn(Int, Int) -> F64 fails E) -> List<Int> fails E {
-  var repeats = Set<Int>()
-  for group in lookalikes(items, distance) {
-    var firsts = List<Int>()
-    for item in group {
-      is_repeat = firsts.any(first => distance(first, item) == 0.0)
-      if is_repeat { repeats.add(item) } else { firsts.push(item) }
-    }
-  }
-
-  items.filter(item => not repeats.has(item))
-}
-
-// Returns the groups of two or more items that are equally far from each item of the sample. Where
-// nothing repeats, there are usually none left after the first.
-fn lookalikes<E>(items: [Int], distance: fn(Int, Int) -> F64 fails E) -> List<List<Int>> fails E {
-  var groups: List<List<Int>> = [items.list()]
-  for witness in sample_of(items) {
-    groups = groups.flat_map(group => {
-      parts = group.group_by(item => {
-        apart = if item == witness { 0.0 } else { distance(witness, item) }
-        apart.abs().bits()  // Minus zero has bits of its own.
-      })
-
-      parts.values().filter(part => part.size > 1)
-    })
-  }
-
-  groups
 }
 
 // Returns how far it is to the item's √nth nearest, or to the farthest if there are fewer. A

@@ -121,9 +121,24 @@ test "by default, the nodes are the clusters for the radius that's reported, and
   }
 }
 
+fn gap_at(places: [Place], a: Int, b: Int) -> F64 { gap(places[min(a, b)], places[max(a, b)]) }
+
+// Whether two items are some way apart, and no third tells them apart unless it's a later one that
+// may be a copy itself. In very small units, they look just like copies whose distance was rounded.
+fn has_twins(places: [Place]) -> Bool {
+  items = List.filled_by(places.size, item => item)
+  is_new = items.map(item => items[..item].all(earlier => gap_at(places, earlier, item) > 0.0))
+  places.size > 2 and items.any(b => items[..b].any(a => {
+    thirds = items.filter(c => c != a and (c < b or (c > b and is_new[c])))
+    0.0 < gap_at(places, a, b) < F64.infinity()
+      and thirds.all(c => gap_at(places, c, a) == gap_at(places, c, b))
+  }))
+}
+
 test "the default radius follows a change of unit, so the nodes stay as they are" (places: Places) {
   scores = scores_of(places, false)
   scale = F64(1).ldexp(each(-900, 900))
+  if scale < 1.0 and has_twins(places) { return }
   shape = mapper.summarize(places, scores, gap)
   scaled = mapper.summarize(places, scores, (a, b) => gap(a, b) * scale)
   expect scaled.radius == shape.radius * scale
