@@ -1,11 +1,8 @@
 # Notes
 
 ## Open questions
-1. Should chance holes in a small sample be stable loops? With two scores and the defaults, 19 of 20 samples of 300 random points in a square have one. They meet the spec's rule. Fewer default bands for two scores should give fewer, but would hide short branches.
-2. Should the defaults suit items that are nearly all one state? If 95% of the readings are idle, with a little jitter, the radius shrinks to the jitter and the rest are noise. With a few dozen states that each repeat, the bands are too fine to link them. And if 90% of the scores tie, `ranked` squeezes the rest into two or three bands. For now the caller has to give a radius or slicings, or thin the items.
-3. Should the items of a node that several loops pass through count toward a match? They do, so two different rings that meet at a busy idle state can share 86% of their members, and one could stand in for the other. They could be left out, or weighted.
-4. Should copies be found when the distance depends on the order of its two items? They often aren't, so rule 14 doesn't hold for such a distance. That includes `1 - a·b / |a| / |b|`, which rounds differently in each order, but not `1 - a·b / (|a| |b|)`. An item between a copy and its original is given first with one and second with the other, so it seems to tell them apart. To mend that, the distance would have to be given the later item first, or be compared with some tolerance.
-5. In very small units, should two different items count as copies if no third tells them apart? They do, as with a mirrored pair whose other items are all on the mirror, so the radius can differ from what it was. No distance between two items shows that they aren't rounded copies, so rule 14 needs it. Asking for an item's distance from itself would settle it.
+1. Should copies be found when the distance depends on the order of its two items? They often aren't, so rule 14 doesn't hold for such a distance. That includes `1 - a·b / |a| / |b|`, which rounds differently in each order, but not `1 - a·b / (|a| |b|)`. An item between a copy and its original is given first with one and second with the other, so it seems to tell them apart. To mend that, the distance would have to be given the later item first, or be compared with some tolerance.
+2. In very small units, should two different items count as copies if no third tells them apart? They do, as with a mirrored pair whose other items are all on the mirror, so the radius can differ from what it was. No distance between two items shows that they aren't rounded copies, so rule 14 needs it. Asking for an item's distance from itself would settle it.
 
 ## Rules that must always hold
 1. No item is lost. Each is in at least one node or is listed as noise, and never both.

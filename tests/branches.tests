@@ -69,3 +69,9 @@ test "every branch of a noisy ring with two tails at each end is in one piece" (
     }
   }
 }
+
+test "with one slicing, a ring with a tail has no branch" {
+  points = rail(0.0, 0, 31) + rail(2.0, 8, 31) + rail(1.0, 8, 8) + rail(1.0, 31, 31)
+  expect views_of(points, [0.25]).map(view => (view.loops.size, view.branches.size)) == [(1, 0)]
+  expect views_of(points, [0.25, 0.3]).all(view => view.branches.size == 1)
+}

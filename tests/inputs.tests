@@ -201,3 +201,12 @@ test "a distance of minus zero is as good as zero" {
   shape = mapper.summarize(few, Scores.one(few), (_, _) => -0.0, options)
   expect shape.views.all(view => view.graph.noise == [4])
 }
+
+test "the radius has no tolerance" {
+  shape = mapper.summarize([0.3, 0.4], Scores.one([0.0, 0.0]), gap, Options {
+    radius: 0.1,
+    min_neighbors: 0,
+  })
+
+  expect shape.views.all(view => view.graph.nodes.size == 2)
+}
