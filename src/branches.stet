@@ -88,7 +88,6 @@ fn first_piece(nodes: [Int], neighbors: [List<Int>]) -> List<Int> {
   var chain: List<Int> = [nodes[0]], joined = Set.of(chain), at = 0
   while at < chain.size {
     for other in neighbors[chain[at]] {
-      invariant 0 <= at < chain.size
       invariant every node: Int { joined.has(node) == chain.has(node) }
       invariant every node in chain { nodes.has(node) }
       invariant every links: List<(Int, Int)> {
