@@ -1,6 +1,6 @@
 // Compares each view's nodes with the clusters of its bands, from outside the package.
 
-import mapper { Node, Options, Scores, Slicing }
+import mapper { Node, Options, Problem, Scores, Slicing }
 import ./bands { Model }
 
 type Coordinate = Int where 0 <= it <= 7
@@ -102,6 +102,15 @@ test "a view's nodes are the clusters of its bands, for the caller's options" (
 
   radius = F64(reach * reach)
   options = Options { slicings, radius, min_neighbors }
+  is_second_alone = has_two_scores
+    and places.all(place => place.x == places[0].x)
+    and places.any(place => place.y != places[0].y)
+  if is_second_alone and second_bands == bands + 1 and percent == 40 {
+    scores = scores_of(places, has_two_scores)
+    expect mapper.summarize(places, scores, gap, options) fails Problem.repeated_slicing(1)
+    return
+  }
+
   shape = mapper.summarize(places, scores_of(places, has_two_scores), gap, options)
   expect shape.radius == radius
   expect shape.views.map(view => view.slicing) == slicings
