@@ -1,0 +1,60 @@
+// Chooses a few items to stand for the rest, by farthest-point sampling. It doesn't assume the
+// triangle inequality, so it measures from each representative to every item that isn't one.
+
+pub type RepresentativeCount = Int where it >= 1
+
+// No representative is added for an item that's at most this far from one.
+pub type Spacing = F64 where it >= 0.0 and it.is_finite()
+
+// The spread is the greatest distance from an item to its representative.
+pub data Thinning { representative_of_item: List<Int>, spread: F64 }
+
+// The first item is a representative, and the next is always the farthest from those so far. Every
+// tie goes to the earliest item.
+pub fn thin<E>(
+  item_count: Size,
+  limit: RepresentativeCount?,
+  spacing: Spacing,
+  distance: fn(Int, Int) -> F64 fails E,
+) -> Thinning fails E {
+  if item_count == 0 { return Thinning { representative_of_item: [], spread: 0.0 } }
+
+  var nearest = List.filled(item_count, Nearest { representative: 0, apart: F64.infinity() })
+  var next = 0, count = 0
+  loop {
+    (farthest, spread) = add_representative(edit nearest, next, distance)
+    count += 1
+
+    // Nothing can stand for an item that's infinitely far away, so the limit gives way to it.
+    if spread <= spacing or (limit is some(most) and count >= most and spread.is_finite()) {
+      return Thinning { representative_of_item: nearest.map(each => each.representative), spread }
+    }
+
+    next = farthest
+  }
+}
+
+// An item's nearest representative so far.
+data Nearest { representative: Int, apart: F64 }
+
+// Returns the item that's then the farthest from its representative, and how far that is.
+fn add_representative<E>(
+  edit nearest: List<Nearest>,
+  added: Int,
+  distance: fn(Int, Int) -> F64 fails E,
+) -> (Int, F64) fails E {
+  nearest[added] = Nearest { representative: added, apart: 0.0 }
+  var farthest = added, spread = 0.0
+  for item in 0..nearest.size {
+    own = nearest[item]
+    if own.representative == item { continue }
+    apart = distance(added, item)
+    if apart < own.apart or (apart == own.apart and added < own.representative) {
+      nearest[item] = Nearest { representative: added, apart }
+    }
+
+    if nearest[item].apart > spread { (farthest, spread) = (item, nearest[item].apart) }
+  }
+
+  (farthest, spread)
+}
