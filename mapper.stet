@@ -6,7 +6,7 @@
 pub module
 
 import ./src/branches { find_branches }
-import ./src/clusters { Density, Gaps, gap }
+import ./src/clusters { Density, Gaps, Weight, gap }
 import ./src/copies { rounding_error }
 import ./src/cover
 import ./src/loops { find_loops, is_closed }
@@ -156,7 +156,11 @@ pub fn summarize<T: Any, E>(
         are_nodes(
           view.graph.nodes,
           cover.cells(scores, view.slicing),
-          Density { radius: result.radius, min_neighbors: options.min_neighbors },
+          Density {
+            radius: result.radius,
+            min_neighbors: options.min_neighbors,
+            weights: List.filled(items.size, Weight(1)),
+          },
           gaps,
         )
       }
@@ -197,7 +201,8 @@ pub fn summarize<T: Any, E>(
   stability = stability_of(options, slicings.size - 1)
 
   radius = options.radius else choose_radius(items.size, (a, b) => measure(items, a, b, distance))
-  density = Density { radius, min_neighbors: options.min_neighbors }
+  weights = List.filled(items.size, Weight(1))
+  density = Density { radius, min_neighbors: options.min_neighbors, weights }
   graphs = slicings.map(slicing => graph_for(items, scores, slicing, density, distance))
   prove every gaps: Gaps {
     if is_table_for(items, distance, gaps) {

@@ -9,8 +9,12 @@ import ./skeleton { are_apart }
 // Two items are neighbors if they're at most this far apart.
 pub type Radius = F64 where it >= 0.0 and it.is_finite()
 
-// An item with at least `min_neighbors` neighbors, not counting itself, is a core item.
-pub data Density { radius: Radius, min_neighbors: Size }
+// How many items one stands for, counting itself.
+pub type Weight = Int where it >= 1
+
+// An item with at least `min_neighbors` neighbors is a core item. For that, its neighbors are all
+// the other items that it and those near it stand for.
+pub data Density { radius: Radius, min_neighbors: Size, weights: List<Weight> }
 
 // Core items that are neighbors are in the same cluster. Any other item joins the cluster of its
 // nearest core neighbor, or is left out if it has none. Given items in ascending order, the
@@ -94,24 +98,28 @@ fn is_core<E>(
     }
   }
 
-  var missing = density.min_neighbors
+  var missing = density.min_neighbors - (density.weights[items[at]] - 1)
 
   // Readings that were taken in turn tend to be alike, so the search starts just after this one.
   for step in 1..items.size {
     invariant every gaps: Gaps {
       if is_ascending(items) and agree(distance, gaps, items) {
         density.min_neighbors - missing
-          == count_near(items[at], items[at + 1..min(at + step, items.size)], density.radius, gaps)
-            + count_near(items[at], items[..max(at + step - items.size, 0)], density.radius, gaps)
+          == weight_of(items[at], density)
+            - 1
+            + weight_near(items[at], items[at + 1..min(at + step, items.size)], density, gaps)
+            + weight_near(items[at], items[..max(at + step - items.size, 0)], density, gaps)
       }
     }
 
-    if missing == 0 { break }
+    if missing <= 0 { break }
     other = if at + step < items.size { at + step } else { at + step - items.size }
-    if distance(items[at], items[other]) <= density.radius { missing -= 1 }
+    if distance(items[at], items[other]) <= density.radius {
+      missing -= density.weights[items[other]]
+    }
   }
 
-  missing == 0
+  missing <= 0
 }
 
 // Groups the items that are joined by chains of neighbors.

@@ -18,12 +18,18 @@ spec fn are_cores(cores: [Int], items: [Int], density: Density, gaps: Gaps) -> B
 }
 
 spec fn is_dense(item: Int, items: [Int], density: Density, gaps: Gaps) -> Bool {
-  count_near(item, items, density.radius, gaps) >= density.min_neighbors
+  weight_of(item, density) - 1 + weight_near(item, items, density, gaps) >= density.min_neighbors
 }
 
-spec fn count_near(item: Int, items: [Int], radius: F64, gaps: Gaps) -> Int {
-  items.count(other => are_near(item, other, radius, gaps))
+spec fn weight_near(item: Int, items: [Int], density: Density, gaps: Gaps) -> Int {
+  items.sum(other => if are_near(item, other, density.radius, gaps) {
+    weight_of(other, density)
+  } else {
+    0
+  })
 }
+
+spec fn weight_of(item: Int, density: Density) -> Int { density.weights.get(item) else 1 }
 
 spec fn are_clusters_around(
   found: [List<Int>],
