@@ -3,7 +3,7 @@
 import ./problem { Problem }
 
 // One or two finite scores for each item.
-pub type Scores { first: List<F64>, second: List<F64>? }
+pub type Scores { first: List<F64>, second: List<F64>?, are_ranked: Bool = false }
   where second is none or second?.size == first.size
   claim are_finite(@first)
   claim if @second is some(scores) { are_finite(scores) }
@@ -38,7 +38,20 @@ pub fn Scores.ranked(self) -> Scores {
     result.second is none
   }
 
-  Scores { first: ranks(@first), second: @second.map(scores => ranks(scores)) }
+  Scores { first: ranks(@first), second: @second.map(scores => ranks(scores)), are_ranked: true }
+}
+
+// Returns the scores that these items would have as a list of their own. Ranks keep the order and
+// the ties of the scores that they replaced, so they can be ranked again in their place.
+pub fn scores_among(scores: Scores, items: [Int]) -> Scores {
+  claim result.item_count() == items.size
+
+  chosen = Scores {
+    first: items.map(item => scores.first[item]),
+    second: scores.second.map(second => items.map(item => second[item])),
+  }
+
+  if scores.are_ranked { chosen.ranked() } else { chosen }
 }
 
 // Equal scores all get the middle of their ranks, so that the items' order doesn't part them.

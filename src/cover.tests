@@ -97,5 +97,20 @@ test "tied scores share the middle of their ranks" (rows: List<(Pick, F64)>) {
   second = rows.map(row => if row.1.is_finite() { row.1 } else { 0.0 })
   ranked = Scores.two(first, second).ranked()
   expect ranked.first == plain_ranks(first) and ranked.second == plain_ranks(second)
-  expect Scores.one(first).ranked() == Scores.one(plain_ranks(first))
+  expect Scores.one(first).ranked() == Scores { ..Scores.one(plain_ranks(first)), are_ranked: true }
+}
+
+test "some of the items have the scores that they'd have alone, ranked or not" (
+  rows: List<(Pick, Pick, Bool)>,
+  has_two_scores: Bool,
+  are_ranked: Bool,
+) {
+  [all, few] = [rows, rows.filter(row => row.2)].map(listed => {
+    (first, second) = (listed.map(row => odd_scores[row.0]), listed.map(row => odd_scores[row.1]))
+    scores = if has_two_scores { Scores.two(first, second) } else { Scores.one(first) }
+    if are_ranked { scores.ranked() } else { scores }
+  }) else panic("there are two")
+
+  expect scores_among(all, List.filled_by(rows.size, item => item).filter(item => rows[item].2))
+    == few
 }
