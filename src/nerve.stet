@@ -54,6 +54,18 @@ pub fn graph_of(item_count: Size, take nodes: List<Node>) -> Graph {
   Graph { nodes, links, noise: empty_positions(nodes_of_item), nodes_of_item }
 }
 
+// Returns the graph of a longer list, in which each item is wherever `stand_ins[item]` is in this
+// one. Each of this graph's items has to stand in for at least one, so that its links stay true.
+pub fn expanded(graph: Graph, stand_ins: [Int]) -> Graph {
+  nodes_of_item = stand_ins.map(stand_in => graph.nodes_of_item[stand_in])
+  var nodes = graph.nodes.map(node => Node { ..node, members: [] })
+  for item, holders in nodes_of_item {
+    for holder in holders { nodes[holder].members.push(item) }
+  }
+
+  Graph { nodes, links: graph.links, noise: empty_positions(nodes_of_item), nodes_of_item }
+}
+
 fn index_by_item(item_count: Size, nodes: [Node]) -> List<List<Int>> {
   claim result.size == item_count and is_index(result, nodes)
 

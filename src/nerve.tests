@@ -23,3 +23,19 @@ test "links and neighbors match a search of every pair" (groups: List<List<Item>
 
   expect graph.links == links
 }
+
+test "an expanded graph is that of the items which its nodes' members stand in for" (
+  groups: List<List<Item>>,
+  more: List<Item>,
+) {
+  graph = graph_with_any(groups)
+  own = List.filled_by(graph.nodes_of_item.size, item => item)
+  stand_ins = more.map(item => Int(item)).filter(item => own.has(item)) + own.reversed()
+  items = List.filled_by(stand_ins.size, item => item)
+  nodes = graph.nodes.map(node => Node {
+    ..node,
+    members: items.filter(item => node.members.has(stand_ins[item])),
+  })
+
+  expect expanded(graph, stand_ins) == graph_of(items.size, nodes)
+}
