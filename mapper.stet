@@ -6,7 +6,7 @@
 pub module
 
 import ./src/branches { find_branches }
-import ./src/clusters { Density, Gaps, Weight, gap }
+import ./src/clusters { Density, Gaps, Weight, gap, is_table_of }
 import ./src/copies { rounding_error }
 import ./src/cover
 import ./src/loops { find_loops, is_closed }
@@ -17,6 +17,7 @@ import ./src/persistence { are_fully_matched, are_judged, judge }
 import ./src/problem
 import ./src/scale { choose_radius, choose_slicings }
 import ./src/skeleton { are_apart }
+import ./src/thinning { representatives, shortlist_of, thin }
 
 pub type Scores = cover.Scores
 pub type Slicing = cover.Slicing
@@ -31,6 +32,8 @@ pub type Feature = persistence.Feature
 pub type Match = persistence.Match
 pub type MatchCount = persistence.MatchCount
 pub type Stability = persistence.Stability
+pub type RepresentativeCount = thinning.RepresentativeCount
+pub type Spacing = thinning.Spacing
 pub type Problem = problem.Problem
 
 pub data Options {
@@ -52,6 +55,16 @@ pub data Options {
 
   // Two features match if this share of the items that are in either is in both.
   min_shared_percent: Percent = 50,
+
+  // Either of these turns thinning on, so that the shape is worked out from a few representatives.
+  // They're added until there are this many, or no item is farther than the spacing from one. But
+  // an item that's infinitely far from them all always leads to another.
+  max_representatives: RepresentativeCount? = none,
+  spacing: Spacing? = none,
+}
+
+fn Options.asks_for_thinning(self) -> Bool {
+  @max_representatives is not none or @spacing is not none
 }
 
 // What one slicing shows.
@@ -62,12 +75,22 @@ pub type Shape {
   pub readonly views: List<View>,
   pub readonly radius: Radius,
   pub readonly stability: Stability,
+  pub readonly representative_of_item: List<Int>,  // Without thinning, each item is its own.
+  pub readonly spread: F64,  // The greatest distance from an item to its representative.
 }
   claim @views.size >= 1
-  claim are_judged(@views.map(view => view.branches), @stability)
-  claim are_judged(@views.map(view => view.loops), @stability)
-  claim are_fully_matched(@views.map(view => view.branches), @stability.min_shared_percent)
-  claim are_fully_matched(@views.map(view => view.loops), @stability.min_shared_percent)
+
+  // Only representatives count toward a match.
+  claim are_matched(
+    @views.map(view => view.branches),
+    representatives(@representative_of_item),
+    @stability,
+  )
+  claim are_matched(
+    @views.map(view => view.loops),
+    representatives(@representative_of_item),
+    @stability,
+  )
   claim every view in @views {
     have_their_members(view.branches, view.graph) and have_their_members(view.loops, view.graph)
   }
@@ -75,6 +98,20 @@ pub type Shape {
   claim every view in @views { are_rings(view.loops, view.graph) }
   claim every view in @views { are_branches(view.branches, view.loops) }
   claim every view in @views { are_unbroken(view.branches, view.graph) }
+
+spec fn are_matched(views: [List<Feature>], counted: [Int], rule: Stability) -> Bool {
+  thinned = views.map(features => features.map(each => Feature {
+    ..each,
+    members: among(each.members, counted),
+  }))
+
+  are_judged(thinned, rule) and are_fully_matched(thinned, rule.min_shared_percent)
+}
+
+// The members that are among these items, by their positions there.
+spec fn among(members: [Int], items: [Int]) -> [Int] {
+  range_list(0, items.size).filter(at => items.get(at) is some(item) and members.has(item))
+}
 
 spec fn have_their_members(features: [Feature], graph: Graph) -> Bool {
   every feature in features { are_members(feature.members, feature.nodes, graph.nodes) }
@@ -142,16 +179,28 @@ pub fn summarize<T: Any, E>(
 ) -> Shape fails Problem | E {
   // A call is refused exactly when its scores or its slicings don't fit, or a distance that it asks
   // for is bad. So a bad one is never passed over, and nothing else is refused.
-  claim succeeds == (is_valid(items.size, scores, options) and measure never failed)
+  claim if not options.asks_for_thinning() {
+    succeeds == (is_valid(items.size, scores, options) and measure never failed)
+  }
+
+  claim if options.asks_for_thinning() {
+    succeeds
+      == (scores.item_count() == items.size
+        and measure never failed
+        and any shortlist_of(_) returned short {
+          is_valid(short.items.size, cover.scores_among(scores, short.items), options)
+        })
+  }
 
   // Each graph accounts for all of the caller's items.
   claim if succeeds {
     every view in result.views { view.graph.nodes_of_item.size == items.size }
   }
 
-  // Each view's nodes are the clusters of its cells, by the caller's distance and options.
+  // Without thinning, each view's nodes are the clusters of its cells, by the caller's distance and
+  // options.
   claim every gaps: Gaps {
-    if succeeds and is_table_for(items, distance, gaps) {
+    if succeeds and not options.asks_for_thinning() and is_table_for(items, distance, gaps) {
       every view in result.views {
         are_nodes(
           view.graph.nodes,
@@ -196,16 +245,46 @@ pub fn summarize<T: Any, E>(
     fail Problem.wrong_score_count(items.size, scores.item_count())
   }
 
-  slicings = options.slicings else choose_slicings(items.size)
+  if not options.asks_for_thinning() {
+    weights = List.filled(items.size, Weight(1))
+    return shape_for(scores, weights, options, (a, b) => measure(items, a, b, distance))
+  }
+
+  thinned = thin(
+    items.size,
+    options.max_representatives,
+    options.spacing else 0.0,
+    (a, b) => measure(items, a, b, distance),
+  )
+  short = shortlist_of(thinned.representative_of_item)
+  shape = shape_for(cover.scores_among(scores, short.items), short.weights, options, (a, b) => {
+    measure(items, short.items[a], short.items[b], distance)
+  })
+
+  Shape {
+    ..shape,
+    views: shape.views.map(view => expanded_view(view, short.stand_ins)),
+    representative_of_item: thinned.representative_of_item,
+    spread: thinned.spread,
+  }
+}
+
+// Finds the shape of a list in which each item is its own representative.
+fn shape_for<E>(
+  scores: Scores,
+  weights: [Weight],
+  options: Options,
+  distance: fn(Int, Int) -> F64 fails E,
+) -> Shape fails Problem | E {
+  slicings = options.slicings else choose_slicings(scores.item_count())
   check_slicings(scores, slicings)
   stability = stability_of(options, slicings.size - 1)
 
-  radius = options.radius else choose_radius(items.size, (a, b) => measure(items, a, b, distance))
-  weights = List.filled(items.size, Weight(1))
-  density = Density { radius, min_neighbors: options.min_neighbors, weights }
-  graphs = slicings.map(slicing => graph_for(items, scores, slicing, density, distance))
+  radius = options.radius else choose_radius(scores.item_count(), distance)
+  density = Density { radius, min_neighbors: options.min_neighbors, weights: weights.list() }
+  graphs = slicings.map(slicing => graph_for(scores, slicing, density, distance))
   prove every gaps: Gaps {
-    if is_table_for(items, distance, gaps) {
+    if gaps.size == scores.item_count() and is_table_of(distance, gaps) {
       every at, graph in graphs {
         are_nodes(graph.nodes, cover.cells(scores, slicings[at]), density, gaps)
       }
@@ -213,6 +292,17 @@ pub fn summarize<T: Any, E>(
   }
 
   shape_of(slicings, graphs, options.min_branch_length, radius, stability)
+}
+
+// Puts each item wherever its stand-in is.
+fn expanded_view(view: View, stand_ins: [Int]) -> View {
+  graph = nerve.expanded(view.graph, stand_ins)
+  View {
+    slicing: view.slicing,
+    branches: view.branches.map(each => Feature { ..each, members: graph.members_of(each.nodes) }),
+    loops: view.loops.map(each => Feature { ..each, members: graph.members_of(each.nodes) }),
+    graph,
+  }
 }
 
 // Returns the view with the most stable features. Of those that tie, it's the one with the fewest
@@ -267,36 +357,40 @@ fn measure<T: Any, E>(items: [T], a: Int, b: Int, distance: fn(T, T) -> F64 fail
   if apart < 0.0 { 0.0 } else { apart }
 }
 
-fn graph_for<T: Any, E>(
-  items: [T],
+fn graph_for<E>(
   scores: Scores,
   slicing: Slicing,
   density: Density,
-  distance: fn(T, T) -> F64 fails E,
-) -> Graph fails Problem | E {
-  require scores.item_count() == items.size
-  claim succeeds == (measure never failed)
-  claim if succeeds { result.nodes_of_item.size == items.size }
+  distance: fn(Int, Int) -> F64 fails E,
+) -> Graph fails E {
+  claim if succeeds { result.nodes_of_item.size == scores.item_count() }
   claim every gaps: Gaps {
-    if succeeds and is_table_for(items, distance, gaps) {
+    if succeeds and gaps.size == scores.item_count() and is_table_of(distance, gaps) {
       are_nodes(result.nodes, cover.cells(scores, slicing), density, gaps)
     }
   }
 
   claim every gaps: Gaps {
-    if succeeds and density.min_neighbors == 0 and is_table_for(items, distance, gaps) {
+    if succeeds
+        and density.min_neighbors == 0
+        and gaps.size == scores.item_count()
+        and is_table_of(distance, gaps) {
       result.noise.is_empty()
     }
   }
 
   cells = cover.cells(scores, slicing)
-  graph = graph_of(items.size, nodes_in(cells, density, (a, b) => measure(items, a, b, distance)))
+  graph = graph_of(scores.item_count(), nodes_in(cells, density, distance))
   prove every gaps: Gaps {
-    if density.min_neighbors == 0 and is_table_for(items, distance, gaps) { graph.noise.is_empty() }
+    if density.min_neighbors == 0
+        and gaps.size == scores.item_count()
+        and is_table_of(distance, gaps) {
+      graph.noise.is_empty()
+    }
   } by {
     prove are_nodes(graph.nodes, cells, density, gaps)
     no_item_is_left_out(graph.nodes, cells, density, gaps)
-    prove every item in 0..items.size { not graph.noise.has(item) }
+    prove every item in 0..scores.item_count() { not graph.noise.has(item) }
     if not graph.noise.is_empty() { prove graph.noise.has(graph.noise[0]) }
   }
 
@@ -329,7 +423,8 @@ fn shape_of(
     loops: all_loops[at],
   })
 
-  Shape { views, radius, stability }
+  representative_of_item = List.filled_by(graphs[0].nodes_of_item.size, item => item)
+  Shape { views, radius, stability, representative_of_item, spread: 0.0 }
 }
 
 fn loops_in(graph: Graph) -> List<Feature> {

@@ -1,6 +1,8 @@
 // Chooses a few items to stand for the rest, by farthest-point sampling. It doesn't assume the
 // triangle inequality, so it measures from each representative to every item that isn't one.
 
+import ./clusters { Weight }
+
 pub type RepresentativeCount = Int where it >= 1
 
 // No representative is added for an item that's at most this far from one.
@@ -57,4 +59,27 @@ fn add_representative<E>(
   }
 
   (farthest, spread)
+}
+
+// The representatives as a list of their own.
+pub data Shortlist {
+  items: List<Int>,  // Their positions in the whole list, in ascending order.
+  weights: List<Weight>,
+  // For each item of the whole list, its representative's position in this one.
+  stand_ins: List<Int>,
+}
+
+pub fn shortlist_of(representative_of_item: [Int]) -> Shortlist {
+  items = List
+    .filled_by(representative_of_item.size, item => item)
+    .filter(item => representative_of_item[item] == item)
+  stand_ins = representative_of_item.map(own => items.partition_point(other => other < own))
+  var counts = List.filled(items.size, 0)
+  for stand_in in stand_ins { counts[stand_in] += 1 }
+  Shortlist { items, weights: counts.map(count => Weight(count)), stand_ins }
+}
+
+pub spec fn representatives(representative_of_item: [Int]) -> [Int] {
+  range_list(0, representative_of_item.size)
+    .filter(item => representative_of_item.get(item) == item)
 }

@@ -60,3 +60,8 @@ test "thinning matches the definition, for any table of distances" (
 
   expect found == plain_thinning(apart, limit.map(most => Int(most)), gap)
 }
+
+test "the shortlist is in the list's order, and counts the items that each stands for" {
+  expect shortlist_of([0, 4, 2, 4, 4, 0])
+    == Shortlist { items: [0, 2, 4], weights: [2, 1, 3], stand_ins: [0, 2, 1, 2, 2, 0] }
+}

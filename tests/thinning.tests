@@ -1,0 +1,167 @@
+// Thins lists whose representatives and shapes are known.
+
+import mapper { Feature, Options, Problem, Scores, Shape, Slicing }
+import math { tau }
+import ./clouds { Point, apart }
+
+fn gap(a: F64, b: F64) -> F64 { (a - b).abs() }
+
+fn shape_of(numbers: [F64], options: Options) -> Shape {
+  mapper.summarize(numbers, Scores.one(numbers), gap, options)
+}
+
+fn positions(from: Int, to: Int) -> List<Int> { List.filled_by(to - from + 1, at => from + at) }
+
+fn nodes_of(shape: Shape) -> List<List<Int>> {
+  shape.views[0].graph.nodes.map(node => node.members)
+}
+
+const line = List.filled_by(11, at => F64(at))
+
+test "thinning stops at the limit or at the spacing, whichever comes first" {
+  coarse = shape_of(
+    line,
+    each(
+      Options { max_representatives: 3 },
+      Options { spacing: 2.0 },
+      Options { max_representatives: 3, spacing: 1.0 },
+    ),
+  )
+  expect coarse.representative_of_item == [0, 0, 0, 5, 5, 5, 5, 5, 10, 10, 10]
+  expect coarse.spread == 2.0
+
+  fine =
+    shape_of(line, each(Options { spacing: 1.0 }, Options { max_representatives: 9, spacing: 1.0 }))
+  expect fine.representative_of_item == [0, 0, 2, 2, 5, 5, 5, 7, 7, 10, 10]
+  expect fine.spread == 1.0
+}
+
+test "with room for all, or without thinning, each item is its own representative" {
+  shape = shape_of(line, each(Options { max_representatives: 99 }, Options {}))
+  expect shape.representative_of_item == positions(0, 10) and shape.spread == 0.0
+  expect shape.views == shape_of(line, Options {}).views
+}
+
+test "a limit is at least 1, and a spacing is finite and at least 0" {
+  expect mapper.RepresentativeCount.of(0) is none
+  expect mapper.Spacing.of(each(-1e-300, F64.infinity(), 0.0 / 0.0)) is none
+}
+
+test "the items that representatives stand for count as neighbors" {
+  shape = shape_of([0.0, 0.0, 1.0, 1.0, 50.0, 50.0, 50.0, 99.0, 99.0, 99.0, 99.0], Options {
+    spacing: 0.0,
+    radius: 1.0,
+    slicings: [Slicing { bands: 1 }],
+  })
+
+  expect shape.representative_of_item == [0, 0, 2, 2, 4, 4, 4, 7, 7, 7, 7]
+  expect nodes_of(shape) == [positions(0, 3), positions(7, 10)]
+  expect shape.views[0].graph.noise == [4, 5, 6]
+}
+
+test "scores are ranked among the representatives, and no other item's score matters" {
+  numbers: List<F64> = [0.0, 0.0, 0.0, 0.0, 0.0, 0.0, 1.0, 2.0, 3.0]
+  options = Options {
+    radius: 1.0,
+    min_neighbors: 0,
+    slicings: [Slicing { bands: 2, overlap: 0.5 }],
+  }
+
+  var scores = copy numbers
+  scores[5] = each(0.0, 99.0)
+  shape =
+    mapper.summarize(numbers, Scores.one(scores).ranked(), gap, Options { ..options, spacing: 0.0 })
+  expect nodes_of(shape) == [positions(0, 7), positions(6, 8)]
+  expect shape.views[0].graph.links == [(0, 1)]
+
+  expect nodes_of(mapper.summarize(numbers, Scores.one(numbers).ranked(), gap, options))[0]
+    == positions(0, 6)
+}
+
+fn two_pairs(last_gap: F64) -> Shape {
+  numbers: List<F64> = [0.0, 1.0, 100.0, 101.0]
+  mapper.summarize(
+    numbers,
+    Scores.one(numbers),
+    (a, b) => {
+      if a == 100.0 { last_gap } else if gap(a, b) > 10.0 { F64.infinity() } else { gap(a, b) }
+    },
+    Options { max_representatives: 1 },
+  )
+}
+
+test "an item that's infinitely far away gets a representative, even past the limit" {
+  expect two_pairs(1.0).representative_of_item == [0, 0, 2, 2] and two_pairs(1.0).spread == 1.0
+  expect two_pairs(0.0 / 0.0) fails Problem.bad_distance(2, 3)
+}
+
+test "an empty list has no representatives" {
+  shape = shape_of([], Options { max_representatives: 5 })
+  expect shape.representative_of_item == [] and shape.spread == 0.0 and shape.views.size == 5
+  expect shape.views.all(view => view.graph.nodes == [] and view.graph.noise == [])
+}
+
+fn ring(count: Size) -> List<Point> {
+  List.filled_by(count, k => {
+    angle = tau * F64(k) / F64(count)
+    Point { x: angle.cos(), y: angle.sin() }
+  })
+}
+
+fn by_height(points: [Point], options: Options) -> Shape {
+  mapper.summarize(points, Scores.one(points.map(point => point.y)), apart, options)
+}
+
+fn stable(features: [Feature]) -> List<Feature> { features.filter(each => each.is_stable) }
+
+test "an idling machine has no shape until it's thinned" {
+  points = ring(300)
+    + List.filled_by(100, k => Point { x: 0.0, y: -1.0 - F64(k + 1) / 50.0 })
+    + List.filled_by(3600, k => Point {
+      x: F64(k / 60) / 1000.0,
+      y: -3.0 - F64(k % 60 + 1) / 1000.0,
+    })
+
+  for view in by_height(points, Options {}).views {
+    expect stable(view.loops) == [] and stable(view.branches) == []
+    expect view.graph.noise.size == 399
+  }
+
+  for view in by_height(points, Options { max_representatives: 200 }).views {
+    expect view.graph.noise == [] and stable(view.loops).size == 1
+    expect stable(view.branches).map(each => each.members.last_items(3600).list())
+      == [positions(400, 3999)]
+  }
+}
+
+test "a rare excursion off a busy cycle is stable once it's thinned" {
+  points = ring(4000) + List.filled_by(100, k => Point { x: 0.0, y: 1.0 + F64(k + 1) / 50.0 })
+  for view in by_height(points, Options {}).views {
+    expect stable(view.loops).size == 1 and stable(view.branches) == []
+  }
+
+  for view in by_height(points, Options { max_representatives: 200 }).views {
+    expect stable(view.loops).size == 1
+    expect stable(view.branches).map(each => each.members.last_items(50).list())
+      == [positions(4050, 4099)]
+  }
+}
+
+test "a ring of 100,000 keeps all of its items, for about one distance to each representative" {
+  points = ring(100_000)
+  var calls = 0
+  shape = mapper.summarize(
+    points,
+    Scores.one(points.map(point => point.y)),
+    (a, b) => {
+      calls += 1
+      apart(a, b)
+    },
+    Options { max_representatives: 200 },
+  )
+
+  expect Set.of(shape.representative_of_item).size == 200 and calls < 25_000_000
+  for view in shape.views {
+    expect stable(view.loops).map(each => each.members.size) == [100_000]
+  }
+}
