@@ -114,9 +114,10 @@ fn is_core<E>(
 
     if missing <= 0 { break }
     other = if at + step < items.size { at + step } else { at + step - items.size }
-    if distance(items[at], items[other]) <= density.radius {
-      missing -= density.weights[items[other]]
-    }
+
+    // Reading this before the test lets that compile without a branch, which is hard to predict.
+    weight = density.weights[items[other]]
+    if distance(items[at], items[other]) <= density.radius { missing -= weight }
   }
 
   missing <= 0
