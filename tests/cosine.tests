@@ -56,6 +56,16 @@ test "a cycle that's gone round 120 times has the radius and the loop of one rou
   expect stable_loop_sizes(repeated) == [12_000]
 }
 
+test "with thinning too, more rounds of a cycle don't change its radius" {
+  options = Options { max_representatives: each(60, 100, 130, 400) }
+  [once, repeated] = [cycle, List.filled(12, cycle).flatten()].map(readings => {
+    mapper.summarize(readings, Scores.one(readings.map(reading => reading[1])), cosine, options)
+  }) else panic("there are two")
+
+  expect repeated.radius == once.radius
+  expect stable_loop_sizes(repeated) == [1200]
+}
+
 test "readings in very small units aren't taken for copies" {
   tiny = cycle.map(reading => reading.map(number => number * 1e-12))
   shape = shape_by(tiny, (a, b) => (a[0] - b[0]).hypot(a[1] - b[1]).hypot(a[2] - b[2]))

@@ -17,11 +17,15 @@ test "no items make an empty graph, and too few are all noise" {
   }
 }
 
+const thinning = Options { ..options, max_representatives: 1 }
+
 test "each item needs a score" {
-  expect mapper.summarize(few, Scores.one([1.0]), gap, options) fails Problem.wrong_score_count(
-    5,
-    1,
-  )
+  expect mapper.summarize(
+    few,
+    Scores.one([1.0]),
+    gap,
+    each(options, thinning),
+  ) fails Problem.wrong_score_count(5, 1)
 }
 
 test "a distance that's well below 0 or isn't a number is refused" {
@@ -40,7 +44,8 @@ test "items that are infinitely far apart are never neighbors" {
 data Offline {}
 
 test "the distance's own failure passes through" {
-  expect mapper.summarize(few, Scores.one(few), (_, _) => fail Offline {}, options) fails Offline {}
+  chosen = each(options, thinning)
+  expect mapper.summarize(few, Scores.one(few), (_, _) => fail Offline {}, chosen) fails Offline {}
 }
 
 test "the distance is given the earlier item first" {
@@ -165,6 +170,7 @@ test "a bad distance is refused whenever it's asked for, and the first one is na
   radius: Few?,
   min_neighbors: Few,
   pick: Few,
+  spacing: Few,
 ) {
   items = List.filled_by(spots.size, item => item)
   places = spots.map(spot => F64(spot))
@@ -173,6 +179,7 @@ test "a bad distance is refused whenever it's asked for, and the first one is na
     slicings: [Slicing { bands: 1 }, Slicing { bands: 2 }],
     radius: radius.map(each => mapper.Radius(F64(each))),
     min_neighbors,
+    spacing: each(none, mapper.Spacing(F64(spacing))),
   }
 
   var asked = List<(Int, Int)>()

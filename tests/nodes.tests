@@ -18,6 +18,8 @@ fn gap(earlier: Place, later: Place) -> F64 {
   F64((earlier.x - later.x).pow(2) + (earlier.y - later.y).pow(2) + Int(earlier.is_apart))
 }
 
+fn positions(places: [Place]) -> List<Int> { List.filled_by(places.size, item => item) }
+
 // The items in each band of one score.
 fn plain_bands(scores: [Int], bands: Int, percent: Int) -> List<List<Int>> {
   items = List.filled_by(scores.size, item => item)
@@ -27,7 +29,14 @@ fn plain_bands(scores: [Int], bands: Int, percent: Int) -> List<List<Int>> {
   List.filled_by(bands, band => items.filter(item => model.holds(band, scores[item] - low)))
 }
 
-fn plain_clusters(places: [Place], items: [Int], radius: F64, needed: Int) -> List<List<Int>> {
+// `stood_for` has each place's position once for every item that it stands for.
+fn plain_clusters(
+  places: [Place],
+  stood_for: [Int],
+  items: [Int],
+  radius: F64,
+  needed: Int,
+) -> List<List<Int>> {
   apart = List.filled_by(places.size, a => {
     List.filled_by(places.size, b => if a == b {
       0.0
@@ -36,7 +45,8 @@ fn plain_clusters(places: [Place], items: [Int], radius: F64, needed: Int) -> Li
     })
   })
 
-  cores = items.filter(a => items.count(b => a != b and apart[a][b] <= radius) >= needed)
+  cores =
+    items.filter(a => stood_for.count(b => items.has(b) and apart[a][b] <= radius) - 1 >= needed)
   var groups = List<List<Int>>()
   for core in cores {
     touched = groups.filter(group => group.any(other => apart[core][other] <= radius))
@@ -51,13 +61,19 @@ fn plain_clusters(places: [Place], items: [Int], radius: F64, needed: Int) -> Li
     .sorted()
 }
 
+// The representatives are sliced and clustered, and then each item goes wherever its own is.
 fn plain_nodes(
-  places: [Place],
+  all: [Place],
+  representative_of_item: [Int],
   has_two_scores: Bool,
   slicing: Slicing,
   radius: F64,
   needed: Int,
 ) -> List<Node> {
+  everyone = positions(all)
+  chosen = everyone.filter(item => representative_of_item[item] == item)
+  places = chosen.map(item => all[item])
+  stood_for = representative_of_item.map(own => chosen.find(own) else panic("it stands for itself"))
   percent = (slicing.overlap * 100.0).round().to_int() else panic("an overlap is below 1")
   seconds = places.map(place => if has_two_scores { Int(place.y) } else { 0 })
   var nodes = List<Node>()
@@ -68,7 +84,8 @@ fn plain_nodes(
       percent,
     ) {
       items = in_first.filter(item => in_second.has(item))
-      for members in plain_clusters(places, items, radius, needed) {
+      for cluster in plain_clusters(places, stood_for, items, radius, needed) {
+        members = everyone.filter(item => cluster.has(stood_for[item]))
         nodes.push(Node { band, second_band, members })
       }
     }
@@ -116,7 +133,7 @@ test "a view's nodes are the clusters of its bands, for the caller's options" (
   expect shape.views.map(view => view.slicing) == slicings
   for view in shape.views {
     expect view.graph.nodes
-      == plain_nodes(places, has_two_scores, view.slicing, radius, min_neighbors)
+      == plain_nodes(places, positions(places), has_two_scores, view.slicing, radius, min_neighbors)
   }
 }
 
@@ -126,11 +143,48 @@ test "by default, the nodes are the clusters for the radius that's reported, and
 ) {
   shape = mapper.summarize(places, scores_of(places, has_two_scores), gap)
   for view in shape.views {
-    expect view.graph.nodes == plain_nodes(places, has_two_scores, view.slicing, shape.radius, 3)
+    expect view.graph.nodes
+      == plain_nodes(places, positions(places), has_two_scores, view.slicing, shape.radius, 3)
   }
 }
 
 fn gap_at(places: [Place], a: Int, b: Int) -> F64 { gap(places[min(a, b)], places[max(a, b)]) }
+
+type Limit = Int where 1 <= it <= 20
+type Many = Int where 0 <= it <= 12
+
+test "with thinning, a node has the items of a cluster of the nearest representatives" (
+  places: Places,
+  has_two_scores: Bool,
+  limit: Limit,
+  spacing: Few,
+  reach: Few?,
+  min_neighbors: Many,
+) {
+  shape = mapper.summarize(places, scores_of(places, has_two_scores), gap, Options {
+    radius: reach.map(each => mapper.Radius(F64(each * each))),
+    min_neighbors,
+    max_representatives: limit,
+    spacing: F64(spacing),
+  })
+
+  owns = shape.representative_of_item
+  away = positions(places)
+    .map(item => if owns[item] == item { 0.0 } else { gap_at(places, item, owns[item]) })
+  expect shape.spread == (away.max_by(each => each) else 0.0) and shape.spread.is_finite()
+  for item, own in owns {
+    for other in Set.of(owns) {
+      if other == item { continue }
+      expect gap_at(places, item, other) >= if own == item { shape.spread } else { away[item] }
+    }
+  }
+
+  for view in shape.views {
+    expect view.graph.nodes
+      == plain_nodes(places, owns, has_two_scores, view.slicing, shape.radius, min_neighbors)
+    expect view.graph.noise == positions(places).filter(item => view.graph.noise.has(owns[item]))
+  }
+}
 
 // Whether two items are some way apart, and no third tells them apart unless it's a later one that
 // may be a copy itself. In very small units, they look just like copies whose distance was rounded.
@@ -161,9 +215,14 @@ test "distances from -1e-9 up to 0 give the same shape as 0 does" (
   reach: Few?,
   min_neighbors: Few,
   seed: u8,
+  limit: Limit,
 ) {
   scores = scores_of(places, false)
-  options = Options { radius: reach.map(each => mapper.Radius(F64(each))), min_neighbors }
+  options = Options {
+    radius: reach.map(each => mapper.Radius(F64(each))),
+    min_neighbors,
+    max_representatives: each(none, mapper.RepresentativeCount(limit)),
+  }
 
   // Places that are side by side are 0 apart too, so they can tie for an item's nearest.
   shape = mapper.summarize(places, scores, (a, b) => max(gap(a, b) - 1.0, 0.0), options)
@@ -175,4 +234,6 @@ test "distances from -1e-9 up to 0 give the same shape as 0 does" (
 
   expect rounded.radius == shape.radius
   expect rounded.views == shape.views
+  expect rounded.representative_of_item == shape.representative_of_item
+  expect rounded.spread.bits() == shape.spread.bits()
 }

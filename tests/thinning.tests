@@ -1,8 +1,8 @@
 // Thins lists whose representatives and shapes are known.
 
-import mapper { Feature, Options, Problem, Scores, Shape, Slicing }
+import mapper { Feature, Node, Options, Problem, Scores, Shape, Slicing }
 import math { tau }
-import ./clouds { Point, apart }
+import ./clouds { Point, apart, sample }
 
 fn gap(a: F64, b: F64) -> F64 { (a - b).abs() }
 
@@ -99,6 +99,74 @@ test "an empty list has no representatives" {
   shape = shape_of([], Options { max_representatives: 5 })
   expect shape.representative_of_item == [] and shape.spread == 0.0 and shape.views.size == 5
   expect shape.views.all(view => view.graph.nodes == [] and view.graph.noise == [])
+}
+
+test "only the representatives' scores decide whether slicings are repeats" {
+  slicings: List<Slicing> = [
+    Slicing { bands: 2, second_bands: 2 },
+    Slicing { bands: 2, second_bands: 3 },
+  ]
+  (whole, thinned) = (Options { slicings }, Options { slicings, max_representatives: 2 })
+  numbers: List<F64> = [0.0, 1.0, 9.0]
+
+  // This second score varies, but not between the two representatives.
+  scores = Scores.two(numbers, [7.0, 8.0, 7.0])
+  expect mapper.summarize(numbers, scores, gap, whole).views.size == 2
+  expect mapper.summarize(numbers, scores, gap, thinned) fails Problem.repeated_slicing(1)
+
+  // Here neither varies between them, which is no reason to refuse a call.
+  stuck = Scores.two([7.0, 8.0, 7.0], [0.0, 0.0, 0.0])
+  expect mapper.summarize(numbers, stuck, gap, whole) fails Problem.repeated_slicing(1)
+  expect mapper.summarize(numbers, stuck, gap, thinned).views.size == 2
+}
+
+fn scores_of(points: [Point], has_two_scores: Bool, are_ranked: Bool) -> Scores {
+  (xs, ys) = (points.map(point => point.x), points.map(point => point.y))
+  scores = if has_two_scores { Scores.two(xs, ys) } else { Scores.one(ys) }
+  if are_ranked { scores.ranked() } else { scores }
+}
+
+type Limit = Int where 1 <= it <= 150
+
+test "a thinned shape is that of the representatives alone, with their items put back" (
+  seed: u32,
+  limit: Limit,
+  has_two_scores: Bool,
+  are_ranked: Bool,
+) {
+  // One end of the figure is busy, so the representatives stand for very different numbers.
+  points = sample([:circle(0.0, -3.0, 0.05)], 200, 0.02, seed)
+    + sample(clouds.lollipop + clouds.fork, 200, 0.05, seed)
+
+  // With no neighbors needed, it makes no difference how many items each stands for.
+  options = Options { min_neighbors: 0 }
+  scores = scores_of(points, has_two_scores, are_ranked)
+  shape = mapper.summarize(points, scores, apart, Options { ..options, max_representatives: limit })
+  chosen = Set.of(shape.representative_of_item).keys().sorted()
+  expect chosen.size == limit
+
+  few = chosen.map(item => points[item])
+  alone = mapper.summarize(few, scores_of(few, has_two_scores, are_ranked), apart, options)
+  expect shape.radius == alone.radius and shape.stability == alone.stability
+  expect shape.views.map(view => view.slicing) == alone.views.map(view => view.slicing)
+  for at, view in alone.views {
+    found = shape.views[at]
+    expect found.graph.links == view.graph.links
+    expect found.graph.nodes == view.graph.nodes.map(node => Node {
+      ..node,
+      members: stood_for(node.members, chosen, shape),
+    })
+
+    expect [found.branches, found.loops] == [view.branches, view.loops].map(features => {
+      features.map(each => Feature { ..each, members: stood_for(each.members, chosen, shape) })
+    })
+  }
+}
+
+fn stood_for(members: [Int], chosen: [Int], shape: Shape) -> List<Int> {
+  owns = Set.of(members.map(member => chosen[member]))
+  positions(0, shape.representative_of_item.size - 1)
+    .filter(item => owns.has(shape.representative_of_item[item]))
 }
 
 fn ring(count: Size) -> List<Point> {
