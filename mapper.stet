@@ -6,18 +6,21 @@
 pub module
 
 import ./src/branches { find_branches }
-import ./src/clusters { Density, Gaps, Weight, gap, is_table_of }
+import ./src/clusters { Density, Gaps, Weight, gap }
 import ./src/copies { rounding_error }
 import ./src/cover
 import ./src/loops { find_loops, is_closed }
 import ./src/matching
-import ./src/nerve { are_members, graph_of, is_one_piece }
+import ./src/nerve { are_expanded, are_members, graph_of, is_one_piece }
 import ./src/nodes { are_nodes, no_item_is_left_out, nodes_in }
-import ./src/persistence { are_fully_matched, are_judged, judge }
+import ./src/persistence {
+  all_items_count, are_matched, are_within, differ_only_in_members, expansion_keeps_matches,
+  have_grown, judge,
+}
 import ./src/problem
 import ./src/scale { choose_radius, choose_slicings }
 import ./src/skeleton { are_apart }
-import ./src/thinning { representatives, shortlist_of, thin }
+import ./src/thinning { Shortlist, Thinning, is_shortlist, representatives, shortlist_of, thin }
 
 pub type Scores = cover.Scores
 pub type Slicing = cover.Slicing
@@ -91,26 +94,17 @@ pub type Shape {
     representatives(@representative_of_item),
     @stability,
   )
+  claim every view in @views { is_sound(view) }
   claim every view in @views {
-    have_their_members(view.branches, view.graph) and have_their_members(view.loops, view.graph)
+    view.graph.nodes_of_item.size == @representative_of_item.size
   }
 
-  claim every view in @views { are_rings(view.loops, view.graph) }
-  claim every view in @views { are_branches(view.branches, view.loops) }
-  claim every view in @views { are_unbroken(view.branches, view.graph) }
-
-spec fn are_matched(views: [List<Feature>], counted: [Int], rule: Stability) -> Bool {
-  thinned = views.map(features => features.map(each => Feature {
-    ..each,
-    members: among(each.members, counted),
-  }))
-
-  are_judged(thinned, rule) and are_fully_matched(thinned, rule.min_shared_percent)
-}
-
-// The members that are among these items, by their positions there.
-spec fn among(members: [Int], items: [Int]) -> [Int] {
-  range_list(0, items.size).filter(at => items.get(at) is some(item) and members.has(item))
+spec fn is_sound(view: View) -> Bool {
+  have_their_members(view.branches, view.graph)
+    and have_their_members(view.loops, view.graph)
+    and are_rings(view.loops, view.graph)
+    and are_branches(view.branches, view.loops)
+    and are_unbroken(view.branches, view.graph)
 }
 
 spec fn have_their_members(features: [Feature], graph: Graph) -> Bool {
@@ -150,21 +144,57 @@ spec fn all_differ(scores: Scores, slicings: [Slicing]) -> Bool {
   }
 }
 
+// Whether the shape has the radius and the slicings that were given, and its stability is judged by
+// the caller's rule, over slicings that all differ.
+spec fn follows(shape: Shape, options: Options) -> Bool {
+  (if options.radius is some(given) { shape.radius == given })
+    and (if options.slicings is some(given) {
+      identical(shape.views.map(view => view.slicing), given)
+    })
+    and shape.stability.min_shared_percent == options.min_shared_percent
+    and shape.stability.required_matches
+      == (options.required_matches else ((shape.views.size + 1) / 2))
+    and every b in 0..shape.views.size {
+      every a in 0..b { shape.views[a].slicing != shape.views[b].slicing }
+    }
+}
+
 // What a distance that the caller gives counts as.
 spec fn counted(given: F64) -> F64 {
   if -1e-9 <= given < 0.0 { 0.0 } else { given }
 }
 
-// Whether the table has what the distance from each item to each later one counts as.
+// Whether the table has what the distance from each item to each later one counts as. It's for
+// `count` of the items, and `position` says where each of those is in the whole list.
 spec fn is_table_for<T: Exact, E>(
   items: [T],
+  count: Int,
+  position: fn(Int) -> Int,
   distance: fn(T, T) -> F64 fails E,
   gaps: Gaps,
 ) -> Bool {
-  gaps.size == items.size and every b in 0..items.size {
+  gaps.size == count and every b in 0..count {
     every a in 0..b + 1 {
-      if distance(items[a], items[b]) returns apart { identical(counted(apart), gap(a, b, gaps)) }
+      0 <= position(a) <= position(b) < items.size
+        and if distance(items[position(a)], items[position(b)]) returns apart {
+          identical(counted(apart), gap(a, b, gaps))
+        }
     }
+  }
+}
+
+// Whether the view's nodes are the clusters of these cells of representatives, with the items that
+// they stand for, and there's no noise if no neighbors are needed.
+spec fn has_clusters_of(
+  view: View,
+  short: Shortlist,
+  cells: [cover.Cell],
+  density: Density,
+  gaps: Gaps,
+) -> Bool {
+  (density.min_neighbors > 0 or view.graph.noise.is_empty()) and any nodes: List<Node> {
+    are_nodes(nodes, cells, density, gaps)
+      and are_expanded(view.graph.nodes, nodes, short.stand_ins)
   }
 }
 
@@ -187,7 +217,7 @@ pub fn summarize<T: Any, E>(
     succeeds
       == (scores.item_count() == items.size
         and measure never failed
-        and any shortlist_of(_) returned short {
+        and every shortlist_of(_) returned short {
           is_valid(short.items.size, cover.scores_among(scores, short.items), options)
         })
   }
@@ -200,7 +230,9 @@ pub fn summarize<T: Any, E>(
   // Without thinning, each view's nodes are the clusters of its cells, by the caller's distance and
   // options.
   claim every gaps: Gaps {
-    if succeeds and not options.asks_for_thinning() and is_table_for(items, distance, gaps) {
+    if succeeds
+        and not options.asks_for_thinning()
+        and is_table_for(items, items.size, at => at, distance, gaps) {
       every view in result.views {
         are_nodes(
           view.graph.nodes,
@@ -218,28 +250,40 @@ pub fn summarize<T: Any, E>(
 
   // A caller who asks for no noise gets none, whatever the scores and the distances are.
   claim every gaps: Gaps {
-    if succeeds and options.min_neighbors == 0 and is_table_for(items, distance, gaps) {
+    if succeeds
+        and not options.asks_for_thinning()
+        and options.min_neighbors == 0
+        and is_table_for(items, items.size, at => at, distance, gaps) {
       every view in result.views { view.graph.noise.is_empty() }
     }
   }
 
-  claim if succeeds and options.radius is some(given) { result.radius == given }
-  claim if succeeds and options.slicings is some(given) {
-    identical(result.views.map(view => view.slicing), given)
-  }
-
-  // Stability is judged by the caller's rule, over slicings that all differ.
-  claim if succeeds {
-    result.stability.min_shared_percent == options.min_shared_percent
-      and result.stability.required_matches
-        == (options.required_matches else ((result.views.size + 1) / 2))
-  }
-
-  claim if succeeds {
-    every b in 0..result.views.size {
-      every a in 0..b { result.views[a].slicing != result.views[b].slicing }
+  // With thinning, both of those hold for the representatives as a list of their own, and each item
+  // is then wherever its representative is.
+  claim every gaps: Gaps {
+    if succeeds
+        and options.asks_for_thinning()
+        and shortlist_of(result.representative_of_item) returns short {
+      is_shortlist(short, result.representative_of_item)
+        and if is_table_for(items, short.items.size, at => short.items[at], distance, gaps) {
+          every view in result.views {
+            has_clusters_of(
+              view,
+              short,
+              cover.cells(cover.scores_among(scores, short.items), view.slicing),
+              Density {
+                radius: result.radius,
+                min_neighbors: options.min_neighbors,
+                weights: short.weights,
+              },
+              gaps,
+            )
+          }
+        }
     }
   }
+
+  claim if succeeds { follows(result, options) }
 
   if scores.item_count() != items.size {
     fail Problem.wrong_score_count(items.size, scores.item_count())
@@ -247,7 +291,7 @@ pub fn summarize<T: Any, E>(
 
   if not options.asks_for_thinning() {
     weights = List.filled(items.size, Weight(1))
-    return shape_for(scores, weights, options, (a, b) => measure(items, a, b, distance))
+    return shape_for(items, at => at, scores, weights, options, distance)
   }
 
   thinned = thin(
@@ -257,52 +301,166 @@ pub fn summarize<T: Any, E>(
     (a, b) => measure(items, a, b, distance),
   )
   short = shortlist_of(thinned.representative_of_item)
-  shape = shape_for(cover.scores_among(scores, short.items), short.weights, options, (a, b) => {
-    measure(items, short.items[a], short.items[b], distance)
-  })
-
-  Shape {
-    ..shape,
-    views: shape.views.map(view => expanded_view(view, short.stand_ins)),
-    representative_of_item: thinned.representative_of_item,
-    spread: thinned.spread,
+  short_scores = cover.scores_among(scores, short.items)
+  shape = shape_for(items, at => short.items[at], short_scores, short.weights, options, distance)
+  whole = expanded_shape(shape, thinned, short)
+  spec density = Density {
+    radius: whole.radius,
+    min_neighbors: options.min_neighbors,
+    weights: short.weights,
   }
+
+  prove every gaps: Gaps {
+    if is_table_for(items, short.items.size, at => short.items[at], distance, gaps) {
+      every view in whole.views {
+        has_clusters_of(view, short, cover.cells(short_scores, view.slicing), density, gaps)
+      }
+    }
+  } by {
+    prove every at, view in whole.views {
+      are_nodes(shape.views[at].graph.nodes, cover.cells(short_scores, view.slicing), density, gaps)
+        and are_expanded(view.graph.nodes, shape.views[at].graph.nodes, short.stand_ins)
+    }
+  }
+
+  whole
 }
 
-// Finds the shape of a list in which each item is its own representative.
-fn shape_for<E>(
+// Finds the shape of some of the items as if they were the whole list. They're numbered as their
+// scores are, and `position` says where each is in `items`. That's a closure so that it costs
+// nothing without thinning.
+fn shape_for<T: Any, E>(
+  items: [T],
+  position: fn(Int) -> Int,
   scores: Scores,
-  weights: [Weight],
+  weights: List<Weight>,
   options: Options,
-  distance: fn(Int, Int) -> F64 fails E,
+  distance: fn(T, T) -> F64 fails E,
 ) -> Shape fails Problem | E {
+  claim succeeds == (is_valid(scores.item_count(), scores, options) and measure never failed)
+  claim if succeeds {
+    result.representative_of_item == range_list(0, scores.item_count()) and result.spread == 0.0
+  }
+
+  claim every gaps: Gaps {
+    if succeeds and is_table_for(items, scores.item_count(), position, distance, gaps) {
+      every view in result.views {
+        are_nodes(
+          view.graph.nodes,
+          cover.cells(scores, view.slicing),
+          Density { radius: result.radius, min_neighbors: options.min_neighbors, weights },
+          gaps,
+        ) and (options.min_neighbors > 0 or view.graph.noise.is_empty())
+      }
+    }
+  }
+
+  claim if succeeds { follows(result, options) }
+
   slicings = options.slicings else choose_slicings(scores.item_count())
   check_slicings(scores, slicings)
   stability = stability_of(options, slicings.size - 1)
 
-  radius = options.radius else choose_radius(scores.item_count(), distance)
-  density = Density { radius, min_neighbors: options.min_neighbors, weights: weights.list() }
-  graphs = slicings.map(slicing => graph_for(scores, slicing, density, distance))
+  radius = options.radius else radius_for(items, position, scores.item_count(), distance)
+  density = Density { radius, min_neighbors: options.min_neighbors, weights }
+  graphs = slicings.map(slicing => graph_for(items, position, scores, slicing, density, distance))
   prove every gaps: Gaps {
-    if gaps.size == scores.item_count() and is_table_of(distance, gaps) {
+    if is_table_for(items, scores.item_count(), position, distance, gaps) {
       every at, graph in graphs {
         are_nodes(graph.nodes, cover.cells(scores, slicings[at]), density, gaps)
       }
     }
   }
 
-  shape_of(slicings, graphs, options.min_branch_length, radius, stability)
+  shape = shape_of(slicings, graphs, options.min_branch_length, radius, stability)
+  prove every gaps: Gaps {
+    if is_table_for(items, scores.item_count(), position, distance, gaps) {
+      every view in shape.views {
+        are_nodes(view.graph.nodes, cover.cells(scores, view.slicing), density, gaps)
+      }
+    }
+  }
+
+  shape
 }
 
-// Puts each item wherever its stand-in is.
-fn expanded_view(view: View, stand_ins: [Int]) -> View {
-  graph = nerve.expanded(view.graph, stand_ins)
-  View {
-    slicing: view.slicing,
-    branches: view.branches.map(each => Feature { ..each, members: graph.members_of(each.nodes) }),
-    loops: view.loops.map(each => Feature { ..each, members: graph.members_of(each.nodes) }),
-    graph,
+// Turns the shape of the representatives into that of the whole list.
+fn expanded_shape(shape: Shape, thinned: Thinning, short: Shortlist) -> Shape {
+  proved require is_shortlist(short, thinned.representative_of_item)
+  proved require shape.representative_of_item == range_list(0, short.items.size)
+  claim result.radius == shape.radius and result.stability == shape.stability
+  claim result.representative_of_item == thinned.representative_of_item
+    and identical(result.spread, thinned.spread)
+  claim result.views.size == shape.views.size
+    and every at, view in result.views { is_expanded(view, shape.views[at], short.stand_ins) }
+
+  prove every at in 0..short.items.size { short.stand_ins.has(at) } by {
+    prove short.stand_ins[short.items[at]] == at
   }
+
+  views = shape.views.map(view => expanded_view(view, short.stand_ins))
+  prove representatives(shape.representative_of_item) == range_list(0, short.items.size)
+  proof expansion_keeps_matches(
+    views.map(view => view.branches),
+    shape.views.map(view => view.branches),
+    short.items,
+    short.stand_ins,
+    shape.stability,
+  )
+  proof expansion_keeps_matches(
+    views.map(view => view.loops),
+    shape.views.map(view => view.loops),
+    short.items,
+    short.stand_ins,
+    shape.stability,
+  )
+  Shape {
+    ..shape,
+    views,
+    representative_of_item: thinned.representative_of_item,
+    spread: thinned.spread,
+  }
+}
+
+spec fn is_expanded(view: View, before: View, stand_ins: [Int]) -> Bool {
+  identical(view.slicing, before.slicing)
+    and view.graph.nodes_of_item.size == stand_ins.size
+    and are_expanded(view.graph.nodes, before.graph.nodes, stand_ins)
+    and (not before.graph.noise.is_empty() or view.graph.noise.is_empty())
+}
+
+fn expanded_view(view: View, stand_ins: [Int]) -> View {
+  proved require every item in 0..view.graph.nodes_of_item.size { stand_ins.has(item) }
+  proved require is_sound(view)
+  claim is_expanded(result, view, stand_ins) and is_sound(result)
+  claim have_grown(result.branches, view.branches, stand_ins)
+    and have_grown(result.loops, view.loops, stand_ins)
+
+  graph = nerve.expanded(view.graph, stand_ins)
+  branches = with_members_in(graph, view.branches)
+  loops = with_members_in(graph, view.loops)
+  proof members_follow_nodes(branches, view.branches, graph, view.graph, stand_ins)
+  proof members_follow_nodes(loops, view.loops, graph, view.graph, stand_ins)
+  View { slicing: view.slicing, graph, branches, loops }
+}
+
+fn with_members_in(graph: Graph, features: [Feature]) -> List<Feature> {
+  claim have_their_members(result, graph) and differ_only_in_members(result, features)
+
+  features.map(each => Feature { ..each, members: graph.members_of(each.nodes) })
+}
+
+proof fn members_follow_nodes(
+  features: [Feature],
+  before: [Feature],
+  graph: Graph,
+  thinned: Graph,
+  stand_ins: [Int],
+) {
+  require are_expanded(graph.nodes, thinned.nodes, stand_ins)
+    and differ_only_in_members(features, before)
+  require have_their_members(features, graph) and have_their_members(before, thinned)
+  claim have_grown(features, before, stand_ins)
 }
 
 // Returns the view with the most stable features. Of those that tie, it's the one with the fewest
@@ -357,15 +515,29 @@ fn measure<T: Any, E>(items: [T], a: Int, b: Int, distance: fn(T, T) -> F64 fail
   if apart < 0.0 { 0.0 } else { apart }
 }
 
-fn graph_for<E>(
+fn radius_for<T: Any, E>(
+  items: [T],
+  position: fn(Int) -> Int,
+  count: Size,
+  distance: fn(T, T) -> F64 fails E,
+) -> Radius fails Problem | E {
+  claim succeeds == (measure never failed)
+
+  choose_radius(count, (a, b) => measure(items, position(a), position(b), distance))
+}
+
+fn graph_for<T: Any, E>(
+  items: [T],
+  position: fn(Int) -> Int,
   scores: Scores,
   slicing: Slicing,
   density: Density,
-  distance: fn(Int, Int) -> F64 fails E,
-) -> Graph fails E {
+  distance: fn(T, T) -> F64 fails E,
+) -> Graph fails Problem | E {
+  claim succeeds == (measure never failed)
   claim if succeeds { result.nodes_of_item.size == scores.item_count() }
   claim every gaps: Gaps {
-    if succeeds and gaps.size == scores.item_count() and is_table_of(distance, gaps) {
+    if succeeds and is_table_for(items, scores.item_count(), position, distance, gaps) {
       are_nodes(result.nodes, cover.cells(scores, slicing), density, gaps)
     }
   }
@@ -373,18 +545,17 @@ fn graph_for<E>(
   claim every gaps: Gaps {
     if succeeds
         and density.min_neighbors == 0
-        and gaps.size == scores.item_count()
-        and is_table_of(distance, gaps) {
+        and is_table_for(items, scores.item_count(), position, distance, gaps) {
       result.noise.is_empty()
     }
   }
 
   cells = cover.cells(scores, slicing)
-  graph = graph_of(scores.item_count(), nodes_in(cells, density, distance))
+  nodes = nodes_in(cells, density, (a, b) => measure(items, position(a), position(b), distance))
+  graph = graph_of(scores.item_count(), nodes)
   prove every gaps: Gaps {
     if density.min_neighbors == 0
-        and gaps.size == scores.item_count()
-        and is_table_of(distance, gaps) {
+        and is_table_for(items, scores.item_count(), position, distance, gaps) {
       graph.noise.is_empty()
     }
   } by {
@@ -405,7 +576,10 @@ fn shape_of(
   stability: Stability,
 ) -> Shape {
   require graphs.size == slicings.size, graphs.size >= 1
+  proved require every graph in graphs { graph.nodes_of_item.size == graphs[0].nodes_of_item.size }
   claim result.stability == stability and result.views.size == graphs.size
+  claim result.radius == radius and result.spread == 0.0
+  claim result.representative_of_item == range_list(0, graphs[0].nodes_of_item.size)
   claim every at, view in result.views {
     identical(view.slicing, slicings[at]) and identical(view.graph, graphs[at])
   }
@@ -424,7 +598,30 @@ fn shape_of(
   })
 
   representative_of_item = List.filled_by(graphs[0].nodes_of_item.size, item => item)
+  prove representatives(representative_of_item) == range_list(0, representative_of_item.size)
+  prove identical(views.map(view => view.branches), all_branches)
+  prove identical(views.map(view => view.loops), all_loops)
+  prove every at in 0..graphs.size {
+    have_their_members(all_branches[at], graphs[at])
+      and have_their_members(all_loops[at], graphs[at])
+  }
+
+  prove every at in 0..graphs.size {
+    are_within(all_branches[at], representative_of_item.size)
+      and are_within(all_loops[at], representative_of_item.size)
+  } by {
+    members_are_items(all_branches[at], graphs[at])
+    members_are_items(all_loops[at], graphs[at])
+  }
+
+  proof all_items_count(all_branches, representative_of_item.size, stability)
+  proof all_items_count(all_loops, representative_of_item.size, stability)
   Shape { views, radius, stability, representative_of_item, spread: 0.0 }
+}
+
+proof fn members_are_items(features: [Feature], graph: Graph) {
+  require have_their_members(features, graph)
+  claim are_within(features, graph.nodes_of_item.size)
 }
 
 fn loops_in(graph: Graph) -> List<Feature> {

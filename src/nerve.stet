@@ -57,13 +57,68 @@ pub fn graph_of(item_count: Size, take nodes: List<Node>) -> Graph {
 // Returns the graph of a longer list, in which each item is wherever `stand_ins[item]` is in this
 // one. Each of this graph's items has to stand in for at least one, so that its links stay true.
 pub fn expanded(graph: Graph, stand_ins: [Int]) -> Graph {
+  proved require every item in 0..graph.nodes_of_item.size { stand_ins.has(item) }
+  claim are_expanded(result.nodes, graph.nodes, stand_ins)
+  claim result.links == graph.links and result.nodes_of_item.size == stand_ins.size
+  claim if graph.noise.is_empty() { result.noise.is_empty() }
+
   nodes_of_item = stand_ins.map(stand_in => graph.nodes_of_item[stand_in])
   var nodes = graph.nodes.map(node => Node { ..node, members: [] })
   for item, holders in nodes_of_item {
-    for holder in holders { nodes[holder].members.push(item) }
+    invariant are_expanded(nodes, graph.nodes, stand_ins[..item])
+
+    for done, holder in holders {
+      invariant nodes.size == graph.nodes.size and every at, node in nodes {
+        node.band == graph.nodes[at].band
+          and node.second_band == graph.nodes[at].second_band
+          and every each: Int {
+            node.members.has(each)
+              == if each == item {
+                holders[..done].has(at)
+              } else {
+                0 <= each < item and graph.nodes[at].members.has(stand_ins[each])
+              }
+          }
+      }
+
+      nodes[holder].members.push(item)
+    }
+  }
+
+  prove are_expanded(nodes, graph.nodes, stand_ins)
+  prove is_index(nodes_of_item, nodes)
+  prove every item, holders in nodes_of_item {
+    if not holders.is_empty() { nodes[holders[0]].members.has(item) }
+  }
+
+  prove every b in 0..nodes.size {
+    every a in 0..b {
+      share_an_item(nodes[a], nodes[b]) == share_an_item(graph.nodes[a], graph.nodes[b])
+    }
+  } by {
+    prove every item in graph.nodes[a].members {
+      if graph.nodes[b].members.has(item) { share_an_item(nodes[a], nodes[b]) }
+    } by {
+      prove stand_ins.has(item)
+      if stand_ins.find(item) is some(at) {
+        prove nodes[a].members.has(at) and nodes[b].members.has(at)
+      }
+    }
   }
 
   Graph { nodes, links: graph.links, noise: empty_positions(nodes_of_item), nodes_of_item }
+}
+
+// Whether these are the same nodes, with the items that their members stand in for.
+pub spec fn are_expanded(nodes: [Node], before: [Node], stand_ins: [Int]) -> Bool {
+  nodes.size == before.size and every at, node in nodes {
+    node.band == before[at].band
+      and node.second_band == before[at].second_band
+      and every item: Int {
+        node.members.has(item)
+          == (0 <= item < stand_ins.size and before[at].members.has(stand_ins[item]))
+      }
+  }
 }
 
 fn index_by_item(item_count: Size, nodes: [Node]) -> List<List<Int>> {

@@ -1,5 +1,8 @@
 // Decides which features persist when the slicing changes.
 
+part proofs/persistence
+
+import ./cover { is_ascending }
 import ./matching { Percent, are_alike, pair_up }
 
 pub type MatchCount = Int where it >= 1
@@ -67,6 +70,30 @@ pub spec fn are_judged(views: [List<Feature>], rule: Stability) -> Bool {
   every own, features in views {
     every feature in features { is_judged(feature, own, views, rule) }
   }
+}
+
+// Whether the features are rightly judged and fully matched, if only these items count as members.
+pub spec fn are_matched(views: [List<Feature>], counted: [Int], rule: Stability) -> Bool {
+  opaque
+  counted.size <= Size.max_items()
+    and are_judged(cut_down(views, counted), rule)
+    and are_fully_matched(cut_down(views, counted), rule.min_shared_percent)
+}
+
+spec fn cut_down(views: [List<Feature>], counted: [Int]) -> [List<Feature>] {
+  require counted.size <= Size.max_items()
+
+  views.map(features => features.map(each => Feature {
+    ..each,
+    members: among(each.members, counted),
+  }))
+}
+
+// The members that are among these items, by their positions there.
+spec fn among(members: [Int], items: [Int]) -> [Int] {
+  claim result.size <= items.size and every at in result { 0 <= at < items.size }
+
+  range_list(0, items.size).filter(at => items.get(at) is some(item) and members.has(item))
 }
 
 // Whether these are the same features, however they've been judged.

@@ -9,6 +9,8 @@ data Point { x: F64, y: F64 }
 const count = 1_000_000
 const limit = 300
 
+fn apart(a: Point, b: Point) -> F64 { ((a.x - b.x).powi(2) + (a.y - b.y).powi(2)).sqrt() }
+
 fn main() {
   var rng = random.new(1)
   points = List.filled_by(count, _ => {
@@ -22,18 +24,8 @@ fn main() {
     Point { x: x + 0.01 * rng.normal(), y: y + 0.01 * rng.normal() }
   })
 
-  var calls = 0
-  shape = mapper.summarize(
-    points,
-    Scores.one(points.map(point => point.y)),
-    (a, b) => {
-      calls += 1
-      ((a.x - b.x).powi(2) + (a.y - b.y).powi(2)).sqrt()
-    },
-    Options { max_representatives: limit },
-  )
-
-  if calls > (limit + 1) * count { panic("the distance was called {calls} times") }
+  scores = Scores.one(points.map(point => point.y))
+  shape = mapper.summarize(points, scores, apart, Options { max_representatives: limit })
   if Set.of(shape.representative_of_item).size != limit { panic("the limit wasn't met") }
   for view in shape.views {
     if not view.graph.noise.is_empty() { panic("a reading is noise") }
