@@ -20,7 +20,10 @@ import ./src/persistence {
 import ./src/problem
 import ./src/scale { choose_radius, choose_slicings }
 import ./src/skeleton { are_apart }
-import ./src/thinning { Shortlist, Thinning, is_shortlist, representatives, shortlist_of, thin }
+import ./src/thinning {
+  Shortlist, Thinning, are_spread_out, is_shortlist, is_thinning, representatives, shortlist_of,
+  thin,
+}
 
 pub type Scores = cover.Scores
 pub type Slicing = cover.Slicing
@@ -95,9 +98,16 @@ pub type Shape {
     @stability,
   )
   claim every view in @views { is_sound(view) }
-  claim every view in @views {
-    view.graph.nodes_of_item.size == @representative_of_item.size
+  claim every view in @views { keeps_together(view.graph, @representative_of_item) }
+  claim @spread.is_finite()
+
+// Whether each item is in exactly the nodes that its representative is in, or is noise with it.
+spec fn keeps_together(graph: Graph, owns: [Int]) -> Bool {
+  graph.nodes_of_item.size == owns.size and every item, own in owns {
+    graph.noise.has(item) == graph.noise.has(own)
+      and every node in graph.nodes { node.members.has(item) == node.members.has(own) }
   }
+}
 
 spec fn is_sound(view: View) -> Bool {
   have_their_members(view.branches, view.graph)
@@ -225,6 +235,25 @@ pub fn summarize<T: Any, E>(
   // Each graph accounts for all of the caller's items.
   claim if succeeds {
     every view in result.views { view.graph.nodes_of_item.size == items.size }
+  }
+
+  claim if succeeds and not options.asks_for_thinning() {
+    result.representative_of_item == range_list(0, items.size) and result.spread == 0.0
+  }
+
+  // No representative is nearer to an item than its own, and no two are nearer than the spread.
+  claim every gaps: Gaps {
+    if succeeds
+        and options.asks_for_thinning()
+        and is_table_for(items, items.size, at => at, distance, gaps) {
+      is_thinning(result.representative_of_item, result.spread, gaps)
+        and are_spread_out(
+          result.representative_of_item,
+          result.spread,
+          options.spacing else 0.0,
+          gaps,
+        )
+    }
   }
 
   // Without thinning, each view's nodes are the clusters of its cells, by the caller's distance and
@@ -386,7 +415,7 @@ fn shape_for<T: Any, E>(
 
 // Turns the shape of the representatives into that of the whole list.
 fn expanded_shape(shape: Shape, thinned: Thinning, short: Shortlist) -> Shape {
-  proved require is_shortlist(short, thinned.representative_of_item)
+  proved require is_shortlist(short, thinned.representative_of_item) and thinned.spread.is_finite()
   proved require shape.representative_of_item == range_list(0, short.items.size)
   claim result.radius == shape.radius and result.stability == shape.stability
   claim result.representative_of_item == thinned.representative_of_item
@@ -399,6 +428,11 @@ fn expanded_shape(shape: Shape, thinned: Thinning, short: Shortlist) -> Shape {
   }
 
   views = shape.views.map(view => expanded_view(view, short.stand_ins))
+  prove every item, own in thinned.representative_of_item {
+    0 <= own < short.stand_ins.size and short.stand_ins[own] == short.stand_ins[item]
+  }
+
+  prove every view in views { keeps_together(view.graph, thinned.representative_of_item) }
   prove representatives(shape.representative_of_item) == range_list(0, short.items.size)
   proof expansion_keeps_matches(
     views.map(view => view.branches),

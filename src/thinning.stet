@@ -1,13 +1,15 @@
 // Chooses a few items to stand for the rest, by farthest-point sampling. It doesn't assume the
 // triangle inequality, so it measures from each representative to every item that isn't one.
 
-import ./clusters { Weight }
+import ./clusters { Gaps, Weight, gap, is_table_of }
 import ./cover { is_ascending }
 
 pub type RepresentativeCount = Int where it >= 1
 
 // No representative is added for an item that's at most this far from one.
 pub type Spacing = F64 where it >= 0.0 and it.is_finite()
+
+pub type Distance = F64 where it >= 0.0
 
 // The spread is the greatest distance from an item to its representative.
 pub data Thinning { representative_of_item: List<Int>, spread: F64 }
@@ -16,17 +18,51 @@ pub spec fn stand_for_themselves(owns: [Int]) -> Bool {
   every own in owns { 0 <= own < owns.size and owns[own] == own }
 }
 
+// Whether each item has the nearest representative, or the earliest of those that tie, and no item
+// is farther from its own than the spread, which is as small as that allows.
+pub spec fn is_thinning(owns: [Int], spread: F64, gaps: Gaps) -> Bool {
+  stand_for_themselves(owns)
+    and (every item, own in owns {
+      own == item
+        or (gap(item, own, gaps) <= spread and every other in owns {
+          not is_better(other, gap(item, other, gaps), own, gap(item, own, gaps))
+        })
+    })
+    and (spread == 0.0 or any item, own in owns { own != item and gap(item, own, gaps) == spread })
+}
+
+spec fn is_better(a: Int, to_a: F64, b: Int, to_b: F64) -> Bool {
+  to_a < to_b or (to_a == to_b and a < b)
+}
+
+// Whether every two representatives are at least the spread apart, and more than the spacing.
+pub spec fn are_spread_out(owns: [Int], spread: F64, spacing: F64, gaps: Gaps) -> Bool {
+  every a in owns {
+    every b in owns {
+      a == b or (gap(a, b, gaps) >= spread and gap(a, b, gaps) > spacing)
+    }
+  }
+}
+
 // The first item is a representative, and the next is always the farthest from those so far. Every
 // tie goes to the earliest item.
 pub fn thin<E>(
   item_count: Size,
   limit: RepresentativeCount?,
   spacing: Spacing,
-  distance: fn(Int, Int) -> F64 fails E,
+  distance: fn(Int, Int) -> Distance fails E,
 ) -> Thinning fails E {
   claim if succeeds {
     result.representative_of_item.size == item_count
       and stand_for_themselves(result.representative_of_item)
+  }
+
+  claim if succeeds { result.spread.is_finite() }
+  claim every gaps: Gaps {
+    if succeeds and gaps.size == item_count and is_table_of(distance, gaps) {
+      is_thinning(result.representative_of_item, result.spread, gaps)
+        and are_spread_out(result.representative_of_item, result.spread, spacing, gaps)
+    }
   }
 
   if item_count == 0 { return Thinning { representative_of_item: [], spread: 0.0 } }
@@ -34,10 +70,36 @@ pub fn thin<E>(
   var nearest = List.filled(item_count, Nearest { representative: 0, apart: F64.infinity() })
   var next = 0, count = 0
   loop {
-    invariant nearest.size == item_count and are_own(nearest)
+    invariant nearest.size == item_count
+      and are_own(nearest)
+      and 0 <= next < item_count
+      and count >= 0
+    invariant if count == 0 {
+      next == 0
+        and every each in nearest { each.representative == 0 and each.apart == F64.infinity() }
+    } else {
+      nearest[next].representative != next
+        and nearest[next].apart > spacing
+        and is_within(nearest, nearest[next].apart)
+    }
+
+    invariant every gaps: Gaps {
+      if count > 0 and gaps.size == item_count and is_table_of(distance, gaps) {
+        are_nearest(nearest, gaps) and keep_apart(nearest, nearest[next].apart, spacing, gaps)
+      }
+    }
 
     (farthest, spread) = add_representative(edit nearest, next, distance)
     count += 1
+    prove every gaps: Gaps {
+      if gaps.size == item_count and is_table_of(distance, gaps) { are_nearest(nearest, gaps) }
+    }
+
+    prove every gaps: Gaps {
+      if gaps.size == item_count and is_table_of(distance, gaps) {
+        keep_apart(nearest, spread, spacing, gaps)
+      }
+    }
 
     // Nothing can stand for an item that's infinitely far away, so the limit gives way to it.
     if spread <= spacing or (limit is some(most) and count >= most and spread.is_finite()) {
@@ -49,7 +111,7 @@ pub fn thin<E>(
 }
 
 // An item's nearest representative so far.
-data Nearest { representative: Int, apart: F64 }
+data Nearest { representative: Int, apart: Distance }
 
 spec fn are_own(nearest: [Nearest]) -> Bool {
   every each in nearest {
@@ -58,19 +120,101 @@ spec fn are_own(nearest: [Nearest]) -> Bool {
   }
 }
 
+spec fn is_within(nearest: [Nearest], spread: F64) -> Bool {
+  every item, own in nearest { own.representative == item or own.apart <= spread }
+}
+
+spec fn are_nearest(nearest: [Nearest], gaps: Gaps) -> Bool {
+  every item, own in nearest {
+    own.representative == item
+      or (own.apart == gap(item, own.representative, gaps) and every other, its in nearest {
+        its.representative != other
+          or (gap(item, other, gaps) >= own.apart
+            and not is_better(other, gap(item, other, gaps), own.representative, own.apart))
+      })
+  }
+}
+
+spec fn keep_apart(nearest: [Nearest], spread: F64, spacing: F64, gaps: Gaps) -> Bool {
+  every a, first in nearest {
+    every b, second in nearest {
+      if a != b and first.representative == a and second.representative == b {
+        gap(a, b, gaps) >= spread and gap(a, b, gaps) > spacing
+      }
+    }
+  }
+}
+
+// Whether an item has gone to the representative that was added, just if that's better than its
+// own.
+spec fn has_chosen(now: Nearest, before: Nearest, added: Int, apart: F64) -> Bool {
+  apart >= 0.0
+    and if is_better(added, apart, before.representative, before.apart) {
+      now.representative == added and identical(now.apart, apart)
+    } else {
+      identical(now, before)
+    }
+}
+
 // Returns the item that's then the farthest from its representative, and how far that is.
 fn add_representative<E>(
   edit nearest: List<Nearest>,
   added: Int,
-  distance: fn(Int, Int) -> F64 fails E,
+  distance: fn(Int, Int) -> Distance fails E,
 ) -> (Int, F64) fails E {
-  claim if are_own(old nearest) { are_own(nearest) }
+  require 0 <= added < nearest.size
+  proved require are_own(nearest)
+  claim nearest.size == (old nearest).size and are_own(nearest)
+  claim every item, own in nearest {
+    (own.representative == item) == (item == added or (old nearest)[item].representative == item)
+  }
+
+  claim every gaps: Gaps {
+    if succeeds and gaps.size == nearest.size and is_table_of(distance, gaps) {
+      every item, own in nearest {
+        own.representative == item
+          or has_chosen(own, (old nearest)[item], added, gap(item, added, gaps))
+      }
+    }
+  }
+
+  claim if succeeds {
+    (farthest, spread) = result
+    spread >= 0.0
+      and is_within(nearest, spread)
+      and 0 <= farthest < nearest.size
+      and (spread == 0.0
+        or (nearest[farthest].representative != farthest and nearest[farthest].apart == spread))
+  }
 
   nearest[added] = Nearest { representative: added, apart: 0.0 }
   var farthest = added, spread = 0.0
   for item in 0..nearest.size {
-    invariant nearest[added].representative == added
-    invariant if are_own(old nearest) { are_own(nearest) }
+    invariant nearest[added].representative == added and are_own(nearest)
+    invariant every at, own in nearest {
+      (own.representative == at) == (at == added or (old nearest)[at].representative == at)
+        and (at < item or at == added or identical(own, (old nearest)[at]))
+    }
+
+    invariant every gaps: Gaps {
+      if gaps.size == nearest.size and is_table_of(distance, gaps) {
+        every at in 0..item {
+          nearest[at].representative == at
+            or has_chosen(nearest[at], (old nearest)[at], added, gap(at, added, gaps))
+        }
+      }
+    }
+
+    invariant every at in 0..item {
+      nearest[at].representative == at or nearest[at].apart <= spread
+    }
+
+    invariant spread >= 0.0
+      and 0 <= farthest < nearest.size
+      and (spread == 0.0
+        or (farthest < item
+          and nearest[farthest].representative != farthest
+          and nearest[farthest].apart == spread))
 
     own = nearest[item]
     if own.representative == item { continue }
