@@ -473,7 +473,11 @@ fn expanded_view(view: View, stand_ins: [Int]) -> View {
   graph = nerve.expanded(view.graph, stand_ins)
   branches = with_members_in(graph, view.branches)
   loops = with_members_in(graph, view.loops)
+
+  // Each node has gained the items that its members stand in for, and so has each feature.
   proof members_follow_nodes(branches, view.branches, graph, view.graph, stand_ins)
+
+  // The same goes for loops.
   proof members_follow_nodes(loops, view.loops, graph, view.graph, stand_ins)
   View { slicing: view.slicing, graph, branches, loops }
 }
@@ -645,6 +649,8 @@ fn shape_of(
       and are_within(all_loops[at], representative_of_item.size)
   } by {
     members_are_items(all_branches[at], graphs[at])
+
+    // The same goes for loops.
     members_are_items(all_loops[at], graphs[at])
   }
 

@@ -86,7 +86,6 @@ pub fn expanded(graph: Graph, stand_ins: [Int]) -> Graph {
   }
 
   prove are_expanded(nodes, graph.nodes, stand_ins)
-  prove is_index(nodes_of_item, nodes)
   prove every item, holders in nodes_of_item {
     if not holders.is_empty() { nodes[holders[0]].members.has(item) }
   }
@@ -100,9 +99,6 @@ pub fn expanded(graph: Graph, stand_ins: [Int]) -> Graph {
       if graph.nodes[b].members.has(item) { share_an_item(nodes[a], nodes[b]) }
     } by {
       prove stand_ins.has(item)
-      if stand_ins.find(item) is some(at) {
-        prove nodes[a].members.has(at) and nodes[b].members.has(at)
-      }
     }
   }
 

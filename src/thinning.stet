@@ -1,6 +1,8 @@
 // Chooses a few items to stand for the rest, by farthest-point sampling. It doesn't assume the
 // triangle inequality, so it measures from each representative to every item that isn't one.
 
+part proofs/thinning
+
 import ./clusters { Gaps, Weight, gap, is_table_of }
 import ./cover { is_ascending }
 
@@ -113,49 +115,6 @@ pub fn thin<E>(
 // An item's nearest representative so far.
 data Nearest { representative: Int, apart: Distance }
 
-spec fn are_own(nearest: [Nearest]) -> Bool {
-  every each in nearest {
-    0 <= each.representative < nearest.size
-      and nearest[each.representative].representative == each.representative
-  }
-}
-
-spec fn is_within(nearest: [Nearest], spread: F64) -> Bool {
-  every item, own in nearest { own.representative == item or own.apart <= spread }
-}
-
-spec fn are_nearest(nearest: [Nearest], gaps: Gaps) -> Bool {
-  every item, own in nearest {
-    own.representative == item
-      or (own.apart == gap(item, own.representative, gaps) and every other, its in nearest {
-        its.representative != other
-          or (gap(item, other, gaps) >= own.apart
-            and not is_better(other, gap(item, other, gaps), own.representative, own.apart))
-      })
-  }
-}
-
-spec fn keep_apart(nearest: [Nearest], spread: F64, spacing: F64, gaps: Gaps) -> Bool {
-  every a, first in nearest {
-    every b, second in nearest {
-      if a != b and first.representative == a and second.representative == b {
-        gap(a, b, gaps) >= spread and gap(a, b, gaps) > spacing
-      }
-    }
-  }
-}
-
-// Whether an item has gone to the representative that was added, just if that's better than its
-// own.
-spec fn has_chosen(now: Nearest, before: Nearest, added: Int, apart: F64) -> Bool {
-  apart >= 0.0
-    and if is_better(added, apart, before.representative, before.apart) {
-      now.representative == added and identical(now.apart, apart)
-    } else {
-      identical(now, before)
-    }
-}
-
 // Returns the item that's then the farthest from its representative, and how far that is.
 fn add_representative<E>(
   edit nearest: List<Nearest>,
@@ -256,7 +215,6 @@ pub fn shortlist_of(representative_of_item: [Int]) -> Shortlist {
     .filled_by(representative_of_item.size, item => item)
     .filter(item => representative_of_item[item] == item)
   prove items == representatives(representative_of_item)
-  prove is_ascending(items)
   prove every own in representative_of_item { items.has(own) } by {
     prove range_list(0, representative_of_item.size)[own] == own
   }

@@ -20,8 +20,6 @@ pub proof fn all_items_count(views: [List<Feature>], item_count: Int, rule: Stab
       all_are_among(each.members, item_count)
     }
   }
-
-  prove identical(cut_down(views, all), views)
 }
 
 proof fn all_are_among(members: [Int], item_count: Int) {
@@ -75,13 +73,7 @@ pub proof fn expansion_keeps_matches(
     prove every at in 0..views[own].size {
       among(views[own][at].members, counted) == among(before[own][at].members, all)
     } by {
-      prove every place in 0..counted.size {
-        views[own][at].members.has(counted[place]) == before[own][at].members.has(all[place])
-      }
-
       are_among_alike(views[own][at].members, counted, before[own][at].members, all)
     }
   }
-
-  prove identical(cut_down(views, counted), cut_down(before, all))
 }
