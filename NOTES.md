@@ -17,7 +17,7 @@
 11. No match is overlooked. Two features of different slicings that are alike enough are partners, unless one of them has a partner there that's at least as alike.
 12. A loop is a closed ring of links, with no node twice. No node is in two branches, or in a branch and a stable loop. A tip is the last of its branch's nodes.
 13. From any node of a branch, every other can be reached by links within that branch, whichever loops are stable.
-14. Adding copies of items to the end of the list never changes the default radius, even if rounding puts them up to 1e-9 from 0, unless all the items are copies of one. Those are neighbors at the default radius. Copies need only be found for a distance that's the same in either order. Items within 1e-9 that no third tells apart are copies. With thinning, this holds unless a copy takes another item's place within the limit.
+14. Adding copies of items to the end of the list never changes the default radius, even if rounding puts them up to 1e-9 from 0, unless all the items are copies of one. Those are neighbors at the default radius. Copies need only be found for a distance that's the same in either order. Items within 1e-9 that no third tells apart are copies. With thinning, this holds unless all the representatives are copies of one, or a copy takes another item's place within the limit.
 15. With thinning, no representative is nearer to an item than its own, and the item is in exactly the nodes that its own is in, or is noise with it.
 16. No two representatives are nearer to each other than the spread.
 17. With thinning, the shape is worked out from the representatives alone, in the list's order, as if they were the whole list. So in rules 3, 7 and 9 to 11, the items are the representatives, and each counts once. The one exception is `min_neighbors`, for which a representative's neighbors are all the other items that it, and its neighboring representatives in the band, stand for.
@@ -36,6 +36,4 @@
 - Between two slicings, the most alike features are paired first, and each has at most one partner.
 - One slicing alone is allowed, and then nothing is stable. Two slicings are repeats if they differ only in how `second_bands` is written, in that field when there's one score, or in the bands of a score that never varies when the other does.
 - Of views with equally many stable features, the clearest is the one with the fewest unstable ones, and then the earliest.
-- The first item is a representative. The next is always the item that's farthest from its nearest representative, and a tie goes to the earliest. That stops at the limit, or when no item is farther than the spacing, but never while an item is infinitely far from them all.
-- A representative stands for itself. Every other item is stood for by its nearest, and a tie goes to the one that's earliest in the list.
 - With thinning, which slicings are repeats depends on the representatives' scores. So the slicings are checked after thinning, and a bad distance that it meets is refused first.
