@@ -1,7 +1,8 @@
 # Notes
 
 ## Open questions
-1. With thinning, should a copy be able to use up the limit? It can, if rounding puts it farther from its original than any other item is from a representative, which needs a spread of at most 1e-9. It then takes another item's place, and the default radius can change, so rule 14 leaves that case out. Passing over the copy would break rule 16, and the radius has to come from the representatives alone.
+1. With thinning, what if an item and its representative are on different sides of a range's end? The ticket on ranges makes every item outside its range noise, but rule 15 keeps an item with its representative. The ticket doesn't name that rule, so it wins, and the representative's score decides for both. An item outside the range can then be in a node, and one inside it can be noise. Giving it another representative could break rule 15 or 16.
+2. Should two slicings still be repeats if they differ only in the bands of a score that never varies, when that score has a range? They're refused, as they are without one. Their bands do differ, but each that has any items has them all. So both slicings would find the same clusters, and every accident would be called stable.
 
 ## Rules that must always hold
 1. No item is lost. Each is in at least one node or is listed as noise, and never both.
@@ -10,7 +11,7 @@
 4. A loop goes around a real gap in the graph. Bands that only overlap each other don't make one, and no gap is reported twice.
 5. A branch's or a loop's members are exactly the items of its nodes.
 6. A score or a distance that makes no sense is refused, and never shapes the answer. For a distance, that's NaN or anything below -1e-9. From there up to 0, it counts as 0 wherever it's used.
-7. An item is in every band whose range has its score, ends included, and in no other. A score within a billionth of a band's width of an end counts as on it. Clustering may then leave the item out of that band's nodes.
+7. An item is in every band that covers its score, ends included, and in no other. A score within a billionth of a band's width of an end counts as on it. Clustering may then leave the item out of that band's nodes.
 8. A branch is a stretch with no fork in it, which leaves a fork or a stable loop. A plain line has none.
 9. By default, two features match if at least half of the items in either are in both.
 10. A view's nodes are the clusters of its bands, by the caller's distance, radius and `min_neighbors`.
@@ -22,10 +23,16 @@
 16. No two representatives are nearer to each other than the spread.
 17. With thinning, the shape is worked out from the representatives alone, in the list's order, as if they were the whole list. So in rules 3, 7 and 9 to 11, the items are the representatives, and each counts once. The one exception is `min_neighbors`, for which a representative's neighbors are all the other items that it, and its neighboring representatives in the band, stand for.
 18. Without thinning, each item is its own representative and the spread is 0. A caller who doesn't ask for thinning gets the same answer as if it didn't exist, and as fast.
+19. If a score has a range, every slicing lays its bands from the low end to the high end, and numbers them from the low end, empty or not. Where a band begins and ends then depends only on the range and the slicing, and never on the items.
+20. An item with a score outside its range is in no node, and is noise. The range's ends have rule 7's tolerance. With thinning, it's the representative's score that counts, as rule 15 needs.
+21. A range is refused unless both ends are finite and low is below high. So is one for ranked scores, or for a second score that isn't given.
+22. A range never changes the default radius or slicings. A caller who gives no range gets the same answer as if ranges didn't exist, and as fast.
 
 ## Other rules
 - Rounding decides for a score whose distance from a band is a billionth of its width, to about three digits.
-- A score that never varies gets one band, and bands with no items are skipped.
+- A score that never varies gets one band, unless it has a range. Bands with no items are skipped.
+- The tolerance at a range's end comes from the width of a band, so an item that's just past the end can be in a node in one view, and noise in another.
+- An item that's outside one score's range still counts toward the least and the greatest of the other score, if that has no range.
 - An item with too few neighbors to grow a cluster joins that of its nearest neighbor which has enough. A tie goes to the earlier item.
 - The distance is given the earlier item first, and never an item and itself. It isn't asked about every pair, so a bad distance is refused only if it's asked for.
 - The default radius comes from a fixed sample of 400 items, and ignores distances that are 0 or infinite. The same input always gets the same answer, but reordering the items can change that sample, and how ties fall.
@@ -34,6 +41,6 @@
 - A branch leaves out the node at its fork, and includes its twigs, which are dead ends that are too short to be branches. One that has no tip may list its nodes from either end.
 - A stretch that meets a loop isn't a branch if it's at least as wide there as it's long. Both are estimated from counts of items, so a tail that's a little longer than it's wide can go either way. A stretch that's in several strands is measured whole, so all of them are branches or none is.
 - Between two slicings, the most alike features are paired first, and each has at most one partner.
-- One slicing alone is allowed, and then nothing is stable. Two slicings are repeats if they differ only in how `second_bands` is written, in that field when there's one score, or in the bands of a score that never varies when the other does.
+- One slicing alone is allowed, and then nothing is stable. Two slicings are repeats if they differ only in how `second_bands` is written, in that field when there's one score, or in the bands of a score that never varies when the other does. Ranges make no difference to that.
 - Of views with equally many stable features, the clearest is the one with the fewest unstable ones, and then the earliest.
-- With thinning, which slicings are repeats depends on the representatives' scores. So the slicings are checked after thinning, and a bad distance that it meets is refused first.
+- With thinning, which slicings are repeats depends on the representatives' scores. So the slicings are checked after thinning, and a bad distance that it meets is refused first. Ranges are checked before any distance is asked for.
