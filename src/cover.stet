@@ -114,12 +114,19 @@ pub type BandCount = Int where it >= 1
 // The share of a band's width that the next band covers too.
 pub type Overlap = F64 where 0.0 < it < 1.0
 
-// Bands of equal width, which run from the lowest score to the highest. A second score gets as many
-// as the first, unless `second_bands` says otherwise.
+// Where a score's first band begins and its last one ends.
+pub data Range { low: F64, high: F64 }
+
+// The bands of a score that has no range run from its lowest value to its highest.
+pub data Ranges { first: Range? = none, second: Range? = none }
+
+// Bands of equal width. A second score gets as many as the first, unless `second_bands` says
+// otherwise.
 pub data Slicing { bands: BandCount, overlap: Overlap = 0.4, second_bands: BandCount? = none }
 
-// A score that never varies gets one band, so beside one that does, its number of bands makes no
-// difference. If neither varies, there's nothing to call stable, and no reason to refuse the call.
+// No band parts the items by a score that never varies, even if it has a range. So beside one that
+// does, its number of bands makes no difference to the clusters. If neither varies, there's nothing
+// to call stable, and no reason to refuse the call.
 pub fn slice_alike(scores: Scores, a: Slicing, b: Slicing) -> Bool {
   if a.overlap != b.overlap { return false }
   second = scores.second else return a.bands == b.bands
@@ -135,26 +142,26 @@ fn varies(scores: [F64]) -> Bool { scores.any(score => score != scores[0]) }
 pub data Cell { band: Int, second_band: Int, items: List<Int> }
 
 // Returns the cells that have items, in the order of their bands.
-pub fn cells(scores: Scores, slicing: Slicing) -> List<Cell> {
-  claim are_cells(result, places(scores, slicing))
+pub fn cells(scores: Scores, slicing: Slicing, ranges: Ranges = Ranges {}) -> List<Cell> {
+  claim are_cells(result, places(scores, slicing, ranges))
 
-  // No item is left out.
+  // An item is left out only if it's outside a range, and then it always is.
   claim every item in 0..scores.item_count() {
-    any cell in result { cell.items.has(item) }
+    is_covered(item, scores, slicing, ranges) == any cell in result { cell.items.has(item) }
   }
 
   claim every cell in result {
     is_ascending(cell.items) and every item in cell.items { 0 <= item < scores.item_count() }
   }
 
-  all = places(scores, slicing)
+  all = places(scores, slicing, ranges)
   items_in = items_by_bands(all)
   var found = items_in.map((bands, items) => Cell { band: bands.0, second_band: bands.1, items })
   prove are_cells(found, all)
   found.sort_by(cell => (cell.band, cell.second_band))
   prove are_cells(found, all)
   prove every item, place in all {
-    any cell in found {
+    not is_covered(item, scores, slicing, ranges) or any cell in found {
       cell.band == place.first.first
         and cell.second_band == place.second.first
         and cell.items.has(item)
@@ -162,6 +169,17 @@ pub fn cells(scores: Scores, slicing: Slicing) -> List<Cell> {
   }
 
   found
+}
+
+// Whether each of the item's scores is in its range, if it has one.
+pub spec fn is_covered(item: Int, scores: Scores, slicing: Slicing, ranges: Ranges) -> Bool {
+  0 <= item < scores.item_count()
+    and (if ranges.first is some(range) {
+      range.has(scores.first[item], slicing.bands, slicing.overlap)
+    })
+    and if scores.second is some(second) and ranges.second is some(range) {
+      range.has(second[item], slicing.second_bands else slicing.bands, slicing.overlap)
+    }
 }
 
 // Whether there's just one cell for each pair of bands that an item is in, which has just those
@@ -290,13 +308,16 @@ spec fn Place.is_in(self, bands: (Int, Int)) -> Bool {
   @first.first <= bands.0 <= @first.last and @second.first <= bands.1 <= @second.last
 }
 
-fn places(scores: Scores, slicing: Slicing) -> List<Place> {
+fn places(scores: Scores, slicing: Slicing, ranges: Ranges) -> List<Place> {
   claim result.size == scores.item_count()
-  claim every place in result { place.is_in((place.first.first, place.second.first)) }
+  claim every item, place in result {
+    place.is_in((place.first.first, place.second.first))
+      == is_covered(item, scores, slicing, ranges)
+  }
 
-  first_spans = spans(scores.first, slicing.bands, slicing.overlap)
+  first_spans = spans(scores.first, ranges.first, slicing.bands, slicing.overlap)
   second_spans = if scores.second is some(second) {
-    spans(second, slicing.second_bands else slicing.bands, slicing.overlap)
+    spans(second, ranges.second, slicing.second_bands else slicing.bands, slicing.overlap)
   } else {
     List.filled(scores.first.size, only_band)
   }
@@ -311,11 +332,23 @@ fn places(scores: Scores, slicing: Slicing) -> List<Place> {
 data Span { first: Int, last: Int }
 
 const only_band = Span { first: 0, last: 0 }
+const no_band = Span { first: 0, last: -1 }
 
-fn spans(scores: [F64], bands: BandCount, overlap: Overlap) -> List<Span> {
-  // However the arithmetic rounds, no score falls between two bands or off either end.
+fn spans(scores: [F64], range: Range?, bands: BandCount, overlap: Overlap) -> List<Span> {
+  // However the arithmetic rounds, no score falls between two bands, and none falls off either end
+  // unless it's outside the range.
   claim result.size == scores.size
-  claim every span in result { 0 <= span.first <= span.last < bands }
+  claim every item, span in result {
+    if range is some(given) and not given.has(scores[item], bands, overlap) {
+      span == no_band
+    } else {
+      0 <= span.first <= span.last < bands
+    }
+  }
+
+  if range is some(given) {
+    return scores.map(score => given.span_of(score, bands, overlap))
+  }
 
   low = scores.min_by(score => score) else return []
   high = scores.max_by(score => score) else return []
@@ -323,6 +356,23 @@ fn spans(scores: [F64], bands: BandCount, overlap: Overlap) -> List<Span> {
   // Bands of no width would all hold every item, and the graph would show copies of each cluster.
   if low == high { return List.filled(scores.size, only_band) }
   scores.map(score => span_at(position(score, low, high), bands, overlap))
+}
+
+fn Range.span_of(self, score: F64, bands: BandCount, overlap: Overlap) -> Span {
+  if not @has(score, bands, overlap) { return no_band }
+  span_at(position(score, @low, @high), bands, overlap)
+}
+
+// The range's ends are those of its first and last bands, so they have the same tolerance.
+fn Range.has(self, score: F64, bands: BandCount, overlap: Overlap) -> Bool {
+  claim if @low <= score <= @high { result }
+
+  if @low <= score <= @high { return true }
+
+  // Measured from the nearer end, a tiny excess isn't lost to rounding. A huge one may be infinite.
+  share = if score < @low { position(score, @low, @high) } else { position(score, @high, @low) }
+  band_widths = 1.0 + F64(bands - 1) * (1.0 - overlap)
+  share.rounded.abs() * band_widths <= end_tolerance
 }
 
 // A number with twice a float's precision, which is the sum of its fields. Among millions of bands,
@@ -336,12 +386,12 @@ fn difference(a: F64, b: F64) -> Precise {
   Precise { rounded, error: (a - (rounded + subtracted)) + (subtracted - b) }
 }
 
-// Says how far a score is along the way from `low` to `high`, from 0 to 1.
-fn position(score: F64, low: F64, high: F64) -> Precise {
+// Says how far a score is along the way from `start` to `end`, which are at 0 and 1.
+fn position(score: F64, start: F64, end: F64) -> Precise {
   // Scaled to below 1 by a power of two, no range is too wide or too narrow for a float.
-  (_, exponent) = max(low.abs(), high.abs()).frexp()
-  part = difference(score.ldexp(-exponent), low.ldexp(-exponent))
-  range = difference(high.ldexp(-exponent), low.ldexp(-exponent))
+  (_, exponent) = max(start.abs(), end.abs()).frexp()
+  part = difference(score.ldexp(-exponent), start.ldexp(-exponent))
+  range = difference(end.ldexp(-exponent), start.ldexp(-exponent))
 
   share = part.rounded / range.rounded
   remainder = share.mul_add(-range.rounded, part.rounded) + part.error - share * range.error

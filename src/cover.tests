@@ -44,6 +44,35 @@ test "empty bands cost nothing" {
   expect found.map(cell => cell.band) == [0, 999_999_999_999]
 }
 
+fn bands_in(range: Range, scores: [F64], slicing: Slicing) -> List<(Int, List<Int>)> {
+  cells(Scores.one(scores), slicing, Ranges { first: range }).map(cell => (cell.band, cell.items))
+}
+
+test "bands cover the range that's given, and leave out the scores outside it" {
+  (range, slicing) = (Range { low: 0.0, high: 8.0 }, Slicing { bands: 3, overlap: 0.5 })
+  expect bands_in(range, [-1.0, 5.0, 8.0, 9.0], slicing) == [(1, [1]), (2, [1, 2])]
+  expect bands_in(range, [3.0, 3.0], slicing) == [(0, [0, 1]), (1, [0, 1])]
+  expect bands_in(range, [], slicing) == []
+}
+
+test "an item is in no cell if either of its scores is outside its range" {
+  scores = Scores.two([0.0, 5.0, 0.0, 1.0], [10.0, 10.0, 0.0, 20.0])
+  ranges = Ranges { first: Range { low: 0.0, high: 1.0 }, second: Range { low: 10.0, high: 20.0 } }
+  expect cells(scores, Slicing { bands: 2, second_bands: 3 }, ranges)
+    == [Cell { band: 0, second_band: 0, items: [0] }, Cell { band: 1, second_band: 2, items: [3] }]
+}
+
+test "the widest and the narrowest ranges can be given, however far outside them a score is" {
+  (most, least) = (F64.max_value(), F64.from_bits(1))
+  scores = [-most, -least, 0.0, least, 2.0 * least, 3.0 * least, most]
+  slicing = Slicing { bands: 2 }
+  expect bands_in(Range { low: 0.0, high: 2.0 * least }, scores, slicing)
+    == [(0, [2, 3]), (1, [3, 4])]
+  expect bands_in(Range { low: -most, high: most }, scores, slicing)
+    == [(0, [0, 1, 2, 3, 4, 5]), (1, [1, 2, 3, 4, 5, 6])]
+  expect bands_in(Range { low: most / 2.0, high: most }, scores, slicing) == [(1, [6])]
+}
+
 test "ranked scores fill their bands evenly, and keep ties together" {
   scores = Scores.two([1e9, 1.0, 2.0, 2.0, 3.0], [0.0, -0.0, 5.0, 4.0, -1.0]).ranked()
   expect scores.first == [4.0, 0.0, 1.5, 1.5, 3.0]
