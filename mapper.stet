@@ -8,7 +8,7 @@ pub module
 import ./src/branches { find_branches }
 import ./src/clusters { Density, Gaps, Weight, gap }
 import ./src/copies { rounding_error }
-import ./src/cover
+import ./src/cover { Ranges }
 import ./src/loops { find_loops, is_closed }
 import ./src/matching
 import ./src/nerve { are_expanded, are_members, graph_of, is_one_piece }
@@ -29,6 +29,7 @@ pub type Scores = cover.Scores
 pub type Slicing = cover.Slicing
 pub type BandCount = cover.BandCount
 pub type Overlap = cover.Overlap
+pub type Range = cover.Range
 pub type Radius = clusters.Radius
 pub type Graph = nerve.Graph
 pub type Node = nerve.Node
@@ -67,7 +68,14 @@ pub data Options {
   // an item that's infinitely far from them all always leads to another.
   max_representatives: RepresentativeCount? = none,
   spacing: Spacing? = none,
+
+  // The bands of the first score, and of the second, cover these, and an item outside one is noise.
+  // By default, a score's bands run from its lowest value to its highest.
+  range: Range? = none,
+  second_range: Range? = none,
 }
+
+fn Options.ranges(self) -> Ranges { Ranges { first: @range, second: @second_range } }
 
 fn Options.asks_for_thinning(self) -> Bool {
   @max_representatives is not none or @spacing is not none
@@ -217,15 +225,19 @@ pub fn summarize<T: Any, E>(
   distance: fn(T, T) -> F64 fails E,
   options: Options = Options {},
 ) -> Shape fails Problem | E {
-  // A call is refused exactly when its scores or its slicings don't fit, or a distance that it asks
-  // for is bad. So a bad one is never passed over, and nothing else is refused.
+  // A call is refused exactly when its scores, its ranges or its slicings don't fit, or a distance
+  // that it asks for is bad. So a bad one is never passed over, and nothing else is refused.
   claim if not options.asks_for_thinning() {
-    succeeds == (is_valid(items.size, scores, options) and measure never failed)
+    succeeds
+      == (is_valid(items.size, scores, options)
+        and cover.ranges_fit(scores, options.ranges())
+        and measure never failed)
   }
 
   claim if options.asks_for_thinning() {
     succeeds
       == (scores.item_count() == items.size
+        and cover.ranges_fit(scores, options.ranges())
         and measure never failed
         and every shortlist_of(_) returned short {
           is_valid(short.items.size, cover.scores_among(scores, short.items), options)
@@ -265,7 +277,7 @@ pub fn summarize<T: Any, E>(
       every view in result.views {
         are_nodes(
           view.graph.nodes,
-          cover.cells(scores, view.slicing),
+          cover.cells(scores, view.slicing, options.ranges()),
           Density {
             radius: result.radius,
             min_neighbors: options.min_neighbors,
@@ -299,7 +311,7 @@ pub fn summarize<T: Any, E>(
             has_clusters_of(
               view,
               short,
-              cover.cells(cover.scores_among(scores, short.items), view.slicing),
+              cover.cells(cover.scores_among(scores, short.items), view.slicing, options.ranges()),
               Density {
                 radius: result.radius,
                 min_neighbors: options.min_neighbors,
@@ -318,6 +330,7 @@ pub fn summarize<T: Any, E>(
     fail Problem.wrong_score_count(items.size, scores.item_count())
   }
 
+  cover.check_ranges(scores, options.ranges())
   if not options.asks_for_thinning() {
     weights = List.filled(items.size, Weight(1))
     return shape_for(items, at => at, scores, weights, options, distance)
@@ -342,13 +355,23 @@ pub fn summarize<T: Any, E>(
   prove every gaps: Gaps {
     if is_table_for(items, short.items.size, at => short.items[at], distance, gaps) {
       every view in whole.views {
-        has_clusters_of(view, short, cover.cells(short_scores, view.slicing), density, gaps)
+        has_clusters_of(
+          view,
+          short,
+          cover.cells(short_scores, view.slicing, options.ranges()),
+          density,
+          gaps,
+        )
       }
     }
   } by {
     prove every at, view in whole.views {
-      are_nodes(shape.views[at].graph.nodes, cover.cells(short_scores, view.slicing), density, gaps)
-        and are_expanded(view.graph.nodes, shape.views[at].graph.nodes, short.stand_ins)
+      are_nodes(
+        shape.views[at].graph.nodes,
+        cover.cells(short_scores, view.slicing, options.ranges()),
+        density,
+        gaps,
+      ) and are_expanded(view.graph.nodes, shape.views[at].graph.nodes, short.stand_ins)
     }
   }
 
@@ -376,7 +399,7 @@ fn shape_for<T: Any, E>(
       every view in result.views {
         are_nodes(
           view.graph.nodes,
-          cover.cells(scores, view.slicing),
+          cover.cells(scores, view.slicing, options.ranges()),
           Density { radius: result.radius, min_neighbors: options.min_neighbors, weights },
           gaps,
         ) and (options.min_neighbors > 0 or view.graph.noise.is_empty())
@@ -392,11 +415,13 @@ fn shape_for<T: Any, E>(
 
   radius = options.radius else radius_for(items, position, scores.item_count(), distance)
   density = Density { radius, min_neighbors: options.min_neighbors, weights }
-  graphs = slicings.map(slicing => graph_for(items, position, scores, slicing, density, distance))
+  graphs = slicings.map(
+    slicing => graph_for(items, position, scores, slicing, options.ranges(), density, distance)
+  )
   prove every gaps: Gaps {
     if is_table_for(items, scores.item_count(), position, distance, gaps) {
       every at, graph in graphs {
-        are_nodes(graph.nodes, cover.cells(scores, slicings[at]), density, gaps)
+        are_nodes(graph.nodes, cover.cells(scores, slicings[at], options.ranges()), density, gaps)
       }
     }
   }
@@ -405,7 +430,12 @@ fn shape_for<T: Any, E>(
   prove every gaps: Gaps {
     if is_table_for(items, scores.item_count(), position, distance, gaps) {
       every view in shape.views {
-        are_nodes(view.graph.nodes, cover.cells(scores, view.slicing), density, gaps)
+        are_nodes(
+          view.graph.nodes,
+          cover.cells(scores, view.slicing, options.ranges()),
+          density,
+          gaps,
+        )
       }
     }
   }
@@ -569,6 +599,7 @@ fn graph_for<T: Any, E>(
   position: fn(Int) -> Int,
   scores: Scores,
   slicing: Slicing,
+  ranges: Ranges,
   density: Density,
   distance: fn(T, T) -> F64 fails E,
 ) -> Graph fails Problem | E {
@@ -576,7 +607,7 @@ fn graph_for<T: Any, E>(
   claim if succeeds { result.nodes_of_item.size == scores.item_count() }
   claim every gaps: Gaps {
     if succeeds and is_table_for(items, scores.item_count(), position, distance, gaps) {
-      are_nodes(result.nodes, cover.cells(scores, slicing), density, gaps)
+      are_nodes(result.nodes, cover.cells(scores, slicing, ranges), density, gaps)
     }
   }
 
@@ -588,7 +619,7 @@ fn graph_for<T: Any, E>(
     }
   }
 
-  cells = cover.cells(scores, slicing)
+  cells = cover.cells(scores, slicing, ranges)
   nodes = nodes_in(cells, density, (a, b) => measure(items, position(a), position(b), distance))
   graph = graph_of(scores.item_count(), nodes)
   prove every gaps: Gaps {

@@ -8,6 +8,9 @@ pub type Problem =
   | repeated_slicing(Int)
   // How many matches are required, and how many other slicings there are.
   | too_few_slicings(Int, Int)
+  | bad_range(F64, F64)  // Its low end and its high end.
+  | range_for_ranks
+  | range_without_score
 
 pub Problem is Shown {
   fn text(self) -> Text {
@@ -18,6 +21,10 @@ pub Problem is Shown {
       :no_slicings => "there has to be at least one slicing"
       :repeated_slicing(at) => "slicing {at} is the same as an earlier one"
       :too_few_slicings(required, others) => "required_matches is {required}, but a feature can have at most {others}, one in each other slicing"
+      :bad_range(low, high) =>
+        "a range needs finite ends with low below high, but it's {low} to {high}"
+      :range_for_ranks => "ranked scores can't have a range"
+      :range_without_score => "second_range is given, but there's only one score"
     }
   }
 }
