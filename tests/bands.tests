@@ -1,6 +1,6 @@
 // Checks which bands each item is in, from outside the package.
 
-import mapper { Options, Scores, Slicing, View }
+import mapper { Options, Range, Scores, Slicing, View }
 import ./clouds { Point, apart }
 
 const three_bands = Slicing { bands: 3, overlap: 0.25 }
@@ -212,4 +212,60 @@ test "ranks with ties are in just the bands that have them" (
 
   model = Model { highest: numbers.max() else 0, bands, percent }
   model.expect_followed(numbers, scores, is_ranked: true)
+}
+
+// Checks both scores, with `score_of` spacing them as the numbers are. The range is from 0 to
+// `highest`, so a number that no band holds has to be noise.
+fn Model.expect_followed_in_range(self, numbers: [Int], score_of: fn(Int) -> F64) {
+  (scores, flat) = (numbers.map(score_of), List.filled(numbers.size, 7.0))
+  range = Range { low: score_of(0), high: score_of(@highest) }
+  for is_second in [false, true] {
+    given = if is_second { Scores.two(flat, scores) } else { Scores.one(scores) }
+    var options = only(@slicing())
+    if is_second { options.second_range = range } else { options.range = range }
+    graph = mapper.summarize(numbers, given, (_, _) => 0.0, options).views[0].graph
+    bands = graph.nodes.map(node => if is_second { node.second_band } else { node.band })
+    for item, number in numbers {
+      if 0 <= number <= @highest or @holds(0, number) or @holds(@bands - 1, number) {
+        @expect_bands(number, graph.nodes_of_item[item].map(node => bands[node]))
+      } else {
+        expect graph.noise.has(item)
+      }
+    }
+  }
+}
+
+test "with a range, a score's bands are the same whichever other scores there are" (
+  drawn: List<i8>,
+  highest: FewBands,
+  bands: mapper.BandCount,
+  percent: Percent,
+) {
+  model = Model { highest: 8 * highest, bands, percent }
+  exponent = each(-1074, 0, 1016)
+  numbers = drawn.map(n => Int(n))
+  for some_of in [numbers, numbers.first_items(1).list()] {
+    model.expect_followed_in_range(some_of, n => F64(n - 40).ldexp(exponent))
+  }
+}
+
+test "decimals are in just the bands of a range that have them" (
+  bands: FewBands,
+  percent: Percent,
+  lowest: i16,
+) {
+  model = fitted(bands, percent, 100)
+  numbers = List.filled_by(model.highest + 5, n => n - 2)
+  model.expect_followed_in_range(numbers, n => F64.from_decimal(n + lowest, -1))
+}
+
+type ThousandsOfBands = Int where 1 <= it <= 40_000
+
+test "a score is in a range if it's within a billionth of a band's width of it, and no farther" (
+  bands: ThousandsOfBands,
+  percent: Percent,
+) {
+  model = fitted(bands, percent, 100_000_000_000)
+  numbers = [-101, -99, 0, 99, 101].flat_map(n => [n, model.highest + n].list())
+  model.expect_followed_in_range(numbers, n => F64(n))
 }

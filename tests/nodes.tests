@@ -1,6 +1,6 @@
 // Compares each view's nodes with the clusters of its bands, from outside the package.
 
-import mapper { Node, Options, Problem, Scores, Slicing }
+import mapper { Node, Options, Problem, Range, Scores, Slicing }
 import ./bands { Model }
 
 type Coordinate = Int where 0 <= it <= 7
@@ -20,11 +20,20 @@ fn gap(earlier: Place, later: Place) -> F64 {
 
 fn positions(places: [Place]) -> List<Int> { List.filled_by(places.size, item => item) }
 
+type Low = Int where -3 <= it <= 8
+type Length = Int where 1 <= it <= 12
+
+// A range in whole numbers.
+data Stretch { low: Low, length: Length }
+
+fn Stretch.range(self) -> Range { Range { low: F64(@low), high: F64(@low + @length) } }
+
 // The items in each band of one score.
-fn plain_bands(scores: [Int], bands: Int, percent: Int) -> List<List<Int>> {
+fn plain_bands(scores: [Int], range: Stretch?, bands: Int, percent: Int) -> List<List<Int>> {
   items = List.filled_by(scores.size, item => item)
-  low = scores.min() else 0
-  model = Model { highest: (scores.max() else 0) - low, bands, percent }
+  low: Int = if range is some(given) { given.low } else { scores.min() else 0 }
+  high = if range is some(given) { low + given.length } else { scores.max() else 0 }
+  model = Model { highest: high - low, bands, percent }
   if model.highest == 0 { return [items] }
   List.filled_by(bands, band => items.filter(item => model.holds(band, scores[item] - low)))
 }
@@ -69,6 +78,8 @@ fn plain_nodes(
   slicing: Slicing,
   radius: F64,
   needed: Int,
+  range: Stretch? = none,
+  second_range: Stretch? = none,
 ) -> List<Node> {
   everyone = positions(all)
   chosen = everyone.filter(item => representative_of_item[item] == item)
@@ -77,9 +88,15 @@ fn plain_nodes(
   percent = (slicing.overlap * 100.0).round().to_int() else panic("an overlap is below 1")
   seconds = places.map(place => if has_two_scores { Int(place.y) } else { 0 })
   var nodes = List<Node>()
-  for band, in_first in plain_bands(places.map(place => Int(place.x)), slicing.bands, percent) {
+  for band, in_first in plain_bands(
+    places.map(place => Int(place.x)),
+    range,
+    slicing.bands,
+    percent,
+  ) {
     for second_band, in_second in plain_bands(
       seconds,
+      second_range,
       slicing.second_bands else slicing.bands,
       percent,
     ) {
@@ -183,6 +200,38 @@ test "with thinning, a node has the items of a cluster of the nearest representa
     expect view.graph.nodes
       == plain_nodes(places, owns, has_two_scores, view.slicing, shape.radius, min_neighbors)
     expect view.graph.noise == positions(places).filter(item => view.graph.noise.has(owns[item]))
+  }
+}
+
+test "with ranges, the nodes are the clusters of their bands, and the defaults are as without" (
+  places: Places,
+  has_two_scores: Bool,
+  range: Stretch?,
+  drawn_range: Stretch?,
+  limit: Limit?,
+  min_neighbors: Few,
+) {
+  scores = scores_of(places, has_two_scores)
+  second_range = if has_two_scores { drawn_range } else { none }
+  options = Options {
+    min_neighbors,
+    max_representatives: limit.map(each => mapper.RepresentativeCount(each)),
+  }
+
+  shape = mapper.summarize(places, scores, gap, Options {
+    ..options,
+    range: range.map(each => each.range()),
+    second_range: second_range.map(each => each.range()),
+  })
+
+  without = mapper.summarize(places, scores, gap, options)
+  owns = without.representative_of_item
+  expect shape.radius == without.radius and shape.representative_of_item == owns
+  expect shape.views.map(view => view.slicing) == without.views.map(view => view.slicing)
+  for view in shape.views {
+    expect view.graph.nodes == plain_nodes(
+      places, owns, has_two_scores, view.slicing, shape.radius, min_neighbors, range, second_range,
+    )
   }
 }
 

@@ -2,7 +2,7 @@
 
 import mapper { Feature, Options, Problem, Range, Scores, Shape, Slicing, View }
 import math { tau }
-import ./clouds { Point, apart }
+import ./clouds { Point, apart, sample }
 
 fn gap(a: F64, b: F64) -> F64 { (a - b).abs() }
 
@@ -119,6 +119,55 @@ test "a range that cuts a ring in half leaves the default radius and slicings as
   expect half.views.all(view => view.loops == [] and view.graph.noise == positions(1, 149))
   expect half.radius == whole.radius
   expect half.views.map(view => view.slicing) == whole.views.map(view => view.slicing)
+}
+
+type Tenths = Int where 0 <= it <= 30
+
+test "items outside the range add to the noise, and change nothing else" (
+  seed: u32,
+  glitches: List<(i8, Tenths, Bool)>,
+) {
+  points = sample(clouds.lollipop, 150, 0.05, seed)
+  outside = glitches.map(((x, tenths, is_high)) => {
+    excess = 0.001 + F64(tenths).powi(5) / 10.0
+    Point { x: F64(x) / 100.0, y: if is_high { 0.9 + excess } else { -2.5 - excess } }
+  })
+
+  options = Options {
+    slicings: [6, 7, 8].map(bands => Slicing { bands }),
+    radius: 0.3,
+    range: between(-2.5, 0.9),
+  }
+
+  clean = by_height(points, options)
+  for at, view in by_height(points + outside, options).views {
+    before = clean.views[at]
+    expect view.graph.nodes == before.graph.nodes
+    expect view.branches == before.branches and view.loops == before.loops
+    expect view.graph.noise == before.graph.noise + positions(150, 149 + outside.size)
+  }
+}
+
+test "a line has no branch or loop, wherever its range ends and however a stuck score's bands fall" (
+  below: Tenths,
+  above: Tenths,
+  stuck: Tenths?,
+) {
+  numbers = List.filled_by(301, at => F64(at) / 100.0)
+  var scores = Scores.one(numbers)
+  var options = Options {
+    min_neighbors: 0,
+    range: between(1.4 - F64(below) / 10.0, 1.6 + F64(above) / 10.0),
+  }
+
+  if stuck is some(value) {
+    scores = Scores.two(numbers, List.filled(numbers.size, F64(value)))
+    options.second_range = between(0.0, 30.0)
+  }
+
+  for view in mapper.summarize(numbers, scores, gap, options).views {
+    expect not view.graph.nodes.is_empty() and view.branches == [] and view.loops == []
+  }
 }
 
 // A range has to be refused before any distance is asked for.
