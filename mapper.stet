@@ -12,7 +12,7 @@ import ./src/cover { Ranges }
 import ./src/loops { find_loops, is_closed }
 import ./src/matching
 import ./src/nerve { are_expanded, are_members, graph_of, is_one_piece }
-import ./src/nodes { are_nodes, no_item_is_left_out, nodes_in }
+import ./src/nodes { are_nodes, no_item_is_added, no_item_is_left_out, nodes_in }
 import ./src/persistence {
   all_items_count, are_matched, are_within, differ_only_in_members, expansion_keeps_matches,
   have_grown, judge,
@@ -202,7 +202,7 @@ spec fn is_table_for<T: Exact, E>(
 }
 
 // Whether the view's nodes are the clusters of these cells of representatives, with the items that
-// they stand for, and there's no noise if no neighbors are needed.
+// they stand for.
 spec fn has_clusters_of(
   view: View,
   short: Shortlist,
@@ -210,9 +210,28 @@ spec fn has_clusters_of(
   density: Density,
   gaps: Gaps,
 ) -> Bool {
-  (density.min_neighbors > 0 or view.graph.noise.is_empty()) and any nodes: List<Node> {
+  any nodes: List<Node> {
     are_nodes(nodes, cells, density, gaps)
       and are_expanded(view.graph.nodes, nodes, short.stand_ins)
+  }
+}
+
+// Whether each item whose representative has a score outside its range is noise, and no other is if
+// no neighbors are needed.
+spec fn has_due_noise(
+  graph: Graph,
+  owns: [Int],
+  scores: Scores,
+  slicing: Slicing,
+  ranges: Ranges,
+  min_neighbors: Int,
+) -> Bool {
+  graph.nodes_of_item.size == owns.size and every item, own in owns {
+    if cover.is_covered(own, scores, slicing, ranges) {
+      min_neighbors > 0 or not graph.noise.has(item)
+    } else {
+      graph.noise.has(item)
+    }
   }
 }
 
@@ -289,13 +308,22 @@ pub fn summarize<T: Any, E>(
     }
   }
 
-  // A caller who asks for no noise gets none, whatever the scores and the distances are.
+  // An item outside a range is noise. A caller who asks for no other noise gets none, whatever the
+  // scores and the distances are.
   claim every gaps: Gaps {
     if succeeds
         and not options.asks_for_thinning()
-        and options.min_neighbors == 0
         and is_table_for(items, items.size, at => at, distance, gaps) {
-      every view in result.views { view.graph.noise.is_empty() }
+      every view in result.views {
+        has_due_noise(
+          view.graph,
+          result.representative_of_item,
+          scores,
+          view.slicing,
+          options.ranges(),
+          options.min_neighbors,
+        )
+      }
     }
   }
 
@@ -319,6 +347,14 @@ pub fn summarize<T: Any, E>(
               },
               gaps,
             )
+              and has_due_noise(
+                view.graph,
+                result.representative_of_item,
+                scores,
+                view.slicing,
+                options.ranges(),
+                options.min_neighbors,
+              )
           }
         }
     }
@@ -402,7 +438,15 @@ fn shape_for<T: Any, E>(
           cover.cells(scores, view.slicing, options.ranges()),
           Density { radius: result.radius, min_neighbors: options.min_neighbors, weights },
           gaps,
-        ) and (options.min_neighbors > 0 or view.graph.noise.is_empty())
+        )
+          and has_due_noise(
+            view.graph,
+            range_list(0, scores.item_count()),
+            scores,
+            view.slicing,
+            options.ranges(),
+            options.min_neighbors,
+          )
       }
     }
   }
@@ -490,7 +534,9 @@ spec fn is_expanded(view: View, before: View, stand_ins: [Int]) -> Bool {
   identical(view.slicing, before.slicing)
     and view.graph.nodes_of_item.size == stand_ins.size
     and are_expanded(view.graph.nodes, before.graph.nodes, stand_ins)
-    and (not before.graph.noise.is_empty() or view.graph.noise.is_empty())
+    and every item, stand_in in stand_ins {
+      view.graph.noise.has(item) == before.graph.noise.has(stand_in)
+    }
 }
 
 fn expanded_view(view: View, stand_ins: [Int]) -> View {
@@ -612,10 +658,15 @@ fn graph_for<T: Any, E>(
   }
 
   claim every gaps: Gaps {
-    if succeeds
-        and density.min_neighbors == 0
-        and is_table_for(items, scores.item_count(), position, distance, gaps) {
-      result.noise.is_empty()
+    if succeeds and is_table_for(items, scores.item_count(), position, distance, gaps) {
+      has_due_noise(
+        result,
+        range_list(0, scores.item_count()),
+        scores,
+        slicing,
+        ranges,
+        density.min_neighbors,
+      )
     }
   }
 
@@ -623,15 +674,20 @@ fn graph_for<T: Any, E>(
   nodes = nodes_in(cells, density, (a, b) => measure(items, position(a), position(b), distance))
   graph = graph_of(scores.item_count(), nodes)
   prove every gaps: Gaps {
-    if density.min_neighbors == 0
-        and is_table_for(items, scores.item_count(), position, distance, gaps) {
-      graph.noise.is_empty()
+    if is_table_for(items, scores.item_count(), position, distance, gaps) {
+      has_due_noise(
+        graph,
+        range_list(0, scores.item_count()),
+        scores,
+        slicing,
+        ranges,
+        density.min_neighbors,
+      )
     }
   } by {
     prove are_nodes(graph.nodes, cells, density, gaps)
-    no_item_is_left_out(graph.nodes, cells, density, gaps)
-    prove every item in 0..scores.item_count() { not graph.noise.has(item) }
-    if not graph.noise.is_empty() { prove graph.noise.has(graph.noise[0]) }
+    no_item_is_added(graph.nodes, cells, density, gaps)
+    if density.min_neighbors == 0 { no_item_is_left_out(graph.nodes, cells, density, gaps) }
   }
 
   graph

@@ -45,6 +45,13 @@ pub fn Scores.ranked(self) -> Scores {
 // the ties of the scores that they replaced, so they can be ranked again in their place.
 pub fn scores_among(scores: Scores, items: [Int]) -> Scores {
   claim result.item_count() == items.size
+  claim every slicing: Slicing, ranges: Ranges {
+    if ranges_fit(scores, ranges) {
+      every at, item in items {
+        is_covered(at, result, slicing, ranges) == is_covered(item, scores, slicing, ranges)
+      }
+    }
+  }
 
   chosen = Scores {
     first: items.map(item => scores.first[item]),
@@ -341,6 +348,20 @@ fn places(scores: Scores, slicing: Slicing, ranges: Ranges) -> List<Place> {
       == is_covered(item, scores, slicing, ranges)
   }
 
+  // With a range, which bands a score is in has nothing to do with the other items.
+  claim if ranges.first is some(range) {
+    every item, place in result {
+      place.first == range.span_of(scores.first[item], slicing.bands, slicing.overlap)
+    }
+  }
+
+  claim if scores.second is some(second) and ranges.second is some(range) {
+    every item, place in result {
+      place.second
+        == range.span_of(second[item], slicing.second_bands else slicing.bands, slicing.overlap)
+    }
+  }
+
   first_spans = spans(scores.first, ranges.first, slicing.bands, slicing.overlap)
   second_spans = if scores.second is some(second) {
     spans(second, ranges.second, slicing.second_bands else slicing.bands, slicing.overlap)
@@ -370,6 +391,10 @@ fn spans(scores: [F64], range: Range?, bands: BandCount, overlap: Overlap) -> Li
     } else {
       0 <= span.first <= span.last < bands
     }
+  }
+
+  claim if range is some(given) {
+    every item, span in result { span == given.span_of(scores[item], bands, overlap) }
   }
 
   if range is some(given) {

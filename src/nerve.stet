@@ -60,7 +60,7 @@ pub fn expanded(graph: Graph, stand_ins: [Int]) -> Graph {
   proved require every item in 0..graph.nodes_of_item.size { stand_ins.has(item) }
   claim are_expanded(result.nodes, graph.nodes, stand_ins)
   claim result.links == graph.links and result.nodes_of_item.size == stand_ins.size
-  claim if graph.noise.is_empty() { result.noise.is_empty() }
+  claim every item, stand_in in stand_ins { result.noise.has(item) == graph.noise.has(stand_in) }
 
   nodes_of_item = stand_ins.map(stand_in => graph.nodes_of_item[stand_in])
   var nodes = graph.nodes.map(node => Node { ..node, members: [] })

@@ -33,6 +33,24 @@ pub proof fn no_item_is_left_out(nodes: [Node], cells: [Cell], density: Density,
   }
 }
 
+// Each member of a node is in a cell.
+pub proof fn no_item_is_added(nodes: [Node], cells: [Cell], density: Density, gaps: Gaps) {
+  require are_nodes(nodes, cells, density, gaps)
+  claim every node in nodes {
+    every item in node.members {
+      any cell in cells { cell.items.has(item) }
+    }
+  }
+
+  prove every cell in cells {
+    every members in members_in(cell, nodes) {
+      every item in members { cell.items.has(item) }
+    }
+  } by {
+    prove are_clusters(members_in(cell, nodes), cell.items, density, gaps)
+  }
+}
+
 spec fn is_in(node: Node, cell: Cell) -> Bool {
   node.band == cell.band and node.second_band == cell.second_band
 }
