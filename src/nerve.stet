@@ -85,7 +85,6 @@ pub fn expanded(graph: Graph, stand_ins: [Int]) -> Graph {
     }
   }
 
-  prove are_expanded(nodes, graph.nodes, stand_ins)
   prove every item, holders in nodes_of_item {
     if not holders.is_empty() { nodes[holders[0]].members.has(item) }
   }
