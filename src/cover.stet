@@ -438,7 +438,7 @@ fn difference(a: F64, b: F64) -> Precise {
 }
 
 // Says how far a score is along the way from `start` to `end`, which are at 0 and 1.
-fn position(score: F64, start: F64, end: F64) -> Precise {
+inline fn position(score: F64, start: F64, end: F64) -> Precise {
   // Scaled to below 1 by a power of two, no range is too wide or too narrow for a float.
   (_, exponent) = max(start.abs(), end.abs()).frexp()
   part = difference(score.ldexp(-exponent), start.ldexp(-exponent))

@@ -116,7 +116,9 @@ pub fn thin<E>(
 data Nearest { representative: Int, apart: Distance }
 
 // Returns the item that's then the farthest from its representative, and how far that is.
-fn add_representative<E>(
+// Nearly all of thinning's time goes here. It isn't vectorized, but `simd` gives it a copy for
+// newer processors, which takes fewer instructions.
+simd fn add_representative<E>(
   edit nearest: List<Nearest>,
   added: Int,
   distance: fn(Int, Int) -> Distance fails E,
