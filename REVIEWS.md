@@ -37,3 +37,41 @@ These follow the written rules, but each can mislead a user without warning.
 5. **A radius that's below the spread breaks the shape apart.** A ring of 10,000 has its loop at a radius of 0.02. With a limit of 100 too, the spread is 0.049, so no two representatives are neighbors. There's no loop, no noise and no refusal.
 6. **Without thinning, a rare tail is easily lost.** Take a ring of 1,000, and the 100 points (0, -1 - k/50), for k from 1. Every view has the branch, but none calls it stable. Its size goes from 97 to 279 with how much of the ring it takes in. A limit of 300 mends that.
 7. **A closed handle can be called a stable dead end.** Take a ring of 600 at z = 0. Add 199 points that divide the chord from t = 2.48 to t = 5.45 evenly, with the kth raised to z = 3 sin(πk/200). Use the score y + z/2, a radius of 0.15 and 20 to 24 bands. Every view has the handle's loop, but none calls it stable, so the handle is a stable branch with a tip. With 2.5 in place of 2.48, the clearest view has two stable loops and no branch.
+
+## 2027-01-09, second review, at 6315dd1
+Rings and defaults are as above, and the code hasn't changed since. Two more inputs are used here:
+- **The Y** is (0, 0), and then three arms of 100 points each: (0, -k/100), (-k/100, k/100) and (k/100, k/100), for k from 1 to 100. Items 100, 200 and 300 are the arms' ends.
+- **n windows** are the sets of ten numbers k to k + 9, mod n, for k from 0 to n - 1. Their distance is Jaccard's, 1 - shared / either, so they form a ring in which most pairs are exactly 1 apart. Their x and y are those of a ring of n.
+
+### What was tried
+- Tips and the order of a branch's nodes were compared with the known ends of a Y, at overlaps from 0.4 to 0.8.
+- 3,000 rotated lines, arcs, rings, strips, forks and rings with tails were run by one score and two. So were stars, grids of loops, tubes and sheets with a hole, and figures with tied, rounded or ranked scores.
+- Distances were counted and timed with Jaccard's and with a capped one. Fine slicings (40,000 nodes) and wide overlaps (up to 0.95) took about a second or less.
+- Adding copies never changed the default radius in 200 random calls with Jaccard's, capped and infinite distances.
+- An importing program used borrowed text as items, a distance that fails, counts its calls or calls `summarize`, `.of` on bad numbers, and the largest counts. None showed a fault.
+
+### Bugs, worst first
+**1. Choosing the default radius takes minutes when most pairs are equally far apart.**
+- Input: 60,000 windows, with `Scores.two(x, y)` and no options.
+- Right answer: a second or two. README.md says that time grows with the square of a band's size, and that 100,000 items take 4 s by two scores. Given the radius that it goes on to choose, the same call takes 0.2 s and asks for 2.4 million distances.
+- It did: 71 s and 1.8 billion distances, which is about one for every pair in the whole list. 30,000 windows took 17 s. Using 40 to 44 bands saved nothing. No item is a copy.
+- It also happens with a cap. Take a ring of 400,000, with `Scores.two(x, y)` and 100 to 104 bands. The straight-line distance takes 4 s. The lesser of that and 0.01 takes 301 s and 68 billion distances, and gets the same radius and as many nodes, links and loops.
+
+**2. A branch's `tip` often isn't its free end, and its nodes aren't in order.**
+- Input: the Y, with `Scores.two(x, y)` and no options.
+- Right answer: the three tips hold items 100, 200 and 300. `Feature` says that the tip is "the node at a branch's free end", and README.md that `nodes` are in order. Each arm is a plain line, so its end isn't in doubt.
+- It did: in all five views, the left arm's tip is partway along it. In the clearest, it has items 162 to 176, though another node of the same branch has item 200. The right arm is its mirror image, and its tip has items 262 to 300. A caller who reads the tip to see where a drift ends up gets the wrong state.
+- With the Y turned in steps of 3°, 112 of the clearest views' 360 stable tips missed their arm's end.
+- It happens with one score too, given 20 to 24 bands and an overlap of 0.6. In the first view, the lower arm's nodes are in bands 7, 8, 5, 6, 3, 4, 1, 2 and 0, in that order. In the second, the left arm's tip is in band 19, and its end is in band 20.
+
+**3. The sign of a score decides whether a fork has branches, even with one score and thin arms.** This widens the first review's bug 2, which needed two scores and a thick figure.
+- Input: the Y, with 10 to 14 bands and an overlap of 0.55. Call it with the score y, and then with -y.
+- Right answer: three stable branches both times (rule 8). Each view has the same clusters in both calls.
+- It did: three stable branches in every view for -y, and no stable branch in any view for y. Two of those views have no branch at all.
+
+### For the owner to decide
+These follow the written rules, but each can mislead a user without warning.
+1. **`.ranked()` cuts a shape apart wherever many scores tie.** A ring of 300, and then 20 copies of (1, 0), has a stable loop in every view. Ranked, it has none that's stable, and with 60 copies no loop at all. The Y by `Scores.two(x, y)` loses all three branches when it's ranked, since one arm ties in x. README.md recommends ranks for skewed scores, such as those of a machine that often idles, and doesn't warn of this.
+2. **With a distance that has a greatest value, the default radius can make all items neighbors.** For 6,000 windows it's 1, so each band is one node and there's no loop. At a radius of 0.5, every view has the stable loop. Should the default ignore such a distance, as it does infinity?
+3. **With such a distance, thinning can put unrelated items with the first one.** With 6,000 windows and a limit of 300, about half of them share nothing with any representative. Band 0's node then has 3,370 members, with scores from -1 to 0.19, and nothing is noise. The only sign is a spread of 1.
+4. **By two scores, a large hole can be in every view and stable in none.** Take a tube of 40 rings of 60, at z = 0, 0.1 and so on to 3.9, with `Scores.two(y, z)`. Each view has one loop, but they go round at different heights, so none is stable, even at a `min_shared_percent` of 10. The same goes for a grid of 100 by 100 points without its middle 50 by 50, by x and y with 20 to 24 bands. That one is stable at 20 percent, which the package's own tests of sheets use, but README.md doesn't say so.
