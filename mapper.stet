@@ -497,11 +497,7 @@ fn expanded_shape(shape: Shape, thinned: Thinning, short: Shortlist) -> Shape {
   claim result.views.size == shape.views.size
     and every at, view in result.views { is_expanded(view, shape.views[at], short.stand_ins) }
 
-  prove every at in 0..short.items.size { short.stand_ins.has(at) } by {
-    prove short.stand_ins[short.items[at]] == at
-  }
-
-  views = shape.views.map(view => expanded_view(view, short.stand_ins))
+  views = shape.views.map(view => expanded_view(view, short.stand_ins, short.items))
   prove every item, own in thinned.representative_of_item {
     0 <= own < short.stand_ins.size and short.stand_ins[own] == short.stand_ins[item]
   }
@@ -539,14 +535,13 @@ spec fn is_expanded(view: View, before: View, stand_ins: [Int]) -> Bool {
     }
 }
 
-fn expanded_view(view: View, stand_ins: [Int]) -> View {
-  proved require every item in 0..view.graph.nodes_of_item.size { stand_ins.has(item) }
+fn expanded_view(view: View, stand_ins: [Int], positions: [Int]) -> View {
   proved require is_sound(view)
   claim is_expanded(result, view, stand_ins) and is_sound(result)
   claim have_grown(result.branches, view.branches, stand_ins)
     and have_grown(result.loops, view.loops, stand_ins)
 
-  graph = nerve.expanded(view.graph, stand_ins)
+  graph = nerve.expanded(view.graph, stand_ins, positions)
   branches = with_members_in(graph, view.branches)
   loops = with_members_in(graph, view.loops)
 

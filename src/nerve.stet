@@ -55,9 +55,11 @@ pub fn graph_of(item_count: Size, take nodes: List<Node>) -> Graph {
 }
 
 // Returns the graph of a longer list, in which each item is wherever `stand_ins[item]` is in this
-// one. Each of this graph's items has to stand in for at least one, so that its links stay true.
-pub fn expanded(graph: Graph, stand_ins: [Int]) -> Graph {
-  proved require every item in 0..graph.nodes_of_item.size { stand_ins.has(item) }
+// one. Each of this graph's items has to stand in for itself, at its place in `positions`, so that
+// its links stay true.
+pub fn expanded(graph: Graph, stand_ins: [Int], positions: [Int]) -> Graph {
+  require positions.size == graph.nodes_of_item.size
+  require every item, position in positions { stand_ins.get(position) == item }
   claim are_expanded(result.nodes, graph.nodes, stand_ins)
   claim result.links == graph.links and result.nodes_of_item.size == stand_ins.size
   claim every item, stand_in in stand_ins { result.noise.has(item) == graph.noise.has(stand_in) }
@@ -97,7 +99,7 @@ pub fn expanded(graph: Graph, stand_ins: [Int]) -> Graph {
     prove every item in graph.nodes[a].members {
       if graph.nodes[b].members.has(item) { share_an_item(nodes[a], nodes[b]) }
     } by {
-      prove stand_ins.has(item)
+      prove stand_ins[positions[item]] == item
     }
   }
 

@@ -37,5 +37,6 @@ test "an expanded graph is that of the items which its nodes' members stand in f
     members: items.filter(item => node.members.has(stand_ins[item])),
   })
 
-  expect expanded(graph, stand_ins) == graph_of(items.size, nodes)
+  positions = own.map(item => stand_ins.size - 1 - item)
+  expect expanded(graph, stand_ins, positions) == graph_of(items.size, nodes)
 }

@@ -210,7 +210,7 @@ pub spec fn is_shortlist(short: Shortlist, owns: [Int]) -> Bool {
 }
 
 pub fn shortlist_of(representative_of_item: [Int]) -> Shortlist {
-  proved require stand_for_themselves(representative_of_item)
+  require every own in representative_of_item { representative_of_item.get(own) == own }
   claim is_shortlist(result, representative_of_item)
 
   items = List
