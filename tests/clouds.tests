@@ -1,5 +1,6 @@
 // Noisy samples of figures whose shapes are known.
 
+import mapper { BandCount, Overlap, Scores, Slicing }
 import math { tau }
 import random
 
@@ -40,3 +41,38 @@ pub fn sample(strokes: [Stroke], count: Size, blur: F64, seed: Int) -> List<Poin
 }
 
 pub fn apart(a: Point, b: Point) -> F64 { ((a.x - b.x).powi(2) + (a.y - b.y).powi(2)).sqrt() }
+
+// Evenly spaced points on a circle of radius 1.
+pub fn ring_of(count: Size) -> List<Point> {
+  List.filled_by(count, at => {
+    angle = tau * F64(at) / F64(count)
+    Point { x: angle.cos(), y: angle.sin() }
+  })
+}
+
+// The whole-number points that are wanted in a square, in order of x and then y.
+pub fn grid(low: Int, high: Int, is_wanted: fn(Int, Int) -> Bool) -> List<Point> {
+  var points = List<Point>()
+  for x in low..high {
+    for y in low..high {
+      if is_wanted(x, y) { points.push(Point { x: F64(x), y: F64(y) }) }
+    }
+  }
+
+  points
+}
+
+pub fn turned(points: [Point], degrees: Int) -> List<Point> {
+  (cos, sin) = (F64(degrees).to_radians().cos(), F64(degrees).to_radians().sin())
+  points.map(point => Point { x: point.x * cos - point.y * sin, y: point.x * sin + point.y * cos })
+}
+
+pub fn heights(points: [Point]) -> Scores { Scores.one(points.map(point => point.y)) }
+
+pub fn places(points: [Point]) -> Scores {
+  Scores.two(points.map(point => point.x), points.map(point => point.y))
+}
+
+pub fn five_slicings(fewest: BandCount, overlap: Overlap) -> List<Slicing> {
+  List.filled_by(5, more => Slicing { bands: fewest + more, overlap })
+}
