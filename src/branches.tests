@@ -1,5 +1,6 @@
+import random
 import ./loops { find_loops }
-import ./sketches { Tangle, graph_drawn, graph_with_links }
+import ./sketches { Tangle, graph_drawn, graph_with, graph_with_links }
 
 fn branches_of(graph: Graph, min_length: BranchLength = 2) -> List<Branch> {
   find_branches(graph, Set.of(find_loops(graph).flatten()), min_length)
@@ -285,4 +286,28 @@ test "a stretch between two loops is a rim if it's wide at either end" {
   loop_nodes = Set.of(rings.flatten())
   expect find_branches(graph_with_paths(paths), loop_nodes, 2) == []
   expect find_branches(graph_with_paths(paths[..3]), loop_nodes, 2).size == 1
+}
+
+// Returns the same graph, but with a crowd of items in place of about one in three.
+fn crowded(graph: Graph, seed: u32) -> Graph {
+  var rng = random.new(seed)
+  crowds = List.filled_by(graph.nodes_of_item.size, item => {
+    List.filled_by(if rng.below(3) == 0 { 50 } else { 1 }, at => 50 * item + at)
+  })
+
+  graph_with(graph.nodes.map(node => node.members.flat_map(item => crowds[item])))
+}
+
+test "how busy each part of a graph is makes no difference to its branches" (
+  tangle: Tangle,
+  seed: u32,
+  min_length: Short,
+) {
+  graph = tangle.graph()
+  loop_nodes = Set.of(find_loops(graph).flatten())
+  [calm, busy] = [graph, crowded(graph, seed)].map(each => {
+    find_branches(each, loop_nodes, min_length).map(branch => branch.nodes.sorted()).sorted()
+  }) else panic("there are two")
+
+  expect busy == calm
 }
