@@ -1,6 +1,7 @@
 // Finds the graph's branches: the stretches with no fork in them, which leave a fork or a loop.
 
 import ./nerve { Graph, are_linked, chain_is_one_piece, is_chain, is_one_piece }
+import ./patches { Patches }
 import ./skeleton { Section, are_apart, hung_from, sections, share_no_node }
 
 // A length is a number of sections, which in a thin graph is a number of nodes.
@@ -17,6 +18,7 @@ pub fn find_branches(graph: Graph, loop_nodes: Set<Int>, min_length: BranchLengt
   claim every branch in result { branch.tip is none or branch.tip == branch.nodes.last() }
   claim every branch in result { is_one_piece(branch.nodes, graph.links) }
 
+  patches = Patches.of(graph)
   var joints = prune(hung_from_loops(sections(graph), loop_nodes), loop_nodes, min_length)
   var branches = List<Branch>()
   for start in 0..joints.size {
@@ -26,7 +28,7 @@ pub fn find_branches(graph: Graph, loop_nodes: Set<Int>, min_length: BranchLengt
     if not joints[start].is_plain() { continue }
     if joints[start].parent is some(parent) and joints[parent].is_plain() { continue }
     stretch = stretch_from(joints, start)
-    if stretch.size < min_length or is_rim(graph, joints, stretch) { continue }
+    if stretch.size < min_length or is_rim(patches, joints, stretch) { continue }
     if take_branch(edit joints, stretch) is some(branch) { branches.push(branch) }
   }
 
@@ -275,28 +277,14 @@ fn stretch_from(joints: [Joint], start: Int) -> List<Int> {
 
 // The rim of a sheet with a hole in it is a stretch too, but where it meets the loop it's at least
 // as wide as it's long.
-fn is_rim(graph: Graph, joints: [Joint], stretch: [Int]) -> Bool {
+fn is_rim(patches: Patches, joints: [Joint], stretch: [Int]) -> Bool {
   (first, last) = (joints[stretch[0]], joints[stretch[stretch.size - 1]])
   leaves_as_rim = first.parent is some(parent)
     and joints[parent].is_on_loop
-    and is_as_wide_as(graph, first.nodes, joints[parent].nodes, stretch.size)
+    and patches.is_stubby(joints[parent].nodes, first.nodes, stretch.size)
   leaves_as_rim or last.limbs.any(limb => {
-    joints[limb].is_on_loop and is_as_wide_as(graph, last.nodes, joints[limb].nodes, stretch.size)
+    joints[limb].is_on_loop and patches.is_stubby(joints[limb].nodes, last.nodes, stretch.size)
   })
-}
-
-// Compares the width of a section that's next to the loop's with the length of so many sections.
-// Both are measured in items, since a count of nodes would grow with the overlap, and with every
-// stray at an edge.
-fn is_as_wide_as(graph: Graph, nodes: [Int], on_loop: [Int], section_count: Int) -> Bool {
-  groups = nodes.map(node => graph.nodes[node].members)
-  largest = groups.map(items => items.size).max() else panic("it has nodes")
-
-  // Sections overlap, so each after the first adds only as much as this one adds to the loop's.
-  passed = Set.of(graph.members_of(on_loop))
-  step =
-    groups.map(items => items.count(item => not passed.has(item))).max() else panic("it has nodes")
-  nodes.size > 1 and graph.members_of(nodes).size >= largest + (section_count - 1) * step
 }
 
 // Returns none for a stretch that's a whole piece of the graph, since it branches from nothing.

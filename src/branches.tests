@@ -196,9 +196,14 @@ fn Model.is_fork(self, at: Int, min_length: Int) -> Bool {
   }) >= 3
 }
 
+// Items that are in the same nodes count once.
+fn Model.patches(self, node: Int) -> List<List<Int>> {
+  Set.of(@graph.nodes[node].members.map(item => @graph.nodes_of_item[item])).keys()
+}
+
 fn Model.is_rim(self, stop: Int, next_to_it: Int, length: Int) -> Bool {
-  groups = @nodes[next_to_it].map(node => @graph.nodes[node].members)
-  at_stop = Set.of(@nodes[stop].flat_map(node => @graph.nodes[node].members))
+  groups = @nodes[next_to_it].map(node => @patches(node))
+  at_stop = Set.of(@nodes[stop].flat_map(node => @patches(node)))
   steps = groups.map(group => Set.of(group).difference(at_stop).size)
   width = Set.of(groups.flatten()).size
   @is_on_loop[stop]
