@@ -76,3 +76,9 @@ pub fn places(points: [Point]) -> Scores {
 pub fn five_slicings(fewest: BandCount, overlap: Overlap) -> List<Slicing> {
   List.filled_by(5, more => Slicing { bands: fewest + more, overlap })
 }
+
+// A Y of plain lines from the origin, whose ends are items 100, 200 and 300.
+pub const wye: List<Point> = [Point { x: 0.0, y: 0.0 }]
+  + [(0.0, -1.0), (-1.0, 1.0), (1.0, 1.0)].flat_map(((x, y)) => {
+    List.filled_by(100, at => Point { x: x * F64(at + 1) / 100.0, y: y * F64(at + 1) / 100.0 })
+  })

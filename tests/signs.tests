@@ -1,0 +1,76 @@
+// Checks that the features depend on the clusters, and not on how their bands are numbered.
+
+import mapper { Feature, Options, Scores, Shape, View }
+import ./clouds { Point, apart, five_slicings, grid, wye }
+
+// A feature, with its nodes and its matches named by their members.
+data Seen {
+  members: List<Int>,
+  nodes: List<List<Int>>,
+  tip: List<Int>?,
+  matches: List<(Int, List<Int>)>,
+  is_stable: Bool,
+}
+
+fn seen(shape: Shape, features_of: fn(View) -> List<Feature>) -> List<List<Seen>> {
+  all = shape.views.map(view => features_of(view))
+  List.filled_by(all.size, at => {
+    nodes = shape.views[at].graph.nodes
+    all[at]
+      .map(each => Seen {
+        members: each.members,
+        nodes: each.nodes.map(node => nodes[node].members).sorted(),
+        tip: each.tip.map(tip => nodes[tip].members),
+        matches: each.matches.map(found => (found.view, all[found.view][found.feature].members)),
+        is_stable: each.is_stable,
+      })
+      .sorted_by(each => (each.nodes[..], each.matches[..]))
+  })
+}
+
+fn expect_same_features(a: Shape, b: Shape) {
+  expect seen(a, view => view.loops) == seen(b, view => view.loops)
+  expect seen(a, view => view.branches) == seen(b, view => view.branches)
+}
+
+fn by_height(points: [Point], sign: F64, options: Options) -> Shape {
+  mapper.summarize(points, Scores.one(points.map(point => sign * point.y)), apart, options)
+}
+
+fn by_place(points: [Point], signs: (F64, F64)) -> Shape {
+  scores = Scores.two(points.map(each => signs.0 * each.x), points.map(each => signs.1 * each.y))
+  mapper.summarize(points, scores, apart)
+}
+
+test "a Y has the same three stable branches by y and by -y" {
+  options = Options { slicings: five_slicings(10, 0.55) }
+  (up, down) = (by_height(wye, 1.0, options), by_height(wye, -1.0, options))
+  for view in up.views {
+    expect view.branches.all(branch => branch.is_stable)
+    expect view.branches.map(each => [100, 200, 300].filter(end => each.members.has(end))).sorted()
+      == [[100], [200], [300]]
+  }
+
+  expect_same_features(up, down)
+}
+
+// Three bars from the origin, each 8 wide.
+fn thick_wye() -> List<Point> {
+  grid(-50, 50, (x, y) => [(-40, 0), (0, -40), (20, 40)].any(((a, b)) => {
+    0 <= x * a + y * b <= a * a + b * b and (x * b - y * a).pow(2) <= 16 * (a * a + b * b)
+  }))
+}
+
+test "a thick Y has three branches, whatever the signs of its two scores" {
+  points = thick_wye()
+  expect points.size == 1036
+  shape = by_place(points, (each(1.0, -1.0), each(1.0, -1.0)))
+  expect shape.views.all(view => view.branches.size == 3)
+  expect shape.clearest().branches.all(branch => branch.is_stable)
+}
+
+test "a filled triangle gets one answer, whatever those signs" {
+  points = grid(0, 40, (x, y) => y <= x)
+  signs = each((1.0, -1.0), (-1.0, 1.0), (-1.0, -1.0))
+  expect_same_features(by_place(points, signs), by_place(points, (1.0, 1.0)))
+}
