@@ -1,7 +1,7 @@
 // Checks that the features depend on the clusters, and not on how their bands are numbered.
 
-import mapper { Feature, Options, Scores, Shape, View }
-import ./clouds { Point, apart, five_slicings, grid, wye }
+import mapper { Feature, Options, Scores, Shape, Slicing, View }
+import ./clouds { Point, apart, five_slicings, grid, sample, wye }
 
 // A feature, with its nodes and its matches named by their members.
 data Seen {
@@ -73,4 +73,64 @@ test "a filled triangle gets one answer, whatever those signs" {
   points = grid(0, 40, (x, y) => y <= x)
   signs = each((1.0, -1.0), (-1.0, 1.0), (-1.0, -1.0))
   expect_same_features(by_place(points, signs), by_place(points, (1.0, 1.0)))
+}
+
+type Bands = Int where 3 <= it <= 12
+type OverlapPercent = Int where 20 <= it <= 70
+type Few = Int where 1 <= it <= 3
+
+// A call's options, and another way to give its scores.
+data Trial {
+  bands: Bands,
+  percent: OverlapPercent,
+  min_branch_length: Few,
+  required_matches: Few,
+  min_shared_percent: mapper.Percent,
+  has_two_scores: Bool,
+  negates_x: Bool,
+  negates_y: Bool,
+  swaps: Bool,
+}
+
+fn Trial.run(self, points: [Point], radius: mapper.Radius) {
+  options = Options {
+    slicings: List.filled_by(4, more => Slicing {
+      bands: @bands + more,
+      overlap: F64(@percent) / 100.0,
+    }),
+    radius,
+    min_neighbors: 1,
+    min_branch_length: @min_branch_length,
+    required_matches: @required_matches,
+    min_shared_percent: @min_shared_percent,
+  }
+
+  (xs, ys) = (points.map(point => point.x), points.map(point => point.y))
+  other_xs = xs.map(x => if @negates_x { -x } else { x })
+  other_ys = ys.map(y => if @negates_y or not @has_two_scores { -y } else { y })
+  (scores, others) = if not @has_two_scores {
+    (Scores.one(ys), Scores.one(other_ys))
+  } else if @swaps {
+    (Scores.two(xs, ys), Scores.two(other_ys, other_xs))
+  } else {
+    (Scores.two(xs, ys), Scores.two(other_xs, other_ys))
+  }
+
+  expect_same_features(
+    mapper.summarize(points, scores, apart, options),
+    mapper.summarize(points, others, apart, options),
+  )
+}
+
+test "negating or swapping scores changes no feature of a noisy figure" (trial: Trial, seed: u32) {
+  figures = [clouds.fork, clouds.lollipop, clouds.theta, clouds.lollipop + clouds.fork]
+  trial.run(sample(figures[Int(seed) % figures.size], 150, 0.06, seed), 0.3)
+}
+
+// Each row has a point for each bit that's set in either of its numbers.
+type Rows = List<(u8, u8)> where it.size <= 8
+
+test "nor of points on a grid, whose loops and matches tie" (trial: Trial, rows: Rows) {
+  points = grid(0, 8, (x, y) => rows.get(y) is some((a, b)) and ((a | b) >> x) & 1 == 1)
+  trial.run(points, 1.0)
 }
