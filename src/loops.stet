@@ -6,6 +6,7 @@
 
 import graph as graphs
 import ./nerve { Graph, are_linked }
+import ./ties { node_ranks }
 
 type Link = (Int, Int)
 
@@ -26,12 +27,12 @@ pub fn find_loops(graph: Graph) -> List<List<Int>> {
   claim every ring in result { is_closed(ring, graph.links) }
 
   neighbors = graph.neighbors()
-  costs = node_costs(graph)
-  var loops = List<List<Int>>(), cuts = independent_cuts(graph)
+  (costs, ranks) = (node_costs(graph), node_ranks(graph))
+  var loops = List<List<Int>>(), cuts = independent_cuts(graph, ranks)
   while cuts.pop() is some(cut) {
     invariant every ring in loops { is_closed(ring, graph.links) }
 
-    ring = shortest_cycle_across(costs, neighbors, cut)
+    ring = shortest_cycle_across(costs, ranks, neighbors, cut)
 
     // No other cut may lead to this loop again, or to a sum of the loops so far.
     for edit other in cuts {
@@ -41,7 +42,18 @@ pub fn find_loops(graph: Graph) -> List<List<Int>> {
     loops.push(in_standard_order(ring))
   }
 
-  loops.sorted()
+  in_listed_order(graph, loops)
+}
+
+// Loops are listed by their nodes' numbers. But only their order settles a tie between two with the
+// same members, so those stay as they were found.
+fn in_listed_order(graph: Graph, loops: [List<Int>]) -> List<List<Int>> {
+  claim every ring in result { loops.has(ring) }
+
+  members = loops.map(ring => graph.members_of(ring))
+  var first_with = Map<List<Int>, List<Int>>()
+  keys = List.filled_by(loops.size, at => copy first_with.get_or_insert(members[at], loops[at]))
+  List.filled_by(loops.size, at => at).sorted_by(at => keys[at][..]).map(at => loops[at])
 }
 
 fn link_between(a: Int, b: Int) -> Link { (min(a, b), max(a, b)) }
@@ -55,45 +67,49 @@ fn crosses(ring: [Int], cut: Cut) -> Bool {
   is_odd
 }
 
-// Adds mod 2: a link that's in both sets drops out.
-fn toggle(edit links: Set<Link>, others: Set<Link>) {
-  for link in others {
-    if not links.swap_remove(link) { links.add(link) }
+// Adds mod 2: whatever is in both sets drops out.
+fn toggle<T: Key + Plain>(edit sum: Set<T>, others: Set<T>) {
+  for other in others {
+    if not sum.swap_remove(other) { sum.add(other) }
   }
 }
 
 // Returns one cut for each gap. A cut needs no link of a spanning forest, so the other links are
 // the unknowns, and each filled triangle is an equation in them. The cuts are a basis of the
 // solutions.
-fn independent_cuts(graph: Graph) -> List<Cut> {
+fn independent_cuts(graph: Graph, ranks: [Int]) -> List<Cut> {
   var forest = graphs.UnionFind.new()
-  unknowns = Set.of(graph.links.filter((link) => not forest.union(link.0, link.1)))
-  sums = solve_triangles(graph, unknowns)
+  links = graph.links.sorted_by(link => link_between(ranks[link.0], ranks[link.1]))
+  unknowns = Set.of(links.filter((link) => not forest.union(link.0, link.1)))
+  sums = solve_triangles(filled_triangles(graph, ranks), unknowns)
 
-  // Each unknown that no equation settles starts a cut. The rest follow from lower ones.
-  var cuts = Map<Link, Cut>(), cuts_with = Map<Link, Set<Link>>()
-  for link in unknowns {
-    var starts = Set<Link>()
-    if sums.get(link) is some(terms) {
-      for term in terms {
-        toggle(edit starts, cuts_with.get(term) else panic("a sum's terms are lower unknowns"))
-      }
+  // Each unknown that no equation settles starts a cut. The rest follow from earlier ones.
+  var cuts = Map<Int, Cut>(), cuts_with = List<Set<Int>>()
+  for at, link in unknowns.keys() {
+    var starts = Set<Int>()
+    if sums.get(at) is some(terms) {
+      for term in terms { toggle(edit starts, cuts_with[term]) }
     } else {
-      starts.add(link)
+      starts.add(at)
     }
 
     for start in starts { cuts.get_or_insert(start, Set()).add(link) }
-    cuts_with[link] = starts
+    cuts_with.push(starts)
   }
 
   cuts.values()
 }
 
-// Returns the unknowns that the filled triangles settle, each as a sum of lower ones.
-fn solve_triangles(graph: Graph, unknowns: Set<Link>) -> Map<Link, Set<Link>> {
-  var sums = Map<Link, Set<Link>>()
-  for (a, b, c) in filled_triangles(graph) {
-    var equation = Set.of([(a, b), (a, c), (b, c)].filter(link => unknowns.has(link)))
+// Returns the unknowns that the filled triangles settle, each as a sum of earlier ones. They're
+// named by their positions.
+fn solve_triangles(triangles: Set<(Int, Int, Int)>, unknowns: Set<Link>) -> Map<Int, Set<Int>> {
+  var sums = Map<Int, Set<Int>>()
+  for (a, b, c) in triangles {
+    var equation = Set<Int>()
+    for link in [link_between(a, b), link_between(a, c), link_between(b, c)] {
+      if unknowns.position(link) is some(at) { equation.add(at) }
+    }
+
     while equation.keys().max() is some(highest) {
       equation.swap_remove(highest)
       terms = sums.get(highest) else {
@@ -110,9 +126,9 @@ fn solve_triangles(graph: Graph, unknowns: Set<Link>) -> Map<Link, Set<Link>> {
 
 // Of the triangles among an item's nodes, it's enough to list those with the first as a corner,
 // since each of the others is a sum of three of these.
-fn filled_triangles(graph: Graph) -> Set<(Int, Int, Int)> {
+fn filled_triangles(graph: Graph, ranks: [Int]) -> Set<(Int, Int, Int)> {
   var triangles = Set<(Int, Int, Int)>()
-  for holders in Set.of(graph.nodes_of_item) {
+  for holders in Set.of(graph.nodes_of_item).map(nodes => nodes.sorted_by(node => ranks[node])) {
     for c in 2..holders.size {
       for b in 1..c { triangles.add((holders[0], holders[b], holders[c])) }
     }
@@ -178,12 +194,17 @@ spec fn is_trail(
   }
 }
 
-fn shortest_cycle_across(costs: [Cost], neighbors: [List<Int>], cut: Cut) -> List<Int> {
+fn shortest_cycle_across(
+  costs: [Cost],
+  ranks: [Int],
+  neighbors: [List<Int>],
+  cut: Cut,
+) -> List<Int> {
   claim is_round_trip(result, neighbors)
 
   var best: Cycle? = none
-  for start in Set.of(cut.map(link => link.0)) {
-    if cycle_from(costs, neighbors, cut, start, best?.cost) is some(cycle) { best = cycle }
+  for start in Set.of(cut.map(((a, b)) => if ranks[a] < ranks[b] { a } else { b })) {
+    if cycle_from(costs, ranks, neighbors, cut, start, best?.cost) is some(cycle) { best = cycle }
   }
 
   (best else panic("a cut's first link closes a cycle with the forest")).nodes
@@ -192,6 +213,7 @@ fn shortest_cycle_across(costs: [Cost], neighbors: [List<Int>], cut: Cut) -> Lis
 // Returns the cheapest way from `start` across the cut and back, if it costs less than `to_beat`.
 fn cycle_from(
   costs: [Cost],
+  ranks: [Int],
   neighbors: [List<Int>],
   cut: Cut,
   start: Int,
@@ -199,10 +221,10 @@ fn cycle_from(
 ) -> Cycle? {
   claim if result is some(cycle) { is_round_trip(cycle.nodes, neighbors) }
 
-  var came_from = Map<Place, Place>(), queue = Heap<(Cost, Place)>()
+  var came_from = Map<Place, Place>(), queue = Heap<(Cost, Int, Place)>()
   came_from[(start, false)] = (start, false)
-  queue.push((Cost { length: 0, size: 0 }, (start, false)), (a, b) => a < b)
-  while queue.pop((a, b) => a < b) is some((cost, place)) {
+  queue.push((Cost { length: 0, size: 0 }, ranks[start], (start, false)), (a, b) => a < b)
+  while queue.pop((a, b) => a < b) is some((cost, _, place)) {
     // This is what makes the way back a ring of links.
     invariant is_trail(came_from, start, neighbors, cut)
 
@@ -220,7 +242,7 @@ fn cycle_from(
       if came_from.has(next) { continue }
       came_from[next] = place
       total = Cost { length: cost.length + costs[node].length, size: cost.size + costs[node].size }
-      queue.push((total, next), (a, b) => a < b)
+      queue.push((total, ranks[node], next), (a, b) => a < b)
     }
   }
 

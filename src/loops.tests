@@ -1,3 +1,4 @@
+import random
 import ./sketches { graph_drawn, graph_with, graph_with_links }
 
 test "a tree has no loop, and a ring has one" {
@@ -101,4 +102,27 @@ test "the loops are the shortest cycles that account for every gap" (
     expect cycles.has(ring)
     expect add_if_independent(edit by_code, link_bits(ring))
   }
+}
+
+// Lists the nodes of the loops that have the same members together, in their order.
+fn loops_by_members(graph: Graph) -> Map<List<Int>, List<List<List<Int>>>> {
+  var found = Map<List<Int>, List<List<List<Int>>>>()
+  for ring in find_loops(graph) {
+    nodes = ring.map(node => graph.nodes[node].members).sorted()
+    found.get_or_insert(graph.members_of(ring), []).push(nodes)
+  }
+
+  found
+}
+
+test "the same loops are chosen however the nodes are numbered" (
+  holders: List<Set<SmallNode>>,
+  seed: u32,
+) {
+  items = List.filled_by(min(holders.size, 12), item => item)
+  members =
+    List.filled_by(7, node => items.filter(item => holders[item].keys().first_items(3).has(node)))
+  var shuffled = copy members, rng = random.new(seed)
+  rng.shuffle(edit shuffled)
+  expect loops_by_members(graph_with(shuffled)) == loops_by_members(graph_with(members))
 }

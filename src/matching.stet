@@ -1,5 +1,7 @@
 // Pairs the features of two slicings by their members. A group here lists each of its items once.
 
+import ./ties { ranks_of }
+
 // Of the items that are in either of two groups, the share that has to be in both (Jaccard's
 // index).
 pub type Percent = Int where 1 <= it <= 100
@@ -11,7 +13,7 @@ pub spec fn are_alike(a: [Int], b: [Int], percent: Int) -> Bool {
 
 // Returns the position of each of our groups' partner among theirs. The most alike are paired
 // first, and no group has two partners, so where one slicing has two loops and another has one in
-// their place, only one of the two has persisted.
+// their place, only one of the two has persisted. A tie goes to the group whose members come first.
 pub fn pair_up(ours: [List<Int>], theirs: [List<Int>], percent: Percent) -> List<Int?> {
   claim result.size == ours.size
   claim every at, partner in result {
@@ -101,7 +103,8 @@ fn most_alike_first(ours: [List<Int>], theirs: [List<Int>], percent: Percent) ->
     )
   }
 
-  pairs.sort_by(pair => (-pair.0, pair.1, pair.2))
+  (our_ranks, their_ranks) = (ranks_of(ours), ranks_of(theirs))
+  pairs.sort_by(pair => (-pair.0, our_ranks[pair.1], their_ranks[pair.2]))
   pairs.map(pair => (pair.1, pair.2))
 }
 

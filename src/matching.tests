@@ -10,9 +10,10 @@ test "a small group doesn't match a large one that contains it" {
   expect pair_up([[1, 2, 3]], [[1]], 50) == [none]
 }
 
-test "of two groups that want one partner, the more alike gets it, and then the earlier" {
+test "of two groups that want one partner, the more alike gets it, and then the lower items" {
   expect pair_up([[1, 2, 3], [1, 2, 3, 4]], [[1, 2, 3, 4]], 50) == [none, 0]
   expect pair_up([[1, 2, 3], [2, 3, 4]], [[1, 2, 3, 4]], 50) == [0, none]
+  expect pair_up([[2, 3, 4], [1, 2, 3]], [[1, 2, 3, 4]], 50) == [none, 0]
 }
 
 test "empty groups match nothing" {

@@ -11,14 +11,19 @@ fn likeness(a: Feature, b: Feature) -> Likeness {
   Likeness { in_both: ours.intersection(theirs).size, in_either: ours.union(theirs).size }
 }
 
+fn in_order_of_members(features: [Feature]) -> List<Int> {
+  List.filled_by(features.size, at => at).sorted_by(at => features[at].members[..])
+}
+
 // Takes the most alike pair of those that are left, until none is alike enough.
 fn plain_pairs(ours: [Feature], theirs: [Feature], percent: Int) -> Map<Int, Int> {
   likenesses = ours.map(our => theirs.map(their => likeness(our, their)))
   var pairs = Map<Int, Int>()
   loop {
     var best: (Int, Int, Likeness)? = none
-    for a, row in likenesses {
-      for b, here in row {
+    for a in in_order_of_members(ours) {
+      for b in in_order_of_members(theirs) {
+        here = likenesses[a][b]
         if pairs.has(a) or pairs.values().has(b) { continue }
         if here.in_both * 100 < percent * here.in_either { continue }
         if best is some((_, _, top))
