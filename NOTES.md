@@ -28,6 +28,7 @@
 21. A range is refused unless both ends are finite and low is below high. So is one for ranked scores, or for a second score that isn't given.
 22. A range never changes the default radius or slicings. A caller who gives no range gets the same answer as if ranges didn't exist, and as fast.
 23. A program that imports the package can be released without proving any of the package's claims, unless its own claims rest on them.
+24. The same clusters give the same branches and loops, with the same members, tips and stability, whatever a score's sign and whichever score comes first.
 
 ## Other rules
 - Rounding decides for a score whose distance from a band is a billionth of its width, to about three digits.

@@ -19,7 +19,7 @@ pub fn find_branches(graph: Graph, loop_nodes: Set<Int>, min_length: BranchLengt
   claim every branch in result { is_one_piece(branch.nodes, graph.links) }
 
   patches = Patches.of(graph)
-  var joints = prune(hung_from_loops(sections(graph), loop_nodes), loop_nodes, min_length)
+  var joints = prune(hung_from_loops(sections(graph, patches), loop_nodes), loop_nodes, min_length)
   var branches = List<Branch>()
   for start in 0..joints.size {
     invariant hold_apart(joints) and are_marked(joints, loop_nodes) and are_disjoint(branches)

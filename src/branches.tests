@@ -160,7 +160,7 @@ test "sides of equal length between two forks are each a branch, in order and wi
 data Model { graph: Graph, nodes: List<List<Int>>, beside: List<List<Int>>, is_on_loop: List<Bool> }
 
 fn Model.of(graph: Graph, loop_nodes: Set<Int>) -> Model {
-  nodes = sections(graph).map(section => section.nodes)
+  nodes = sections(graph, Patches.of(graph)).map(section => section.nodes)
   var section_of = Map<Int, Int>(), beside = List.filled(nodes.size, List<Int>())
   for at, group in nodes {
     for node in group { section_of[node] = at }

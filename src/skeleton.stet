@@ -8,8 +8,11 @@
 
 import graph as graphs
 import ./nerve { Graph }
+import ./patches { Patches }
+import ./ties { node_ranks, places_in }
 
-pub data Section { nodes: List<Int>, parent: Int? = none, children: List<Int> = [] }
+// The depth is how many links it is from where the wave started.
+pub data Section { nodes: List<Int>, depth: Int, parent: Int? = none, children: List<Int> = [] }
 
 pub spec fn are_apart(a: [Int], b: [Int]) -> Bool {
   every node in a { not b.has(node) }
@@ -27,22 +30,92 @@ spec fn are_all_apart(fronts: [List<Int>]) -> Bool {
   }
 }
 
-// Each section comes after its children.
-pub fn sections(graph: Graph) -> List<Section> {
+// Each section comes after its children. Neither they nor their order depend on the nodes' numbers.
+pub fn sections(graph: Graph, patches: Patches) -> List<Section> {
   claim share_no_node(result)
 
-  neighbors = graph.neighbors()
+  ranks = node_ranks(graph)
+  var neighbors = graph.neighbors()
+  for edit others in neighbors { others.sort_by(node => ranks[node]) }
+
   var found = List<Section>(), probed = Set<Int>(), reached = Set<Int>()
-  for start in 0..neighbors.size {
+  for start in places_in(ranks) {
     invariant every section in found {
       every node in section.nodes { reached.has(node) }
     }
 
     farthest = fronts_from(neighbors, start, edit probed).last() else continue
-    add_sections(edit found, neighbors, fronts_from(neighbors, farthest[0], edit reached))
+    root = best_root(neighbors, patches, farthest)
+    add_sections(edit found, neighbors, fronts_from(neighbors, root, edit reached))
   }
 
   found
+}
+
+// Each takes a pass over the piece. In trials, more found few more arms.
+const max_roots = 6
+
+// In a thick graph, the front only parts some way past a fork, so a wave from one end can miss a
+// short arm that a wave from another finds. This tries several ends in turn, starting with one of
+// the farthest nodes from anywhere, and going on to those where each wave dies out.
+fn best_root(neighbors: [List<Int>], patches: Patches, farthest: [Int]) -> Int {
+  var ends = Deque<List<Int>>(), merits = Map<Int, (Int, Int, Int)>()
+  ends.push_back(farthest)
+  while merits.size < max_roots and ends.pop_front() is some(end) {
+    root = end.first_where(node => not merits.has(node)) else continue
+    var found = List<Section>(), reached = Set<Int>()
+    fronts = fronts_from(neighbors, root, edit reached)
+    add_sections(edit found, neighbors, fronts)
+    merits[root] = merit_of(found, patches)
+
+    last = Set.of(fronts[fronts.size - 1])
+    for section in found {
+      if last.has(section.nodes[0]) { ends.push_back(section.nodes) }
+    }
+
+    ends.push_back(end)
+  }
+
+  merits.keys().max_by(root => merits[root]) else panic("a front has a node")
+}
+
+// The best wave forks into the most slender arms, and then into the fewest stubby ones, such as the
+// corners of a filled shape. Beyond that, it starts farthest from the bulk of the piece, which is
+// likely to be the same place in every slicing.
+fn merit_of(found: [Section], patches: Patches) -> (Int, Int, Int) {
+  widest = widest_so_far(found)
+  var lengths = List<Int>(), slender_forks = 0, forks = 0
+  for section in found {
+    lengths.push(1 + (section.children.map(child => lengths[child]).max() else 0))
+    arms = section.children.filter(child => lengths[child] > 1)
+    parent = section.parent else continue
+    if arms.size < 2 { continue }
+    forks += arms.size - 1
+
+    // The way that the wave came by has to be an arm too. Across a square, it's about as wide as
+    // it's long, so it has to be longer than that by half.
+    wide = found[widest[parent]]
+    is_in_bulk = wide.parent is some(before)
+      and patches.is_stubby(found[before].nodes, wide.nodes, 1 + section.depth * 2 / 3)
+    if is_in_bulk { continue }
+
+    stubby = arms.count(arm => patches.is_stubby(section.nodes, found[arm].nodes, lengths[arm]))
+    slender_forks += max(arms.size - stubby - 1, 0)
+  }
+
+  (slender_forks, -forks, found.sum(section => section.depth * section.nodes.size))
+}
+
+// For each section, returns the one with the most nodes on the way from the root to it.
+fn widest_so_far(found: [Section]) -> List<Int> {
+  var widest = List.filled_by(found.size, at => at)
+  for at, section in reverse found {
+    if section.parent is some(parent) and found[widest[parent]].nodes.size > section.nodes.size {
+      widest[at] = widest[parent]
+    }
+  }
+
+  widest
 }
 
 // Returns the same forest, with each tree that has one of `roots` hanging from the first of them.
@@ -63,7 +136,7 @@ pub fn hung_from(found: [Section], roots: [Int]) -> List<Section> {
   List.filled_by(order.size, at => {
     places = beside[order[at]].map(other => order.size - 1 - number(reached, other))
     Section {
-      nodes: found[order[at]].nodes,
+      ..found[order[at]],
       parent: places.first_where(place => place > at),
       children: places.filter(place => place < at),
     }
@@ -162,7 +235,7 @@ fn add_sections(edit found: List<Section>, neighbors: [List<Int>], fronts: [List
       }
 
       section_of_part[part] = found.size
-      found.push(Section { nodes: nodes.sorted() })
+      found.push(Section { nodes, depth: at })
     }
 
     for child in children {
