@@ -29,7 +29,8 @@ pub fn find_branches(graph: Graph, loop_nodes: Set<Int>, min_length: BranchLengt
     if joints[start].parent is some(parent) and joints[parent].is_plain() { continue }
     stretch = stretch_from(joints, start)
     if stretch.size < min_length or is_rim(patches, joints, stretch) { continue }
-    if take_branch(edit joints, stretch) is some(branch) { branches.push(branch) }
+    own = without_mouths(joints, stretch, min_length)
+    if take_branch(edit joints, own) is some(branch) { branches.push(branch) }
   }
 
   in_strands(branches, graph).sorted_by(branch => branch.nodes[0])
@@ -145,6 +146,7 @@ fn hung_from_loops(found: [Section], loop_nodes: Set<Int>) -> List<Section> {
 // to the joint that it's on, and from there to a branch, so none is ever in two places.
 data Joint {
   nodes: List<Int>,
+  depth: Int,
   parent: Int?,
   limbs: List<Int>,
   twig_nodes: List<Int>,
@@ -226,6 +228,7 @@ fn prune(found: [Section], loop_nodes: Set<Int>, min_length: BranchLength) -> Li
     reach.push(1 + (limbs.map(limb => reach[limb]).max() else 0))
     joints.push(Joint {
       nodes: section.nodes,
+      depth: section.depth,
       parent: section.parent,
       limbs,
       twig_nodes,
@@ -285,6 +288,22 @@ fn is_rim(patches: Patches, joints: [Joint], stretch: [Int]) -> Bool {
   leaves_as_rim or last.limbs.any(limb => {
     joints[limb].is_on_loop and patches.is_stubby(joints[limb].nodes, last.nodes, stretch.size)
   })
+}
+
+// The wave is some way into a thick fork before its front parts, so the stretch that it comes by
+// has more of the fork than the others do. Which one that is can differ with the slicing, and it
+// would then match no other. So it gives up its last section there, if it can spare one.
+fn without_mouths(joints: [Joint], stretch: [Int], min_length: BranchLength) -> List<Int> {
+  claim every at in result { stretch.has(at) }
+
+  (first, last) = (joints[stretch[0]], joints[stretch[stretch.size - 1]])
+  from = if first.parent is some(parent) and first.is_mouth_of(joints[parent]) { 1 } else { 0 }
+  to = stretch.size - if last.limbs.any(limb => last.is_mouth_of(joints[limb])) { 1 } else { 0 }
+  if to - from >= min_length { stretch[from..to] } else { stretch }
+}
+
+fn Joint.is_mouth_of(self, fork: Joint) -> Bool {
+  @depth < fork.depth and @nodes.size > 2 and fork.nodes.size > 1
 }
 
 // Returns none for a stretch that's a whole piece of the graph, since it branches from nothing.

@@ -156,11 +156,18 @@ test "sides of equal length between two forks are each a branch, in order and wi
   }
 }
 
-// The rule for branches, on sections that have no root and no direction.
-data Model { graph: Graph, nodes: List<List<Int>>, beside: List<List<Int>>, is_on_loop: List<Bool> }
+// The rule for branches, on sections that have no root. Only a mouth depends on their direction.
+data Model {
+  graph: Graph,
+  nodes: List<List<Int>>,
+  depths: List<Int>,
+  beside: List<List<Int>>,
+  is_on_loop: List<Bool>,
+}
 
 fn Model.of(graph: Graph, loop_nodes: Set<Int>) -> Model {
-  nodes = sections(graph, Patches.of(graph)).map(section => section.nodes)
+  found = sections(graph, Patches.of(graph))
+  nodes = found.map(section => section.nodes)
   var section_of = Map<Int, Int>(), beside = List.filled(nodes.size, List<Int>())
   for at, group in nodes {
     for node in group { section_of[node] = at }
@@ -176,6 +183,7 @@ fn Model.of(graph: Graph, loop_nodes: Set<Int>) -> Model {
   Model {
     graph,
     nodes,
+    depths: found.map(section => section.depth),
     beside,
     is_on_loop: nodes.map(group => group.any(node => loop_nodes.has(node))),
   }
@@ -189,11 +197,27 @@ fn Model.beyond(self, from: Int, to: Int, stops: [Int]) -> List<(Int, Int)> {
   [(to, 1)] + rest.map(((at, steps)) => (at, steps + 1))
 }
 
+fn Model.is_twig(self, at: Int, next: Int, min_length: Int) -> Bool {
+  not @beyond(at, next, []).any(((far, steps)) => steps >= min_length or @is_on_loop[far])
+}
+
 // A fork has three ways out that aren't twigs.
 fn Model.is_fork(self, at: Int, min_length: Int) -> Bool {
-  @beside[at].count(next => {
-    @beyond(at, next, []).any(((far, steps)) => steps >= min_length or @is_on_loop[far])
-  }) >= 3
+  @beside[at].count(next => not @is_twig(at, next, min_length)) >= 3
+}
+
+// Takes each stop with the section that's next to it. Returns the nodes of those sections that are
+// mouths, and of their twigs, if the stretch is long enough without them.
+fn Model.mouths(self, ends: [(Int, Int)], length: Int, min_length: Int) -> List<Int> {
+  mouths = ends.filter(((stop, at)) => {
+    @depths[at] < @depths[stop] and @nodes[at].size > 2 and @nodes[stop].size > 1
+  })
+
+  if length - mouths.size < min_length { return [] }
+  mouths.flat_map(((_, at)) => {
+    twigs = @beside[at].filter(next => @is_twig(at, next, min_length))
+    @nodes[at] + twigs.flat_map(twig => @beyond(at, twig, [])).flat_map(each => @nodes[each.0])
+  })
 }
 
 // Items that are in the same nodes count once.
@@ -220,7 +244,7 @@ fn Model.branches(self, min_length: Int) -> Map<List<Int>, List<Int>> {
     for first in @beside[stop] {
       stretch = @beyond(stop, first, stops)
       (_, farthest) = stretch.max_by(each => each.1) else continue
-      nodes = stretch.flat_map(each => @nodes[each.0]).sorted()
+      var nodes = stretch.flat_map(each => @nodes[each.0]).sorted()
       ends = stretch.flat_map(((at, steps)) => {
         @beside[at].filter(next => next != stop and stops.has(next)).map(next => (next, at, steps))
       })
@@ -228,9 +252,13 @@ fn Model.branches(self, min_length: Int) -> Map<List<Int>, List<Int>> {
       if ends is [(other_stop, last, length)] {
         is_rim = @is_rim(stop, first, length) or @is_rim(other_stop, last, length)
         if length < min_length or is_rim { continue }
+        mouths = @mouths([(stop, first), (other_stop, last)], length, min_length)
+        nodes.retain(node => not mouths.has(node))
         for node in nodes { found[joined_to(node, nodes, @graph)] = [] }
       } else if farthest >= min_length and not @is_rim(stop, first, farthest) {
         expect ends.is_empty()
+        mouths = @mouths([(stop, first)], farthest, min_length)
+        nodes.retain(node => not mouths.has(node))
         found[nodes] = stretch.filter(each => each.1 == farthest).flat_map(each => @nodes[each.0])
       }
     }

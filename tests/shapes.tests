@@ -182,3 +182,9 @@ test "a long tail on that sheet is its one branch" (sheet: Sheet) {
     expect view.branches.any(branch => branch.is_stable and branch.members.has(last_item))
   }
 }
+
+test "each arm of a cross is stable, whichever of them a slicing's wave comes by" {
+  cross: List<clouds.Stroke> = [:line(-1.0, -1.0, 1.0, 1.0), :line(-1.0, 1.0, 1.0, -1.0)]
+  points = clouds.turned(sample(cross, 1500, 0.05, each(1..=3)), each(0, 10, 20, 30, 45))
+  for view in by_place_with(points, 16, 0.5).views { expect stable(view) == (4, 0) }
+}
