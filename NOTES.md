@@ -29,6 +29,7 @@
 22. A range never changes the default radius or slicings. A caller who gives no range gets the same answer as if ranges didn't exist, and as fast.
 23. A program that imports the package can be released without proving any of the package's claims, unless its own claims rest on them.
 24. The same clusters give the same branches and loops, with the same members, tips and stability, whatever a score's sign and whichever score comes first.
+25. A branch's nodes run from its fork or loop out to its tip. On an arm that's a plain line, the tip holds the arm's last item.
 
 ## Other rules
 - Rounding decides for a score whose distance from a band is a billionth of its width, to about three digits.
@@ -40,7 +41,7 @@
 - The default radius comes from a fixed sample of 400 items, and ignores distances that are 0 or infinite. The same input always gets the same answer, but reordering the items can change that sample, and how ties fall.
 - An item is a copy if it's within 1e-9 of an earlier one, and the two are exactly as far from every other item. A copy that comes after both doesn't count as another item. If the two are exactly 0 apart, or an earlier third is just as near to both, they may be compared with only a sample of 400.
 - Where loops could be chosen in several ways, the shortest are. Among nodes that overlap three deep, a small one counts as longer, so a loop follows the bulk of a thick ring. A tie goes to the loop whose nodes are smaller, and then their members decide.
-- A branch leaves out the node at its fork, or the several nodes of a thick fork, and includes its twigs, which are dead ends that are too short to be branches. One that has no tip may list its nodes from either end.
+- A branch leaves out the node at its fork, or the several nodes of a thick fork, and includes its twigs, which are dead ends that are too short to be branches. Its nodes, twigs and all, are in order of how far out their items reach. One that has no tip may list its nodes from either end.
 - A stretch that meets a loop isn't a branch if it's at least as wide there as it's long. Both are estimated from how the nodes overlap, and not from how many items they have, so a busy loop doesn't hide its tail. A tail that's a little longer than it's wide can go either way. A stretch that's in several strands is measured whole, so all of them are branches or none is.
 - Between two slicings, the most alike features are paired first, and each has at most one partner. A tie goes to the feature whose members come first in the list.
 - One slicing alone is allowed, and then nothing is stable. Two slicings are repeats if they differ only in how `second_bands` is written, in that field when there's one score, or in the bands of a score that never varies when the other does. Ranges make no difference to that.

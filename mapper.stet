@@ -470,7 +470,14 @@ fn shape_for<T: Any, E>(
     }
   }
 
-  shape = shape_of(slicings, graphs, options.min_branch_length, radius, stability)
+  shape = shape_of(
+    slicings,
+    graphs,
+    options.min_branch_length,
+    radius,
+    stability,
+    (a, b) => measure(items, position(a), position(b), distance),
+  )
   prove every gaps: Gaps {
     if is_table_for(items, scores.item_count(), position, distance, gaps) {
       every view in shape.views {
@@ -688,25 +695,32 @@ fn graph_for<T: Any, E>(
   graph
 }
 
-fn shape_of(
+fn shape_of<E>(
   slicings: [Slicing],
   graphs: [Graph],
   min_length: BranchLength,
   radius: Radius,
   stability: Stability,
-) -> Shape {
+  distance: fn(Int, Int) -> F64 fails E,
+) -> Shape fails E {
   require graphs.size == slicings.size, graphs.size >= 1
   proved require every graph in graphs { graph.nodes_of_item.size == graphs[0].nodes_of_item.size }
-  claim result.stability == stability and result.views.size == graphs.size
-  claim result.radius == radius and result.spread == 0.0
-  claim result.representative_of_item == range_list(0, graphs[0].nodes_of_item.size)
-  claim every at, view in result.views {
-    identical(view.slicing, slicings[at]) and identical(view.graph, graphs[at])
+  claim if succeeds {
+    result.stability == stability
+      and result.radius == radius
+      and result.spread == 0.0
+      and result.representative_of_item == range_list(0, graphs[0].nodes_of_item.size)
+  }
+
+  claim if succeeds {
+    result.views.size == graphs.size and every at, view in result.views {
+      identical(view.slicing, slicings[at]) and identical(view.graph, graphs[at])
+    }
   }
 
   all_loops = judge(graphs.map(graph => loops_in(graph)), stability)
   all_branches = judge(
-    List.filled_by(graphs.size, at => branches_in(graphs[at], all_loops[at], min_length)),
+    List.filled_by(graphs.size, at => branches_in(graphs[at], all_loops[at], min_length, distance)),
     stability,
   )
 
@@ -754,12 +768,20 @@ fn loops_in(graph: Graph) -> List<Feature> {
 
 // Only a stable loop ends a branch. If an accident of one slicing did, it would cut the branch into
 // pieces that no other slicing matches.
-fn branches_in(graph: Graph, judged_loops: [Feature], min_length: BranchLength) -> List<Feature> {
-  claim have_their_members(result, graph) and are_branches(result, judged_loops)
-  claim are_unbroken(result, graph)
+fn branches_in<E>(
+  graph: Graph,
+  judged_loops: [Feature],
+  min_length: BranchLength,
+  distance: fn(Int, Int) -> F64 fails E,
+) -> List<Feature> fails E {
+  claim if succeeds {
+    have_their_members(result, graph) and are_branches(result, judged_loops)
+  }
+
+  claim if succeeds { are_unbroken(result, graph) }
 
   loop_nodes = Set.of(judged_loops.filter(each => each.is_stable).flat_map(each => each.nodes))
-  find_branches(graph, loop_nodes, min_length).map(branch => {
+  find_branches(graph, loop_nodes, min_length, distance).map(branch => {
     Feature { nodes: branch.nodes, members: graph.members_of(branch.nodes), tip: branch.tip }
   })
 }

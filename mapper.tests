@@ -31,8 +31,12 @@ test "a view has all its graph's loops, and the branches that its stable ones le
     }
 
     expect view.branches.map(each => (each.nodes, each.tip))
-      == find_branches(view.graph, on_stable_loops, length else 2)
-        .map(each => (each.nodes, each.tip))
+      == find_branches(
+        view.graph,
+        on_stable_loops,
+        length else 2,
+        (a, b) => apart(points[a], points[b]),
+      ).map(each => (each.nodes, each.tip))
   }
 }
 

@@ -1,6 +1,7 @@
 // Finds the graph's branches: the stretches with no fork in them, which leave a fork or a loop.
 
 import ./nerve { Graph, are_linked, chain_is_one_piece, is_chain, is_one_piece }
+import ./outward { outward }
 import ./patches { Patches }
 import ./skeleton { Section, are_apart, hung_from, sections, share_no_node }
 
@@ -12,17 +13,46 @@ pub data Branch { nodes: List<Int>, tip: Int? }
 
 // A stretch that's shorter than `min_length` isn't a branch. If it's a dead end, it's a twig, which
 // makes no fork and belongs to the branch that it's on.
-pub fn find_branches(graph: Graph, loop_nodes: Set<Int>, min_length: BranchLength) -> List<Branch> {
-  claim are_disjoint(result)
+pub fn find_branches<E>(
+  graph: Graph,
+  loop_nodes: Set<Int>,
+  min_length: BranchLength,
+  distance: fn(Int, Int) -> F64 fails E,
+) -> List<Branch> fails E {
+  claim if succeeds { are_disjoint(result) }
+  claim if succeeds {
+    every branch in result {
+      keep_off(branch.nodes, loop_nodes)
+        and (branch.tip is none or branch.tip == branch.nodes.last())
+        and is_one_piece(branch.nodes, graph.links)
+    }
+  }
+
+  neighbors = graph.neighbors()
+  branches = rough_branches(graph, loop_nodes, min_length).map(rough => {
+    nodes = outward(graph, neighbors, rough.base, rough.nodes, rough.is_dead_end, distance)
+    Branch { tip: if rough.is_dead_end { nodes.last() } else { none }, nodes }
+  })
+
+  in_strands(branches, graph).sorted_by(branch => branch.nodes[0])
+}
+
+// A branch before it's put in order. `base` has the nodes that it leaves from.
+data RoughBranch { base: List<Int>, nodes: List<Int>, is_dead_end: Bool }
+
+fn rough_branches(
+  graph: Graph,
+  loop_nodes: Set<Int>,
+  min_length: BranchLength,
+) -> List<RoughBranch> {
+  claim keep_apart(result)
   claim every branch in result { keep_off(branch.nodes, loop_nodes) }
-  claim every branch in result { branch.tip is none or branch.tip == branch.nodes.last() }
-  claim every branch in result { is_one_piece(branch.nodes, graph.links) }
 
   patches = Patches.of(graph)
   var joints = prune(hung_from_loops(sections(graph, patches), loop_nodes), loop_nodes, min_length)
-  var branches = List<Branch>()
+  var branches = List<RoughBranch>()
   for start in 0..joints.size {
-    invariant hold_apart(joints) and are_marked(joints, loop_nodes) and are_disjoint(branches)
+    invariant hold_apart(joints) and are_marked(joints, loop_nodes) and keep_apart(branches)
     invariant every branch in branches { is_taken(branch.nodes, joints) }
 
     if not joints[start].is_plain() { continue }
@@ -33,7 +63,7 @@ pub fn find_branches(graph: Graph, loop_nodes: Set<Int>, min_length: BranchLengt
     if take_branch(edit joints, own) is some(branch) { branches.push(branch) }
   }
 
-  in_strands(branches, graph).sorted_by(branch => branch.nodes[0])
+  branches
 }
 
 // A section has both sides of a loop that isn't stable. If the sides meet only at the stretch's
@@ -120,6 +150,12 @@ spec fn are_neighbors(neighbors: [List<Int>], links: [(Int, Int)]) -> Bool {
 }
 
 spec fn are_disjoint(branches: [Branch]) -> Bool {
+  every b in 0..branches.size {
+    every a in 0..b { are_apart(branches[a].nodes, branches[b].nodes) }
+  }
+}
+
+spec fn keep_apart(branches: [RoughBranch]) -> Bool {
   every b in 0..branches.size {
     every a in 0..b { are_apart(branches[a].nodes, branches[b].nodes) }
   }
@@ -307,27 +343,23 @@ fn Joint.is_mouth_of(self, fork: Joint) -> Bool {
 }
 
 // Returns none for a stretch that's a whole piece of the graph, since it branches from nothing.
-fn take_branch(edit joints: List<Joint>, take stretch: List<Int>) -> Branch? {
+fn take_branch(edit joints: List<Joint>, stretch: [Int]) -> RoughBranch? {
   proved require hold_apart(joints)
   proved require every at in stretch { 0 <= at < joints.size and not joints[at].is_on_loop }
   claim are_left_of(joints, old joints)
   claim if result is some(branch) {
-    is_taken(branch.nodes, joints)
-      and (branch.tip is none or branch.tip == branch.nodes.last())
-      and every node in branch.nodes {
-        any joint in old joints { not joint.is_on_loop and joint.holds(node) }
-      }
+    is_taken(branch.nodes, joints) and every node in branch.nodes {
+      any joint in old joints { not joint.is_on_loop and joint.holds(node) }
+    }
   }
 
-  starts_free = joints[stretch[0]].parent is none
-  ends_free = joints[stretch[stretch.size - 1]].limbs.is_empty()
-  if starts_free and ends_free { return none }
-
-  if starts_free { stretch.reverse() }
+  (before, after) = (joints[stretch[0]].parent, joints[stretch[stretch.size - 1]].limbs.first())
+  base = joints[try (before else after)].nodes
+  is_dead_end = before is none or after is none
   var nodes = List<Int>()
   for at in stretch {
     nodes.append(replace(edit joints[at].twig_nodes, []) + replace(edit joints[at].nodes, []))
   }
 
-  Branch { tip: if starts_free or ends_free { nodes.last() } else { none }, nodes }
+  RoughBranch { base, nodes, is_dead_end }
 }

@@ -2,8 +2,13 @@ import random
 import ./loops { find_loops }
 import ./sketches { Tangle, graph_drawn, graph_with, graph_with_links }
 
+// A sketch has no distances, so all its items are equally far apart.
+fn branches_beside(graph: Graph, loop_nodes: Set<Int>, min_length: BranchLength) -> List<Branch> {
+  find_branches(graph, loop_nodes, min_length, (_, _) => 1.0)
+}
+
 fn branches_of(graph: Graph, min_length: BranchLength = 2) -> List<Branch> {
-  find_branches(graph, Set.of(find_loops(graph).flatten()), min_length)
+  branches_beside(graph, Set.of(find_loops(graph).flatten()), min_length)
 }
 
 fn graph_with_paths(paths: [List<Int>]) -> Graph {
@@ -27,7 +32,7 @@ test "a Y has three branches, which run from the fork to their tips" {
 
 test "a twig doesn't cut its branch in two" {
   graph = graph_with_paths([[0, 1, 2, 3, 4, 5, 6, 7], [5, 8, 9], [2, 10]])
-  expect branches_of(graph).map(branch => branch.nodes) == [[4, 3, 10, 2, 1, 0], [6, 7], [8, 9]]
+  expect branches_of(graph).map(branch => branch.nodes) == [[4, 3, 2, 1, 10, 0], [6, 7], [8, 9]]
   expect branches_of(graph, min_length: 1).map(branch => branch.nodes.sorted()).sorted()
     == [[0, 1], [3, 4], [6, 7], [8, 9], [10]]
 }
@@ -41,7 +46,7 @@ test "a branch can leave a loop, or join two" {
 
 test "a branch runs on through a loop that it isn't told of" {
   graph = graph_with_paths([[0, 1, 2, 3, 4, 5], [1, 6, 3], [5, 7, 8], [5, 9, 10]])
-  expect find_branches(graph, Set(), 2).map(branch => branch.nodes)
+  expect branches_beside(graph, Set(), 2).map(branch => branch.nodes)
     == [[4, 3, 2, 6, 1, 0], [7, 8], [9, 10]]
 }
 
@@ -111,7 +116,7 @@ test "branches are connected, and keep clear of each other and of stable loops" 
   graph = graph_with_links(count, tree_of(picks).links + chords.filter(link => link.0 != link.1))
   for loop_nodes in [stable_loop_nodes(graph, Set()), stable_loop_nodes(graph, unstable)] {
     var used = copy loop_nodes
-    for branch in find_branches(graph, loop_nodes, min_length) {
+    for branch in branches_beside(graph, loop_nodes, min_length) {
       expect branch.nodes.size >= min_length
       for node in branch.nodes { expect used.add(node) }
       expect joined_to(branch.nodes[0], branch.nodes, graph) == branch.nodes.sorted()
@@ -147,7 +152,7 @@ test "sides of equal length between two forks are each a branch, in order and wi
     expected.push(nodes)
   }
 
-  found = find_branches(graph_with_paths(paths), Set(), 2).filter(branch => branch.tip is none)
+  found = branches_beside(graph_with_paths(paths), Set(), 2).filter(branch => branch.tip is none)
   expect found.map(branch => branch.nodes.sorted()) == expected
   for branch in found {
     // A twig's node is in just one of the paths, at its end.
@@ -235,6 +240,21 @@ fn Model.is_rim(self, stop: Int, next_to_it: Int, length: Int) -> Bool {
     and groups.all(group => steps.all(step => width >= group.size + (length - 1) * step))
 }
 
+// Spreads from the base's items, a node at a time. Returns the nodes that have the most of the
+// items which are reached last.
+fn Model.tips(self, base: [Int], nodes: [Int]) -> List<Int> {
+  var reached = Set.of(@graph.members_of(base)), last = Set<Int>()
+  for _ in nodes {
+    touched = nodes.filter(node => @graph.nodes[node].members.any(item => reached.has(item)))
+    added = Set.of(@graph.members_of(touched)).difference(reached)
+    reached.add_all(added)
+    if not added.is_empty() { last = added }
+  }
+
+  held = Map.of(nodes, node => (node, @graph.nodes[node].members.count(item => last.has(item))))
+  nodes.filter(node => held[node] == held.values().max())
+}
+
 // Maps each branch's nodes, in ascending order, to those that could be its tip.
 fn Model.branches(self, min_length: Int) -> Map<List<Int>, List<Int>> {
   all = List.filled_by(@nodes.size, at => at)
@@ -259,7 +279,7 @@ fn Model.branches(self, min_length: Int) -> Map<List<Int>, List<Int>> {
         expect ends.is_empty()
         mouths = @mouths([(stop, first)], farthest, min_length)
         nodes.retain(node => not mouths.has(node))
-        found[nodes] = stretch.filter(each => each.1 == farthest).flat_map(each => @nodes[each.0])
+        found[nodes] = @tips(@nodes[if mouths.is_empty() { stop } else { first }], nodes)
       }
     }
   }
@@ -269,7 +289,7 @@ fn Model.branches(self, min_length: Int) -> Map<List<Int>, List<Int>> {
 
 fn expect_plain_branches(graph: Graph, loop_nodes: Set<Int>, min_length: BranchLength) {
   expected = Model.of(graph, loop_nodes).branches(min_length)
-  found = find_branches(graph, loop_nodes, min_length)
+  found = branches_beside(graph, loop_nodes, min_length)
   expect found.map(branch => branch.nodes.sorted()).sorted() == expected.keys().sorted()
   for branch in found {
     tips = expected[branch.nodes.sorted()]
@@ -290,7 +310,7 @@ test "a twig beside a small loop makes no fork, however the nodes are numbered" 
   (twig, hub) = each((4, 6), (5, 4))
   graph = graph_with_paths([[0, 1, 2, 3, hub], [3, twig, twig + 1], [hub, 7, 8, hub]])
   expect branches_of(graph, min_length: 3)
-    == [Branch { nodes: [twig, twig + 1, 3, 2, 1, 0], tip: 0 }]
+    == [Branch { nodes: [3, 2, twig, 1, twig + 1, 0], tip: 0 }]
 }
 
 // A row has a hole for each bit that's set in both of its numbers.
@@ -317,8 +337,8 @@ test "a stretch between two loops is a rim if it's wide at either end" {
   is_mirrored = each(false, true)
   paths = (rings + wedge).map(path => path.map(node => if is_mirrored { 9 - node } else { node }))
   loop_nodes = Set.of(rings.flatten())
-  expect find_branches(graph_with_paths(paths), loop_nodes, 2) == []
-  expect find_branches(graph_with_paths(paths[..3]), loop_nodes, 2).size == 1
+  expect branches_beside(graph_with_paths(paths), loop_nodes, 2) == []
+  expect branches_beside(graph_with_paths(paths[..3]), loop_nodes, 2).size == 1
 }
 
 // Returns the same graph, but with a crowd of items in place of about one in three.
@@ -339,7 +359,7 @@ test "how busy each part of a graph is makes no difference to its branches" (
   graph = tangle.graph()
   loop_nodes = Set.of(find_loops(graph).flatten())
   [calm, busy] = [graph, crowded(graph, seed)].map(each => {
-    find_branches(each, loop_nodes, min_length).map(branch => branch.nodes.sorted()).sorted()
+    branches_beside(each, loop_nodes, min_length).map(branch => branch.nodes.sorted()).sorted()
   }) else panic("there are two")
 
   expect busy == calm
