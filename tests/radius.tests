@@ -1,6 +1,7 @@
 // Checks that the default radius is quick to choose when most pairs are equally far apart.
 
 import mapper { Options, Shape }
+import random
 import ./clouds { Point, apart, five_slicings, places, ring_of }
 
 // Returns the shape, and how many distances it took.
@@ -45,4 +46,36 @@ test "a cap on the distance keeps a ring's radius, and at most doubles its dista
 
   more = points + List.filled_by(10_000, at => points[6 * at])
   expect mapper.summarize(more, places(more), capped, options).radius == plain.radius
+}
+
+type Count = Int where 3000 <= it <= 4000
+type Reach = Int where 1 <= it <= 30
+
+// Items in a line, in some order, whose distance grows until it's the same for all the rest.
+data Ties { count: Count, reach: Reach, tie: Tie, is_shuffled: Bool, seed: u32 }
+
+type Tie = ordinary | tiny | infinite
+
+fn Ties.gap(self, a: Int, b: Int) -> F64 {
+  steps = F64(min((a - b).abs(), @reach))
+  match @tie {
+    :ordinary => steps
+    :tiny => steps * 1e-12
+    :infinite => if steps == F64(@reach) { F64.infinity() } else { steps }
+  }
+}
+
+// How many distances it takes to choose the radius for so many items.
+fn Ties.cost(self, count: Size) -> Int {
+  var items = List.filled_by(count, at => at), rng = random.new(@seed)
+  if @is_shuffled { rng.shuffle(edit items) }
+
+  // With no item in the range, there's nothing to cluster.
+  options = Options { range: mapper.Range { low: -2.0, high: -1.0 } }
+  scores = mapper.Scores.one(items.map(item => F64(item)))
+  counted(items, scores, options, (a, b) => @gap(a, b)).1
+}
+
+test "however distances tie, twice as many items take about twice as many" (ties: Ties) {
+  expect ties.cost(2 * ties.count) < ties.cost(ties.count) * 5 / 2
 }
