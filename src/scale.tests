@@ -138,10 +138,16 @@ test "copies count once wherever they come, and spots that a third tells apart e
 ) {
   // With these among them, no two spots are equally far from all the others.
   different = Set.of(spots + [(0, 0), (4, 0), (0, 1), (3, 4)]).keys()
-  var all = different + copies_of(different, repeats), rng = random.new(seed)
-  rng.shuffle(edit all)
-
   sharp = Ruler { ..ruler, is_blunt: false }
+  var all = different + copies_of(different, repeats), rng = random.new(seed)
+
+  // A spot that's just as near to another as that one's copies are is only sure to be told from
+  // them if the sample has every item.
+  if different.any(a => different.any(b => a != b and sharp.gap(a, b) == sharp.gap(a, a))) {
+    all.truncate(400)
+  }
+
+  rng.shuffle(edit all)
   reaches = plain_reaches(different, (a, b) => if a == b { 0.0 } else { sharp.gap(a, b) })
   expect sharp.radius(all) == reaches[(reaches.size - 1) * 9 / 10]
 }
