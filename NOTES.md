@@ -18,7 +18,7 @@
 11. No match is overlooked. Two features of different slicings that are alike enough are partners, unless one of them has a partner there that's at least as alike.
 12. A loop is a closed ring of links, with no node twice. No node is in two branches, or in a branch and a stable loop. A tip is the last of its branch's nodes.
 13. From any node of a branch, every other can be reached by links within that branch, whichever loops are stable.
-14. Adding copies of items to the end of the list never changes the default radius, even if rounding puts them up to 1e-9 from 0, unless all the items are copies of one. Those are neighbors at the default radius. Copies need only be found for a distance that's the same in either order. Items within 1e-9 that no third tells apart are copies. With thinning, this holds unless all the representatives are copies of one, or a copy takes another item's place within the limit.
+14. Adding copies of items to the end of the list never changes the default radius, even if rounding puts them up to 1e-9 from 0, unless all the items are copies of one. Those are neighbors at the default radius. Copies need only be found for a distance that's the same in either order. Items within 1e-9 that no third tells apart are copies. In a long list where many different items are equally far apart, a copy whose scores differ from its original's may be missed, as README.md says. With thinning, this holds unless all the representatives are copies of one, or a copy takes another item's place within the limit.
 15. With thinning, no representative is nearer to an item than its own, and the item is in exactly the nodes that its own is in, or is noise with it.
 16. No two representatives are nearer to each other than the spread.
 17. With thinning, the shape is worked out from the representatives alone, in the list's order, as if they were the whole list. So in rules 3, 7 and 9 to 11, the items are the representatives, and each counts once. The one exception is `min_neighbors`, for which a representative's neighbors are all the other items that it, and its neighboring representatives in the band, stand for.
@@ -30,6 +30,7 @@
 23. A program that imports the package can be released without proving any of the package's claims, unless its own claims rest on them.
 24. The same clusters give the same branches and loops, with the same members, tips and stability, whatever a score's sign and whichever score comes first.
 25. A branch's nodes run from its fork or loop out to its tip. On an arm that's a plain line, the tip holds the arm's last item.
+26. Choosing the default radius doesn't ask about every pair of a long list, though it may about items that have the same scores, or to confirm a copy whose distance rounds to just above 0.
 
 ## Other rules
 - Rounding decides for a score whose distance from a band is a billionth of its width, to about three digits.

@@ -457,7 +457,7 @@ fn shape_for<T: Any, E>(
   check_slicings(scores, slicings)
   stability = stability_of(options, slicings.size - 1)
 
-  radius = options.radius else radius_for(items, position, scores.item_count(), distance)
+  radius = options.radius else radius_for(items, position, scores, distance)
   density = Density { radius, min_neighbors: options.min_neighbors, weights }
   graphs = slicings.map(
     slicing => graph_for(items, position, scores, slicing, options.ranges(), density, distance)
@@ -634,12 +634,12 @@ fn measure<T: Any, E>(items: [T], a: Int, b: Int, distance: fn(T, T) -> F64 fail
 fn radius_for<T: Any, E>(
   items: [T],
   position: fn(Int) -> Int,
-  count: Size,
+  scores: Scores,
   distance: fn(T, T) -> F64 fails E,
 ) -> Radius fails Problem | E {
   claim succeeds == (measure never failed)
 
-  choose_radius(count, (a, b) => measure(items, position(a), position(b), distance))
+  choose_radius(scores, (a, b) => measure(items, position(a), position(b), distance))
 }
 
 fn graph_for<T: Any, E>(

@@ -43,5 +43,5 @@ test "a view has all its graph's loops, and the branches that its stable ones le
 test "the default radius is chosen by the caller's distance" (places: List<i8>) {
   items = places.map(place => F64(place))
   shape = summarize(items, Scores.one(items), (a, b) => (a - b).abs())
-  expect shape.radius == choose_radius(items.size, (a, b) => (items[a] - items[b]).abs())
+  expect shape.radius == choose_radius(Scores.one(items), (a, b) => (items[a] - items[b]).abs())
 }

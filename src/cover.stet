@@ -110,6 +110,14 @@ spec fn are_ranks(found: [F64], scores: [F64]) -> Bool {
 
 pub fn Scores.item_count(self) -> Size { @first.size }
 
+// Two items have the same key exactly when they have the same scores.
+pub type ScoreKey = (u64, u64)
+
+pub fn key_of(scores: Scores, item: Int) -> ScoreKey {
+  second = if scores.second is some(all) { all[item] } else { 0.0 }
+  ((scores.first[item] + 0.0).bits(), (second + 0.0).bits())  // Adding 0 turns minus zero into 0.
+}
+
 fn check_finite(scores: [F64]) fails Problem {
   if scores.find_where(score => not score.is_finite()) is some(item) {
     fail :score_not_finite(item)

@@ -3,7 +3,7 @@
 import random
 import ./clusters { Radius }
 import ./copies { without_copies }
-import ./cover { Slicing }
+import ./cover { Scores, Slicing }
 
 // A link needs an item in an overlap, so few items need few bands. Past a dozen or so, a figure's
 // thickness starts to show as branches.
@@ -27,8 +27,8 @@ fn sample_of(items: [Int]) -> List<Int> {
 // Returns the distance within which nine items in ten have √n others. That's wide enough to step
 // over the chance gaps in a sample, and the stray tenth can't stretch it. Copies count once, or
 // the one reading of a machine that's switched off could outvote all the rest.
-pub fn choose_radius<E>(item_count: Size, distance: fn(Int, Int) -> F64 fails E) -> Radius fails E {
-  items = without_copies(item_count, distance)
+pub fn choose_radius<E>(scores: Scores, distance: fn(Int, Int) -> F64 fails E) -> Radius fails E {
+  items = without_copies(scores, distance)
   var reaches = sample_of(items).filter_map(item => reach(item, items, distance))
   if reaches.is_empty() { return 0.0 }
   reaches.sort_by(each => each)

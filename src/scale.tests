@@ -1,5 +1,7 @@
+import ./sketches { numbered }
+
 fn radius_for(places: [F64]) -> Radius {
-  choose_radius(places.size, (a, b) => (places[a] - places[b]).abs())
+  choose_radius(numbered(places.size), (a, b) => (places[a] - places[b]).abs())
 }
 
 fn evenly(count: Size, step: F64) -> List<F64> { List.filled_by(count, at => F64(at) * step) }
@@ -23,13 +25,17 @@ test "duplicates don't shrink it to nothing" {
 
 test "an item that's 0 from all the others doesn't make them its repeats" {
   zero = each(0.0, -0.0)
-  expect choose_radius(101, (a, b) => if min(a, b) == 0 { zero } else { F64((a - b).abs()) }) == 5.0
+  expect choose_radius(numbered(101), (a, b) => if min(a, b) == 0 {
+    zero
+  } else {
+    F64((a - b).abs())
+  }) == 5.0
 }
 
 test "it's 0 if no two items are a finite way apart" {
   expect radius_for([]) == 0.0
   expect radius_for([3.0, 3.0]) == 0.0
-  expect choose_radius(5, (_, _) => F64.infinity()) == 0.0
+  expect choose_radius(numbered(5), (_, _) => F64.infinity()) == 0.0
 }
 
 type Place = Int where 0 <= it <= 30
@@ -53,7 +59,7 @@ fn plain_reaches<T: Any>(items: [T], gap: fn(T, T) -> F64) -> List<F64> {
 type Unsampled = List<Place> where it.size <= 400
 
 test "the radius is the 90th percentile of how far the items have to reach" (places: Unsampled) {
-  radius = choose_radius(places.size, (a, b) => odd_gap(places[a], places[b]))
+  radius = choose_radius(numbered(places.size), (a, b) => odd_gap(places[a], places[b]))
   different =
     Set.of(places.filter(place => place != 30)).keys() + places.filter(place => place == 30)
   reaches = plain_reaches(different, odd_gap)
@@ -74,7 +80,7 @@ type Copies = Int where 1 <= it <= 200
 type Repeats = List<(u8, Copies)> where it.size <= 6
 
 fn radius_on_a_grid(spots: [(i8, i8)]) -> Radius {
-  choose_radius(spots.size, (a, b) => {
+  choose_radius(numbered(spots.size), (a, b) => {
     (F64(spots[a].0) - F64(spots[b].0)).hypot(F64(spots[a].1) - F64(spots[b].1))
   })
 }
@@ -114,7 +120,7 @@ fn Ruler.gap(self, a: Spot, b: Spot) -> F64 {
 }
 
 fn Ruler.radius(self, spots: [Spot]) -> Radius {
-  choose_radius(spots.size, (a, b) => @gap(spots[a], spots[b]))
+  choose_radius(numbered(spots.size), (a, b) => @gap(spots[a], spots[b]))
 }
 
 fn copies_of(spots: [Spot], repeats: Repeats) -> List<Spot> {
@@ -158,8 +164,8 @@ test "items that are all copies of one are neighbors" (spot: Spot, more: Copies,
 
 test "items that are more than 1e-9 apart aren't copies" {
   apart = F64.from_bits(F64(1e-9).bits() + 1)
-  expect choose_radius(100, (a, b) => if a % 2 == b % 2 { apart } else { 1.0 }) == apart
-  expect choose_radius(100, (a, b) => if a % 2 == b % 2 { 1e-9 } else { 1.0 }) == 1.0
+  expect choose_radius(numbered(100), (a, b) => if a % 2 == b % 2 { apart } else { 1.0 }) == apart
+  expect choose_radius(numbered(100), (a, b) => if a % 2 == b % 2 { 1e-9 } else { 1.0 }) == 1.0
 }
 
 test "a crowd of copies doesn't keep small units from being told apart" {

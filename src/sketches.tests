@@ -1,6 +1,7 @@
-// Graphs that are written out by hand, for tests.
+// Graphs and scores that are written out by hand, for tests.
 
 import random
+import ./cover { Scores }
 import ./nerve { Graph, Node, graph_of }
 
 pub type Item = Int where 0 <= it < 12
@@ -94,3 +95,6 @@ fn way_out(edit count: Int, back: u8, length: Int) -> List<Int> {
   count += length
   way
 }
+
+// No two of these are the same, so they're no help in finding copies.
+pub fn numbered(count: Size) -> Scores { Scores.one(List.filled_by(count, item => F64(item))) }

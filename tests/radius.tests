@@ -48,34 +48,27 @@ test "a cap on the distance keeps a ring's radius, and at most doubles its dista
   expect mapper.summarize(more, places(more), capped, options).radius == plain.radius
 }
 
-type Count = Int where 3000 <= it <= 4000
-type Reach = Int where 1 <= it <= 30
-
-// Items in a line, in some order, whose distance grows until it's the same for all the rest.
-data Ties { count: Count, reach: Reach, tie: Tie, is_shuffled: Bool, seed: u32 }
-
-type Tie = ordinary | tiny | infinite
-
-fn Ties.gap(self, a: Int, b: Int) -> F64 {
-  steps = F64(min((a - b).abs(), @reach))
-  match @tie {
-    :ordinary => steps
-    :tiny => steps * 1e-12
-    :infinite => if steps == F64(@reach) { F64.infinity() } else { steps }
-  }
+// Items in a line, whose distance grows for `reach` steps and is then the same for all the rest.
+fn leveled(steps: Int, reach: Int, level: F64) -> F64 {
+  if steps >= reach { level } else { min(level, 1.0) * F64(steps) / F64(reach) }
 }
 
-// How many distances it takes to choose the radius for so many items.
-fn Ties.cost(self, count: Size) -> Int {
-  var items = List.filled_by(count, at => at), rng = random.new(@seed)
-  if @is_shuffled { rng.shuffle(edit items) }
+test "however distances tie, 20,000 items take under 3,000 each" {
+  (reach, level) = (each(1, 5, 18), each(1.0, 1e-12, F64.infinity()))
+  var items = List.filled_by(20_000, at => at), rng = random.new(0)
+  if each(false, true) { rng.shuffle(edit items) }
 
   // With no item in the range, there's nothing to cluster.
   options = Options { range: mapper.Range { low: -2.0, high: -1.0 } }
   scores = mapper.Scores.one(items.map(item => F64(item)))
-  counted(items, scores, options, (a, b) => @gap(a, b)).1
+  (_, calls) = counted(items, scores, options, (a, b) => leveled((a - b).abs(), reach, level))
+  expect calls < 3000 * items.size
 }
 
-test "however distances tie, twice as many items take about twice as many" (ties: Ties) {
-  expect ties.cost(2 * ties.count) < ties.cost(ties.count) * 5 / 2
+test "so do a list's copies, if their scores are no help in finding them" {
+  items = List.filled_by(40_000, at => at % 20_000)
+  options = Options { range: mapper.Range { low: -2.0, high: -1.0 } }
+  scores = mapper.Scores.one(List.filled_by(items.size, at => F64(at)))
+  (_, calls) = counted(items, scores, options, (a, b) => leveled((a - b).abs(), 5, 1.0))
+  expect calls < 3000 * items.size
 }
