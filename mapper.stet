@@ -14,8 +14,8 @@ import ./src/matching
 import ./src/nerve { are_expanded, are_members, graph_of, is_one_piece }
 import ./src/nodes { are_nodes, no_item_is_added, no_item_is_left_out, nodes_in }
 import ./src/persistence {
-  all_items_count, are_matched, are_within, differ_only_in_members, expansion_keeps_matches,
-  have_grown, judge,
+  all_items_count, are_fully_matched, are_judged, are_matched, are_same, are_within,
+  differ_only_in_members, expansion_keeps_matches, have_grown, judge,
 }
 import ./src/problem
 import ./src/scale { choose_radius, choose_slicings }
@@ -117,12 +117,14 @@ spec fn keeps_together(graph: Graph, owns: [Int]) -> Bool {
   }
 }
 
-spec fn is_sound(view: View) -> Bool {
-  have_their_members(view.branches, view.graph)
-    and have_their_members(view.loops, view.graph)
-    and are_rings(view.loops, view.graph)
-    and are_branches(view.branches, view.loops)
-    and are_unbroken(view.branches, view.graph)
+spec fn is_sound(view: View) -> Bool { are_sound(view.branches, view.loops, view.graph) }
+
+spec fn are_sound(branches: [Feature], loops: [Feature], graph: Graph) -> Bool {
+  have_their_members(branches, graph)
+    and have_their_members(loops, graph)
+    and are_rings(loops, graph)
+    and are_branches(branches, loops)
+    and are_unbroken(branches, graph)
 }
 
 spec fn have_their_members(features: [Feature], graph: Graph) -> Bool {
@@ -470,14 +472,8 @@ fn shape_for<T: Any, E>(
     }
   }
 
-  shape = shape_of(
-    slicings,
-    graphs,
-    options.min_branch_length,
-    radius,
-    stability,
-    (a, b) => measure(items, position(a), position(b), distance),
-  )
+  features = features_for(items, position, graphs, options.min_branch_length, stability, distance)
+  shape = shape_of(slicings, graphs, features, radius, stability)
   prove every gaps: Gaps {
     if is_table_for(items, scores.item_count(), position, distance, gaps) {
       every view in shape.views {
@@ -695,35 +691,71 @@ fn graph_for<T: Any, E>(
   graph
 }
 
-fn shape_of<E>(
-  slicings: [Slicing],
+// Each graph's branches, and each graph's loops.
+data Features { branches: List<List<Feature>>, loops: List<List<Feature>> }
+
+spec fn are_features(features: Features, graphs: [Graph], stability: Stability) -> Bool {
+  opaque
+  features.branches.size == graphs.size
+    and features.loops.size == graphs.size
+    and (every at, graph in graphs { are_sound(features.branches[at], features.loops[at], graph) })
+    and are_judged(features.branches, stability)
+    and are_judged(features.loops, stability)
+    and are_fully_matched(features.branches, stability.min_shared_percent)
+    and are_fully_matched(features.loops, stability.min_shared_percent)
+}
+
+fn features_for<T: Any, E>(
+  items: [T],
+  position: fn(Int) -> Int,
   graphs: [Graph],
   min_length: BranchLength,
+  stability: Stability,
+  distance: fn(T, T) -> F64 fails E,
+) -> Features fails Problem | E {
+  claim succeeds == (measure never failed)
+  claim if succeeds { are_features(result, graphs, stability) }
+
+  loops = judge(graphs.map(graph => loops_in(graph)), stability)
+  prove every at, graph in graphs {
+    have_their_members(loops[at], graph) and are_rings(loops[at], graph)
+  }
+
+  branches = List.filled_by(graphs.size, at => {
+    branches_in(items, position, graphs[at], loops[at], min_length, distance)
+  })
+
+  judged = judge(branches, stability)
+  prove every at, graph in graphs { are_sound(judged[at], loops[at], graph) } by {
+    judging_keeps_sound(judged[at], branches[at], loops[at], graph)
+  }
+
+  Features { branches: judged, loops }
+}
+
+proof fn judging_keeps_sound(judged: [Feature], found: [Feature], loops: [Feature], graph: Graph) {
+  require are_same(judged, found) and are_sound(found, loops, graph)
+  claim are_sound(judged, loops, graph)
+}
+
+fn shape_of(
+  slicings: [Slicing],
+  graphs: [Graph],
+  features: Features,
   radius: Radius,
   stability: Stability,
-  distance: fn(Int, Int) -> F64 fails E,
-) -> Shape fails E {
+) -> Shape {
   require graphs.size == slicings.size, graphs.size >= 1
   proved require every graph in graphs { graph.nodes_of_item.size == graphs[0].nodes_of_item.size }
-  claim if succeeds {
-    result.stability == stability
-      and result.radius == radius
-      and result.spread == 0.0
-      and result.representative_of_item == range_list(0, graphs[0].nodes_of_item.size)
+  proved require are_features(features, graphs, stability)
+  claim result.stability == stability and result.views.size == graphs.size
+  claim result.radius == radius and result.spread == 0.0
+  claim result.representative_of_item == range_list(0, graphs[0].nodes_of_item.size)
+  claim every at, view in result.views {
+    identical(view.slicing, slicings[at]) and identical(view.graph, graphs[at])
   }
 
-  claim if succeeds {
-    result.views.size == graphs.size and every at, view in result.views {
-      identical(view.slicing, slicings[at]) and identical(view.graph, graphs[at])
-    }
-  }
-
-  all_loops = judge(graphs.map(graph => loops_in(graph)), stability)
-  all_branches = judge(
-    List.filled_by(graphs.size, at => branches_in(graphs[at], all_loops[at], min_length, distance)),
-    stability,
-  )
-
+  (all_branches, all_loops) = (features.branches, features.loops)
   views = List.filled_by(graphs.size, at => View {
     slicing: slicings[at],
     graph: graphs[at],
@@ -768,12 +800,15 @@ fn loops_in(graph: Graph) -> List<Feature> {
 
 // Only a stable loop ends a branch. If an accident of one slicing did, it would cut the branch into
 // pieces that no other slicing matches.
-fn branches_in<E>(
+fn branches_in<T: Any, E>(
+  items: [T],
+  position: fn(Int) -> Int,
   graph: Graph,
   judged_loops: [Feature],
   min_length: BranchLength,
-  distance: fn(Int, Int) -> F64 fails E,
-) -> List<Feature> fails E {
+  distance: fn(T, T) -> F64 fails E,
+) -> List<Feature> fails Problem | E {
+  claim succeeds == (measure never failed)
   claim if succeeds {
     have_their_members(result, graph) and are_branches(result, judged_loops)
   }
@@ -781,7 +816,11 @@ fn branches_in<E>(
   claim if succeeds { are_unbroken(result, graph) }
 
   loop_nodes = Set.of(judged_loops.filter(each => each.is_stable).flat_map(each => each.nodes))
-  find_branches(graph, loop_nodes, min_length, distance).map(branch => {
+  branches = find_branches(graph, loop_nodes, min_length, (a, b) => {
+    measure(items, position(a), position(b), distance)
+  })
+
+  branches.map(branch => {
     Feature { nodes: branch.nodes, members: graph.members_of(branch.nodes), tip: branch.tip }
   })
 }
