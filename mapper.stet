@@ -374,12 +374,7 @@ pub fn summarize<T: Any, E>(
     return shape_for(items, at => at, scores, weights, options, distance)
   }
 
-  thinned = thin(
-    items.size,
-    options.max_representatives,
-    options.spacing else 0.0,
-    (a, b) => measure(items, a, b, distance),
-  )
+  thinned = thinning_for(items, options, distance)
   short = shortlist_of(thinned.representative_of_item)
   short_scores = cover.scores_among(scores, short.items)
   shape = shape_for(items, at => short.items[at], short_scores, short.weights, options, distance)
@@ -572,6 +567,7 @@ proof fn members_follow_nodes(
   require are_expanded(graph.nodes, thinned.nodes, stand_ins)
     and differ_only_in_members(features, before)
   require have_their_members(features, graph) and have_their_members(before, thinned)
+  require stand_ins.size <= Size.max_items()
   claim have_grown(features, before, stand_ins)
 }
 
@@ -627,6 +623,36 @@ fn measure<T: Any, E>(items: [T], a: Int, b: Int, distance: fn(T, T) -> F64 fail
   if apart < 0.0 { 0.0 } else { apart }
 }
 
+fn thinning_for<T: Any, E>(
+  items: [T],
+  options: Options,
+  distance: fn(T, T) -> F64 fails E,
+) -> Thinning fails Problem | E {
+  claim succeeds == (measure never failed)
+  claim if succeeds {
+    result.representative_of_item.size == items.size and result.spread.is_finite()
+  }
+
+  claim every gaps: Gaps {
+    if succeeds and is_table_for(items, items.size, at => at, distance, gaps) {
+      is_thinning(result.representative_of_item, result.spread, gaps)
+        and are_spread_out(
+          result.representative_of_item,
+          result.spread,
+          options.spacing else 0.0,
+          gaps,
+        )
+    }
+  }
+
+  thin(
+    items.size,
+    options.max_representatives,
+    options.spacing else 0.0,
+    (a, b) => measure(items, a, b, distance),
+  )
+}
+
 fn radius_for<T: Any, E>(
   items: [T],
   position: fn(Int) -> Int,
@@ -635,7 +661,20 @@ fn radius_for<T: Any, E>(
 ) -> Radius fails Problem | E {
   claim succeeds == (measure never failed)
 
-  choose_radius(scores, (a, b) => measure(items, position(a), position(b), distance))
+  choose_radius(scores, (a, b) => measure_at(items, position, a, b, distance))
+}
+
+// With this claim, a proof about a caller's many loops needn't look inside `measure`.
+fn measure_at<T: Any, E>(
+  items: [T],
+  position: fn(Int) -> Int,
+  a: Int,
+  b: Int,
+  distance: fn(T, T) -> F64 fails E,
+) -> F64 fails Problem | E {
+  claim succeeds == (measure never failed)
+
+  measure(items, position(a), position(b), distance)
 }
 
 fn graph_for<T: Any, E>(
@@ -817,7 +856,7 @@ fn branches_in<T: Any, E>(
 
   loop_nodes = Set.of(judged_loops.filter(each => each.is_stable).flat_map(each => each.nodes))
   branches = find_branches(graph, loop_nodes, min_length, (a, b) => {
-    measure(items, position(a), position(b), distance)
+    measure_at(items, position, a, b, distance)
   })
 
   branches.map(branch => {

@@ -297,6 +297,7 @@ fn items_by_bands(all: [Place]) -> Map<(Int, Int), List<Int>> {
 
 proof fn one_more(items: [Int], bands: (Int, Int), all: [Place], item: Int) {
   require 0 <= item < all.size and are_first_items(items, bands, all, item)
+  require every earlier in items { earlier < item }
   claim are_first_items(
     if all[item].is_in(bands) { items + [item] } else { items },
     bands,

@@ -42,18 +42,18 @@ pub fn find_loops(graph: Graph) -> List<List<Int>> {
     loops.push(in_standard_order(ring))
   }
 
-  in_listed_order(graph, loops)
+  listed_order(graph, loops).map(at => loops[at])
 }
 
 // Loops are listed by their nodes' numbers. But only their order settles a tie between two with the
 // same members, so those stay as they were found.
-fn in_listed_order(graph: Graph, loops: [List<Int>]) -> List<List<Int>> {
-  claim every ring in result { loops.has(ring) }
+fn listed_order(graph: Graph, loops: [List<Int>]) -> List<Int> {
+  claim every at in result { 0 <= at < loops.size }
 
   members = loops.map(ring => graph.members_of(ring))
   var first_with = Map<List<Int>, List<Int>>()
   keys = List.filled_by(loops.size, at => copy first_with.get_or_insert(members[at], loops[at]))
-  List.filled_by(loops.size, at => at).sorted_by(at => keys[at][..]).map(at => loops[at])
+  List.filled_by(loops.size, at => at).sorted_by(at => keys[at][..])
 }
 
 fn link_between(a: Int, b: Int) -> Link { (min(a, b), max(a, b)) }

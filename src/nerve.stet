@@ -265,7 +265,8 @@ pub spec fn is_chain(nodes: [Int], links: [(Int, Int)]) -> Bool {
 }
 
 pub proof fn chain_is_one_piece(chain: [Int], nodes: [Int], links: [(Int, Int)]) {
-  require is_chain(chain, links) and every node: Int { chain.has(node) == nodes.has(node) }
+  require is_chain(chain, links)
+  require (every node in chain { nodes.has(node) }) and every node in nodes { chain.has(node) }
   claim is_one_piece(nodes, links)
 
   prove every side: List<Int> { not is_cut_off(side, nodes, links) } by {

@@ -3,7 +3,12 @@
 part of clusters
 
 spec fn have_same_members(a: [Int], b: [Int]) -> Bool {
-  every item: Int { a.has(item) == b.has(item) }
+  (every item in a { b.has(item) }) and every item in b { a.has(item) }
+}
+
+// A lemma's numbers have no limit, but `every item: Int` only covers those that fit in an Int.
+spec fn fit(items: [Int]) -> Bool {
+  every item in items { Int.min_value() <= item <= Int.max_value() }
 }
 
 // Whether each item but the first is a neighbor of an earlier one.
@@ -103,6 +108,7 @@ proof fn grown_groups_are_clusters(
   radius: F64,
   gaps: Gaps,
 ) {
+  require fit(items) and fit(cores) and fit(others) and every group in groups { fit(group) }
   require are_apart(others, cores)
   require every item: Int { items.has(item) == (cores.has(item) or others.has(item)) }
   require are_linked_groups(groups, cores, radius, gaps)
@@ -118,12 +124,18 @@ proof fn grown_groups_are_clusters(
     prove found[at].has(groups[at][0])
     prove every a in groups[at] {
       every b in cores { not are_near(a, b, radius, gaps) or groups[at].has(b) }
+    } by {
+      // The core is in some group, and any other is far from this one.
+      prove any other in 0..groups.size { groups[other].has(b) }
+      prove every other in 0..groups.size {
+        other == at or not groups[other].has(b) or not are_near(a, b, radius, gaps)
+      }
     }
   }
 }
 
 proof fn chain_is_connected(group: [Int], members: [Int], cores: [Int], radius: F64, gaps: Gaps) {
-  require is_chained(group, radius, gaps)
+  require is_chained(group, radius, gaps) and fit(group) and fit(cores)
   require every item: Int { group.has(item) == (members.has(item) and cores.has(item)) }
   claim is_connected(members, cores, radius, gaps)
 
@@ -140,7 +152,7 @@ proof fn chain_has_no_split(
   radius: F64,
   gaps: Gaps,
 ) {
-  require is_chained(group, radius, gaps)
+  require is_chained(group, radius, gaps) and fit(group) and fit(cores)
   require every item: Int { group.has(item) == (members.has(item) and cores.has(item)) }
   claim not is_split(side, members, cores, radius, gaps)
 
