@@ -1,9 +1,5 @@
 # Notes
 
-## Open questions
-1. With thinning, what if an item and its representative are on different sides of a range's end? The ticket on ranges makes every item outside its range noise, but rule 15 keeps an item with its representative. The ticket doesn't name that rule, so it wins, and the representative's score decides for both. An item outside the range can then be in a node, and one inside it can be noise. Giving it another representative could break rule 15 or 16.
-2. Should two slicings still be repeats if they differ only in the bands of a score that never varies, when that score has a range? They're refused, as they are without one. Their bands do differ, but each that has any items has them all. So both slicings would find the same clusters, and every accident would be called stable.
-
 ## Rules that must always hold
 1. No item is lost. Each is in at least one node or is listed as noise, and never both.
 2. Two nodes are linked exactly when they share an item.
@@ -43,6 +39,8 @@
 - An item is a copy if it's within 1e-9 of an earlier one, and the two are exactly as far from every other item. A copy that comes after both doesn't count as another item. If the two are exactly 0 apart, or an earlier third is just as near to both, they may be compared with only a sample of 400.
 - Where loops could be chosen in several ways, the shortest are. Among nodes that overlap three deep, a small one counts as longer, so a loop follows the bulk of a thick ring. A tie goes to the loop whose nodes are smaller, and then their members decide.
 - A branch leaves out the node at its fork, or the several nodes of a thick fork, and includes its twigs, which are dead ends that are too short to be branches. Its nodes, twigs and all, are in order of how far out their items reach. One that has no tip may list its nodes from either end.
+- In a thick figure, an arm that's only a little longer than it's wide can be a branch or not. That may change with the order of the items, since their positions settle ties.
+- The tip is the last of the nodes that hold the branch's farthest item. That's the farthest, by the caller's distance, of the items that are the most links from the fork.
 - A stretch that meets a loop isn't a branch if it's at least as wide there as it's long. Both are estimated from how the nodes overlap, and not from how many items they have, so a busy loop doesn't hide its tail. A tail that's a little longer than it's wide can go either way. A stretch that's in several strands is measured whole, so all of them are branches or none is.
 - Between two slicings, the most alike features are paired first, and each has at most one partner. A tie goes to the feature whose members come first in the list.
 - One slicing alone is allowed, and then nothing is stable. Two slicings are repeats if they differ only in how `second_bands` is written, in that field when there's one score, or in the bands of a score that never varies when the other does. Ranges make no difference to that.
