@@ -117,14 +117,12 @@ spec fn keeps_together(graph: Graph, owns: [Int]) -> Bool {
   }
 }
 
-spec fn is_sound(view: View) -> Bool { are_sound(view.branches, view.loops, view.graph) }
-
-spec fn are_sound(branches: [Feature], loops: [Feature], graph: Graph) -> Bool {
-  have_their_members(branches, graph)
-    and have_their_members(loops, graph)
-    and are_rings(loops, graph)
-    and are_branches(branches, loops)
-    and are_unbroken(branches, graph)
+spec fn is_sound(view: View) -> Bool {
+  have_their_members(view.branches, view.graph)
+    and have_their_members(view.loops, view.graph)
+    and are_rings(view.loops, view.graph)
+    and are_branches(view.branches, view.loops)
+    and are_unbroken(view.branches, view.graph)
 }
 
 spec fn have_their_members(features: [Feature], graph: Graph) -> Bool {
@@ -467,8 +465,9 @@ fn shape_for<T: Any, E>(
     }
   }
 
-  features = features_for(items, position, graphs, options.min_branch_length, stability, distance)
-  shape = shape_of(slicings, graphs, features, radius, stability)
+  shape = shape_of_graphs(
+    items, position, slicings, graphs, options.min_branch_length, radius, stability, distance,
+  )
   prove every gaps: Gaps {
     if is_table_for(items, scores.item_count(), position, distance, gaps) {
       every view in shape.views {
@@ -730,71 +729,67 @@ fn graph_for<T: Any, E>(
   graph
 }
 
-// Each graph's branches, and each graph's loops.
-data Features { branches: List<List<Feature>>, loops: List<List<Feature>> }
-
-spec fn are_features(features: Features, graphs: [Graph], stability: Stability) -> Bool {
-  opaque
-  features.branches.size == graphs.size
-    and features.loops.size == graphs.size
-    and (every at, graph in graphs { are_sound(features.branches[at], features.loops[at], graph) })
-    and are_judged(features.branches, stability)
-    and are_judged(features.loops, stability)
-    and are_fully_matched(features.branches, stability.min_shared_percent)
-    and are_fully_matched(features.loops, stability.min_shared_percent)
-}
-
-fn features_for<T: Any, E>(
+fn shape_of_graphs<T: Any, E>(
   items: [T],
   position: fn(Int) -> Int,
+  slicings: [Slicing],
   graphs: [Graph],
   min_length: BranchLength,
+  radius: Radius,
   stability: Stability,
   distance: fn(T, T) -> F64 fails E,
-) -> Features fails Problem | E {
+) -> Shape fails Problem | E {
+  proved require every graph in graphs { graph.nodes_of_item.size == graphs[0].nodes_of_item.size }
   claim succeeds == (measure never failed)
-  claim if succeeds { are_features(result, graphs, stability) }
+  claim if succeeds { is_made_of(result, slicings, graphs, radius, stability) }
 
-  loops = judge(graphs.map(graph => loops_in(graph)), stability)
-  prove every at, graph in graphs {
-    have_their_members(loops[at], graph) and are_rings(loops[at], graph)
-  }
-
+  loops = judged_loops(graphs, stability)
   branches = List.filled_by(graphs.size, at => {
     branches_in(items, position, graphs[at], loops[at], min_length, distance)
   })
 
-  judged = judge(branches, stability)
-  prove every at, graph in graphs { are_sound(judged[at], loops[at], graph) } by {
-    judging_keeps_sound(judged[at], branches[at], loops[at], graph)
-  }
-
-  Features { branches: judged, loops }
+  shape_of(slicings, graphs, loops, branches, radius, stability)
 }
 
-proof fn judging_keeps_sound(judged: [Feature], found: [Feature], loops: [Feature], graph: Graph) {
-  require are_same(judged, found) and are_sound(found, loops, graph)
-  claim are_sound(judged, loops, graph)
+spec fn is_made_of(
+  shape: Shape,
+  slicings: [Slicing],
+  graphs: [Graph],
+  radius: F64,
+  stability: Stability,
+) -> Bool {
+  graphs.size == slicings.size
+    and graphs.size == shape.views.size
+    and graphs.size >= 1
+    and shape.stability == stability
+    and shape.radius == radius
+    and shape.spread == 0.0
+    and shape.representative_of_item == range_list(0, graphs[0].nodes_of_item.size)
+    and every at, view in shape.views {
+      identical(view.slicing, slicings[at]) and identical(view.graph, graphs[at])
+    }
 }
 
 fn shape_of(
   slicings: [Slicing],
   graphs: [Graph],
-  features: Features,
+  all_loops: [List<Feature>],
+  found_branches: [List<Feature>],
   radius: Radius,
   stability: Stability,
 ) -> Shape {
   require graphs.size == slicings.size, graphs.size >= 1
   proved require every graph in graphs { graph.nodes_of_item.size == graphs[0].nodes_of_item.size }
-  proved require are_features(features, graphs, stability)
-  claim result.stability == stability and result.views.size == graphs.size
-  claim result.radius == radius and result.spread == 0.0
-  claim result.representative_of_item == range_list(0, graphs[0].nodes_of_item.size)
-  claim every at, view in result.views {
-    identical(view.slicing, slicings[at]) and identical(view.graph, graphs[at])
+  proved require all_loops.size == graphs.size and are_loops_of(all_loops, graphs, stability)
+  proved require found_branches.size == graphs.size
+    and every at, graph in graphs { are_branches_of(found_branches[at], all_loops[at], graph) }
+  claim is_made_of(result, slicings, graphs, radius, stability)
+
+  all_branches = judge(found_branches, stability)
+  prove every at, graph in graphs { are_branches_of(all_branches[at], all_loops[at], graph) } by {
+    judging_keeps_branches(all_branches[at], found_branches[at], all_loops[at], graph)
   }
 
-  (all_branches, all_loops) = (features.branches, features.loops)
   views = List.filled_by(graphs.size, at => View {
     slicing: slicings[at],
     graph: graphs[at],
@@ -826,9 +821,35 @@ fn shape_of(
   Shape { views, radius, stability, representative_of_item, spread: 0.0 }
 }
 
+proof fn judging_keeps_branches(
+  judged: [Feature],
+  found: [Feature],
+  loops: [Feature],
+  graph: Graph,
+) {
+  require are_same(judged, found) and are_branches_of(found, loops, graph)
+  claim are_branches_of(judged, loops, graph)
+}
+
 proof fn members_are_items(features: [Feature], graph: Graph) {
   require have_their_members(features, graph)
   claim are_within(features, graph.nodes_of_item.size)
+}
+
+spec fn are_loops_of(all_loops: [List<Feature>], graphs: [Graph], stability: Stability) -> Bool {
+  opaque
+  all_loops.size == graphs.size
+    and (every at, graph in graphs {
+      have_their_members(all_loops[at], graph) and are_rings(all_loops[at], graph)
+    })
+    and are_judged(all_loops, stability)
+    and are_fully_matched(all_loops, stability.min_shared_percent)
+}
+
+fn judged_loops(graphs: [Graph], stability: Stability) -> List<List<Feature>> {
+  claim result.size == graphs.size and are_loops_of(result, graphs, stability)
+
+  judge(graphs.map(graph => loops_in(graph)), stability)
 }
 
 fn loops_in(graph: Graph) -> List<Feature> {
@@ -837,24 +858,27 @@ fn loops_in(graph: Graph) -> List<Feature> {
   find_loops(graph).map(nodes => Feature { nodes, members: graph.members_of(nodes) })
 }
 
+spec fn are_branches_of(features: [Feature], loops: [Feature], graph: Graph) -> Bool {
+  opaque
+  have_their_members(features, graph)
+    and are_branches(features, loops)
+    and are_unbroken(features, graph)
+}
+
 // Only a stable loop ends a branch. If an accident of one slicing did, it would cut the branch into
 // pieces that no other slicing matches.
 fn branches_in<T: Any, E>(
   items: [T],
   position: fn(Int) -> Int,
   graph: Graph,
-  judged_loops: [Feature],
+  loops: [Feature],
   min_length: BranchLength,
   distance: fn(T, T) -> F64 fails E,
 ) -> List<Feature> fails Problem | E {
   claim succeeds == (measure never failed)
-  claim if succeeds {
-    have_their_members(result, graph) and are_branches(result, judged_loops)
-  }
+  claim if succeeds { are_branches_of(result, loops, graph) }
 
-  claim if succeeds { are_unbroken(result, graph) }
-
-  loop_nodes = Set.of(judged_loops.filter(each => each.is_stable).flat_map(each => each.nodes))
+  loop_nodes = Set.of(loops.filter(each => each.is_stable).flat_map(each => each.nodes))
   branches = find_branches(graph, loop_nodes, min_length, (a, b) => {
     measure_at(items, position, a, b, distance)
   })

@@ -13,8 +13,6 @@ rm -r src/* test
 stet add "$package" shapes/mapper
 
 cat > src/main.stet <<'END'
-must only panic explicitly
-
 import shapes/mapper
 
 fn first_view(readings: [List<F64>], scores: mapper.Scores) -> mapper.View {

@@ -19,21 +19,50 @@ pub fn find_branches<E>(
   min_length: BranchLength,
   distance: fn(Int, Int) -> F64 fails E,
 ) -> List<Branch> fails E {
-  claim if succeeds { are_disjoint(result) }
-  claim if succeeds {
-    every branch in result {
-      keep_off(branch.nodes, loop_nodes)
-        and (branch.tip is none or branch.tip == branch.nodes.last())
-        and is_one_piece(branch.nodes, graph.links)
-    }
-  }
+  claim if succeeds { are_sound(result, graph, loop_nodes) }
 
   neighbors = graph.neighbors()
-  branches = rough_branches(graph, loop_nodes, min_length).map(rough => {
-    nodes = outward(graph, neighbors, rough.base, rough.nodes, rough.is_dead_end, distance)
-    Branch { tip: if rough.is_dead_end { nodes.last() } else { none }, nodes }
+  roughs = rough_branches(graph, loop_nodes, min_length)
+  orders = roughs.map(rough => {
+    outward(graph, neighbors, rough.base, rough.nodes, rough.is_dead_end, distance)
   })
 
+  finished(roughs, orders, graph, proof_only(loop_nodes))
+}
+
+spec fn are_sound(branches: [Branch], graph: Graph, loop_nodes: Set<Int>) -> Bool {
+  are_disjoint(branches) and every branch in branches {
+    keep_off(branch.nodes, loop_nodes)
+      and (branch.tip is none or branch.tip == branch.nodes.last())
+      and is_one_piece(branch.nodes, graph.links)
+  }
+}
+
+// This is apart from `find_branches` so that it isn't proved again for each caller's distance.
+fn finished(
+  roughs: [RoughBranch],
+  orders: [List<Int>],
+  graph: Graph,
+  loop_nodes: ProofOnly<Set<Int>>,
+) -> List<Branch> {
+  proved require keep_apart(roughs) and orders.size == roughs.size
+  proved require every at, rough in roughs {
+    keep_off(rough.nodes, loop_nodes) and every node in orders[at] { rough.nodes.has(node) }
+  }
+
+  claim are_sound(result, graph, loop_nodes)
+
+  branches = List.filled_by(roughs.size, at => Branch {
+    nodes: orders[at],
+    tip: if roughs[at].is_dead_end { orders[at].last() } else { none },
+  })
+
+  prove every b in 0..roughs.size {
+    every a in 0..b { are_apart(orders[a], orders[b]) }
+  }
+
+  prove are_disjoint(branches)
+  prove every branch in branches { keep_off(branch.nodes, loop_nodes) }
   in_strands(branches, graph).sorted_by(branch => branch.nodes[0])
 }
 

@@ -19,7 +19,9 @@ pub fn outward<E>(
   is_dead_end: Bool,
   distance: fn(Int, Int) -> F64 fails E,
 ) -> List<Int> fails E {
-  claim if succeeds { is_permutation(result, nodes) }
+  claim if succeeds {
+    result.size == nodes.size and every node in result { nodes.has(node) }
+  }
 
   steps = steps_from(base, Set.of(nodes), neighbors)
   reaches = Map.of(graph.members_of(nodes), item => (item, reach_of(graph, item, steps)))
