@@ -50,6 +50,7 @@ pub fn find_loops(graph: Graph) -> List<List<Int>> {
 fn listed_order(graph: Graph, loops: [List<Int>]) -> List<Int> {
   claim every at in result { 0 <= at < loops.size }
 
+  if loops.size == 1 { return [0] }
   members = loops.map(ring => graph.members_of(ring))
   var first_with = Map<List<Int>, List<Int>>()
   keys = List.filled_by(loops.size, at => copy first_with.get_or_insert(members[at], loops[at]))

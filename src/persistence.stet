@@ -121,7 +121,11 @@ fn judge_view(views: [List<Feature>], own: Size, rule: Stability) -> List<Featur
     view == own or overlook_none(result, view, theirs, rule.min_shared_percent)
   }
 
-  partners = views.map(theirs => partners_among(views[own], theirs, rule.min_shared_percent))
+  partners = List.filled_by(views.size, view => {
+    if view == own { return [] }
+    partners_among(views[own], views[view], rule.min_shared_percent)
+  })
+
   List.filled_by(views[own].size, at => {
     matches = matches_of(partners, own, at)
     Feature { ..views[own][at], is_stable: matches.size >= rule.required_matches, matches }
