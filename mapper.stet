@@ -14,8 +14,8 @@ import ./src/matching
 import ./src/nerve { are_expanded, are_members, graph_of, is_one_piece }
 import ./src/nodes { are_nodes, no_item_is_added, no_item_is_left_out, nodes_in }
 import ./src/persistence {
-  all_items_count, are_fully_matched, are_judged, are_matched, are_same, are_within,
-  differ_only_in_members, expansion_keeps_matches, have_grown, judge,
+  all_items_count, are_fully_matched, are_judged, are_matched, are_within, differ_only_in_members,
+  expansion_keeps_matches, have_grown, judge,
 }
 import ./src/problem
 import ./src/scale { choose_radius, choose_slicings }
@@ -383,6 +383,7 @@ pub fn summarize<T: Any, E>(
     weights: short.weights,
   }
 
+  // A view's nodes are those of the representatives' view, expanded.
   prove every gaps: Gaps {
     if is_table_for(items, short.items.size, at => short.items[at], distance, gaps) {
       every view in whole.views {
@@ -786,9 +787,7 @@ fn shape_of(
   claim is_made_of(result, slicings, graphs, radius, stability)
 
   all_branches = judge(found_branches, stability)
-  prove every at, graph in graphs { are_branches_of(all_branches[at], all_loops[at], graph) } by {
-    judging_keeps_branches(all_branches[at], found_branches[at], all_loops[at], graph)
-  }
+  prove every at, graph in graphs { are_branches_of(all_branches[at], all_loops[at], graph) }
 
   views = List.filled_by(graphs.size, at => View {
     slicing: slicings[at],
@@ -819,16 +818,6 @@ fn shape_of(
   proof all_items_count(all_branches, representative_of_item.size, stability)
   proof all_items_count(all_loops, representative_of_item.size, stability)
   Shape { views, radius, stability, representative_of_item, spread: 0.0 }
-}
-
-proof fn judging_keeps_branches(
-  judged: [Feature],
-  found: [Feature],
-  loops: [Feature],
-  graph: Graph,
-) {
-  require are_same(judged, found) and are_branches_of(found, loops, graph)
-  claim are_branches_of(judged, loops, graph)
 }
 
 proof fn members_are_items(features: [Feature], graph: Graph) {

@@ -57,10 +57,6 @@ fn finished(
     tip: if roughs[at].is_dead_end { orders[at].last() } else { none },
   })
 
-  prove every b in 0..roughs.size {
-    every a in 0..b { are_apart(orders[a], orders[b]) }
-  }
-
   prove are_disjoint(branches)
   prove every branch in branches { keep_off(branch.nodes, loop_nodes) }
   in_strands(branches, graph).sorted_by(branch => branch.nodes[0])

@@ -34,6 +34,9 @@ pub fn find_loops(graph: Graph) -> List<List<Int>> {
 
     ring = shortest_cycle_across(costs, ranks, neighbors, cut)
 
+    // Each step to a neighbor is along a link.
+    prove is_closed(ring, graph.links)
+
     // No other cut may lead to this loop again, or to a sum of the loops so far.
     for edit other in cuts {
       if crosses(ring, other) { toggle(edit other, cut) }

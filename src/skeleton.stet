@@ -205,7 +205,6 @@ fn add_sections(edit found: List<Section>, neighbors: [List<Int>], fronts: [List
   // Nodes are renumbered as they're swept, so a small piece of a large graph costs little.
   var swept = Set<Int>(), joined = graphs.UnionFind.new(), children = List<Int>()
   for at, front in reverse fronts {
-    invariant share_no_node(found)
     invariant every section in found {
       every ahead in 0..at { are_apart(section.nodes, fronts[ahead]) }
     }
@@ -227,7 +226,6 @@ fn add_sections(edit found: List<Section>, neighbors: [List<Int>], fronts: [List
     parts = parts_of(front, swept, edit joined)
     var section_of_part = Map<Int, Int>()
     for part, nodes in parts {
-      invariant share_no_node(found)
       invariant every section in found {
         every other, others in parts {
           if _rest.has(other) { are_apart(section.nodes, others) }

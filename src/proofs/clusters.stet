@@ -187,7 +187,6 @@ proof fn order_is_ignored(
   require are_clusters_around(a, items, cores, radius, gaps)
   claim are_clusters_around(b, items, cores, radius, gaps)
 
-  prove are_disjoint(b)
   prove every at in 0..b.size { is_cluster(b[at], items, cores, radius, gaps) } by {
     cluster_ignores_order(a[at], b[at], items, cores, radius, gaps)
   }
