@@ -21,6 +21,24 @@ pub const lollipop: List<Stroke> = [:circle(0.0, 0.0, 1.0), :line(0.0, -1.0, 0.0
 pub const eight: List<Stroke> = [:circle(0.0, 1.0, 1.0), :circle(0.0, -1.0, 1.0)]
 pub const theta: List<Stroke> = [:circle(0.0, 0.0, 1.0), :line(0.0, -1.0, 0.0, 1.0)]
 
+// A trunk that runs `half` each way from the origin, and forks at both ends.
+pub fn double_fork(half: F64) -> List<Stroke> {
+  [
+    :line(0.0, -half, 0.0, half),
+    :line(0.0, half, -1.0, half + 1.3),
+    :line(0.0, half, 1.0, half + 1.3),
+    :line(0.0, -half, -1.0, -half - 1.3),
+    :line(0.0, -half, 1.0, -half - 1.3),
+  ]
+}
+
+pub const forked_lollipop: List<Stroke> = [
+  :circle(0.0, 0.0, 1.0),
+  :line(0.0, -1.0, 0.0, -3.0),
+  :line(0.0, -3.0, -1.5, -4.5),
+  :line(0.0, -3.0, 1.5, -4.5),
+]
+
 pub fn sample(strokes: [Stroke], count: Size, blur: F64, seed: Int) -> List<Point> {
   var rng = random.new(seed)
   lengths = strokes.map(stroke => match stroke {

@@ -75,6 +75,16 @@ test "a filled triangle gets one answer, whatever those signs" {
   expect_same_features(by_place(points, signs), by_place(points, (1.0, 1.0)))
 }
 
+test "a stretch that leads to a fork is the same for any sign and order of the scores" {
+  points = sample(each(clouds.double_fork(0.7), clouds.forked_lollipop), 1500, 0.04, each(1..=10))
+  shape = by_place(points, (1.0, 1.0))
+  expect_same_features(shape, by_place(points, (-1.0, 1.0)))
+  expect_same_features(shape, by_place(points, (1.0, -1.0)))
+
+  swapped = Scores.two(points.map(point => point.y), points.map(point => point.x))
+  expect_same_features(shape, mapper.summarize(points, swapped, apart))
+}
+
 type Bands = Int where 3 <= it <= 12
 type OverlapPercent = Int where 20 <= it <= 70
 type Few = Int where 1 <= it <= 3
