@@ -1,7 +1,10 @@
 // Checks that a noisy stretch between two forks, or between a loop and a fork, is a stable branch.
 
 import mapper { Options, Scores, Shape }
-import ./clouds { apart, double_fork, forked_lollipop, heights, places, sample, turned }
+import random
+import ./clouds {
+  Stroke, apart, five_slicings, double_fork, forked_lollipop, heights, places, sample, turned,
+}
 
 // How many stable features of each kind the clearest view has. A bridge is a branch with no tip.
 data Tally { loops: Int = 0, arms: Int, bridges: Int = 0 }
@@ -67,4 +70,56 @@ test "a single fork has its three arms in nine draws of ten, however it's turned
   })
 
   expect percent >= 90
+}
+
+fn between(edit rng: random.Rng, low: F64, high: F64) -> F64 { low + (high - low) * rng.float() }
+
+// Two uneven arms from (0, y), which head up if `sign` is 1, and down if it's -1.
+fn random_fork(edit rng: random.Rng, y: F64, sign: F64) -> List<Stroke> {
+  [-1.0, 1.0].map(side => {
+    (angle, length) = (between(edit rng, 40.0, 60.0).to_radians(), between(edit rng, 2.0, 2.5))
+    Stroke.line(0.0, y, side * length * angle.sin(), y + sign * length * angle.cos())
+  })
+}
+
+// The first stroke joins a fork to a ring or another fork. It's about as short as README.md says
+// that such a stretch can be, for a figure that's 5 or 6 across.
+fn random_figure(edit rng: random.Rng, has_ring: Bool) -> List<Stroke> {
+  length = if has_ring { between(edit rng, 1.8, 2.4) } else { between(edit rng, 1.3, 1.9) }
+  far_end: List<Stroke> = if has_ring {
+    [:circle(0.0, length + 1.0, 1.0)]
+  } else {
+    random_fork(edit rng, length, 1.0)
+  }
+
+  [Stroke.line(0.0, 0.0, 0.0, length)] + random_fork(edit rng, 0.0, -1.0) + far_end
+}
+
+// Only a share of the draws is promised, so these tests draw their own, from a fixed seed.
+test "any such figure, however it's turned, mostly has a stable branch with most of that stretch" {
+  has_ring = each(false, true)
+  var rng = random.new(1), found = 0
+  for seed in 0..100 {
+    upright = sample(random_figure(edit rng, has_ring), 1500, 0.04, seed)
+    points = turned(upright, rng.below(360))
+    shape = mapper.summarize(points, places(points), apart)
+    bridges = shape.clearest().branches.filter(each => each.is_stable and each.tip is none)
+    [bridge] = bridges else continue
+
+    held = bridge.members.count(item => upright[item].stroke == 0)
+    if 2 * held > upright.count(point => point.stroke == 0) { found += 1 }
+  }
+
+  expect found >= 75
+}
+
+test "arms that all meet at one point have no stable branch between them" {
+  (bands, overlap) = each((8, 0.4), (12, 0.4), (16, 0.5))
+  var rng = random.new(1)
+  for seed in seeds {
+    strokes = random_fork(edit rng, 0.0, 1.0) + random_fork(edit rng, 0.0, -1.0)
+    points = turned(sample(strokes, 1500, 0.04, seed), rng.below(360))
+    options = Options { slicings: five_slicings(bands, overlap) }
+    expect tally(mapper.summarize(points, places(points), apart, options)).bridges == 0
+  }
 }
