@@ -1,5 +1,7 @@
 // Finds the graph's branches: the stretches with no fork in them, which leave a fork or a loop.
 
+part bridges
+
 import ./nerve { Graph, are_linked, chain_is_one_piece, is_chain, is_one_piece }
 import ./outward { outward }
 import ./patches { Patches }
@@ -22,7 +24,7 @@ pub fn find_branches<E>(
   claim if succeeds { are_sound(result, graph, loop_nodes) }
 
   neighbors = graph.neighbors()
-  roughs = rough_branches(graph, loop_nodes, min_length)
+  roughs = rough_branches(graph, neighbors, loop_nodes, min_length)
   orders = roughs.map(rough => {
     outward(graph, neighbors, rough.base, rough.nodes, rough.is_dead_end, distance)
   })
@@ -67,6 +69,7 @@ data RoughBranch { base: List<Int>, nodes: List<Int>, is_dead_end: Bool }
 
 fn rough_branches(
   graph: Graph,
+  neighbors: [List<Int>],
   loop_nodes: Set<Int>,
   min_length: BranchLength,
 ) -> List<RoughBranch> {
@@ -74,7 +77,10 @@ fn rough_branches(
   claim every branch in result { keep_off(branch.nodes, loop_nodes) }
 
   patches = Patches.of(graph)
-  var joints = prune(hung_from_loops(sections(graph, patches), loop_nodes), loop_nodes, min_length)
+  found = hung_from_loops(sections(graph, patches), loop_nodes)
+  var joints = prune(found, loop_nodes, min_length)
+
+  // Dead ends come first, since a bridge may take in a mouth that one gives up.
   var branches = List<RoughBranch>()
   for start in 0..joints.size {
     invariant hold_apart(joints) and are_marked(joints, loop_nodes) and keep_apart(branches)
@@ -83,9 +89,19 @@ fn rough_branches(
     if not joints[start].is_plain() { continue }
     if joints[start].parent is some(parent) and joints[parent].is_plain() { continue }
     stretch = stretch_from(joints, start)
+    if joints[start].parent is not none and next_stop(joints, stretch) is not none { continue }
     if stretch.size < min_length or is_rim(patches, joints, stretch) { continue }
     own = without_mouths(joints, stretch, min_length)
     if take_branch(edit joints, own) is some(branch) { branches.push(branch) }
+  }
+
+  for bridge in bridges(graph, joints) {
+    invariant hold_apart(joints) and are_marked(joints, loop_nodes) and keep_apart(branches)
+    invariant every branch in branches { is_taken(branch.nodes, joints) }
+
+    span = bridge.span(found, joints, neighbors, min_length)
+    if bridge.is_too_short(span.lead_in, joints, patches, min_length) { continue }
+    if take_span(edit joints, span) is some(branch) { branches.push(branch) }
   }
 
   branches
@@ -252,6 +268,10 @@ spec fn are_dead_ends(chosen: [Int], joints: [Joint]) -> Bool {
   every at in chosen { 0 <= at < joints.size and not joints[at].leads_to_loop }
 }
 
+spec fn are_off_loops(chosen: [Int], joints: [Joint]) -> Bool {
+  every at in chosen { 0 <= at < joints.size and not joints[at].is_on_loop }
+}
+
 // Whether the joints are as they were, but that some have given up their nodes.
 spec fn are_left_of(joints: [Joint], before: [Joint]) -> Bool {
   joints.size == before.size and every at, joint in joints {
@@ -327,7 +347,7 @@ fn take_twigs(edit joints: List<Joint>, take pending: List<Int>) -> List<Int> {
 
 fn stretch_from(joints: [Joint], start: Int) -> List<Int> {
   claim if 0 <= start < joints.size and not joints[start].is_on_loop {
-    every at in result { 0 <= at < joints.size and not joints[at].is_on_loop }
+    are_off_loops(result, joints)
   }
 
   var stretch: List<Int> = [start], at = start
@@ -339,16 +359,18 @@ fn stretch_from(joints: [Joint], start: Int) -> List<Int> {
   stretch
 }
 
+// Returns the fork or the loop that's after the stretch, if there is one.
+fn next_stop(joints: [Joint], stretch: [Int]) -> Int? {
+  joints[stretch[stretch.size - 1]].limbs.first()
+}
+
 // The rim of a sheet with a hole in it is a stretch too, but where it meets the loop it's at least
-// as wide as it's long.
+// as wide as it's long. This takes a dead end, which hangs from any loop that it meets.
 fn is_rim(patches: Patches, joints: [Joint], stretch: [Int]) -> Bool {
-  (first, last) = (joints[stretch[0]], joints[stretch[stretch.size - 1]])
-  leaves_as_rim = first.parent is some(parent)
+  first = joints[stretch[0]]
+  first.parent is some(parent)
     and joints[parent].is_on_loop
     and patches.is_stubby(joints[parent].nodes, first.nodes, stretch.size)
-  leaves_as_rim or last.limbs.any(limb => {
-    joints[limb].is_on_loop and patches.is_stubby(joints[limb].nodes, last.nodes, stretch.size)
-  })
 }
 
 // The wave is some way into a thick fork before its front parts, so the stretch that it comes by
@@ -369,8 +391,7 @@ fn Joint.is_mouth_of(self, fork: Joint) -> Bool {
 
 // Returns none for a stretch that's a whole piece of the graph, since it branches from nothing.
 fn take_branch(edit joints: List<Joint>, stretch: [Int]) -> RoughBranch? {
-  proved require hold_apart(joints)
-  proved require every at in stretch { 0 <= at < joints.size and not joints[at].is_on_loop }
+  proved require hold_apart(joints) and are_off_loops(stretch, joints)
   claim are_left_of(joints, old joints)
   claim if result is some(branch) {
     is_taken(branch.nodes, joints) and every node in branch.nodes {
@@ -378,13 +399,23 @@ fn take_branch(edit joints: List<Joint>, stretch: [Int]) -> RoughBranch? {
     }
   }
 
-  (before, after) = (joints[stretch[0]].parent, joints[stretch[stretch.size - 1]].limbs.first())
+  (before, after) = (joints[stretch[0]].parent, next_stop(joints, stretch))
   base = joints[try (before else after)].nodes
   is_dead_end = before is none or after is none
+  RoughBranch { base, nodes: take_joints(edit joints, stretch), is_dead_end }
+}
+
+fn take_joints(edit joints: List<Joint>, stretch: [Int]) -> List<Int> {
+  proved require hold_apart(joints) and are_off_loops(stretch, joints)
+  claim are_left_of(joints, old joints) and is_taken(result, joints)
+  claim every node in result {
+    any joint in old joints { not joint.is_on_loop and joint.holds(node) }
+  }
+
   var nodes = List<Int>()
   for at in stretch {
     nodes.append(replace(edit joints[at].twig_nodes, []) + replace(edit joints[at].nodes, []))
   }
 
-  RoughBranch { base, nodes, is_dead_end }
+  nodes
 }

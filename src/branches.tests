@@ -161,7 +161,8 @@ test "sides of equal length between two forks are each a branch, in order and wi
   }
 }
 
-// The rule for branches, on sections that have no root. Only a mouth depends on their direction.
+// The rule for branches, on sections that have no root. Only a mouth and a lead-in depend on their
+// direction.
 data Model {
   graph: Graph,
   nodes: List<List<Int>>,
@@ -230,14 +231,17 @@ fn Model.patches(self, node: Int) -> List<List<Int>> {
   Set.of(@graph.nodes[node].members.map(item => @graph.nodes_of_item[item])).keys()
 }
 
-fn Model.is_rim(self, stop: Int, next_to_it: Int, length: Int) -> Bool {
-  groups = @nodes[next_to_it].map(node => @patches(node))
+fn Model.is_stubby(self, stop: Int, next_to_it: [Int], length: Int) -> Bool {
+  groups = next_to_it.map(node => @patches(node))
   at_stop = Set.of(@nodes[stop].flat_map(node => @patches(node)))
   steps = groups.map(group => Set.of(group).difference(at_stop).size)
   width = Set.of(groups.flatten()).size
-  @is_on_loop[stop]
-    and groups.size > 1
+  groups.size > 1
     and groups.all(group => steps.all(step => width >= group.size + (length - 1) * step))
+}
+
+fn Model.is_rim(self, stop: Int, next_to_it: [Int], length: Int) -> Bool {
+  @is_on_loop[stop] and @is_stubby(stop, next_to_it, length)
 }
 
 // Spreads from the base's items, a node at a time. Returns the nodes that have the most of the
@@ -255,33 +259,95 @@ fn Model.tips(self, base: [Int], nodes: [Int]) -> List<Int> {
   nodes.filter(node => held[node] == held.values().max())
 }
 
+// Returns the sections from `from`, by way of `to`, to the next stop, if there is one.
+fn Model.way(self, from: Int, to: Int, stops: [Int]) -> List<Int>? {
+  if stops.has(to) { return [from, to] }
+  onward = @beside[to].filter(next => next != from).filter_map(next => @way(to, next, stops))
+  [from] + try onward.first()
+}
+
+fn Model.touches(self, node: Int, others: [Int]) -> Bool {
+  others.any(other => @graph.links.has((min(node, other), max(node, other))))
+}
+
+// Returns the nodes that are one link back from `first` into its fork, and those that are two.
+fn Model.lead_in(
+  self,
+  fork: Int,
+  first: Int,
+  stops: [Int],
+  min_length: Int,
+  used: [Int],
+) -> List<List<Int>> {
+  if @is_on_loop[fork] or @depths[fork] > @depths[first] { return [] }
+  other_ways = @beside[fork].filter(at => at != first and @depths[at] > @depths[fork])
+  mouths = @beside[fork].filter(at => {
+    @depths[at] < @depths[fork] and not stops.has(at) and not @is_twig(fork, at, min_length)
+  })
+
+  spare = ([fork] + mouths).flat_map(at => @nodes[at]).filter(node => {
+    not used.has(node) and not other_ways.any(at => @touches(node, @nodes[at]))
+  })
+
+  near = spare.filter(node => @touches(node, @nodes[first]))
+  far = spare.filter(node => not near.has(node) and @touches(node, near))
+  [near, far].filter(front => not front.is_empty())
+}
+
+// Returns the nodes of the branches along a way, given those that other branches have.
+fn Model.bridge(self, way: [Int], stops: [Int], min_length: Int, used: [Int]) -> List<Int> {
+  [from, first, ..] = way else panic("a way has two stops")
+  (last, to, length) = (way[way.size - 2], way[way.size - 1], way.size - 2)
+  if length == 0 and not @is_on_loop[to] { return [] }
+
+  var nodes = @beyond(from, first, stops).flat_map(each => @nodes[each.0])
+  var lead_in = @lead_in(from, first, stops, min_length, used)
+  if length >= 4 and length >= min_length {
+    mouths = @mouths([(from, first), (to, last)], length, min_length)
+    nodes.retain(node => not mouths.has(node))
+    lead_in.truncate(1)
+  }
+
+  whole = nodes + lead_in.flatten()
+  if whole.first() is some(node) and joined_to(node, whole, @graph).size < whole.size {
+    lead_in.clear()
+  }
+
+  fronts = lead_in.reversed() + way[1..=length].map(at => @nodes[at])
+  if fronts.size < min_length { return [] }
+  (near, far) = (fronts[0], fronts[fronts.size - 1])
+  if @is_rim(from, near, fronts.size) or @is_rim(to, far, fronts.size) { return [] }
+  if length < min_length and @is_stubby(to, far, fronts.size) { return [] }
+  nodes + lead_in.flatten()
+}
+
 // Maps each branch's nodes, in ascending order, to those that could be its tip.
 fn Model.branches(self, min_length: Int) -> Map<List<Int>, List<Int>> {
   all = List.filled_by(@nodes.size, at => at)
   stops = all.filter(at => @is_on_loop[at] or @is_fork(at, min_length))
-  var found = Map<List<Int>, List<Int>>()
+  var found = Map<List<Int>, List<Int>>(), ways = List<List<Int>>()
   for stop in stops {
     for first in @beside[stop] {
-      stretch = @beyond(stop, first, stops)
-      (_, farthest) = stretch.max_by(each => each.1) else continue
-      var nodes = stretch.flat_map(each => @nodes[each.0]).sorted()
-      ends = stretch.flat_map(((at, steps)) => {
-        @beside[at].filter(next => next != stop and stops.has(next)).map(next => (next, at, steps))
-      })
-
-      if ends is [(other_stop, last, length)] {
-        is_rim = @is_rim(stop, first, length) or @is_rim(other_stop, last, length)
-        if length < min_length or is_rim { continue }
-        mouths = @mouths([(stop, first), (other_stop, last)], length, min_length)
-        nodes.retain(node => not mouths.has(node))
-        for node in nodes { found[joined_to(node, nodes, @graph)] = [] }
-      } else if farthest >= min_length and not @is_rim(stop, first, farthest) {
-        expect ends.is_empty()
-        mouths = @mouths([(stop, first)], farthest, min_length)
-        nodes.retain(node => not mouths.has(node))
-        found[nodes] = @tips(@nodes[if mouths.is_empty() { stop } else { first }], nodes)
+      if @way(stop, first, stops) is some(way) {
+        end = way[way.size - 1]
+        if (@depths[stop], stop) < (@depths[end], end) { ways.push(way) }
+        continue
       }
+
+      stretch = @beyond(stop, first, stops)
+      (_, farthest) = stretch.max_by(each => each.1) else panic("it has its first section")
+      if farthest < min_length or @is_rim(stop, @nodes[first], farthest) { continue }
+      mouths = @mouths([(stop, first)], farthest, min_length)
+      nodes = stretch.flat_map(each => @nodes[each.0]).filter(node => not mouths.has(node)).sorted()
+      found[nodes] = @tips(@nodes[if mouths.is_empty() { stop } else { first }], nodes)
     }
+  }
+
+  // A node goes to the first bridge that the wave comes to, and a tie is settled by members.
+  ways.sort_by(way => (way.map(at => @depths[at]).sorted()[0], @graph.members_of(@nodes[way[1]])))
+  for way in ways {
+    nodes = @bridge(way, stops, min_length, found.keys().flatten())
+    for node in nodes { found[joined_to(node, nodes, @graph)] = [] }
   }
 
   found
@@ -329,6 +395,45 @@ test "the same goes for a sheet with holes in it, such as two scores give" (
   )
 
   expect_plain_branches(graph, Set.of(find_loops(graph).flatten()), min_length)
+}
+
+type Spot = Int where 0 <= it <= 5
+type Thickness = Int where 1 <= it <= 3
+
+// Each bar leaves the one before at a right angle, and runs some way to either side of it.
+data Bar { back: Spot, on: Spot, next_at: u8 }
+
+type Bars = List<Bar> where 3 <= it.size <= 6
+
+fn graph_of_bars(bars: [Bar], thickness: Thickness) -> Graph {
+  var marks = Set<(Int, Int)>(), x = 0, y = 0
+  for at, bar in bars {
+    (dx, dy) = if at % 2 == 0 { (1, 0) } else { (0, 1) }
+    for step in -bar.back..bar.on + thickness {
+      for side in 0..thickness {
+        marks.add((x + step * dx + side * dy, y + step * dy + side * dx))
+      }
+    }
+
+    next = Int(bar.next_at) % (bar.back + bar.on + 1) - bar.back
+    (x, y) = (x + next * dx, y + next * dy)
+  }
+
+  rows = List.filled_by(33, row => {
+    List.filled_by(33, at => if marks.has((at - 15, row - 15)) { "#" } else { "." }).join("")
+  })
+
+  graph_drawn(rows.map(row => row[..]))
+}
+
+test "the same goes for thick bars that cross, whose stretches have lead-ins" (
+  bars: Bars,
+  thickness: Thickness,
+  unstable: Set<Short>,
+  min_length: Short,
+) {
+  graph = graph_of_bars(bars, thickness)
+  expect_plain_branches(graph, stable_loop_nodes(graph, unstable), min_length)
 }
 
 test "a stretch between two loops is a rim if it's wide at either end" {

@@ -14,6 +14,10 @@ import ./ties { node_ranks, places_in }
 // The depth is how many links it is from where the wave started.
 pub data Section { nodes: List<Int>, depth: Int, parent: Int? = none, children: List<Int> = [] }
 
+pub fn Section.beside(self) -> List<Int> {
+  if @parent is some(parent) { [parent] + @children } else { @children }
+}
+
 pub spec fn are_apart(a: [Int], b: [Int]) -> Bool {
   every node in a { not b.has(node) }
 }
@@ -123,9 +127,7 @@ fn widest_so_far(found: [Section]) -> List<Int> {
 pub fn hung_from(found: [Section], roots: [Int]) -> List<Section> {
   claim if share_no_node(found) { share_no_node(result) }
 
-  beside = found.map(section => {
-    if section.parent is some(parent) { [parent] + section.children } else { section.children }
-  })
+  beside = found.map(section => section.beside())
 
   // A tree's old root is its last section.
   var reached = Set<Int>()
