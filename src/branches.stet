@@ -243,11 +243,12 @@ spec fn is_taken(nodes: [Int], joints: [Joint]) -> Bool {
 }
 
 spec fn hold_apart(joints: [Joint]) -> Bool {
-  every b in 0..joints.size {
-    every a in 0..b {
-      every node: Int { not (joints[a].holds(node) and joints[b].holds(node)) }
+  (every joint in joints { are_apart(joint.nodes, joint.twig_nodes) })
+    and every b in 0..joints.size {
+      every a in 0..b {
+        every node: Int { not (joints[a].holds(node) and joints[b].holds(node)) }
+      }
     }
-  }
 }
 
 // Whether every joint that has a loop's node says so, and so does each on the way to it.
