@@ -132,7 +132,8 @@ fn solve_triangles(triangles: Set<(Int, Int, Int)>, unknowns: Set<Link>) -> Map<
 // since each of the others is a sum of three of these.
 fn filled_triangles(graph: Graph, ranks: [Int]) -> Set<(Int, Int, Int)> {
   var triangles = Set<(Int, Int, Int)>()
-  for holders in Set.of(graph.nodes_of_item).map(nodes => nodes.sorted_by(node => ranks[node])) {
+  for nodes in Set.of(graph.nodes_of_item.map(each => each[..])) {
+    holders = nodes.sorted_by(node => ranks[node])
     for c in 2..holders.size {
       for b in 1..c { triangles.add((holders[0], holders[b], holders[c])) }
     }

@@ -136,6 +136,7 @@ fn holders_of_items(groups: [List<Int>]) -> Map<Int, List<Int>> {
   }
 
   var holders = Map<Int, List<Int>>()
+  holders.reserve(groups.map(group => group.size).max() else 0)
   for at, group in groups {
     for item in group { holders.get_or_insert(item, []).push(at) }
   }
@@ -149,6 +150,7 @@ fn stand_ins(holders: Map<Int, List<Int>>) -> Map<Int, Int> {
   claim every item, stand_in in result { holders.get(stand_in) == holders.get(item) }
 
   var first_with = Map<List<Int>, Int>(), stand_in_for = Map<Int, Int>()
+  stand_in_for.reserve(holders.size)
   for item, groups in holders {
     invariant every same, first in first_with { holders.get(first) == same }
 

@@ -54,9 +54,14 @@ fn steps_from(base: [Int], nodes: Set<Int>, neighbors: [List<Int>]) -> Map<Int, 
 }
 
 fn reach_of(graph: Graph, item: Int, steps: Map<Int, Int>) -> Reach {
-  holders = graph.nodes_of_item[item].filter_map(node => steps.get(node))
-  fewest = holders.min() else panic("a branch is linked to its base")
-  (fewest, -holders.count(each => each == fewest))
+  var fewest: Int? = none, count = 0
+  for node in graph.nodes_of_item[item] {
+    links = steps.get(node) else continue
+    if fewest is not some(least) or links < least { (fewest, count) = (links, 0) }
+    if fewest == links { count += 1 }
+  }
+
+  (fewest else panic("a branch is linked to its base"), -count)
 }
 
 // Of two nodes that reach equally far, the larger begins sooner.

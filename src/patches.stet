@@ -10,7 +10,7 @@ pub type Patches { of_node: List<List<Int>> }
 
 pub fn Patches.of(graph: Graph) -> Patches {
   var of_node = List.filled(graph.nodes.size, List<Int>())
-  for patch, holders in Set.of(graph.nodes_of_item).keys() {
+  for patch, holders in Set.of(graph.nodes_of_item.map(nodes => nodes[..])).keys() {
     for node in holders { of_node[node].push(patch) }
   }
 
