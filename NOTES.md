@@ -27,6 +27,7 @@
 24. The same clusters give the same branches and loops, with the same members, tips and stability, whatever a score's sign and whichever score comes first.
 25. A branch's nodes run from its fork or loop out to its tip. On an arm that's a plain line, the tip holds the arm's last item.
 26. Choosing the default radius doesn't ask about every pair of a long list, though it may about items that have the same scores, or to confirm a copy whose distance rounds to just above 0.
+27. In noisy readings, a stretch between two forks, or between a loop and a fork, is a stable branch in at least three draws of four, unless it's short for its thickness, as README.md says.
 
 ## Other rules
 - Rounding decides for a score whose distance from a band is a billionth of its width, to about three digits.
@@ -38,7 +39,8 @@
 - The default radius comes from a fixed sample of 400 items, and ignores distances that are 0 or infinite. The same input always gets the same answer, but reordering the items can change that sample, and how ties fall.
 - An item is a copy if it's within 1e-9 of an earlier one, and the two are exactly as far from every other item. A copy that comes after both doesn't count as another item. If the two are exactly 0 apart, or an earlier third is just as near to both, they may be compared with only a sample of 400.
 - Where loops could be chosen in several ways, the shortest are. Among nodes that overlap three deep, a small one counts as longer, so a loop follows the bulk of a thick ring. A tie goes to the loop whose nodes are smaller, and then their members decide.
-- A branch leaves out the node at its fork, or the several nodes of a thick fork, and includes its twigs, which are dead ends that are too short to be branches. Its nodes, twigs and all, are in order of how far out their items reach. One that has no tip may list its nodes from either end.
+- A branch leaves out the node at its fork, or the several nodes of a thick fork, but for those that the next rule gives it. It includes its twigs, which are dead ends that are too short to be branches. Its nodes, twigs and all, are in order of how far out their items reach. One that has no tip may list its nodes from either end.
+- A stretch with a fork or a loop at each end takes the nodes of a thick fork that lead only to it, unless it would then be in strands. If it's short, it takes in the fork's mouth too, so it can be linked to an arm. Those nodes count toward `min_branch_length`, if the stretch is then longer than it's wide. Two forks that are side by side count as one, with no branch between them.
 - In a thick figure, an arm that's only a little longer than it's wide can be a branch or not. That may change with the order of the items, since their positions settle ties.
 - The tip is the last of the nodes that hold the branch's farthest item. That's the farthest, by the caller's distance, of the items that are the most links from the fork.
 - A stretch that meets a loop isn't a branch if it's at least as wide there as it's long. Both are estimated from how the nodes overlap, and not from how many items they have, so a busy loop doesn't hide its tail. A tail that's a little longer than it's wide can go either way. A stretch that's in several strands is measured whole, so all of them are branches or none is.
