@@ -21,8 +21,7 @@ fn bridges(graph: Graph, joints: [Joint]) -> List<Bridge> {
       stretch = if joints[limb].is_plain() { stretch_from(joints, limb) } else { [] }
       end = if stretch.is_empty() { limb } else { next_stop(joints, stretch) else continue }
 
-      // A lead-in alone can join a fork to a loop, but two forks side by side are one, as in a
-      // cross.
+      // A lead-in alone can join a fork to a loop. But two forks side by side are just a cross.
       if stretch.is_empty() and stop.is_on_loop == joints[end].is_on_loop { continue }
       var way = [at] + stretch + [end]
       if stop.depth > joints[end].depth { way.reverse() }
