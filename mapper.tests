@@ -1,6 +1,6 @@
 // Checks how the stages are joined. Each has a model of its own, beside it in src/.
 
-import ./tests/clouds { apart, sample }
+import ./tests/clouds { apart, sample, scores_of }
 
 type Short = Int where 1 <= it <= 4
 
@@ -11,8 +11,7 @@ test "a view has all its graph's loops, and the branches that its stable ones le
 ) {
   // So few items leave chance gaps, and so loops that aren't stable.
   points = sample(clouds.lollipop + clouds.fork, 150, 0.05, seed)
-  (xs, ys) = (points.map(point => point.x), points.map(point => point.y))
-  scores = if has_two_scores { Scores.two(xs, ys) } else { Scores.one(ys) }
+  scores = scores_of(points, has_two_scores)
   var options = Options {
     slicings: [12, 14, 16].map(bands => Slicing { bands }),
     radius: 0.3,

@@ -1,7 +1,7 @@
 // Checks which bands each item is in, from outside the package.
 
 import mapper { Options, Range, Scores, Slicing, View }
-import ./clouds { Point, apart }
+import ./clouds { Point, by_height }
 
 const three_bands = Slicing { bands: 3, overlap: 0.25 }
 
@@ -36,8 +36,7 @@ test "scores on the ends of bands keep a line in one piece, however they're give
 test "scores on the ends of bands keep a ring closed" {
   sides = whole_numbers(5).flat_map(y => [0.0, 2.0].map(x => Point { x, y }))
   points = sides + [Point { x: 1.0, y: 0.0 }, Point { x: 1.0, y: 5.0 }]
-  scores = Scores.one(points.map(point => point.y))
-  view = mapper.summarize(points, scores, apart, only(three_bands)).views[0]
+  view = by_height(points, only(three_bands)).views[0]
   expect view.graph.nodes.size == 4 and view.graph.links.size == 4
   expect view.loops.map(found => found.members.size) == [14]
 }

@@ -1,8 +1,8 @@
 // Checks that a branch is in one piece, whichever loops are stable.
 
 import graph as graphs
-import mapper { Options, Scores, Slicing, View }
-import ./clouds { Point, Stroke, apart, sample }
+import mapper { Options, Slicing, View }
+import ./clouds { Point, Stroke, by_height, by_place, sample }
 
 fn rail(x: F64, from: Int, to: Int) -> List<Point> {
   List.filled_by(to - from + 1, at => Point { x, y: F64(from + at) })
@@ -14,7 +14,7 @@ const ladder = rail(0.0, 0, 31) + rail(2.0, 0, 31) + rungs
 fn views_of(points: [Point], overlaps: [F64]) -> List<View> {
   slicings = overlaps.map(overlap => Slicing { bands: 10, overlap })
   options = Options { slicings, radius: 1.0, min_neighbors: 0 }
-  mapper.summarize(points, Scores.one(points.map(point => point.y)), apart, options).views
+  by_height(points, options).views
 }
 
 test "each side of a loop that isn't stable is a branch of its own between two forks" {
@@ -57,8 +57,7 @@ const ring_with_tails: List<Stroke> = [
 
 test "every branch of a noisy ring with two tails at each end is in one piece" (seed: u32) {
   points = sample(ring_with_tails, 300, 0.05, seed)
-  scores = Scores.two(points.map(point => point.x), points.map(point => point.y))
-  for view in mapper.summarize(points, scores, apart).views {
+  for view in by_place(points).views {
     neighbors = view.graph.neighbors()
     for branch in view.branches {
       reached = graphs.reachable(branch.nodes[..1], node => {

@@ -1,9 +1,10 @@
 // Checks that a noisy stretch between two forks, or between a loop and a fork, is a stable branch.
 
-import mapper { Options, Scores, Shape }
+import mapper { Options, Shape }
 import random
 import ./clouds {
-  Stroke, apart, five_slicings, double_fork, forked_lollipop, heights, places, sample, turned,
+  Stroke, by_height, by_place, double_fork, five_slicings, forked_lollipop, mirrored, sample,
+  turned,
 }
 
 // How many stable features of each kind the clearest view has. A bridge is a branch with no tip.
@@ -28,7 +29,7 @@ test "the trunk of a double fork is stable in three draws of four" {
   (half, count) = each((0.7, 1500), (0.7, 3000), (1.0, 1500))
   percent = percent_with(Tally { arms: 4, bridges: 1 }, seed => {
     points = sample(double_fork(half), count, 0.04, seed)
-    mapper.summarize(points, places(points), apart)
+    by_place(points)
   })
 
   expect percent >= 75
@@ -37,7 +38,7 @@ test "the trunk of a double fork is stable in three draws of four" {
 test "so it is with thinning" {
   percent = percent_with(Tally { arms: 4, bridges: 1 }, seed => {
     points = sample(double_fork(0.7), 3000, 0.04, seed)
-    mapper.summarize(points, places(points), apart, Options { max_representatives: 400 })
+    by_place(points, Options { max_representatives: 400 })
   })
 
   expect percent >= 75
@@ -46,7 +47,7 @@ test "so it is with thinning" {
 test "so it is by one score" {
   percent = percent_with(Tally { arms: 4, bridges: 1 }, seed => {
     points = sample(double_fork(0.7), 3000, 0.04, seed)
-    mapper.summarize(points, heights(points), apart)
+    by_height(points)
   })
 
   expect percent >= 75
@@ -55,9 +56,7 @@ test "so it is by one score" {
 test "the stem from a ring to a fork is stable in three draws of four, by y or by -y" {
   sign = each(1.0, -1.0)
   percent = percent_with(Tally { loops: 1, arms: 2, bridges: 1 }, seed => {
-    points = sample(forked_lollipop, 1500, 0.04, seed)
-    scores = Scores.two(points.map(point => point.x), points.map(point => sign * point.y))
-    mapper.summarize(points, scores, apart)
+    by_place(mirrored(sample(forked_lollipop, 1500, 0.04, seed), 1.0, sign))
   })
 
   expect percent >= 75
@@ -66,7 +65,7 @@ test "the stem from a ring to a fork is stable in three draws of four, by y or b
 test "a single fork has its three arms in nine draws of ten, however it's turned" {
   percent = percent_with(Tally { arms: 3 }, seed => {
     points = turned(sample(clouds.fork, 1500, 0.05, seed), 9 * seed)
-    mapper.summarize(points, places(points), apart)
+    by_place(points)
   })
 
   expect percent >= 90
@@ -102,7 +101,7 @@ test "any such figure, however it's turned, mostly has a stable branch with most
   for seed in 0..100 {
     upright = sample(random_figure(edit rng, has_ring), 1500, 0.04, seed)
     points = turned(upright, rng.below(360))
-    shape = mapper.summarize(points, places(points), apart)
+    shape = by_place(points)
     bridges = shape.clearest().branches.filter(each => each.is_stable and each.tip is none)
     [bridge] = bridges else continue
 
@@ -120,6 +119,6 @@ test "arms that all meet at one point have no stable branch between them" {
     strokes = random_fork(edit rng, 0.0, 1.0) + random_fork(edit rng, 0.0, -1.0)
     points = turned(sample(strokes, 1500, 0.04, seed), rng.below(360))
     options = Options { slicings: five_slicings(bands, overlap) }
-    expect tally(mapper.summarize(points, places(points), apart, options)).bridges == 0
+    expect tally(by_place(points, options)).bridges == 0
   }
 }

@@ -1,6 +1,6 @@
-// Noisy samples of figures whose shapes are known.
+// Figures whose shapes are known, and the ways that tests score and summarize their points.
 
-import mapper { BandCount, Overlap, Scores, Slicing }
+import mapper { BandCount, Options, Overlap, Scores, Shape, Slicing }
 import math { tau }
 import random
 
@@ -85,10 +85,27 @@ pub fn turned(points: [Point], degrees: Int) -> List<Point> {
   points.map(point => Point { x: point.x * cos - point.y * sin, y: point.x * sin + point.y * cos })
 }
 
+// A sign of -1 negates that coordinate, which leaves every distance exactly as it was.
+pub fn mirrored(points: [Point], x_sign: F64, y_sign: F64) -> List<Point> {
+  points.map(point => Point { ..point, x: x_sign * point.x, y: y_sign * point.y })
+}
+
 pub fn heights(points: [Point]) -> Scores { Scores.one(points.map(point => point.y)) }
 
 pub fn places(points: [Point]) -> Scores {
   Scores.two(points.map(point => point.x), points.map(point => point.y))
+}
+
+pub fn scores_of(points: [Point], has_two_scores: Bool) -> Scores {
+  if has_two_scores { places(points) } else { heights(points) }
+}
+
+pub fn by_height(points: [Point], options: Options = Options {}) -> Shape {
+  mapper.summarize(points, heights(points), apart, options)
+}
+
+pub fn by_place(points: [Point], options: Options = Options {}) -> Shape {
+  mapper.summarize(points, places(points), apart, options)
 }
 
 pub fn five_slicings(fewest: BandCount, overlap: Overlap) -> List<Slicing> {

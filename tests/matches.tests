@@ -1,7 +1,7 @@
 // Compares each feature's matches with a plain pairing, from outside the package.
 
-import mapper { Feature, Match, Options, Percent, Scores, Shape, Slicing }
-import ./clouds { apart, sample }
+import mapper { Feature, Match, Options, Percent, Shape, Slicing }
+import ./clouds { apart, by_height, sample, scores_of }
 
 // The numbers of items that are in both features, and in either.
 data Likeness { in_both: Int, in_either: Int }
@@ -73,8 +73,7 @@ test "every match is found, by the caller's rule" (
 ) {
   // So few items leave chance gaps, and so many small features that vie for partners.
   points = sample(clouds.eight, 120, 0.15, seed)
-  (xs, ys) = (points.map(point => point.x), points.map(point => point.y))
-  scores = if has_two_scores { Scores.two(xs, ys) } else { Scores.one(ys) }
+  scores = scores_of(points, has_two_scores)
   options = Options {
     slicings: [7, 8, 10, 12].map(bands => Slicing { bands }),
     radius: 0.35,
@@ -91,7 +90,7 @@ test "by default, a feature is stable if three of the four other views share hal
   seed: u32,
 ) {
   points = sample(clouds.lollipop + clouds.fork, 150, 0.05, seed)
-  shape = mapper.summarize(points, Scores.one(points.map(point => point.y)), apart)
+  shape = by_height(points)
   expect_all_matched(shape, 3, 50)
 }
 
@@ -99,7 +98,7 @@ test "the clearest view has the most stable features, then the fewest others, an
   seed: u32,
 ) {
   points = sample(clouds.lollipop + clouds.fork, 150, 0.05, seed)
-  shape = mapper.summarize(points, Scores.one(points.map(point => point.y)), apart)
+  shape = by_height(points)
   ranking = List.filled_by(shape.views.size, at => {
     features = shape.views[at].branches + shape.views[at].loops
     (-features.count(each => each.is_stable), features.count(each => not each.is_stable), at)

@@ -1,8 +1,7 @@
 // Gives scores the ranges that their bands cover.
 
 import mapper { Feature, Options, Problem, Range, Scores, Shape, Slicing, View }
-import math { tau }
-import ./clouds { Point, apart, sample }
+import ./clouds { Point, apart, by_height, ring_of, sample }
 
 fn gap(a: F64, b: F64) -> F64 { (a - b).abs() }
 
@@ -86,22 +85,11 @@ test "the second score may have a range, with the first or without" {
   expect members(both) == [[0, 1, 2], [1, 2, 3]] and both.graph.noise == positions(4, 9)
 }
 
-fn ring(count: Size) -> List<Point> {
-  List.filled_by(count, k => {
-    angle = tau * F64(k) / F64(count)
-    Point { x: angle.cos(), y: angle.sin() }
-  })
-}
-
-fn by_height(points: [Point], options: Options) -> Shape {
-  mapper.summarize(points, Scores.one(points.map(point => point.y)), apart, options)
-}
-
 fn stable(features: [Feature]) -> List<Feature> { features.filter(each => each.is_stable) }
 
 test "a glitch hides a ring until there's a range, with thinning or without" {
-  points = ring(300) + [Point { x: 0.0, y: 60.0 }]
-  expect by_height(points, Options {}).views.all(view => stable(view.loops) == [])
+  points = ring_of(300) + [Point { x: 0.0, y: 60.0 }]
+  expect by_height(points).views.all(view => stable(view.loops) == [])
 
   ranged = Options { range: between(-1.0, 1.0) }
   for view in by_height(points, each(ranged, Options {
@@ -114,8 +102,8 @@ test "a glitch hides a ring until there's a range, with thinning or without" {
 }
 
 test "a range that cuts a ring in half leaves the default radius and slicings as they were" {
-  whole = by_height(ring(300), Options {})
-  half = by_height(ring(300), Options { range: between(-1.0, 0.0) })
+  whole = by_height(ring_of(300))
+  half = by_height(ring_of(300), Options { range: between(-1.0, 0.0) })
   expect half.views.all(view => view.loops == [] and view.graph.noise == positions(1, 149))
   expect half.radius == whole.radius
   expect half.views.map(view => view.slicing) == whole.views.map(view => view.slicing)

@@ -1,7 +1,7 @@
 // Checks the rules in NOTES.md on whole results, from outside the package.
 
 import mapper { Feature, Graph, Options, Scores, Shape, Slicing }
-import ./clouds { Point, apart }
+import ./clouds { Point, apart, scores_of }
 
 type Coordinate = Int where 0 <= it <= 9
 type Places = List<(Coordinate, Coordinate)> where it.size <= 60
@@ -51,9 +51,7 @@ fn shape_on_a_grid(
   options: Options,
 ) -> Shape {
   points = places.map(place => Point { x: F64(place.0), y: F64(place.1) })
-  (xs, ys) = (points.map(point => point.x), points.map(point => point.y))
-  scores = if has_two_scores { Scores.two(xs, ys) } else { Scores.one(ys) }
-  mapper.summarize(points, scores, apart, options)
+  mapper.summarize(points, scores_of(points, has_two_scores), apart, options)
 }
 
 test "the rules hold for points on a grid, with their many ties" (

@@ -1,17 +1,8 @@
 // Runs the whole method on figures whose shapes are known.
 
-import mapper { Options, Scores, Shape, Slicing, View }
+import mapper { Options, Shape, Slicing, View }
 import random
-import ./clouds { Point, apart, sample }
-
-fn by_height(points: [Point]) -> Shape {
-  mapper.summarize(points, Scores.one(points.map(point => point.y)), apart)
-}
-
-fn by_place(points: [Point]) -> Shape {
-  scores = Scores.two(points.map(point => point.x), points.map(point => point.y))
-  mapper.summarize(points, scores, apart)
-}
+import ./clouds { Point, apart, by_height, by_place, heights, sample }
 
 // The numbers of stable branches and stable loops.
 fn stable(view: View) -> (Int, Int) {
@@ -67,9 +58,8 @@ test "a ring's loop holds the whole ring, and a stray item is noise" {
 
 test "ranks keep one wild score from hiding a ring" {
   points = sample(clouds.ring, 600, 0.02, 1) + [Point { x: 0.0, y: 1e6 }]
-  scores = Scores.one(points.map(point => point.y))
-  expect stable(mapper.summarize(points, scores, apart).clearest()) == (0, 0)
-  expect stable(mapper.summarize(points, scores.ranked(), apart).clearest()) == (0, 1)
+  expect stable(by_height(points).clearest()) == (0, 0)
+  expect stable(mapper.summarize(points, heights(points).ranked(), apart).clearest()) == (0, 1)
 }
 
 test "a thick ring's loop runs through the bulk of it, and so is stable" {
@@ -85,8 +75,7 @@ test "bands that overlap three deep make no loops of their own" {
     Slicing { bands: 30, overlap: 0.7 },
     Slicing { bands: 40, overlap: 0.8 },
   ]
-  scores = Scores.one(points.map(point => point.y))
-  for view in mapper.summarize(points, scores, apart, Options { slicings }).views {
+  for view in by_height(points, Options { slicings }).views {
     expect view.loops == []
     expect stable(view) == (3, 0)
   }
@@ -98,9 +87,7 @@ test "a loop that only the finest slicing sees isn't stable, and doesn't cut its
 
   points = sample(strokes, 1500, 0.005, 1)
   slicings = [8, 9, 40].map(bands => Slicing { bands })
-  scores = Scores.one(points.map(point => point.y))
-  shape =
-    mapper.summarize(points, scores, apart, Options { radius: 0.06, slicings, required_matches: 1 })
+  shape = by_height(points, Options { radius: 0.06, slicings, required_matches: 1 })
   expect shape.views.map(view => view.loops.size) == [0, 0, 1]
   expect stable(shape.views[2]) == (3, 0)
 
@@ -111,8 +98,7 @@ test "a loop that only the finest slicing sees isn't stable, and doesn't cut its
 test "the clearest view is the first that shows the most" {
   points = sample(clouds.ring, 600, 0.02, 1)
   slicings = [1, 8, 9].map(bands => Slicing { bands })
-  scores = Scores.one(points.map(point => point.y))
-  shape = mapper.summarize(points, scores, apart, Options { slicings, required_matches: 1 })
+  shape = by_height(points, Options { slicings, required_matches: 1 })
   expect shape.clearest().slicing.bands == 8
 }
 
@@ -127,9 +113,8 @@ test "a ring that's gone round ten times is still a ring" {
 }
 
 fn by_place_with(points: [Point], bands: mapper.BandCount, overlap: mapper.Overlap) -> Shape {
-  scores = Scores.two(points.map(point => point.x), points.map(point => point.y))
   slicings = List.filled_by(3, more => Slicing { bands: bands + more, overlap })
-  mapper.summarize(points, scores, apart, Options { slicings })
+  by_place(points, Options { slicings })
 }
 
 test "a thick ring has no branch, even if its bands overlap by half" {
@@ -158,7 +143,6 @@ fn Sheet.views(self, has_tail: Bool) -> List<View> {
     }
   }
 
-  scores = Scores.two(points.map(point => point.x), points.map(point => point.y))
   slicings = List.filled_by(3, more => Slicing {
     bands: (@bands + more) * sheets_long,
     second_bands: @bands + more,
@@ -166,7 +150,7 @@ fn Sheet.views(self, has_tail: Bool) -> List<View> {
   })
 
   // The loop is one node wide, so it shares few items with that of another slicing.
-  mapper.summarize(points, scores, apart, Options { slicings, min_shared_percent: 20 }).views
+  by_place(points, Options { slicings, min_shared_percent: 20 }).views
 }
 
 test "a sheet with a hole has no branch, wherever the hole is and however it's sliced" (

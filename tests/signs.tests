@@ -1,7 +1,9 @@
 // Checks that the features depend on the clusters, and not on how their bands are numbered.
 
-import mapper { Feature, Options, Scores, Shape, Slicing, View }
-import ./clouds { Point, apart, five_slicings, grid, sample, wye }
+import mapper { Feature, Options, Shape, Slicing, View }
+import ./clouds {
+  Point, apart, by_height, by_place, five_slicings, grid, mirrored, sample, scores_of, wye,
+}
 
 // A feature, with its nodes and its matches named by their members.
 data Seen {
@@ -33,18 +35,11 @@ fn expect_same_features(a: Shape, b: Shape) {
   expect seen(a, view => view.branches) == seen(b, view => view.branches)
 }
 
-fn by_height(points: [Point], sign: F64, options: Options) -> Shape {
-  mapper.summarize(points, Scores.one(points.map(point => sign * point.y)), apart, options)
-}
-
-fn by_place(points: [Point], signs: (F64, F64)) -> Shape {
-  scores = Scores.two(points.map(each => signs.0 * each.x), points.map(each => signs.1 * each.y))
-  mapper.summarize(points, scores, apart)
-}
+fn swapped(points: [Point]) -> List<Point> { points.map(point => Point { x: point.y, y: point.x }) }
 
 test "a Y has the same three stable branches by y and by -y" {
   options = Options { slicings: five_slicings(10, 0.55) }
-  (up, down) = (by_height(wye, 1.0, options), by_height(wye, -1.0, options))
+  (up, down) = (by_height(wye, options), by_height(mirrored(wye, 1.0, -1.0), options))
   for view in up.views {
     expect view.branches.all(branch => branch.is_stable)
     expect view.branches.map(each => [100, 200, 300].filter(end => each.members.has(end))).sorted()
@@ -64,25 +59,24 @@ fn thick_wye() -> List<Point> {
 test "a thick Y has three branches, whatever the signs of its two scores" {
   points = thick_wye()
   expect points.size == 1036
-  shape = by_place(points, (each(1.0, -1.0), each(1.0, -1.0)))
+  shape = by_place(mirrored(points, each(1.0, -1.0), each(1.0, -1.0)))
   expect shape.views.all(view => view.branches.size == 3)
   expect shape.clearest().branches.all(branch => branch.is_stable)
 }
 
 test "a filled triangle gets one answer, whatever those signs" {
   points = grid(0, 40, (x, y) => y <= x)
-  signs = each((1.0, -1.0), (-1.0, 1.0), (-1.0, -1.0))
-  expect_same_features(by_place(points, signs), by_place(points, (1.0, 1.0)))
+  (x_sign, y_sign) = each((1.0, -1.0), (-1.0, 1.0), (-1.0, -1.0))
+  expect_same_features(by_place(mirrored(points, x_sign, y_sign)), by_place(points))
 }
 
 test "a stretch that leads to a fork is the same for any sign and order of the scores" {
   points = sample(each(clouds.double_fork(0.7), clouds.forked_lollipop), 1500, 0.04, each(1..=10))
-  shape = by_place(points, (1.0, 1.0))
-  expect_same_features(shape, by_place(points, (-1.0, 1.0)))
-  expect_same_features(shape, by_place(points, (1.0, -1.0)))
+  shape = by_place(points)
+  expect_same_features(shape, by_place(mirrored(points, -1.0, 1.0)))
+  expect_same_features(shape, by_place(mirrored(points, 1.0, -1.0)))
 
-  swapped = Scores.two(points.map(point => point.y), points.map(point => point.x))
-  expect_same_features(shape, mapper.summarize(points, swapped, apart))
+  expect_same_features(shape, by_place(swapped(points)))
 }
 
 type Bands = Int where 3 <= it <= 12
@@ -115,20 +109,14 @@ fn Trial.run(self, points: [Point], radius: mapper.Radius) {
     min_shared_percent: @min_shared_percent,
   }
 
-  (xs, ys) = (points.map(point => point.x), points.map(point => point.y))
-  other_xs = xs.map(x => if @negates_x { -x } else { x })
-  other_ys = ys.map(y => if @negates_y or not @has_two_scores { -y } else { y })
-  (scores, others) = if not @has_two_scores {
-    (Scores.one(ys), Scores.one(other_ys))
-  } else if @swaps {
-    (Scores.two(xs, ys), Scores.two(other_ys, other_xs))
-  } else {
-    (Scores.two(xs, ys), Scores.two(other_xs, other_ys))
-  }
+  x_sign = if @negates_x { -1.0 } else { 1.0 }
+  y_sign = if @negates_y or not @has_two_scores { -1.0 } else { 1.0 }
+  var others = mirrored(points, x_sign, y_sign)
+  if @swaps and @has_two_scores { others = swapped(others) }
 
   expect_same_features(
-    mapper.summarize(points, scores, apart, options),
-    mapper.summarize(points, others, apart, options),
+    mapper.summarize(points, scores_of(points, @has_two_scores), apart, options),
+    mapper.summarize(points, scores_of(others, @has_two_scores), apart, options),
   )
 }
 

@@ -1,8 +1,7 @@
 // Thins lists whose representatives and shapes are known.
 
 import mapper { Feature, Node, Options, Problem, Scores, Shape, Slicing }
-import math { tau }
-import ./clouds { Point, apart, sample }
+import ./clouds { Point, apart, by_height, heights, ring_of, sample, scores_of }
 
 fn gap(a: F64, b: F64) -> F64 { (a - b).abs() }
 
@@ -120,9 +119,8 @@ test "only the representatives' scores decide whether slicings are repeats" {
   expect mapper.summarize(numbers, stuck, gap, thinned).views.size == 2
 }
 
-fn scores_of(points: [Point], has_two_scores: Bool, are_ranked: Bool) -> Scores {
-  (xs, ys) = (points.map(point => point.x), points.map(point => point.y))
-  scores = if has_two_scores { Scores.two(xs, ys) } else { Scores.one(ys) }
+fn scores_or_ranks(points: [Point], has_two_scores: Bool, are_ranked: Bool) -> Scores {
+  scores = scores_of(points, has_two_scores)
   if are_ranked { scores.ranked() } else { scores }
 }
 
@@ -140,13 +138,13 @@ test "a thinned shape is that of the representatives alone, with their items put
 
   // With no neighbors needed, it makes no difference how many items each stands for.
   options = Options { min_neighbors: 0 }
-  scores = scores_of(points, has_two_scores, are_ranked)
+  scores = scores_or_ranks(points, has_two_scores, are_ranked)
   shape = mapper.summarize(points, scores, apart, Options { ..options, max_representatives: limit })
   chosen = Set.of(shape.representative_of_item).keys().sorted()
   expect chosen.size == limit
 
   few = chosen.map(item => points[item])
-  alone = mapper.summarize(few, scores_of(few, has_two_scores, are_ranked), apart, options)
+  alone = mapper.summarize(few, scores_or_ranks(few, has_two_scores, are_ranked), apart, options)
   expect shape.radius == alone.radius and shape.stability == alone.stability
   expect shape.views.map(view => view.slicing) == alone.views.map(view => view.slicing)
   for at, view in alone.views {
@@ -169,28 +167,17 @@ fn stood_for(members: [Int], chosen: [Int], shape: Shape) -> List<Int> {
     .filter(item => owns.has(shape.representative_of_item[item]))
 }
 
-fn ring(count: Size) -> List<Point> {
-  List.filled_by(count, k => {
-    angle = tau * F64(k) / F64(count)
-    Point { x: angle.cos(), y: angle.sin() }
-  })
-}
-
-fn by_height(points: [Point], options: Options) -> Shape {
-  mapper.summarize(points, Scores.one(points.map(point => point.y)), apart, options)
-}
-
 fn stable(features: [Feature]) -> List<Feature> { features.filter(each => each.is_stable) }
 
 test "an idling machine has no shape until it's thinned" {
-  points = ring(300)
+  points = ring_of(300)
     + List.filled_by(100, k => Point { x: 0.0, y: -1.0 - F64(k + 1) / 50.0 })
     + List.filled_by(3600, k => Point {
       x: F64(k / 60) / 1000.0,
       y: -3.0 - F64(k % 60 + 1) / 1000.0,
     })
 
-  for view in by_height(points, Options {}).views {
+  for view in by_height(points).views {
     expect stable(view.loops) == [] and stable(view.branches) == []
     expect view.graph.noise.size == 399
   }
@@ -203,8 +190,8 @@ test "an idling machine has no shape until it's thinned" {
 }
 
 test "a rare excursion off a busy cycle is stable once it's thinned" {
-  points = ring(4000) + List.filled_by(100, k => Point { x: 0.0, y: 1.0 + F64(k + 1) / 50.0 })
-  for view in by_height(points, Options {}).views {
+  points = ring_of(4000) + List.filled_by(100, k => Point { x: 0.0, y: 1.0 + F64(k + 1) / 50.0 })
+  for view in by_height(points).views {
     expect stable(view.loops).size == 1 and stable(view.branches) == []
   }
 
@@ -216,11 +203,11 @@ test "a rare excursion off a busy cycle is stable once it's thinned" {
 }
 
 test "a ring of 100,000 keeps all of its items, for about one distance to each representative" {
-  points = ring(100_000)
+  points = ring_of(100_000)
   var calls = 0
   shape = mapper.summarize(
     points,
-    Scores.one(points.map(point => point.y)),
+    heights(points),
     (a, b) => {
       calls += 1
       apart(a, b)

@@ -2,7 +2,7 @@
 
 import graph as graphs
 import mapper { Feature, Options, View }
-import ./clouds { Point, apart, five_slicings, heights, places, turned, wye }
+import ./clouds { Point, apart, by_height, by_place, five_slicings, scores_of, turned, wye }
 
 // Returns which of these items each branch's tip holds.
 fn held_by_tips(view: View, ends: [Int]) -> List<List<Int>> {
@@ -23,7 +23,7 @@ fn expect_bands_in_order(branch: Feature, view: View) {
 }
 
 test "by two scores, a Y's tips hold its three ends" {
-  for view in mapper.summarize(wye, places(wye), apart).views {
+  for view in by_place(wye).views {
     expect_three_ends(view)
     expect view.branches.all(branch => branch.is_stable)
   }
@@ -31,14 +31,14 @@ test "by two scores, a Y's tips hold its three ends" {
 
 test "they still do however it's turned" {
   points = turned(wye, 3 * each(0..120))
-  shape = mapper.summarize(points, places(points), apart)
+  shape = by_place(points)
   expect_three_ends(shape.clearest())
   expect shape.clearest().branches.all(branch => branch.is_stable)
 }
 
 test "by one score with a wide overlap, each branch's bands only rise or only fall" {
   options = Options { slicings: five_slicings(20, 0.6) }
-  for view in mapper.summarize(wye, heights(wye), apart, options).views {
+  for view in by_height(wye, options).views {
     expect_three_ends(view)
     for branch in view.branches { expect_bands_in_order(branch, view) }
   }
@@ -77,7 +77,7 @@ fn Star.ends(self) -> List<Int> {
 }
 
 fn Star.views(self, points: [Point], has_two_scores: Bool) -> List<View> {
-  scores = if has_two_scores { places(points) } else { heights(points) }
+  scores = scores_of(points, has_two_scores)
   slicings = five_slicings(@bands, F64(@percent) / 100.0)
   mapper.summarize(points, scores, apart, Options { slicings, radius: 2.5, min_neighbors: 0 }).views
 }
