@@ -7,7 +7,7 @@ type Rarity = Int where 1 <= it <= 3000
 // Nearly all kinds are equally near, so whether two look alike depends on which others are asked.
 data Haze { kinds: Kinds, rarity: Rarity, is_usually_zero: Bool }
 
-fn Haze.gap(self, a: Int, b: Int) -> F64 {
+fn Haze.distance(self, a: Int, b: Int) -> F64 {
   if a == b { return [0.0, 1e-12, 1e-9][a % 3] }
   if (a * b + a + b) % (@rarity + @kinds) == 7 { return 1.0 }
   if @is_usually_zero { 0.0 } else { 1e-12 }
@@ -20,8 +20,8 @@ test "copies at the end don't change which items count, even if only a sample is
   var rng = random.new(seed)
   kinds = List.filled_by(haze.kinds, kind => kind)
     + List.filled_by(1 + rng.below(300), _ => Int(rng.below(haze.kinds)))
-  expect without_copies(numbered(kinds.size), (a, b) => haze.gap(kinds[a], kinds[b]))
-    == without_copies(numbered(haze.kinds), (a, b) => haze.gap(a, b))
+  expect without_copies(numbered(kinds.size), (a, b) => haze.distance(kinds[a], kinds[b]))
+    == without_copies(numbered(haze.kinds), (a, b) => haze.distance(a, b))
 }
 
 test "one item among thousands is enough to tell two near ones apart" {

@@ -87,12 +87,12 @@ test "bad scores are refused" {
 }
 
 type FewBands = Int where 1 <= it <= 12
-type Percent = Int where 1 <= it <= 99
+type OverlapPercent = Int where 1 <= it <= 99
 
 test "a band holds the scores on and between its ends" (
   numbers: List<i8>,
   bands: FewBands,
-  percent: Percent,
+  percent: OverlapPercent,
 ) {
   scores = numbers.map(n => F64(n)) + [-128.0, 127.0]
   overlap = F64(percent) / 100.0

@@ -41,16 +41,17 @@ test "it's 0 if no two items are a finite way apart" {
 type Place = Int where 0 <= it <= 30
 
 // 0 is no way from any item, and 30 can't be compared with any, even another 30.
-fn odd_gap(a: Place, b: Place) -> F64 {
+fn odd_distance(a: Place, b: Place) -> F64 {
   if a == 30 or b == 30 { F64.infinity() } else { F64(min(a, b) * (a - b).abs()) / 8.0 }
 }
 
 // How far each item has to reach for √n others, or for all that it can be compared with, in
 // ascending order.
-fn plain_reaches<T: Any>(items: [T], gap: fn(T, T) -> F64) -> List<F64> {
+fn plain_reaches<T: Any>(items: [T], distance: fn(T, T) -> F64) -> List<F64> {
   reaches = items.filter_map(item => {
-    gaps = items.map(other => gap(item, other)).filter(apart => 0.0 < apart < F64.infinity())
-    gaps.sorted_by(apart => apart).first_items(items.size.isqrt()).last()
+    distances =
+      items.map(other => distance(item, other)).filter(apart => 0.0 < apart < F64.infinity())
+    distances.sorted_by(apart => apart).first_items(items.size.isqrt()).last()
   })
 
   reaches.sorted_by(each => each)
@@ -59,10 +60,10 @@ fn plain_reaches<T: Any>(items: [T], gap: fn(T, T) -> F64) -> List<F64> {
 type Unsampled = List<Place> where it.size <= 400
 
 test "the radius is the 90th percentile of how far the items have to reach" (places: Unsampled) {
-  radius = choose_radius(numbered(places.size), (a, b) => odd_gap(places[a], places[b]))
+  radius = choose_radius(numbered(places.size), (a, b) => odd_distance(places[a], places[b]))
   different =
     Set.of(places.filter(place => place != 30)).keys() + places.filter(place => place == 30)
-  reaches = plain_reaches(different, odd_gap)
+  reaches = plain_reaches(different, odd_distance)
   expect radius == if reaches.is_empty() { 0.0 } else { reaches[(reaches.size - 1) * 9 / 10] }
 }
 
@@ -109,7 +110,7 @@ const roundings = [0.0, 2.2e-16, 1e-12, 1e-9]
 // A distance in some unit, which rounds each spot's distance from its own copies in some way.
 data Ruler { is_tiny: Bool, is_blunt: Bool, rounding: u8 }
 
-fn Ruler.gap(self, a: Spot, b: Spot) -> F64 {
+fn Ruler.distance(self, a: Spot, b: Spot) -> F64 {
   if a == b { return roundings[(Int(@rounding) + a.0) % roundings.size] }
 
   // A blunt one puts spots that are side by side 0 apart, and those that are far at infinity.
@@ -120,7 +121,7 @@ fn Ruler.gap(self, a: Spot, b: Spot) -> F64 {
 }
 
 fn Ruler.radius(self, spots: [Spot]) -> Radius {
-  choose_radius(numbered(spots.size), (a, b) => @gap(spots[a], spots[b]))
+  choose_radius(numbered(spots.size), (a, b) => @distance(spots[a], spots[b]))
 }
 
 fn copies_of(spots: [Spot], repeats: Repeats) -> List<Spot> {
@@ -149,17 +150,19 @@ test "copies count once wherever they come, and spots that a third tells apart e
 
   // A spot that's just as near to another as that one's copies are is only sure to be told from
   // them if the sample has every item.
-  if different.any(a => different.any(b => a != b and sharp.gap(a, b) == sharp.gap(a, a))) {
+  if different.any(
+    a => different.any(b => a != b and sharp.distance(a, b) == sharp.distance(a, a))
+  ) {
     all.truncate(400)
   }
 
   rng.shuffle(edit all)
-  reaches = plain_reaches(different, (a, b) => if a == b { 0.0 } else { sharp.gap(a, b) })
+  reaches = plain_reaches(different, (a, b) => if a == b { 0.0 } else { sharp.distance(a, b) })
   expect sharp.radius(all) == reaches[(reaches.size - 1) * 9 / 10]
 }
 
 test "items that are all copies of one are neighbors" (spot: Spot, more: Copies, ruler: Ruler) {
-  expect ruler.radius(List.filled(1 + more, spot)) == ruler.gap(spot, spot)
+  expect ruler.radius(List.filled(1 + more, spot)) == ruler.distance(spot, spot)
 }
 
 test "items that are more than 1e-9 apart aren't copies" {

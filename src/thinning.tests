@@ -45,20 +45,20 @@ type Few = Int where 1 <= it <= 8
 test "thinning matches the definition, for any table of distances" (
   rows: Rows,
   limit: Few?,
-  spacing: Pick,
+  pick: Pick,
 ) {
   apart = List.filled_by(rows.size, a => List.filled_by(rows.size, b => {
     row = rows[max(a, b)]
     if a == b { 0.0 } else { distances[row[min(a, b) % row.size]] }
   }))
 
-  gap = Spacing.of(distances[spacing]) else 0.0
-  found = thin(rows.size, limit.map(most => RepresentativeCount(most)), gap, (a, b) => {
+  spacing = Spacing.of(distances[pick]) else 0.0
+  found = thin(rows.size, limit.map(most => RepresentativeCount(most)), spacing, (a, b) => {
     expect a != b
     apart[a][b]
   })
 
-  expect found == plain_thinning(apart, limit.map(most => Int(most)), gap)
+  expect found == plain_thinning(apart, limit.map(most => Int(most)), spacing)
 }
 
 test "the shortlist is in the list's order, and counts the items that each stands for" {

@@ -2,22 +2,15 @@
 
 import mapper { Options, Range, Scores, Slicing, View }
 import ./clouds { Point, by_height }
+import ./helpers { difference, members, only, whole_numbers }
 
 const three_bands = Slicing { bands: 3, overlap: 0.25 }
-
-fn whole_numbers(highest: Size) -> List<F64> { List.filled_by(highest + 1, n => F64(n)) }
-
-fn only(slicing: Slicing) -> Options {
-  Options { slicings: [slicing], radius: 1.0, min_neighbors: 0 }
-}
 
 // The items are the numbers from 0 up, so each band is one cluster.
 fn line_view(scores: Scores, slicing: Slicing) -> View {
   items = whole_numbers(scores.item_count() - 1)
-  mapper.summarize(items, scores, (a, b) => (a - b).abs(), only(slicing)).views[0]
+  mapper.summarize(items, scores, difference, only(slicing)).views[0]
 }
-
-fn members(view: View) -> List<List<Int>> { view.graph.nodes.map(node => node.members) }
 
 test "scores on the ends of bands keep a line in one piece, however they're given" {
   scores = each(
@@ -66,7 +59,7 @@ test "a score on an end is in its band among a hundred million bands" {
 }
 
 type FewBands = Int where 1 <= it <= 12
-type Percent = Int where 1 <= it <= 99
+type OverlapPercent = Int where 1 <= it <= 99
 
 // The rule for bands in whole numbers, where nothing rounds. The scores run from 0 to `highest`,
 // and the overlap is a percentage.
@@ -108,7 +101,7 @@ fn Model.expect_followed(self, numbers: [Int], scores: [F64], is_ranked: Bool = 
 }
 
 // Fits the range to the bands, so that each is `width` wide, and all their ends are whole numbers.
-fn fitted(bands: Int, percent: Percent, width: Int) -> Model {
+fn fitted(bands: Int, percent: OverlapPercent, width: Int) -> Model {
   Model { highest: (bands - 1) * (width / 100) * (100 - percent) + width, bands, percent }
 }
 
@@ -122,7 +115,7 @@ fn Model.around_ends(self, band: Int, width: Int, distances: [Int]) -> List<Int>
 
 test "whole numbers and decimals are in just the bands that have them" (
   bands: FewBands,
-  percent: Percent,
+  percent: OverlapPercent,
   lowest: i16,
 ) {
   model = fitted(bands, percent, 100)
@@ -131,7 +124,7 @@ test "whole numbers and decimals are in just the bands that have them" (
   model.expect_followed(numbers, numbers.map(n => F64.from_decimal(n + lowest, exponent)))
 }
 
-test "ranks are in just the bands that have them" (bands: FewBands, percent: Percent) {
+test "ranks are in just the bands that have them" (bands: FewBands, percent: OverlapPercent) {
   model = fitted(bands, percent, 100)
   numbers = List.filled_by(model.highest + 1, n => n)
   model.expect_followed(numbers, numbers.map(n => F64(n).powi(3)), is_ranked: true)
@@ -139,7 +132,7 @@ test "ranks are in just the bands that have them" (bands: FewBands, percent: Per
 
 test "a score counts as on an end within a billionth of the band's width, and no farther" (
   bands: FewBands,
-  percent: Percent,
+  percent: OverlapPercent,
 ) {
   width = 100_000_000_000
   model = fitted(bands, percent, width)
@@ -165,7 +158,10 @@ test "the default slicings put the whole numbers in just the bands that have the
 // With more, a float couldn't hold every end.
 type ManyBands = Int where 1 <= it <= 90_000_000_000_000
 
-test "a band holds its ends, however many bands there are" (bands: ManyBands, percent: Percent) {
+test "a band holds its ends, however many bands there are" (
+  bands: ManyBands,
+  percent: OverlapPercent,
+) {
   model = fitted(bands, percent, 100)
   for eighths in 0..=8 {
     numbers = model.around_ends((bands - 1) * eighths / 8, 100, [-1, 0, 1])
@@ -176,7 +172,7 @@ test "a band holds its ends, however many bands there are" (bands: ManyBands, pe
 test "scores of any size are in just the bands that have them, for any number of bands" (
   drawn: List<u8>,
   bands: mapper.BandCount,
-  percent: Percent,
+  percent: OverlapPercent,
 ) {
   numbers = drawn.map(n => Int(n)) + [0, 255]
 
@@ -188,7 +184,7 @@ test "scores of any size are in just the bands that have them, for any number of
 }
 
 test "a band holds its ends when a float can't hold their distances from the lowest score" (
-  percent: Percent,
+  percent: OverlapPercent,
 ) {
   // The scores are whole numbers on both sides of 0, and run over more than 2^53.
   model = fitted(17_000_000_000_000_000 / (100 - percent), percent, 100)
@@ -199,7 +195,7 @@ test "a band holds its ends when a float can't hold their distances from the low
 test "ranks with ties are in just the bands that have them" (
   drawn: List<FewBands>,
   bands: FewBands,
-  percent: Percent,
+  percent: OverlapPercent,
 ) {
   scores = drawn.map(n => F64(n).exp()) + [0.0, 0.0]
   if drawn.is_empty() { return }
@@ -238,7 +234,7 @@ test "with a range, a score's bands are the same whichever other scores there ar
   drawn: List<i8>,
   highest: FewBands,
   bands: mapper.BandCount,
-  percent: Percent,
+  percent: OverlapPercent,
 ) {
   model = Model { highest: 8 * highest, bands, percent }
   exponent = each(-1074, 0, 1016)
@@ -250,7 +246,7 @@ test "with a range, a score's bands are the same whichever other scores there ar
 
 test "decimals are in just the bands of a range that have them" (
   bands: FewBands,
-  percent: Percent,
+  percent: OverlapPercent,
   lowest: i16,
 ) {
   model = fitted(bands, percent, 100)
@@ -262,7 +258,7 @@ type ThousandsOfBands = Int where 1 <= it <= 40_000
 
 test "a score is in a range if it's within a billionth of a band's width of it, and no farther" (
   bands: ThousandsOfBands,
-  percent: Percent,
+  percent: OverlapPercent,
 ) {
   model = fitted(bands, percent, 100_000_000_000)
   numbers = [-101, -99, 0, 99, 101].flat_map(n => [n, model.highest + n].list())

@@ -6,6 +6,7 @@ import ./clouds {
   Stroke, by_height, by_place, double_fork, five_slicings, forked_lollipop, mirrored, sample,
   turned,
 }
+import ./helpers { stable }
 
 // How many stable features of each kind the clearest view has. A bridge is a branch with no tip.
 data Tally { loops: Int = 0, arms: Int, bridges: Int = 0 }
@@ -13,7 +14,7 @@ data Tally { loops: Int = 0, arms: Int, bridges: Int = 0 }
 fn tally(shape: Shape) -> Tally {
   view = shape.clearest()
   Tally {
-    loops: view.loops.count(each => each.is_stable),
+    loops: stable(view.loops).size,
     arms: view.branches.count(each => each.is_stable and each.tip is not none),
     bridges: view.branches.count(each => each.is_stable and each.tip is none),
   }
@@ -71,12 +72,15 @@ test "a single fork has its three arms in nine draws of ten, however it's turned
   expect percent >= 90
 }
 
-fn between(edit rng: random.Rng, low: F64, high: F64) -> F64 { low + (high - low) * rng.float() }
+fn draw_between(edit rng: random.Rng, low: F64, high: F64) -> F64 {
+  low + (high - low) * rng.float()
+}
 
 // Two uneven arms from (0, y), which head up if `sign` is 1, and down if it's -1.
 fn random_fork(edit rng: random.Rng, y: F64, sign: F64) -> List<Stroke> {
   [-1.0, 1.0].map(side => {
-    (angle, length) = (between(edit rng, 40.0, 60.0).to_radians(), between(edit rng, 2.0, 2.5))
+    (angle, length) =
+      (draw_between(edit rng, 40.0, 60.0).to_radians(), draw_between(edit rng, 2.0, 2.5))
     Stroke.line(0.0, y, side * length * angle.sin(), y + sign * length * angle.cos())
   })
 }
@@ -84,7 +88,12 @@ fn random_fork(edit rng: random.Rng, y: F64, sign: F64) -> List<Stroke> {
 // The first stroke joins a fork to a ring or another fork. It's about as short as README.md says
 // that such a stretch can be, for a figure that's 5 or 6 across.
 fn random_figure(edit rng: random.Rng, has_ring: Bool) -> List<Stroke> {
-  length = if has_ring { between(edit rng, 1.8, 2.4) } else { between(edit rng, 1.3, 1.9) }
+  length = if has_ring {
+    draw_between(edit rng, 1.8, 2.4)
+  } else {
+    draw_between(edit rng, 1.3, 1.9)
+  }
+
   far_end: List<Stroke> = if has_ring {
     [:circle(0.0, length + 1.0, 1.0)]
   } else {

@@ -2,6 +2,7 @@
 
 import mapper { Options, Problem, Scores, Shape }
 import math { tau }
+import ./helpers { stable }
 
 type Reading = List<F64>
 
@@ -43,7 +44,7 @@ fn shape_by(readings: [Reading], distance: fn(Reading, Reading) -> F64) -> Shape
 }
 
 fn stable_loop_sizes(shape: Shape) -> List<Int> {
-  shape.clearest().loops.filter(each => each.is_stable).map(each => each.members.size)
+  stable(shape.clearest().loops).map(each => each.members.size)
 }
 
 test "a cycle that's gone round 120 times has the radius and the loop of one round" {

@@ -1,17 +1,14 @@
 // Gives the package bad and odd input.
 
 import mapper { Options, Problem, Scores, Shape, Slicing }
+import ./helpers { difference, shape_of, whole_numbers }
 
 const options = Options { radius: 1.0 }
 const few: List<F64> = [0.0, 0.0, 0.0, 0.0, 1.0]
 
-fn gap(a: F64, b: F64) -> F64 { (a - b).abs() }
-
-fn shape_with(chosen: Options) -> Shape { mapper.summarize(few, Scores.one(few), gap, chosen) }
-
 test "no items make an empty graph, and too few are all noise" {
   items = few[..each(0..=3)]
-  for view in mapper.summarize(items, Scores.one(items), gap, options).views {
+  for view in shape_of(items, options).views {
     expect view.graph.nodes == [] and view.branches == [] and view.loops == []
     expect view.graph.noise == List.filled_by(items.size, item => item)
   }
@@ -23,7 +20,7 @@ test "each item needs a score" {
   expect mapper.summarize(
     few,
     Scores.one([1.0]),
-    gap,
+    difference,
     each(options, thinning),
   ) fails Problem.wrong_score_count(5, 1)
 }
@@ -57,13 +54,13 @@ test "the distance is given the earlier item first" {
 
 test "slicings that can't show persistence are refused" {
   (three, four) = (Slicing { bands: 3 }, Slicing { bands: 4 })
-  expect shape_with(Options { ..options, slicings: [] }) fails Problem.no_slicings
-  expect shape_with(Options {
+  expect shape_of(few, Options { ..options, slicings: [] }) fails Problem.no_slicings
+  expect shape_of(few, Options {
     ..options,
     slicings: [three, four, three],
   }) fails Problem.repeated_slicing(2)
 
-  expect shape_with(Options {
+  expect shape_of(few, Options {
     ..options,
     slicings: [three, four],
     required_matches: 2,
@@ -74,9 +71,14 @@ test "a slicing is a repeat if it makes the same bands, however it's written" {
   plain = Slicing { bands: 3 }
   square = Options { ..options, slicings: [plain, Slicing { bands: 3, second_bands: 3 }] }
   oblong = Options { ..options, slicings: [plain, Slicing { bands: 3, second_bands: 4 }] }
-  expect shape_with(oblong) fails Problem.repeated_slicing(1)
-  expect mapper.summarize(few, Scores.two(few, few), gap, square) fails Problem.repeated_slicing(1)
-  expect mapper.summarize(few, Scores.two(few, few), gap, oblong).views.size == 2
+  expect shape_of(few, oblong) fails Problem.repeated_slicing(1)
+  expect mapper.summarize(
+    few,
+    Scores.two(few, few),
+    difference,
+    square,
+  ) fails Problem.repeated_slicing(1)
+  expect mapper.summarize(few, Scores.two(few, few), difference, oblong).views.size == 2
 }
 
 test "slicings are repeats if they differ only for a score that never varies" {
@@ -88,12 +90,12 @@ test "slicings are repeats if they differ only for a score that never varies" {
   )
 
   chosen = Options { ..options, slicings: [square, other] }
-  expect mapper.summarize(few, scores, gap, chosen) fails Problem.repeated_slicing(1)
+  expect mapper.summarize(few, scores, difference, chosen) fails Problem.repeated_slicing(1)
 }
 
 type Column = varied | stuck
 
-const line = List.filled_by(61, at => F64(at))
+const line = whole_numbers(60)
 
 fn Column.scores(self) -> List<F64> {
   line.map(score => if self == :varied { score } else { 7.0 })
@@ -112,7 +114,7 @@ fn Cut.slicing(self) -> Slicing {
 }
 
 fn shape_of_line(scores: Scores, slicings: [Slicing]) -> Shape {
-  mapper.summarize(line, scores, gap, Options {
+  mapper.summarize(line, scores, difference, Options {
     ..options,
     slicings: slicings.list(),
     min_neighbors: 0,
@@ -143,20 +145,20 @@ test "two slicings are refused just when they'd cut the items into the same node
 
 test "the default slicings are never refused, even if no score varies" {
   scores = Scores.two(each(Column.all).scores(), each(Column.all).scores())
-  expect mapper.summarize(line, scores, gap).views.size == 5
+  expect mapper.summarize(line, scores, difference).views.size == 5
 }
 
 test "by default, more than half of the other slicings have to match" {
   required = [1, 2, 3, 4, 5].map(count => {
     slicings = List.filled_by(count, at => Slicing { bands: at + 1 })
-    Int(shape_with(Options { ..options, slicings }).stability.required_matches)
+    Int(shape_of(few, Options { ..options, slicings }).stability.required_matches)
   })
 
   expect required == [1, 1, 2, 2, 3]
 }
 
 test "by default, two features match if they share half of their items" {
-  expect shape_with(options).stability.min_shared_percent == 50
+  expect shape_of(few, options).stability.min_shared_percent == 50
 }
 
 type Spot = Int where 0 <= it <= 9
@@ -185,7 +187,7 @@ test "a bad distance is refused whenever it's asked for, and the first one is na
   var asked = List<(Int, Int)>()
   _ = mapper.summarize(items, scores, (a, b) => {
     asked.push((a, b))
-    gap(places[a], places[b])
+    difference(places[a], places[b])
   }, chosen)
 
   // The distance goes bad from each of its calls in turn, so every stage gets to meet that first.
@@ -194,7 +196,7 @@ test "a bad distance is refused whenever it's asked for, and the first one is na
     var calls = 0
     _ = mapper.summarize(items, scores, (a, b) => {
       calls += 1
-      if calls > good_calls { bad_distances[pick] } else { gap(places[a], places[b]) }
+      if calls > good_calls { bad_distances[pick] } else { difference(places[a], places[b]) }
     }, chosen) catch problem {
       expect problem == Problem.bad_distance(earlier, later) and calls == good_calls + 1
       continue
@@ -210,7 +212,7 @@ test "a distance of minus zero is as good as zero" {
 }
 
 test "the radius has no tolerance" {
-  shape = mapper.summarize([0.3, 0.4], Scores.one([0.0, 0.0]), gap, Options {
+  shape = mapper.summarize([0.3, 0.4], Scores.one([0.0, 0.0]), difference, Options {
     radius: 0.1,
     min_neighbors: 0,
   })

@@ -2,34 +2,34 @@
 
 import mapper { Node, Options, Problem, Range, Scores, Slicing }
 import ./bands { Model }
+import ./helpers { positions }
 
 type Coordinate = Int where 0 <= it <= 7
 type Few = Int where 0 <= it <= 4
 type FewBands = Int where 1 <= it <= 5
-type Percent = Int where 1 <= it <= 90
+type OverlapPercent = Int where 1 <= it <= 90
 
 data Place { x: Coordinate, y: Coordinate, is_apart: Bool }
 type Places = List<Place> where it.size <= 40
 
 // This breaks the triangle inequality, has many ties, and can be 0 or infinite. It's lopsided too,
 // so the answer changes if the later item is ever given first.
-fn gap(earlier: Place, later: Place) -> F64 {
+fn lopsided(earlier: Place, later: Place) -> F64 {
   if earlier.is_apart and later.is_apart { return F64.infinity() }
   F64((earlier.x - later.x).pow(2) + (earlier.y - later.y).pow(2) + Int(earlier.is_apart))
 }
 
-fn positions(places: [Place]) -> List<Int> { List.filled_by(places.size, item => item) }
+fn items_of(places: [Place]) -> List<Int> { positions(0, places.size - 1) }
 
 type Low = Int where -3 <= it <= 8
 type Length = Int where 1 <= it <= 12
 
-// A range in whole numbers.
-data Stretch { low: Low, length: Length }
+data WholeRange { low: Low, length: Length }
 
-fn Stretch.range(self) -> Range { Range { low: F64(@low), high: F64(@low + @length) } }
+fn WholeRange.range(self) -> Range { Range { low: F64(@low), high: F64(@low + @length) } }
 
 // The items in each band of one score.
-fn plain_bands(scores: [Int], range: Stretch?, bands: Int, percent: Int) -> List<List<Int>> {
+fn plain_bands(scores: [Int], range: WholeRange?, bands: Int, percent: Int) -> List<List<Int>> {
   items = List.filled_by(scores.size, item => item)
   low: Int = if range is some(given) { given.low } else { scores.min() else 0 }
   high = if range is some(given) { low + given.length } else { scores.max() else 0 }
@@ -50,7 +50,7 @@ fn plain_clusters(
     List.filled_by(places.size, b => if a == b {
       0.0
     } else {
-      gap(places[min(a, b)], places[max(a, b)])
+      lopsided(places[min(a, b)], places[max(a, b)])
     })
   })
 
@@ -78,10 +78,10 @@ fn plain_nodes(
   slicing: Slicing,
   radius: F64,
   needed: Int,
-  range: Stretch? = none,
-  second_range: Stretch? = none,
+  range: WholeRange? = none,
+  second_range: WholeRange? = none,
 ) -> List<Node> {
-  everyone = positions(all)
+  everyone = items_of(all)
   chosen = everyone.filter(item => representative_of_item[item] == item)
   places = chosen.map(item => all[item])
   stood_for = representative_of_item.map(own => chosen.find(own) else panic("it stands for itself"))
@@ -111,7 +111,8 @@ fn plain_nodes(
   nodes
 }
 
-fn scores_of(places: [Place], has_two_scores: Bool) -> Scores {
+// A place's one score is x, so that it has the same first score either way.
+fn scores_at(places: [Place], has_two_scores: Bool) -> Scores {
   xs = places.map(place => F64(place.x))
   if has_two_scores { Scores.two(xs, places.map(place => F64(place.y))) } else { Scores.one(xs) }
 }
@@ -121,7 +122,7 @@ test "a view's nodes are the clusters of its bands, for the caller's options" (
   has_two_scores: Bool,
   bands: FewBands,
   second_bands: FewBands?,
-  percent: Percent,
+  percent: OverlapPercent,
   reach: Few,
   min_neighbors: Few,
 ) {
@@ -140,17 +141,17 @@ test "a view's nodes are the clusters of its bands, for the caller's options" (
     and places.all(place => place.x == places[0].x)
     and places.any(place => place.y != places[0].y)
   if is_second_alone and second_bands == bands + 1 and percent == 40 {
-    scores = scores_of(places, has_two_scores)
-    expect mapper.summarize(places, scores, gap, options) fails Problem.repeated_slicing(1)
+    scores = scores_at(places, has_two_scores)
+    expect mapper.summarize(places, scores, lopsided, options) fails Problem.repeated_slicing(1)
     return
   }
 
-  shape = mapper.summarize(places, scores_of(places, has_two_scores), gap, options)
+  shape = mapper.summarize(places, scores_at(places, has_two_scores), lopsided, options)
   expect shape.radius == radius
   expect shape.views.map(view => view.slicing) == slicings
   for view in shape.views {
     expect view.graph.nodes
-      == plain_nodes(places, positions(places), has_two_scores, view.slicing, radius, min_neighbors)
+      == plain_nodes(places, items_of(places), has_two_scores, view.slicing, radius, min_neighbors)
   }
 }
 
@@ -158,14 +159,16 @@ test "by default, the nodes are the clusters for the radius that's reported, and
   places: Places,
   has_two_scores: Bool,
 ) {
-  shape = mapper.summarize(places, scores_of(places, has_two_scores), gap)
+  shape = mapper.summarize(places, scores_at(places, has_two_scores), lopsided)
   for view in shape.views {
     expect view.graph.nodes
-      == plain_nodes(places, positions(places), has_two_scores, view.slicing, shape.radius, 3)
+      == plain_nodes(places, items_of(places), has_two_scores, view.slicing, shape.radius, 3)
   }
 }
 
-fn gap_at(places: [Place], a: Int, b: Int) -> F64 { gap(places[min(a, b)], places[max(a, b)]) }
+fn lopsided_at(places: [Place], a: Int, b: Int) -> F64 {
+  lopsided(places[min(a, b)], places[max(a, b)])
+}
 
 type Limit = Int where 1 <= it <= 20
 type Many = Int where 0 <= it <= 12
@@ -178,7 +181,7 @@ test "with thinning, a node has the items of a cluster of the nearest representa
   reach: Few?,
   min_neighbors: Many,
 ) {
-  shape = mapper.summarize(places, scores_of(places, has_two_scores), gap, Options {
+  shape = mapper.summarize(places, scores_at(places, has_two_scores), lopsided, Options {
     radius: reach.map(each => mapper.Radius(F64(each * each))),
     min_neighbors,
     max_representatives: limit,
@@ -186,45 +189,45 @@ test "with thinning, a node has the items of a cluster of the nearest representa
   })
 
   owns = shape.representative_of_item
-  away = positions(places)
-    .map(item => if owns[item] == item { 0.0 } else { gap_at(places, item, owns[item]) })
+  away = items_of(places)
+    .map(item => if owns[item] == item { 0.0 } else { lopsided_at(places, item, owns[item]) })
   expect shape.spread == (away.max_by(each => each) else 0.0) and shape.spread.is_finite()
   for item, own in owns {
     for other in Set.of(owns) {
       if other == item { continue }
-      expect gap_at(places, item, other) >= if own == item { shape.spread } else { away[item] }
+      expect lopsided_at(places, item, other) >= if own == item { shape.spread } else { away[item] }
     }
   }
 
   for view in shape.views {
     expect view.graph.nodes
       == plain_nodes(places, owns, has_two_scores, view.slicing, shape.radius, min_neighbors)
-    expect view.graph.noise == positions(places).filter(item => view.graph.noise.has(owns[item]))
+    expect view.graph.noise == items_of(places).filter(item => view.graph.noise.has(owns[item]))
   }
 }
 
 test "with ranges, the nodes are the clusters of their bands, and the defaults are as without" (
   places: Places,
   has_two_scores: Bool,
-  range: Stretch?,
-  drawn_range: Stretch?,
+  range: WholeRange?,
+  drawn_range: WholeRange?,
   limit: Limit?,
   min_neighbors: Few,
 ) {
-  scores = scores_of(places, has_two_scores)
+  scores = scores_at(places, has_two_scores)
   second_range = if has_two_scores { drawn_range } else { none }
   options = Options {
     min_neighbors,
     max_representatives: limit.map(each => mapper.RepresentativeCount(each)),
   }
 
-  shape = mapper.summarize(places, scores, gap, Options {
+  shape = mapper.summarize(places, scores, lopsided, Options {
     ..options,
     range: range.map(each => each.range()),
     second_range: second_range.map(each => each.range()),
   })
 
-  without = mapper.summarize(places, scores, gap, options)
+  without = mapper.summarize(places, scores, lopsided, options)
   owns = without.representative_of_item
   expect shape.radius == without.radius and shape.representative_of_item == owns
   expect shape.views.map(view => view.slicing) == without.views.map(view => view.slicing)
@@ -238,21 +241,21 @@ test "with ranges, the nodes are the clusters of their bands, and the defaults a
 // Whether two items are some way apart, and no third tells them apart unless it's a later one that
 // may be a copy itself. In very small units, they look just like copies whose distance was rounded.
 fn has_twins(places: [Place]) -> Bool {
-  items = List.filled_by(places.size, item => item)
-  is_new = items.map(item => items[..item].all(earlier => gap_at(places, earlier, item) > 0.0))
+  items = items_of(places)
+  is_new = items.map(item => items[..item].all(earlier => lopsided_at(places, earlier, item) > 0.0))
   places.size > 2 and items.any(b => items[..b].any(a => {
     thirds = items.filter(c => c != a and (c < b or (c > b and is_new[c])))
-    0.0 < gap_at(places, a, b) < F64.infinity()
-      and thirds.all(c => gap_at(places, c, a) == gap_at(places, c, b))
+    0.0 < lopsided_at(places, a, b) < F64.infinity()
+      and thirds.all(c => lopsided_at(places, c, a) == lopsided_at(places, c, b))
   }))
 }
 
 test "the default radius follows a change of unit, so the nodes stay as they are" (places: Places) {
-  scores = scores_of(places, false)
+  scores = scores_at(places, false)
   scale = F64(1).ldexp(each(-900, 900))
   if scale < 1.0 and has_twins(places) { return }
-  shape = mapper.summarize(places, scores, gap)
-  scaled = mapper.summarize(places, scores, (a, b) => gap(a, b) * scale)
+  shape = mapper.summarize(places, scores, lopsided)
+  scaled = mapper.summarize(places, scores, (a, b) => lopsided(a, b) * scale)
   expect scaled.radius == shape.radius * scale
   expect scaled.views.map(view => view.graph.nodes) == shape.views.map(view => view.graph.nodes)
 }
@@ -266,7 +269,7 @@ test "distances from -1e-9 up to 0 give the same shape as 0 does" (
   seed: u8,
   limit: Limit,
 ) {
-  scores = scores_of(places, false)
+  scores = scores_at(places, false)
   options = Options {
     radius: reach.map(each => mapper.Radius(F64(each))),
     min_neighbors,
@@ -274,11 +277,15 @@ test "distances from -1e-9 up to 0 give the same shape as 0 does" (
   }
 
   // Places that are side by side are 0 apart too, so they can tie for an item's nearest.
-  shape = mapper.summarize(places, scores, (a, b) => max(gap(a, b) - 1.0, 0.0), options)
+  shape = mapper.summarize(places, scores, (a, b) => max(lopsided(a, b) - 1.0, 0.0), options)
   var calls = Int(seed)
   rounded = mapper.summarize(places, scores, (a, b) => {
     calls += 1
-    if gap(a, b) > 1.0 { gap(a, b) - 1.0 } else { next_to_zero[calls % next_to_zero.size] }
+    if lopsided(a, b) > 1.0 {
+      lopsided(a, b) - 1.0
+    } else {
+      next_to_zero[calls % next_to_zero.size]
+    }
   }, options)
 
   expect rounded.radius == shape.radius

@@ -3,6 +3,7 @@
 import mapper { Options, Shape }
 import random
 import ./clouds { Point, apart, five_slicings, places, ring_of }
+import ./helpers { stable }
 
 // Returns the shape, and how many distances it took.
 fn counted<T: Any>(
@@ -30,7 +31,7 @@ test "60,000 sets take under 100 million of Jaccard's distances" {
   })
 
   expect shape.radius == 1.0
-  expect shape.views.all(view => view.loops.count(each => each.is_stable) == 1)
+  expect shape.views.all(view => stable(view.loops).size == 1)
   expect calls < 100_000_000
 }
 

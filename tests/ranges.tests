@@ -1,39 +1,26 @@
 // Gives scores the ranges that their bands cover.
 
-import mapper { Feature, Options, Problem, Range, Scores, Shape, Slicing, View }
+import mapper { Options, Problem, Range, Scores, Shape, Slicing, View }
 import ./clouds { Point, apart, by_height, ring_of, sample }
-
-fn gap(a: F64, b: F64) -> F64 { (a - b).abs() }
-
-fn positions(from: Int, to: Int) -> List<Int> { List.filled_by(to - from + 1, at => from + at) }
+import ./helpers { difference, members, only, positions, shape_of, stable, whole_numbers }
 
 fn between(low: F64, high: F64) -> Range { Range { low, high } }
 
-fn only(bands: Int, second_bands: mapper.BandCount? = none) -> Options {
-  Options {
-    slicings: [Slicing { bands, overlap: 0.5, second_bands }],
-    radius: 1.0,
-    min_neighbors: 0,
-  }
-}
-
-fn shape_of(numbers: [F64], options: Options) -> Shape {
-  mapper.summarize(numbers, Scores.one(numbers), gap, options)
+fn half_overlap(bands: Int, second_bands: mapper.BandCount? = none) -> Options {
+  only(Slicing { bands, overlap: 0.5, second_bands })
 }
 
 fn view_of(numbers: [F64], bands: Int, range: Range) -> View {
-  shape_of(numbers, Options { ..only(bands), range }).views[0]
+  shape_of(numbers, Options { ..half_overlap(bands), range }).views[0]
 }
-
-fn members(view: View) -> List<List<Int>> { view.graph.nodes.map(node => node.members) }
 
 fn bands_of(view: View) -> List<Int> { view.graph.nodes.map(node => node.band) }
 
-const line = List.filled_by(11, at => F64(at))
+const line = whole_numbers(10)
 
 test "a range from the least score to the greatest changes nothing" {
-  expect shape_of(line, Options { ..only(3), range: between(0.0, 10.0) }).views
-    == shape_of(line, only(3)).views
+  expect shape_of(line, Options { ..half_overlap(3), range: between(0.0, 10.0) }).views
+    == shape_of(line, half_overlap(3)).views
 }
 
 test "bands cover the whole range, even if the scores fill only part of it" {
@@ -71,7 +58,7 @@ test "a score that rounds to just past the end of the range is in it" {
 test "the second score may have a range, with the first or without" {
   points = List.filled_by(10, at => Point { x: F64(at % 5), y: F64(at / 5) })
   scores = Scores.two(points.map(point => point.y), points.map(point => point.x))
-  options = Options { ..only(1, second_bands: 2), second_range: between(0.0, 3.0) }
+  options = Options { ..half_overlap(1, second_bands: 2), second_range: between(0.0, 3.0) }
 
   second = mapper.summarize(points, scores, apart, options).views[0]
   expect members(second) == [[0, 1, 2, 5, 6, 7], [1, 2, 3, 6, 7, 8]]
@@ -84,8 +71,6 @@ test "the second score may have a range, with the first or without" {
 
   expect members(both) == [[0, 1, 2], [1, 2, 3]] and both.graph.noise == positions(4, 9)
 }
-
-fn stable(features: [Feature]) -> List<Feature> { features.filter(each => each.is_stable) }
 
 test "a glitch hides a ring until there's a range, with thinning or without" {
   points = ring_of(300) + [Point { x: 0.0, y: 60.0 }]
@@ -153,7 +138,7 @@ test "a line has no branch or loop, wherever its range ends and however a stuck 
     options.second_range = between(0.0, 30.0)
   }
 
-  for view in mapper.summarize(numbers, scores, gap, options).views {
+  for view in mapper.summarize(numbers, scores, difference, options).views {
     expect not view.graph.nodes.is_empty() and view.branches == [] and view.loops == []
   }
 }
@@ -208,7 +193,7 @@ test "a bad range is named in its refusal" {
 }
 
 test "with thinning, an item goes with its representative even across the end of a range" {
-  options = Options { ..only(1), max_representatives: 3, range: between(1.0, 6.0) }
+  options = Options { ..half_overlap(1), max_representatives: 3, range: between(1.0, 6.0) }
   shape = shape_of(line, options)
   expect shape.representative_of_item == [0, 0, 0, 5, 5, 5, 5, 5, 10, 10, 10]
 
@@ -220,14 +205,14 @@ test "with thinning, an item goes with its representative even across the end of
 test "a range doesn't let the bands of a score that never varies tell two slicings apart" {
   scores = Scores.two(line, List.filled(line.size, each(0.0, 7.0)))
   [three, five] = [3, 5].map(count => Options {
-    ..only(2, count),
+    ..half_overlap(2, count),
     second_range: between(0.0, 20.0),
   }) else panic("there are two")
 
   // Each has only the clusters that the other has, so any accident would be matched.
-  expect Set.of(members(mapper.summarize(line, scores, gap, three).views[0]))
-    == Set.of(members(mapper.summarize(line, scores, gap, five).views[0]))
+  expect Set.of(members(mapper.summarize(line, scores, difference, three).views[0]))
+    == Set.of(members(mapper.summarize(line, scores, difference, five).views[0]))
 
   both = Options { ..three, slicings: (three.slicings else []) + (five.slicings else []) }
-  expect mapper.summarize(line, scores, gap, both) fails Problem.repeated_slicing(1)
+  expect mapper.summarize(line, scores, difference, both) fails Problem.repeated_slicing(1)
 }

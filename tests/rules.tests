@@ -2,6 +2,7 @@
 
 import mapper { Feature, Graph, Options, Scores, Shape, Slicing }
 import ./clouds { Point, apart, scores_of }
+import ./helpers { shape_of }
 
 type Coordinate = Int where 0 <= it <= 9
 type Places = List<(Coordinate, Coordinate)> where it.size <= 60
@@ -87,6 +88,6 @@ test "any finite scores give a sound graph, with the default options" (places: P
     return
   }
 
-  shape = mapper.summarize(raw, Scores.one(raw), (a, b) => (a - b).abs())
+  shape = shape_of(raw)
   for view in shape.views { expect_sound_graph(view.graph, places.size) }
 }

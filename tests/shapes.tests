@@ -3,11 +3,10 @@
 import mapper { Options, Shape, Slicing, View }
 import random
 import ./clouds { Point, apart, by_height, by_place, heights, sample }
+import ./helpers { stable }
 
 // The numbers of stable branches and stable loops.
-fn stable(view: View) -> (Int, Int) {
-  (view.branches.count(branch => branch.is_stable), view.loops.count(each => each.is_stable))
-}
+fn stable_counts(view: View) -> (Int, Int) { (stable(view.branches).size, stable(view.loops).size) }
 
 test "known figures have their branches and loops, by one score or two" {
   (figure, expected) = each(
@@ -20,14 +19,14 @@ test "known figures have their branches and loops, by one score or two" {
   )
 
   points = sample(figure, 1500, 0.02, each(1..=3))
-  expect stable(by_height(points).clearest()) == expected
-  expect stable(by_place(points).clearest()) == expected
+  expect stable_counts(by_height(points).clearest()) == expected
+  expect stable_counts(by_place(points).clearest()) == expected
 }
 
 test "a ring of only 60 evenly spaced items is found" {
   points =
     List.filled_by(60, at => Point { x: (F64(at) * 0.1047).cos(), y: (F64(at) * 0.1047).sin() })
-  expect stable(by_height(points).clearest()) == (0, 1)
+  expect stable_counts(by_height(points).clearest()) == (0, 1)
 }
 
 test "each branch of a fork holds most of one arm, and no other" {
@@ -58,14 +57,15 @@ test "a ring's loop holds the whole ring, and a stray item is noise" {
 
 test "ranks keep one wild score from hiding a ring" {
   points = sample(clouds.ring, 600, 0.02, 1) + [Point { x: 0.0, y: 1e6 }]
-  expect stable(by_height(points).clearest()) == (0, 0)
-  expect stable(mapper.summarize(points, heights(points).ranked(), apart).clearest()) == (0, 1)
+  expect stable_counts(by_height(points).clearest()) == (0, 0)
+  expect stable_counts(mapper.summarize(points, heights(points).ranked(), apart).clearest())
+    == (0, 1)
 }
 
 test "a thick ring's loop runs through the bulk of it, and so is stable" {
   points = sample(clouds.ring, 3000, 0.08, each(1..=3))
   view = by_place(points).clearest()
-  expect stable(view) == (0, 1)
+  expect stable_counts(view) == (0, 1)
   expect view.loops.any(found => found.is_stable and found.members.size > 2400)
 }
 
@@ -77,7 +77,7 @@ test "bands that overlap three deep make no loops of their own" {
   ]
   for view in by_height(points, Options { slicings }).views {
     expect view.loops == []
-    expect stable(view) == (3, 0)
+    expect stable_counts(view) == (3, 0)
   }
 }
 
@@ -89,7 +89,7 @@ test "a loop that only the finest slicing sees isn't stable, and doesn't cut its
   slicings = [8, 9, 40].map(bands => Slicing { bands })
   shape = by_height(points, Options { radius: 0.06, slicings, required_matches: 1 })
   expect shape.views.map(view => view.loops.size) == [0, 0, 1]
-  expect stable(shape.views[2]) == (3, 0)
+  expect stable_counts(shape.views[2]) == (3, 0)
 
   // The second view has the same stable branches, and nothing else.
   expect shape.clearest().slicing.bands == 9
@@ -104,12 +104,12 @@ test "the clearest view is the first that shows the most" {
 
 test "the readings of a machine that's switched off don't hide its ring" {
   off = List.filled(each(100, 2000), Point { x: 4.0, y: 0.0 })
-  expect stable(by_height(sample(clouds.ring, 600, 0.02, 1) + off).clearest()) == (0, 1)
+  expect stable_counts(by_height(sample(clouds.ring, 600, 0.02, 1) + off).clearest()) == (0, 1)
 }
 
 test "a ring that's gone round ten times is still a ring" {
   once = sample(clouds.ring, 500, 0.02, 1)
-  expect stable(by_height(List.filled(10, once).flatten()).clearest()) == (0, 1)
+  expect stable_counts(by_height(List.filled(10, once).flatten()).clearest()) == (0, 1)
 }
 
 fn by_place_with(points: [Point], bands: mapper.BandCount, overlap: mapper.Overlap) -> Shape {
@@ -119,7 +119,7 @@ fn by_place_with(points: [Point], bands: mapper.BandCount, overlap: mapper.Overl
 
 test "a thick ring has no branch, even if its bands overlap by half" {
   points = sample(clouds.ring, 3000, 0.08, each(1..=3))
-  expect stable(by_place_with(points, 20, 0.5).clearest()) == (0, 1)
+  expect stable_counts(by_place_with(points, 20, 0.5).clearest()) == (0, 1)
 }
 
 type OverlapPercent = Int where 35 <= it <= 65
@@ -156,12 +156,12 @@ fn Sheet.views(self, has_tail: Bool) -> List<View> {
 test "a sheet with a hole has no branch, wherever the hole is and however it's sliced" (
   sheet: Sheet,
 ) {
-  for view in sheet.views(has_tail: false) { expect stable(view) == (0, 1) }
+  for view in sheet.views(has_tail: false) { expect stable_counts(view) == (0, 1) }
 }
 
 test "a long tail on that sheet is its one branch" (sheet: Sheet) {
   for view in sheet.views(has_tail: true) {
-    expect stable(view) == (1, 1)
+    expect stable_counts(view) == (1, 1)
     last_item = view.graph.nodes_of_item.size - 1
     expect view.branches.any(branch => branch.is_stable and branch.members.has(last_item))
   }
@@ -170,5 +170,5 @@ test "a long tail on that sheet is its one branch" (sheet: Sheet) {
 test "each arm of a cross is stable, whichever of them a slicing's wave comes by" {
   cross: List<clouds.Stroke> = [:line(-1.0, -1.0, 1.0, 1.0), :line(-1.0, 1.0, 1.0, -1.0)]
   points = clouds.turned(sample(cross, 1500, 0.05, each(1..=3)), each(0, 10, 20, 30, 45))
-  for view in by_place_with(points, 16, 0.5).views { expect stable(view) == (4, 0) }
+  for view in by_place_with(points, 16, 0.5).views { expect stable_counts(view) == (4, 0) }
 }

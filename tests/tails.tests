@@ -2,11 +2,12 @@
 
 import mapper { Options, View }
 import ./clouds { Point, by_place, five_slicings, grid, ring_of }
+import ./helpers { stable }
 
 const tail: List<Point> = List.filled_by(150, at => Point { x: 0.0, y: 1.0 + F64(at + 1) / 50.0 })
 
 fn expect_loop_and_tail(view: View) {
-  expect view.loops.count(each => each.is_stable) == 1
+  expect stable(view.loops).size == 1
   expect view.branches.size == 1
   tip = view.branches[0].tip else panic("the tail is a dead end")
   expect view.graph.nodes[tip].members.has(view.graph.nodes_of_item.size - 1)
@@ -22,7 +23,7 @@ test "the rim of a grid without its middle isn't a branch" {
   points = grid(0, 100, (x, y) => not (25 <= x < 75 and 25 <= y < 75))
   options = Options { slicings: five_slicings(20, 0.4), min_shared_percent: 20 }
   for view in by_place(points, options).views {
-    expect view.loops.count(each => each.is_stable) == 1
+    expect stable(view.loops).size == 1
     expect view.branches == []
   }
 }

@@ -2,20 +2,9 @@
 
 import mapper { Feature, Node, Options, Problem, Scores, Shape, Slicing }
 import ./clouds { Point, apart, by_height, heights, ring_of, sample, scores_of }
+import ./helpers { difference, members, positions, shape_of, stable, whole_numbers }
 
-fn gap(a: F64, b: F64) -> F64 { (a - b).abs() }
-
-fn shape_of(numbers: [F64], options: Options) -> Shape {
-  mapper.summarize(numbers, Scores.one(numbers), gap, options)
-}
-
-fn positions(from: Int, to: Int) -> List<Int> { List.filled_by(to - from + 1, at => from + at) }
-
-fn nodes_of(shape: Shape) -> List<List<Int>> {
-  shape.views[0].graph.nodes.map(node => node.members)
-}
-
-const line = List.filled_by(11, at => F64(at))
+const line = whole_numbers(10)
 
 test "thinning stops at the limit or at the spacing, whichever comes first" {
   coarse = shape_of(
@@ -38,7 +27,7 @@ test "thinning stops at the limit or at the spacing, whichever comes first" {
 test "with room for all, or without thinning, each item is its own representative" {
   shape = shape_of(line, each(Options { max_representatives: 99 }, Options {}))
   expect shape.representative_of_item == positions(0, 10) and shape.spread == 0.0
-  expect shape.views == shape_of(line, Options {}).views
+  expect shape.views == shape_of(line).views
 }
 
 test "a limit is at least 1, and a spacing is finite and at least 0" {
@@ -54,7 +43,7 @@ test "the items that representatives stand for count as neighbors" {
   })
 
   expect shape.representative_of_item == [0, 0, 2, 2, 4, 4, 4, 7, 7, 7, 7]
-  expect nodes_of(shape) == [positions(0, 3), positions(7, 10)]
+  expect members(shape.views[0]) == [positions(0, 3), positions(7, 10)]
   expect shape.views[0].graph.noise == [4, 5, 6]
 }
 
@@ -68,22 +57,32 @@ test "scores are ranked among the representatives, and no other item's score mat
 
   var scores = copy numbers
   scores[5] = each(0.0, 99.0)
-  shape =
-    mapper.summarize(numbers, Scores.one(scores).ranked(), gap, Options { ..options, spacing: 0.0 })
-  expect nodes_of(shape) == [positions(0, 7), positions(6, 8)]
+  shape = mapper.summarize(numbers, Scores.one(scores).ranked(), difference, Options {
+    ..options,
+    spacing: 0.0,
+  })
+
+  expect members(shape.views[0]) == [positions(0, 7), positions(6, 8)]
   expect shape.views[0].graph.links == [(0, 1)]
 
-  expect nodes_of(mapper.summarize(numbers, Scores.one(numbers).ranked(), gap, options))[0]
-    == positions(0, 6)
+  expect members(
+    mapper.summarize(numbers, Scores.one(numbers).ranked(), difference, options).views[0]
+  )[0] == positions(0, 6)
 }
 
-fn two_pairs(last_gap: F64) -> Shape {
+fn two_pairs(last_distance: F64) -> Shape {
   numbers: List<F64> = [0.0, 1.0, 100.0, 101.0]
   mapper.summarize(
     numbers,
     Scores.one(numbers),
     (a, b) => {
-      if a == 100.0 { last_gap } else if gap(a, b) > 10.0 { F64.infinity() } else { gap(a, b) }
+      if a == 100.0 {
+        last_distance
+      } else if difference(a, b) > 10.0 {
+        F64.infinity()
+      } else {
+        difference(a, b)
+      }
     },
     Options { max_representatives: 1 },
   )
@@ -110,13 +109,13 @@ test "only the representatives' scores decide whether slicings are repeats" {
 
   // This second score varies, but not between the two representatives.
   scores = Scores.two(numbers, [7.0, 8.0, 7.0])
-  expect mapper.summarize(numbers, scores, gap, whole).views.size == 2
-  expect mapper.summarize(numbers, scores, gap, thinned) fails Problem.repeated_slicing(1)
+  expect mapper.summarize(numbers, scores, difference, whole).views.size == 2
+  expect mapper.summarize(numbers, scores, difference, thinned) fails Problem.repeated_slicing(1)
 
   // Here neither varies between them, which is no reason to refuse a call.
   stuck = Scores.two([7.0, 8.0, 7.0], [0.0, 0.0, 0.0])
-  expect mapper.summarize(numbers, stuck, gap, whole) fails Problem.repeated_slicing(1)
-  expect mapper.summarize(numbers, stuck, gap, thinned).views.size == 2
+  expect mapper.summarize(numbers, stuck, difference, whole) fails Problem.repeated_slicing(1)
+  expect mapper.summarize(numbers, stuck, difference, thinned).views.size == 2
 }
 
 fn scores_or_ranks(points: [Point], has_two_scores: Bool, are_ranked: Bool) -> Scores {
@@ -161,13 +160,11 @@ test "a thinned shape is that of the representatives alone, with their items put
   }
 }
 
-fn stood_for(members: [Int], chosen: [Int], shape: Shape) -> List<Int> {
-  owns = Set.of(members.map(member => chosen[member]))
+fn stood_for(representatives: [Int], chosen: [Int], shape: Shape) -> List<Int> {
+  owns = Set.of(representatives.map(at => chosen[at]))
   positions(0, shape.representative_of_item.size - 1)
     .filter(item => owns.has(shape.representative_of_item[item]))
 }
-
-fn stable(features: [Feature]) -> List<Feature> { features.filter(each => each.is_stable) }
 
 test "an idling machine has no shape until it's thinned" {
   points = ring_of(300)
