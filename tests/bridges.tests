@@ -3,8 +3,8 @@
 import mapper { Options, Shape }
 import random
 import ./clouds {
-  Stroke, by_height, by_place, double_fork, five_slicings, forked_lollipop, mirrored, sample,
-  turned,
+  Point, Stroke, by_height, by_place, double_fork, five_slicings, forked_lollipop, mirrored,
+  ring_of, sample, turned,
 }
 import ./helpers { stable }
 
@@ -130,4 +130,15 @@ test "arms that all meet at one point have no stable branch between them" {
     options = Options { slicings: five_slicings(bands, overlap) }
     expect tally(by_place(points, options)).bridges == 0
   }
+}
+
+test "a line between two rings is a stable branch with no tip" {
+  rings =
+    [3.0, -3.0].flat_map(shift => ring_of(200).map(point => Point { ..point, y: point.y + shift }))
+  line = List.filled_by(119, at => Point { x: 0.0, y: -2.0 + F64(at + 1) / 30.0 })
+  view = by_place(rings + line).clearest()
+  expect view.loops.map(each => each.is_stable) == [true, true]
+
+  [branch] = view.branches else panic("there's one branch")
+  expect branch.is_stable and branch.tip is none and branch.members.has(459)
 }

@@ -219,3 +219,53 @@ test "the radius has no tolerance" {
 
   expect shape.views.all(view => view.graph.nodes.size == 2)
 }
+
+// Returns what the call's refusal says.
+fn refusal_of(call: fn() -> Shape fails Problem) -> Text {
+  _ = call() catch problem { return "{problem}" }
+  panic("the call wasn't refused")
+}
+
+const trio = whole_numbers(2)
+
+fn slicings_of(band_counts: [Int]) -> Options {
+  Options { slicings: band_counts.map(bands => Slicing { bands }) }
+}
+
+fn with_negative_distance(chosen: Options) -> Shape {
+  mapper.summarize(trio, Scores.one(trio), (_, _) => -1.0, chosen)
+}
+
+test "each refusal says what's wrong" {
+  expect refusal_of(() => mapper.summarize(trio, Scores.one([0.0, 1.0]), difference))
+    == "3 items need a score each, but 2 have one"
+  expect refusal_of(() => mapper.summarize(trio, Scores.one([0.0, 0.0 / 0.0, 2.0]), difference))
+    == "item 1 has a score that isn't finite"
+  expect refusal_of(() => shape_of(trio, slicings_of([]))) == "there has to be at least one slicing"
+  expect refusal_of(() => shape_of(trio, slicings_of([2, 3, 2])))
+    == "slicing 2 is the same as an earlier one"
+  expect refusal_of(() => shape_of(trio, Options { ..slicings_of([2]), required_matches: 1 }))
+    == "required_matches is 1, but a feature can have at most 0, one in each other slicing"
+  expect refusal_of(() => with_negative_distance(Options {}))
+    == "the distance between items 0 and 1 is negative or isn't a number"
+}
+
+test "a repeated slicing is refused before a bad distance, unless thinning meets that first" {
+  repeated = slicings_of([2, 2])
+  expect with_negative_distance(repeated) fails Problem.repeated_slicing(1)
+
+  thinned = Options { ..repeated, max_representatives: 2 }
+  expect with_negative_distance(thinned) fails Problem.bad_distance(0, 1)
+}
+
+test "an option's type takes only the values within its limits" {
+  nan = 0.0 / 0.0
+  expect [0.0, 1.0, nan].all(x => mapper.Overlap.of(x) is none) and mapper.Overlap.of(0.5) == 0.5
+  expect [-1.0, F64.infinity(), nan].all(x => mapper.Radius.of(x) is none)
+  expect mapper.Radius.of(0.0) == 0.0
+  expect mapper.Percent.of(0) is none and mapper.Percent.of(101) is none
+  expect mapper.Percent.of(1) == 1 and mapper.Percent.of(100) == 100
+  expect mapper.BandCount.of(0) is none and mapper.BandCount.of(1) == 1
+  expect mapper.BranchLength.of(0) is none and mapper.BranchLength.of(1) == 1
+  expect mapper.MatchCount.of(0) is none and mapper.MatchCount.of(1) == 1
+}

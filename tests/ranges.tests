@@ -1,7 +1,7 @@
 // Gives scores the ranges that their bands cover.
 
 import mapper { Options, Problem, Range, Scores, Shape, Slicing, View }
-import ./clouds { Point, apart, by_height, ring_of, sample }
+import ./clouds { Point, apart, by_height, by_place, ring_of, sample }
 import ./helpers { difference, members, only, positions, shape_of, stable, whole_numbers }
 
 fn between(low: F64, high: F64) -> Range { Range { low, high } }
@@ -215,4 +215,28 @@ test "a range doesn't let the bands of a score that never varies tell two slicin
 
   both = Options { ..three, slicings: (three.slicings else []) + (five.slicings else []) }
   expect mapper.summarize(line, scores, difference, both) fails Problem.repeated_slicing(1)
+}
+
+test "a score that's just past the range's end can be in a node in one view, and noise in another" {
+  shape = shape_of([0.0, 1.0, 1.0000000005], Options {
+    slicings: [1, 9].map(bands => Slicing { bands, overlap: 0.5 }),
+    radius: 1.0,
+    min_neighbors: 0,
+    range: between(0.0, 1.0),
+  })
+
+  (coarse, fine) = (shape.views[0], shape.views[1])
+  expect members(coarse) == [[0, 1, 2]] and coarse.graph.noise == []
+  expect members(fine) == [[0], [1]] and bands_of(fine) == [0, 8] and fine.graph.noise == [2]
+}
+
+test "an item outside one range stretches the other score's bands, unless that has a range too" {
+  points = whole_numbers(3).map(y => Point { x: 0.0, y }) + [Point { x: 9.0, y: 9.0 }]
+  options = Options { ..half_overlap(1, second_bands: 2), range: between(0.0, 1.0) }
+
+  stretched = by_place(points, options).views[0]
+  expect members(stretched) == [[0, 1, 2, 3], [3]] and stretched.graph.noise == [4]
+
+  held = by_place(points, Options { ..options, second_range: between(0.0, 3.0) }).views[0]
+  expect members(held) == [[0, 1, 2], [1, 2, 3]] and held.graph.noise == [4]
 }

@@ -217,3 +217,22 @@ test "a ring of 100,000 keeps all of its items, for about one distance to each r
     expect stable(view.loops).map(each => each.members.size) == [100_000]
   }
 }
+
+test "a radius that's below the spread breaks a ring apart, with no refusal and no noise" {
+  points = ring_of(10_000)
+  for view in by_height(points, Options { radius: 0.02 }).views {
+    expect stable(view.loops).size == 1 and view.graph.noise == []
+  }
+
+  thinned = by_height(points, Options { radius: 0.02, max_representatives: 100 })
+  expect thinned.spread.to_fixed(3) == "0.049"
+  expect thinned.views.all(view => view.loops == [] and view.graph.noise == [])
+}
+
+test "an item that's at a capped distance from every representative goes with the first" {
+  numbers: List<F64> = [0.0, 10.0, 10.5, 20.0]
+  options = Options { max_representatives: 2 }
+  shape =
+    mapper.summarize(numbers, Scores.one(numbers), (a, b) => min(difference(a, b), 1.0), options)
+  expect shape.representative_of_item == [0, 1, 1, 0] and shape.spread == 1.0
+}
