@@ -9,6 +9,7 @@ import ./src/branches { find_branches }
 import ./src/clusters { Density, Gaps, Weight, gap }
 import ./src/copies { rounding_error }
 import ./src/cover { Ranges }
+import ./src/lists { are_apart }
 import ./src/loops { find_loops, is_closed }
 import ./src/matching
 import ./src/nerve { are_expanded, are_members, graph_of, is_one_piece }
@@ -19,7 +20,6 @@ import ./src/persistence {
 }
 import ./src/problem
 import ./src/scale { choose_radius, choose_slicings }
-import ./src/skeleton { are_apart }
 import ./src/thinning {
   Shortlist, Thinning, are_spread_out, is_shortlist, is_thinning, representatives, shortlist_of,
   thin,

@@ -2,10 +2,11 @@
 
 part bridges
 
+import ./lists { are_apart }
 import ./nerve { Graph, are_linked, chain_is_one_piece, is_chain, is_one_piece }
 import ./outward { outward }
 import ./patches { Patches }
-import ./skeleton { Section, are_apart, hung_from, sections, share_no_node }
+import ./skeleton { Section, hung_from, sections, share_no_node }
 
 // A length is a number of sections, which in a thin graph is a number of nodes.
 pub type BranchLength = Int where it >= 1

@@ -3,8 +3,7 @@
 
 part dbscan, proofs/clusters
 
-import ./cover { is_ascending }
-import ./skeleton { are_apart }
+import ./lists { are_apart, are_disjoint, is_ascending }
 
 // Two items are neighbors if they're at most this far apart.
 pub type Radius = F64 where it >= 0.0 and it.is_finite()

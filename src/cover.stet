@@ -1,5 +1,6 @@
 // Slices the items' scores into overlapping bands.
 
+import ./lists { is_ascending }
 import ./problem { Problem }
 
 // One or two finite scores for each item.
@@ -251,12 +252,6 @@ pub spec fn are_distinct(found: [Cell]) -> Bool {
 spec fn are_first_items(items: [Int], bands: (Int, Int), all: [Place], count: Int) -> Bool {
   is_ascending(items) and every item: Int {
     items.has(item) == (0 <= item < min(count, all.size) and all[item].is_in(bands))
-  }
-}
-
-pub spec fn is_ascending(items: [Int]) -> Bool {
-  every b in 0..items.size {
-    every a in 0..b { items[a] < items[b] }
   }
 }
 

@@ -101,12 +101,6 @@ spec fn leave_out_none(
   }
 }
 
-spec fn are_disjoint(groups: [List<Int>]) -> Bool {
-  every b in 0..groups.size {
-    every a in 0..b { are_apart(groups[a], groups[b]) }
-  }
-}
-
 spec fn are_near(a: Int, b: Int, radius: F64, gaps: Gaps) -> Bool {
   a != b and gap(a, b, gaps) <= radius
 }

@@ -75,7 +75,7 @@ fn most_alike_first(ours: [List<Int>], theirs: [List<Int>], percent: Percent) ->
   }
 
   holders = holders_of_items(theirs)
-  stand_in_for = stand_ins(holders)
+  proxy_for = proxies(holders)
   var pairs = List<(F64, Int, Int)>()
   for at, group in ours {
     invariant every done in 0..at {
@@ -86,15 +86,15 @@ fn most_alike_first(ours: [List<Int>], theirs: [List<Int>], percent: Percent) ->
       }
     }
 
-    shared = shared_counts(group.map(item => stand_in_for.get(item) else item), holders)
+    shared = shared_counts(group.map(item => proxy_for.get(item) else item), holders)
     prove every other, their in theirs {
       (shared.get(other) else 0) >= group.count(item => their.has(item))
     } by {
       prove every item in group {
-        if their.has(item) { is_held(stand_in_for.get(item) else item, other, holders) }
+        if their.has(item) { is_held(proxy_for.get(item) else item, other, holders) }
       }
 
-      prove group.count(item => is_held(stand_in_for.get(item) else item, other, holders))
+      prove group.count(item => is_held(proxy_for.get(item) else item, other, holders))
         >= group.count(item => their.has(item))
     }
 
@@ -144,20 +144,20 @@ fn holders_of_items(groups: [List<Int>]) -> Map<Int, List<Int>> {
   holders
 }
 
-// Maps each item to the first that has the same holders. Many loops can pass through one large
-// node, and this lets its items be counted together.
-fn stand_ins(holders: Map<Int, List<Int>>) -> Map<Int, Int> {
-  claim every item, stand_in in result { holders.get(stand_in) == holders.get(item) }
+// Maps each item to its proxy, which is the first item that has the same holders. Many loops can
+// pass through one large node, and this lets its items be counted together.
+fn proxies(holders: Map<Int, List<Int>>) -> Map<Int, Int> {
+  claim every item, proxy in result { holders.get(proxy) == holders.get(item) }
 
-  var first_with = Map<List<Int>, Int>(), stand_in_for = Map<Int, Int>()
-  stand_in_for.reserve(holders.size)
+  var first_with = Map<List<Int>, Int>(), proxy_for = Map<Int, Int>()
+  proxy_for.reserve(holders.size)
   for item, groups in holders {
     invariant every same, first in first_with { holders.get(first) == same }
 
-    stand_in_for[item] = first_with.get_or_insert(groups, item)
+    proxy_for[item] = first_with.get_or_insert(groups, item)
   }
 
-  stand_in_for
+  proxy_for
 }
 
 spec fn is_held(item: Int, holder: Int, holders: Map<Int, List<Int>>) -> Bool {

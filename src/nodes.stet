@@ -1,7 +1,8 @@
 // Makes a node of each cluster in each cell.
 
 import ./clusters { Density, Gaps, are_clusters, clusters, is_table_of }
-import ./cover { Cell, are_distinct, is_ascending }
+import ./cover { Cell, are_distinct }
+import ./lists { is_ascending }
 import ./nerve { Node }
 
 // Whether every node is in one of the cells, and each cell's nodes are its clusters.

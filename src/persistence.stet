@@ -2,7 +2,7 @@
 
 part proofs/persistence
 
-import ./cover { is_ascending }
+import ./lists { is_ascending }
 import ./matching { Percent, are_alike, pair_up }
 
 pub type MatchCount = Int where it >= 1

@@ -7,6 +7,7 @@
 // section.
 
 import graph as graphs
+import ./lists { are_apart, are_disjoint }
 import ./nerve { Graph }
 import ./patches { Patches }
 import ./ties { node_ranks, places_in }
@@ -18,19 +19,9 @@ pub fn Section.beside(self) -> List<Int> {
   if @parent is some(parent) { [parent] + @children } else { @children }
 }
 
-pub spec fn are_apart(a: [Int], b: [Int]) -> Bool {
-  every node in a { not b.has(node) }
-}
-
 pub spec fn share_no_node(found: [Section]) -> Bool {
   every b in 0..found.size {
     every a in 0..b { are_apart(found[a].nodes, found[b].nodes) }
-  }
-}
-
-spec fn are_all_apart(fronts: [List<Int>]) -> Bool {
-  every b in 0..fronts.size {
-    every a in 0..b { are_apart(fronts[a], fronts[b]) }
   }
 }
 
@@ -148,7 +139,7 @@ pub fn hung_from(found: [Section], roots: [Int]) -> List<Section> {
 // Groups the nodes that `start` reaches by their distance from it, and adds them to `reached`. It
 // passes over those that are there already.
 fn fronts_from(neighbors: [List<Int>], start: Int, edit reached: Set<Int>) -> List<List<Int>> {
-  claim are_all_apart(result)
+  claim are_disjoint(result)
   claim every front in result {
     every node in front { reached.has(node) and not (old reached).has(node) }
   }
@@ -158,7 +149,7 @@ fn fronts_from(neighbors: [List<Int>], start: Int, edit reached: Set<Int>) -> Li
   var fronts = List<List<Int>>(), front = List<Int>()
   if reached.add(start) { front.push(start) }
   while not front.is_empty() {
-    invariant are_all_apart(fronts) and every done in fronts { are_apart(done, front) }
+    invariant are_disjoint(fronts) and every done in fronts { are_apart(done, front) }
     invariant every done in fronts {
       every node in done { reached.has(node) and not (old reached).has(node) }
     }
@@ -191,7 +182,7 @@ fn next_front(neighbors: [List<Int>], front: [Int], edit reached: Set<Int>) -> L
 }
 
 fn add_sections(edit found: List<Section>, neighbors: [List<Int>], fronts: [List<Int>]) {
-  proved require share_no_node(found) and are_all_apart(fronts)
+  proved require share_no_node(found) and are_disjoint(fronts)
   proved require every section in found {
     every front in fronts { are_apart(section.nodes, front) }
   }

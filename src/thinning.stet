@@ -4,7 +4,7 @@
 part proofs/thinning
 
 import ./clusters { Gaps, Weight, gap, is_table_of }
-import ./cover { is_ascending }
+import ./lists { is_ascending }
 
 pub type RepresentativeCount = Int where it >= 1
 
