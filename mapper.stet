@@ -6,9 +6,9 @@
 pub module
 
 import ./src/branches { find_branches }
-import ./src/clusters { Density, Gaps, Weight, gap }
-import ./src/copies { rounding_error }
+import ./src/clusters { Density }
 import ./src/cover { Ranges }
+import ./src/distances { Matrix, between, rounding_error }
 import ./src/lists { are_apart }
 import ./src/loops { find_loops, is_closed }
 import ./src/matching
@@ -21,8 +21,8 @@ import ./src/persistence {
 import ./src/problem
 import ./src/scale { choose_radius, choose_slicings }
 import ./src/thinning {
-  Shortlist, Thinning, are_spread_out, is_shortlist, is_thinning, representatives, shortlist_of,
-  thin,
+  Shortlist, Thinning, Weight, are_spread_out, is_shortlist, is_thinning, representatives,
+  shortlist_of, thin,
 }
 
 pub type Scores = cover.Scores
@@ -30,7 +30,7 @@ pub type Slicing = cover.Slicing
 pub type BandCount = cover.BandCount
 pub type Overlap = cover.Overlap
 pub type Range = cover.Range
-pub type Radius = clusters.Radius
+pub type Radius = distances.Radius
 pub type Graph = nerve.Graph
 pub type Node = nerve.Node
 pub type BranchLength = branches.BranchLength
@@ -182,20 +182,20 @@ spec fn counted(given: F64) -> F64 {
   if -1e-9 <= given < 0.0 { 0.0 } else { given }
 }
 
-// Whether the table has what the distance from each item to each later one counts as. It's for
+// Whether the matrix has what the distance from each item to each later one counts as. It's for
 // `count` of the items, and `position` says where each of those is in the whole list.
-spec fn is_table_for<T: Exact, E>(
+spec fn is_matrix_for<T: Exact, E>(
   items: [T],
   count: Int,
   position: fn(Int) -> Int,
   distance: fn(T, T) -> F64 fails E,
-  gaps: Gaps,
+  matrix: Matrix,
 ) -> Bool {
-  gaps.size == count and every b in 0..count {
+  matrix.size == count and every b in 0..count {
     every a in 0..b + 1 {
       0 <= position(a) <= position(b) < items.size
         and if distance(items[position(a)], items[position(b)]) returns apart {
-          identical(counted(apart), gap(a, b, gaps))
+          identical(counted(apart), between(a, b, matrix))
         }
     }
   }
@@ -208,10 +208,10 @@ spec fn has_clusters_of(
   short: Shortlist,
   cells: [cover.Cell],
   density: Density,
-  gaps: Gaps,
+  matrix: Matrix,
 ) -> Bool {
   any nodes: List<Node> {
-    are_nodes(nodes, cells, density, gaps)
+    are_nodes(nodes, cells, density, matrix)
       and are_expanded(view.graph.nodes, nodes, short.stand_ins)
   }
 }
@@ -273,26 +273,26 @@ pub fn summarize<T: Any, E>(
   }
 
   // No representative is nearer to an item than its own, and no two are nearer than the spread.
-  claim every gaps: Gaps {
+  claim every matrix: Matrix {
     if succeeds
         and options.asks_for_thinning()
-        and is_table_for(items, items.size, at => at, distance, gaps) {
-      is_thinning(result.representative_of_item, result.spread, gaps)
+        and is_matrix_for(items, items.size, at => at, distance, matrix) {
+      is_thinning(result.representative_of_item, result.spread, matrix)
         and are_spread_out(
           result.representative_of_item,
           result.spread,
           options.spacing else 0.0,
-          gaps,
+          matrix,
         )
     }
   }
 
   // Without thinning, each view's nodes are the clusters of its cells, by the caller's distance and
   // options.
-  claim every gaps: Gaps {
+  claim every matrix: Matrix {
     if succeeds
         and not options.asks_for_thinning()
-        and is_table_for(items, items.size, at => at, distance, gaps) {
+        and is_matrix_for(items, items.size, at => at, distance, matrix) {
       every view in result.views {
         are_nodes(
           view.graph.nodes,
@@ -302,7 +302,7 @@ pub fn summarize<T: Any, E>(
             min_neighbors: options.min_neighbors,
             weights: List.filled(items.size, Weight(1)),
           },
-          gaps,
+          matrix,
         )
       }
     }
@@ -310,10 +310,10 @@ pub fn summarize<T: Any, E>(
 
   // An item outside a range is noise. A caller who asks for no other noise gets none, whatever the
   // scores and the distances are.
-  claim every gaps: Gaps {
+  claim every matrix: Matrix {
     if succeeds
         and not options.asks_for_thinning()
-        and is_table_for(items, items.size, at => at, distance, gaps) {
+        and is_matrix_for(items, items.size, at => at, distance, matrix) {
       every view in result.views {
         has_due_noise(
           view.graph,
@@ -329,12 +329,12 @@ pub fn summarize<T: Any, E>(
 
   // With thinning, both of those hold for the representatives as a list of their own, and each item
   // is then wherever its representative is.
-  claim every gaps: Gaps {
+  claim every matrix: Matrix {
     if succeeds
         and options.asks_for_thinning()
         and shortlist_of(result.representative_of_item) returns short {
       is_shortlist(short, result.representative_of_item)
-        and if is_table_for(items, short.items.size, at => short.items[at], distance, gaps) {
+        and if is_matrix_for(items, short.items.size, at => short.items[at], distance, matrix) {
           every view in result.views {
             has_clusters_of(
               view,
@@ -345,7 +345,7 @@ pub fn summarize<T: Any, E>(
                 min_neighbors: options.min_neighbors,
                 weights: short.weights,
               },
-              gaps,
+              matrix,
             )
               and has_due_noise(
                 view.graph,
@@ -384,15 +384,15 @@ pub fn summarize<T: Any, E>(
   }
 
   // A view's nodes are those of the representatives' view, expanded.
-  prove every gaps: Gaps {
-    if is_table_for(items, short.items.size, at => short.items[at], distance, gaps) {
+  prove every matrix: Matrix {
+    if is_matrix_for(items, short.items.size, at => short.items[at], distance, matrix) {
       every view in whole.views {
         has_clusters_of(
           view,
           short,
           cover.cells(short_scores, view.slicing, options.ranges()),
           density,
-          gaps,
+          matrix,
         )
       }
     }
@@ -402,7 +402,7 @@ pub fn summarize<T: Any, E>(
         shape.views[at].graph.nodes,
         cover.cells(short_scores, view.slicing, options.ranges()),
         density,
-        gaps,
+        matrix,
       ) and are_expanded(view.graph.nodes, shape.views[at].graph.nodes, short.stand_ins)
     }
   }
@@ -426,14 +426,14 @@ fn shape_for<T: Any, E>(
     result.representative_of_item == range_list(0, scores.item_count()) and result.spread == 0.0
   }
 
-  claim every gaps: Gaps {
-    if succeeds and is_table_for(items, scores.item_count(), position, distance, gaps) {
+  claim every matrix: Matrix {
+    if succeeds and is_matrix_for(items, scores.item_count(), position, distance, matrix) {
       every view in result.views {
         are_nodes(
           view.graph.nodes,
           cover.cells(scores, view.slicing, options.ranges()),
           Density { radius: result.radius, min_neighbors: options.min_neighbors, weights },
-          gaps,
+          matrix,
         )
           and has_due_noise(
             view.graph,
@@ -458,10 +458,10 @@ fn shape_for<T: Any, E>(
   graphs = slicings.map(
     slicing => graph_for(items, position, scores, slicing, options.ranges(), density, distance)
   )
-  prove every gaps: Gaps {
-    if is_table_for(items, scores.item_count(), position, distance, gaps) {
+  prove every matrix: Matrix {
+    if is_matrix_for(items, scores.item_count(), position, distance, matrix) {
       every at, graph in graphs {
-        are_nodes(graph.nodes, cover.cells(scores, slicings[at], options.ranges()), density, gaps)
+        are_nodes(graph.nodes, cover.cells(scores, slicings[at], options.ranges()), density, matrix)
       }
     }
   }
@@ -469,14 +469,14 @@ fn shape_for<T: Any, E>(
   shape = shape_of_graphs(
     items, position, slicings, graphs, options.min_branch_length, radius, stability, distance,
   )
-  prove every gaps: Gaps {
-    if is_table_for(items, scores.item_count(), position, distance, gaps) {
+  prove every matrix: Matrix {
+    if is_matrix_for(items, scores.item_count(), position, distance, matrix) {
       every view in shape.views {
         are_nodes(
           view.graph.nodes,
           cover.cells(scores, view.slicing, options.ranges()),
           density,
-          gaps,
+          matrix,
         )
       }
     }
@@ -633,14 +633,14 @@ fn thinning_for<T: Any, E>(
     result.representative_of_item.size == items.size and result.spread.is_finite()
   }
 
-  claim every gaps: Gaps {
-    if succeeds and is_table_for(items, items.size, at => at, distance, gaps) {
-      is_thinning(result.representative_of_item, result.spread, gaps)
+  claim every matrix: Matrix {
+    if succeeds and is_matrix_for(items, items.size, at => at, distance, matrix) {
+      is_thinning(result.representative_of_item, result.spread, matrix)
         and are_spread_out(
           result.representative_of_item,
           result.spread,
           options.spacing else 0.0,
-          gaps,
+          matrix,
         )
     }
   }
@@ -688,14 +688,14 @@ fn graph_for<T: Any, E>(
 ) -> Graph fails Problem | E {
   claim succeeds == (measure never failed)
   claim if succeeds { result.nodes_of_item.size == scores.item_count() }
-  claim every gaps: Gaps {
-    if succeeds and is_table_for(items, scores.item_count(), position, distance, gaps) {
-      are_nodes(result.nodes, cover.cells(scores, slicing, ranges), density, gaps)
+  claim every matrix: Matrix {
+    if succeeds and is_matrix_for(items, scores.item_count(), position, distance, matrix) {
+      are_nodes(result.nodes, cover.cells(scores, slicing, ranges), density, matrix)
     }
   }
 
-  claim every gaps: Gaps {
-    if succeeds and is_table_for(items, scores.item_count(), position, distance, gaps) {
+  claim every matrix: Matrix {
+    if succeeds and is_matrix_for(items, scores.item_count(), position, distance, matrix) {
       has_due_noise(
         result,
         range_list(0, scores.item_count()),
@@ -710,8 +710,8 @@ fn graph_for<T: Any, E>(
   cells = cover.cells(scores, slicing, ranges)
   nodes = nodes_in(cells, density, (a, b) => measure(items, position(a), position(b), distance))
   graph = graph_of(scores.item_count(), nodes)
-  prove every gaps: Gaps {
-    if is_table_for(items, scores.item_count(), position, distance, gaps) {
+  prove every matrix: Matrix {
+    if is_matrix_for(items, scores.item_count(), position, distance, matrix) {
       has_due_noise(
         graph,
         range_list(0, scores.item_count()),
@@ -722,9 +722,9 @@ fn graph_for<T: Any, E>(
       )
     }
   } by {
-    prove are_nodes(graph.nodes, cells, density, gaps)
-    no_item_is_added(graph.nodes, cells, density, gaps)
-    if density.min_neighbors == 0 { no_item_is_left_out(graph.nodes, cells, density, gaps) }
+    prove are_nodes(graph.nodes, cells, density, matrix)
+    no_item_is_added(graph.nodes, cells, density, matrix)
+    if density.min_neighbors == 0 { no_item_is_left_out(graph.nodes, cells, density, matrix) }
   }
 
   graph

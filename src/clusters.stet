@@ -3,13 +3,9 @@
 
 part dbscan, proofs/clusters
 
+import ./distances { Matrix, Radius, agree, between }
 import ./lists { are_apart, are_disjoint, is_ascending }
-
-// Two items are neighbors if they're at most this far apart.
-pub type Radius = F64 where it >= 0.0 and it.is_finite()
-
-// How many items one stands for, counting itself.
-pub type Weight = Int where it >= 1
+import ./thinning { Weight }
 
 // An item with at least `min_neighbors` neighbors is a core item. For that, its neighbors are all
 // the other items that it and those near it stand for.
@@ -23,9 +19,9 @@ pub fn clusters<E>(
   density: Density,
   distance: fn(Int, Int) -> F64 fails E,
 ) -> List<List<Int>> fails E {
-  claim every gaps: Gaps {
-    if succeeds and is_ascending(items) and agree(distance, gaps, items) {
-      are_clusters(result, items, density, gaps)
+  claim every matrix: Matrix {
+    if succeeds and is_ascending(items) and agree(distance, matrix, items) {
+      are_clusters(result, items, density, matrix)
     }
   }
 
@@ -39,10 +35,10 @@ pub fn clusters<E>(
       items[..at].has(each) == (cores.has(each) or others.has(each))
     }
 
-    invariant every gaps: Gaps {
-      if is_ascending(items) and agree(distance, gaps, items) {
-        (every core in cores { is_dense(core, items, density, gaps) })
-          and every other in others { not is_dense(other, items, density, gaps) }
+    invariant every matrix: Matrix {
+      if is_ascending(items) and agree(distance, matrix, items) {
+        (every core in cores { is_dense(core, items, density, matrix) })
+          and every other in others { not is_dense(other, items, density, matrix) }
       }
     }
 
@@ -63,22 +59,22 @@ pub fn clusters<E>(
 
   spec unsorted = found
   found.sort()
-  prove every gaps: Gaps {
-    if is_ascending(items) and agree(distance, gaps, items) {
-      are_clusters(found, items, density, gaps)
+  prove every matrix: Matrix {
+    if is_ascending(items) and agree(distance, matrix, items) {
+      are_clusters(found, items, density, matrix)
     }
   } by {
     prove every each: Int { items.has(each) == (cores.has(each) or others.has(each)) }
-    prove agree(distance, gaps, cores)
-    prove agree(distance, gaps, cores + others)
-    prove are_linked_groups(groups, cores, density.radius, gaps)
+    prove agree(distance, matrix, cores)
+    prove agree(distance, matrix, cores + others)
+    prove are_linked_groups(groups, cores, density.radius, matrix)
     prove are_disjoint(groups)
     prove every group in groups { are_apart(others, group) }
-    prove are_grown(grown, groups, cores, others, density.radius, gaps)
-    grown_groups_are_clusters(grown, groups, items, cores, others, density.radius, gaps)
-    order_is_ignored(grown, unsorted, items, cores, density.radius, gaps)
-    prove are_cores(cores, items, density, gaps)
-    prove are_clusters_around(found, items, cores, density.radius, gaps)
+    prove are_grown(grown, groups, cores, others, density.radius, matrix)
+    grown_groups_are_clusters(grown, groups, items, cores, others, density.radius, matrix)
+    order_is_ignored(grown, unsorted, items, cores, density.radius, matrix)
+    prove are_cores(cores, items, density, matrix)
+    prove are_clusters_around(found, items, cores, density.radius, matrix)
   }
 
   found
@@ -91,9 +87,9 @@ fn is_core<E>(
   distance: fn(Int, Int) -> F64 fails E,
 ) -> Bool fails E {
   require at < items.size
-  claim every gaps: Gaps {
-    if succeeds and is_ascending(items) and agree(distance, gaps, items) {
-      result == is_dense(items[at], items, density, gaps)
+  claim every matrix: Matrix {
+    if succeeds and is_ascending(items) and agree(distance, matrix, items) {
+      result == is_dense(items[at], items, density, matrix)
     }
   }
 
@@ -101,13 +97,13 @@ fn is_core<E>(
 
   // Readings that were taken in turn tend to be alike, so the search starts just after this one.
   for step in 1..items.size {
-    invariant every gaps: Gaps {
-      if is_ascending(items) and agree(distance, gaps, items) {
+    invariant every matrix: Matrix {
+      if is_ascending(items) and agree(distance, matrix, items) {
         density.min_neighbors - missing
           == weight_of(items[at], density)
             - 1
-            + weight_near(items[at], items[at + 1..min(at + step, items.size)], density, gaps)
-            + weight_near(items[at], items[..max(at + step - items.size, 0)], density, gaps)
+            + weight_near(items[at], items[at + 1..min(at + step, items.size)], density, matrix)
+            + weight_near(items[at], items[..max(at + step - items.size, 0)], density, matrix)
       }
     }
 
@@ -128,17 +124,17 @@ fn linked_groups<E>(
   radius: Radius,
   distance: fn(Int, Int) -> F64 fails E,
 ) -> List<List<Int>> fails E {
-  claim every gaps: Gaps {
-    if succeeds and is_ascending(items) and agree(distance, gaps, items) {
-      are_linked_groups(result, items, radius, gaps)
+  claim every matrix: Matrix {
+    if succeeds and is_ascending(items) and agree(distance, matrix, items) {
+      are_linked_groups(result, items, radius, matrix)
     }
   }
 
   var groups = List<List<Int>>(), unreached = items.list()
   while not unreached.is_empty() {
-    invariant every gaps: Gaps {
-      if is_ascending(items) and agree(distance, gaps, items) {
-        are_grouped_but(unreached, groups, items, radius, gaps)
+    invariant every matrix: Matrix {
+      if is_ascending(items) and agree(distance, matrix, items) {
+        are_grouped_but(unreached, groups, items, radius, matrix)
       }
     }
 
@@ -155,20 +151,20 @@ fn take_group<E>(
   distance: fn(Int, Int) -> F64 fails E,
 ) -> List<Int> fails E {
   require not unreached.is_empty()
-  claim every gaps: Gaps {
-    if succeeds and is_ascending(old unreached) and agree(distance, gaps, old unreached) {
-      is_chained(result, radius, gaps)
-        and is_growing(result, [], unreached, old unreached, radius, gaps)
+  claim every matrix: Matrix {
+    if succeeds and is_ascending(old unreached) and agree(distance, matrix, old unreached) {
+      is_chained(result, radius, matrix)
+        and is_growing(result, [], unreached, old unreached, radius, matrix)
     }
   }
 
   // Going depth first reaches new ground sooner, which leaves fewer items for each later scan.
   var group = List<Int>(), pending: List<Int> = [unreached.remove(unreached.size - 1)]
   while pending.pop() is some(item) {
-    invariant every gaps: Gaps {
-      if is_ascending(old unreached) and agree(distance, gaps, old unreached) {
-        is_growing(group, pending, unreached, old unreached, radius, gaps)
-          and can_chain(group, pending, radius, gaps)
+    invariant every matrix: Matrix {
+      if is_ascending(old unreached) and agree(distance, matrix, old unreached) {
+        is_growing(group, pending, unreached, old unreached, radius, matrix)
+          and can_chain(group, pending, radius, matrix)
       }
     }
 
@@ -186,10 +182,10 @@ fn move_neighbors<E>(
   radius: Radius,
   distance: fn(Int, Int) -> F64 fails E,
 ) fails E {
-  claim every gaps: Gaps {
-    if succeeds and agree(distance, gaps, old from + [item]) {
+  claim every matrix: Matrix {
+    if succeeds and agree(distance, matrix, old from + [item]) {
       (not is_ascending(old from) or is_ascending(from)) and every other: Int {
-        if (old from).has(other) and gap(item, other, gaps) <= radius {
+        if (old from).has(other) and between(item, other, matrix) <= radius {
           to.has(other) and not from.has(other)
         } else {
           to.has(other) == (old to).has(other) and from.has(other) == (old from).has(other)
@@ -201,10 +197,12 @@ fn move_neighbors<E>(
   var kept: Size = 0
   for at in 0..from.size {
     invariant kept <= at and from.size == (old from).size and from[at..] == (old from)[at..]
-    invariant every gaps: Gaps {
-      if agree(distance, gaps, old from + [item]) {
-        from[..kept] == (old from)[..at].filter(other => not (gap(item, other, gaps) <= radius))
-          and to == old to + (old from)[..at].filter(other => gap(item, other, gaps) <= radius)
+    invariant every matrix: Matrix {
+      if agree(distance, matrix, old from + [item]) {
+        from[..kept]
+            == (old from)[..at].filter(other => not (between(item, other, matrix) <= radius))
+          and to
+            == old to + (old from)[..at].filter(other => between(item, other, matrix) <= radius)
       }
     }
 
@@ -232,9 +230,9 @@ fn add_to_nearest<E>(
     and is_ascending(others)
     and are_apart(others, cores)
     and every group in old groups { are_apart(others, group) }
-  claim every gaps: Gaps {
-    if succeeds and are_new and agree(distance, gaps, cores + others) {
-      are_grown(groups, old groups, cores, others, radius, gaps)
+  claim every matrix: Matrix {
+    if succeeds and are_new and agree(distance, matrix, cores + others) {
+      are_grown(groups, old groups, cores, others, radius, matrix)
     }
   }
 
@@ -246,9 +244,9 @@ fn add_to_nearest<E>(
   }
 
   for done, item in others {
-    invariant every gaps: Gaps {
-      if are_new and agree(distance, gaps, cores + others) {
-        are_grown(groups, old groups, cores, others[..done], radius, gaps)
+    invariant every matrix: Matrix {
+      if are_new and agree(distance, matrix, cores + others) {
+        are_grown(groups, old groups, cores, others[..done], radius, matrix)
       }
     }
 
@@ -264,12 +262,12 @@ fn nearest<E>(
   radius: Radius,
   distance: fn(Int, Int) -> F64 fails E,
 ) -> Int? fails E {
-  claim every gaps: Gaps {
-    if succeeds and not candidates.has(item) and agree(distance, gaps, candidates + [item]) {
+  claim every matrix: Matrix {
+    if succeeds and not candidates.has(item) and agree(distance, matrix, candidates + [item]) {
       if result is some(core) {
-        is_nearest(core, item, candidates, radius, gaps)
+        is_nearest(core, item, candidates, radius, matrix)
       } else {
-        every other in candidates { not are_near(item, other, radius, gaps) }
+        every other in candidates { not are_near(item, other, radius, matrix) }
       }
     }
   }
@@ -282,16 +280,16 @@ fn nearest<E>(
       least == F64.infinity()
     }
 
-    invariant every gaps: Gaps {
-      if agree(distance, gaps, candidates + [item]) and best is some(found) {
-        identical(least, gap(item, found, gaps))
+    invariant every matrix: Matrix {
+      if agree(distance, matrix, candidates + [item]) and best is some(found) {
+        identical(least, between(item, found, matrix))
       }
     }
 
-    invariant every gaps: Gaps {
-      if agree(distance, gaps, candidates + [item]) {
+    invariant every matrix: Matrix {
+      if agree(distance, matrix, candidates + [item]) {
         every other in candidates[..done] {
-          not (gap(item, other, gaps) <= radius and gap(item, other, gaps) < least)
+          not (between(item, other, matrix) <= radius and between(item, other, matrix) < least)
         }
       }
     }

@@ -5,9 +5,7 @@
 // inequality one item can be 0 from all the rest.
 
 import ./cover { ScoreKey, Scores, key_of }
-
-// How far from 0, either way, rounding may leave the distance between two equal items.
-pub const rounding_error = 1e-9
+import ./distances { rounding_error }
 
 // Returns the items that count, in order. If all are copies of one, the first two count, since
 // their distance is then the only scale that there is.

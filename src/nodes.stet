@@ -1,24 +1,25 @@
 // Makes a node of each cluster in each cell.
 
-import ./clusters { Density, Gaps, are_clusters, clusters, is_table_of }
+import ./clusters { Density, are_clusters, clusters }
 import ./cover { Cell, are_distinct }
+import ./distances { Matrix, is_matrix_of }
 import ./lists { is_ascending }
 import ./nerve { Node }
 
 // Whether every node is in one of the cells, and each cell's nodes are its clusters.
-pub spec fn are_nodes(nodes: [Node], cells: [Cell], density: Density, gaps: Gaps) -> Bool {
+pub spec fn are_nodes(nodes: [Node], cells: [Cell], density: Density, matrix: Matrix) -> Bool {
   opaque
   (every node in nodes {
     any cell in cells { is_in(node, cell) }
   })
     and every cell in cells {
-      are_clusters(members_in(cell, nodes), cell.items, density, gaps)
+      are_clusters(members_in(cell, nodes), cell.items, density, matrix)
     }
 }
 
 // If no neighbors are needed, each item of a cell is in a node.
-pub proof fn no_item_is_left_out(nodes: [Node], cells: [Cell], density: Density, gaps: Gaps) {
-  require are_nodes(nodes, cells, density, gaps) and density.min_neighbors == 0
+pub proof fn no_item_is_left_out(nodes: [Node], cells: [Cell], density: Density, matrix: Matrix) {
+  require are_nodes(nodes, cells, density, matrix) and density.min_neighbors == 0
   claim every cell in cells {
     every item in cell.items {
       any node in nodes { node.members.has(item) }
@@ -30,13 +31,13 @@ pub proof fn no_item_is_left_out(nodes: [Node], cells: [Cell], density: Density,
       any members in members_in(cell, nodes) { members.has(item) }
     }
   } by {
-    prove are_clusters(members_in(cell, nodes), cell.items, density, gaps)
+    prove are_clusters(members_in(cell, nodes), cell.items, density, matrix)
   }
 }
 
 // Each member of a node is in a cell.
-pub proof fn no_item_is_added(nodes: [Node], cells: [Cell], density: Density, gaps: Gaps) {
-  require are_nodes(nodes, cells, density, gaps)
+pub proof fn no_item_is_added(nodes: [Node], cells: [Cell], density: Density, matrix: Matrix) {
+  require are_nodes(nodes, cells, density, matrix)
   claim every node in nodes {
     every item in node.members {
       any cell in cells { cell.items.has(item) }
@@ -48,7 +49,7 @@ pub proof fn no_item_is_added(nodes: [Node], cells: [Cell], density: Density, ga
       every item in members { cell.items.has(item) }
     }
   } by {
-    prove are_clusters(members_in(cell, nodes), cell.items, density, gaps)
+    prove are_clusters(members_in(cell, nodes), cell.items, density, matrix)
   }
 }
 
@@ -60,9 +61,9 @@ spec fn members_in(cell: Cell, nodes: [Node]) -> [List<Int>] {
   nodes.filter(node => is_in(node, cell)).map(node => node.members)
 }
 
-spec fn are_listed(cells: [Cell], gaps: Gaps) -> Bool {
+spec fn are_listed(cells: [Cell], matrix: Matrix) -> Bool {
   are_distinct(cells) and every cell in cells {
-    is_ascending(cell.items) and every item in cell.items { 0 <= item < gaps.size }
+    is_ascending(cell.items) and every item in cell.items { 0 <= item < matrix.size }
   }
 }
 
@@ -71,9 +72,9 @@ pub fn nodes_in<E>(
   density: Density,
   distance: fn(Int, Int) -> F64 fails E,
 ) -> List<Node> fails E {
-  claim every gaps: Gaps {
-    if succeeds and are_listed(cells, gaps) and is_table_of(distance, gaps) {
-      are_nodes(result, cells, density, gaps)
+  claim every matrix: Matrix {
+    if succeeds and are_listed(cells, matrix) and is_matrix_of(distance, matrix) {
+      are_nodes(result, cells, density, matrix)
     }
   }
 
@@ -83,10 +84,10 @@ pub fn nodes_in<E>(
       any done in cells[..at] { is_in(node, done) }
     }
 
-    invariant every gaps: Gaps {
-      if are_listed(cells, gaps) and is_table_of(distance, gaps) {
+    invariant every matrix: Matrix {
+      if are_listed(cells, matrix) and is_matrix_of(distance, matrix) {
         every done in 0..at {
-          are_clusters(members_in(cells[done], nodes), cells[done].items, density, gaps)
+          are_clusters(members_in(cells[done], nodes), cells[done].items, density, matrix)
         }
       }
     }

@@ -1,9 +1,9 @@
 // Chooses the slicings and the radius for a caller who gives none.
 
 import random
-import ./clusters { Radius }
 import ./copies { without_copies }
 import ./cover { Scores, Slicing }
+import ./distances { Radius }
 
 // A link needs an item in an overlap, so few items need few bands. Past a dozen or so, a figure's
 // thickness starts to show as branches.

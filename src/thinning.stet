@@ -3,15 +3,13 @@
 
 part proofs/thinning
 
-import ./clusters { Gaps, Weight, gap, is_table_of }
+import ./distances { Distance, Matrix, between, is_matrix_of }
 import ./lists { is_ascending }
 
 pub type RepresentativeCount = Int where it >= 1
 
 // No representative is added for an item that's at most this far from one.
 pub type Spacing = F64 where it >= 0.0 and it.is_finite()
-
-pub type Distance = F64 where it >= 0.0
 
 // The spread is the greatest distance from an item to its representative.
 pub data Thinning { representative_of_item: List<Int>, spread: F64 }
@@ -22,15 +20,16 @@ pub spec fn stand_for_themselves(owns: [Int]) -> Bool {
 
 // Whether each item has the nearest representative, or the earliest of those that tie, and no item
 // is farther from its own than the spread, which is as small as that allows.
-pub spec fn is_thinning(owns: [Int], spread: F64, gaps: Gaps) -> Bool {
+pub spec fn is_thinning(owns: [Int], spread: F64, matrix: Matrix) -> Bool {
   stand_for_themselves(owns)
     and (every item, own in owns {
       own == item
-        or (gap(item, own, gaps) <= spread and every other in owns {
-          not is_better(other, gap(item, other, gaps), own, gap(item, own, gaps))
+        or (between(item, own, matrix) <= spread and every other in owns {
+          not is_better(other, between(item, other, matrix), own, between(item, own, matrix))
         })
     })
-    and (spread == 0.0 or any item, own in owns { own != item and gap(item, own, gaps) == spread })
+    and (spread == 0.0
+      or any item, own in owns { own != item and between(item, own, matrix) == spread })
 }
 
 spec fn is_better(a: Int, to_a: F64, b: Int, to_b: F64) -> Bool {
@@ -38,10 +37,10 @@ spec fn is_better(a: Int, to_a: F64, b: Int, to_b: F64) -> Bool {
 }
 
 // Whether every two representatives are at least the spread apart, and more than the spacing.
-pub spec fn are_spread_out(owns: [Int], spread: F64, spacing: F64, gaps: Gaps) -> Bool {
+pub spec fn are_spread_out(owns: [Int], spread: F64, spacing: F64, matrix: Matrix) -> Bool {
   every a in owns {
     every b in owns {
-      a == b or (gap(a, b, gaps) >= spread and gap(a, b, gaps) > spacing)
+      a == b or (between(a, b, matrix) >= spread and between(a, b, matrix) > spacing)
     }
   }
 }
@@ -60,10 +59,10 @@ pub fn thin<E>(
   }
 
   claim if succeeds { result.spread.is_finite() }
-  claim every gaps: Gaps {
-    if succeeds and gaps.size == item_count and is_table_of(distance, gaps) {
-      is_thinning(result.representative_of_item, result.spread, gaps)
-        and are_spread_out(result.representative_of_item, result.spread, spacing, gaps)
+  claim every matrix: Matrix {
+    if succeeds and matrix.size == item_count and is_matrix_of(distance, matrix) {
+      is_thinning(result.representative_of_item, result.spread, matrix)
+        and are_spread_out(result.representative_of_item, result.spread, spacing, matrix)
     }
   }
 
@@ -85,21 +84,23 @@ pub fn thin<E>(
         and is_within(nearest, nearest[next].apart)
     }
 
-    invariant every gaps: Gaps {
-      if count > 0 and gaps.size == item_count and is_table_of(distance, gaps) {
-        are_nearest(nearest, gaps) and keep_apart(nearest, nearest[next].apart, spacing, gaps)
+    invariant every matrix: Matrix {
+      if count > 0 and matrix.size == item_count and is_matrix_of(distance, matrix) {
+        are_nearest(nearest, matrix) and keep_apart(nearest, nearest[next].apart, spacing, matrix)
       }
     }
 
     (farthest, spread) = add_representative(edit nearest, next, distance)
     count += 1
-    prove every gaps: Gaps {
-      if gaps.size == item_count and is_table_of(distance, gaps) { are_nearest(nearest, gaps) }
+    prove every matrix: Matrix {
+      if matrix.size == item_count and is_matrix_of(distance, matrix) {
+        are_nearest(nearest, matrix)
+      }
     }
 
-    prove every gaps: Gaps {
-      if gaps.size == item_count and is_table_of(distance, gaps) {
-        keep_apart(nearest, spread, spacing, gaps)
+    prove every matrix: Matrix {
+      if matrix.size == item_count and is_matrix_of(distance, matrix) {
+        keep_apart(nearest, spread, spacing, matrix)
       }
     }
 
@@ -130,11 +131,11 @@ simd fn add_representative<E>(
     (own.representative == item) == (item == added or (old nearest)[item].representative == item)
   }
 
-  claim every gaps: Gaps {
-    if succeeds and gaps.size == nearest.size and is_table_of(distance, gaps) {
+  claim every matrix: Matrix {
+    if succeeds and matrix.size == nearest.size and is_matrix_of(distance, matrix) {
       every item, own in nearest {
         own.representative == item
-          or has_chosen(own, (old nearest)[item], added, gap(item, added, gaps))
+          or has_chosen(own, (old nearest)[item], added, between(item, added, matrix))
       }
     }
   }
@@ -157,11 +158,11 @@ simd fn add_representative<E>(
         and (at < item or at == added or identical(own, (old nearest)[at]))
     }
 
-    invariant every gaps: Gaps {
-      if gaps.size == nearest.size and is_table_of(distance, gaps) {
+    invariant every matrix: Matrix {
+      if matrix.size == nearest.size and is_matrix_of(distance, matrix) {
         every at in 0..item {
           nearest[at].representative == at
-            or has_chosen(nearest[at], (old nearest)[at], added, gap(at, added, gaps))
+            or has_chosen(nearest[at], (old nearest)[at], added, between(at, added, matrix))
         }
       }
     }
@@ -190,11 +191,14 @@ simd fn add_representative<E>(
   (farthest, spread)
 }
 
+// How many items a representative stands for, counting itself.
+pub type Weight = Int where it >= 1
+
 // The representatives as a list of their own.
 pub data Shortlist {
   items: List<Int>,  // Their positions in the whole list, in ascending order.
   weights: List<Weight>,
-  // For each item of the whole list, its representative's position in this one.
+  // For each item of the whole list, its stand-in, which is its representative's position here.
   stand_ins: List<Int>,
 }
 

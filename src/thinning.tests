@@ -35,7 +35,7 @@ fn plain_thinning(apart: [List<F64>], limit: Int?, spacing: F64) -> Thinning {
   }
 }
 
-const distances = [0.0, -0.0, 1e-12, 1.0, 2.0, 3.0, F64.max_value(), F64.infinity()]
+const choices = [0.0, -0.0, 1e-12, 1.0, 2.0, 3.0, F64.max_value(), F64.infinity()]
 
 type Pick = Int where 0 <= it < 8
 type Row = List<Pick> where 1 <= it.size <= 12
@@ -49,10 +49,10 @@ test "thinning matches the definition, for any table of distances" (
 ) {
   apart = List.filled_by(rows.size, a => List.filled_by(rows.size, b => {
     row = rows[max(a, b)]
-    if a == b { 0.0 } else { distances[row[min(a, b) % row.size]] }
+    if a == b { 0.0 } else { choices[row[min(a, b) % row.size]] }
   }))
 
-  spacing = Spacing.of(distances[pick]) else 0.0
+  spacing = Spacing.of(choices[pick]) else 0.0
   found = thin(rows.size, limit.map(most => RepresentativeCount(most)), spacing, (a, b) => {
     expect a != b
     apart[a][b]

@@ -12,23 +12,23 @@ spec fn fit(items: [Int]) -> Bool {
 }
 
 // Whether each item but the first is a neighbor of an earlier one.
-spec fn is_chained(group: [Int], radius: F64, gaps: Gaps) -> Bool {
+spec fn is_chained(group: [Int], radius: F64, matrix: Matrix) -> Bool {
   group.size >= 1 and every at in 1..group.size {
-    any earlier in 0..at { gap(group[earlier], group[at], gaps) <= radius }
+    any earlier in 0..at { between(group[earlier], group[at], matrix) <= radius }
   }
 }
 
-spec fn are_far(ours: [Int], theirs: [Int], radius: F64, gaps: Gaps) -> Bool {
+spec fn are_far(ours: [Int], theirs: [Int], radius: F64, matrix: Matrix) -> Bool {
   every a in ours {
-    every b in theirs { a != b and not (gap(a, b, gaps) <= radius) }
+    every b in theirs { a != b and not (between(a, b, matrix) <= radius) }
   }
 }
 
 // Whether each pending item can be added to the chain.
-spec fn can_chain(group: [Int], pending: [Int], radius: F64, gaps: Gaps) -> Bool {
+spec fn can_chain(group: [Int], pending: [Int], radius: F64, matrix: Matrix) -> Bool {
   if group.is_empty() { return pending.size == 1 }
-  is_chained(group, radius, gaps) and every each in pending {
-    any done in group { gap(done, each, gaps) <= radius }
+  is_chained(group, radius, matrix) and every each in pending {
+    any done in group { between(done, each, matrix) <= radius }
   }
 }
 
@@ -40,10 +40,10 @@ spec fn is_growing(
   unreached: [Int],
   items: [Int],
   radius: F64,
-  gaps: Gaps,
+  matrix: Matrix,
 ) -> Bool {
   is_ascending(unreached)
-    and are_far(group, unreached, radius, gaps)
+    and are_far(group, unreached, radius, matrix)
     and are_apart(pending, unreached)
     and every item: Int {
       items.has(item) == (unreached.has(item) or group.has(item) or pending.has(item))
@@ -55,22 +55,22 @@ spec fn are_grouped_but(
   groups: [List<Int>],
   items: [Int],
   radius: F64,
-  gaps: Gaps,
+  matrix: Matrix,
 ) -> Bool {
   is_ascending(unreached)
     and (every item: Int {
       items.has(item) == (unreached.has(item) or any group in groups { group.has(item) })
     })
     and (every group in groups {
-      is_chained(group, radius, gaps) and are_far(group, unreached, radius, gaps)
+      is_chained(group, radius, matrix) and are_far(group, unreached, radius, matrix)
     })
     and every b in 0..groups.size {
-      every a in 0..b { are_far(groups[a], groups[b], radius, gaps) }
+      every a in 0..b { are_far(groups[a], groups[b], radius, matrix) }
     }
 }
 
-spec fn are_linked_groups(groups: [List<Int>], items: [Int], radius: F64, gaps: Gaps) -> Bool {
-  are_grouped_but([], groups, items, radius, gaps)
+spec fn are_linked_groups(groups: [List<Int>], items: [Int], radius: F64, matrix: Matrix) -> Bool {
+  are_grouped_but([], groups, items, radius, matrix)
 }
 
 // Whether the groups have gained just those of the others that are near a core, each beside its
@@ -81,7 +81,7 @@ spec fn are_grown(
   cores: [Int],
   others: [Int],
   radius: F64,
-  gaps: Gaps,
+  matrix: Matrix,
 ) -> Bool {
   grown.size == groups.size
     and are_disjoint(grown)
@@ -89,11 +89,11 @@ spec fn are_grown(
       (every core in groups[at] { members.has(core) }) and every item in members {
         groups[at].has(item)
           or (others.has(item)
-            and any core in groups[at] { is_nearest(core, item, cores, radius, gaps) })
+            and any core in groups[at] { is_nearest(core, item, cores, radius, matrix) })
       }
     })
     and every item in others {
-      if cores.any(core => are_near(item, core, radius, gaps)) {
+      if cores.any(core => are_near(item, core, radius, matrix)) {
         any members in grown { members.has(item) }
       }
     }
@@ -106,41 +106,47 @@ proof fn grown_groups_are_clusters(
   cores: [Int],
   others: [Int],
   radius: F64,
-  gaps: Gaps,
+  matrix: Matrix,
 ) {
   require fit(items) and fit(cores) and fit(others) and every group in groups { fit(group) }
   require are_apart(others, cores)
   require every item: Int { items.has(item) == (cores.has(item) or others.has(item)) }
-  require are_linked_groups(groups, cores, radius, gaps)
-  require are_grown(found, groups, cores, others, radius, gaps)
-  claim are_clusters_around(found, items, cores, radius, gaps)
+  require are_linked_groups(groups, cores, radius, matrix)
+  require are_grown(found, groups, cores, others, radius, matrix)
+  claim are_clusters_around(found, items, cores, radius, matrix)
 
-  prove every at in 0..found.size { is_cluster(found[at], items, cores, radius, gaps) } by {
+  prove every at in 0..found.size { is_cluster(found[at], items, cores, radius, matrix) } by {
     prove every item: Int {
       groups[at].has(item) == (found[at].has(item) and cores.has(item))
     }
 
-    chain_is_connected(groups[at], found[at], cores, radius, gaps)
+    chain_is_connected(groups[at], found[at], cores, radius, matrix)
     prove found[at].has(groups[at][0])
     prove every a in groups[at] {
-      every b in cores { not are_near(a, b, radius, gaps) or groups[at].has(b) }
+      every b in cores { not are_near(a, b, radius, matrix) or groups[at].has(b) }
     } by {
       // The core is in some group, and any other is far from this one.
       prove any other in 0..groups.size { groups[other].has(b) }
       prove every other in 0..groups.size {
-        other == at or not groups[other].has(b) or not are_near(a, b, radius, gaps)
+        other == at or not groups[other].has(b) or not are_near(a, b, radius, matrix)
       }
     }
   }
 }
 
-proof fn chain_is_connected(group: [Int], members: [Int], cores: [Int], radius: F64, gaps: Gaps) {
-  require is_chained(group, radius, gaps) and fit(group) and fit(cores)
+proof fn chain_is_connected(
+  group: [Int],
+  members: [Int],
+  cores: [Int],
+  radius: F64,
+  matrix: Matrix,
+) {
+  require is_chained(group, radius, matrix) and fit(group) and fit(cores)
   require every item: Int { group.has(item) == (members.has(item) and cores.has(item)) }
-  claim is_connected(members, cores, radius, gaps)
+  claim is_connected(members, cores, radius, matrix)
 
-  prove every side: List<Int> { not is_split(side, members, cores, radius, gaps) } by {
-    chain_has_no_split(side, group, members, cores, radius, gaps)
+  prove every side: List<Int> { not is_split(side, members, cores, radius, matrix) } by {
+    chain_has_no_split(side, group, members, cores, radius, matrix)
   }
 }
 
@@ -150,29 +156,29 @@ proof fn chain_has_no_split(
   members: [Int],
   cores: [Int],
   radius: F64,
-  gaps: Gaps,
+  matrix: Matrix,
 ) {
-  require is_chained(group, radius, gaps) and fit(group) and fit(cores)
+  require is_chained(group, radius, matrix) and fit(group) and fit(cores)
   require every item: Int { group.has(item) == (members.has(item) and cores.has(item)) }
-  claim not is_split(side, members, cores, radius, gaps)
+  claim not is_split(side, members, cores, radius, matrix)
 
-  if is_split(side, members, cores, radius, gaps) {
-    chain_is_on_one_side(side, group, group.size, radius, gaps)
+  if is_split(side, members, cores, radius, matrix) {
+    chain_is_on_one_side(side, group, group.size, radius, matrix)
   }
 }
 
-proof fn chain_is_on_one_side(side: [Int], group: [Int], count: Int, radius: F64, gaps: Gaps) {
-  require is_chained(group, radius, gaps) and 0 <= count <= group.size
+proof fn chain_is_on_one_side(side: [Int], group: [Int], count: Int, radius: F64, matrix: Matrix) {
+  require is_chained(group, radius, matrix) and 0 <= count <= group.size
   require every a in group {
     every b in group {
-      if gap(a, b, gaps) <= radius { side.has(a) == side.has(b) }
+      if between(a, b, matrix) <= radius { side.has(a) == side.has(b) }
     }
   }
 
   decreases count
   claim every at in 0..count { side.has(group[at]) == side.has(group[0]) }
 
-  if count > 0 { chain_is_on_one_side(side, group, count - 1, radius, gaps) }
+  if count > 0 { chain_is_on_one_side(side, group, count - 1, radius, matrix) }
 }
 
 proof fn order_is_ignored(
@@ -181,14 +187,14 @@ proof fn order_is_ignored(
   items: [Int],
   cores: [Int],
   radius: F64,
-  gaps: Gaps,
+  matrix: Matrix,
 ) {
   require a.size == b.size and every at, members in b { have_same_members(members, a[at]) }
-  require are_clusters_around(a, items, cores, radius, gaps)
-  claim are_clusters_around(b, items, cores, radius, gaps)
+  require are_clusters_around(a, items, cores, radius, matrix)
+  claim are_clusters_around(b, items, cores, radius, matrix)
 
-  prove every at in 0..b.size { is_cluster(b[at], items, cores, radius, gaps) } by {
-    cluster_ignores_order(a[at], b[at], items, cores, radius, gaps)
+  prove every at in 0..b.size { is_cluster(b[at], items, cores, radius, matrix) } by {
+    cluster_ignores_order(a[at], b[at], items, cores, radius, matrix)
   }
 }
 
@@ -198,10 +204,10 @@ proof fn cluster_ignores_order(
   items: [Int],
   cores: [Int],
   radius: F64,
-  gaps: Gaps,
+  matrix: Matrix,
 ) {
-  require have_same_members(b, a) and is_cluster(a, items, cores, radius, gaps)
-  claim is_cluster(b, items, cores, radius, gaps)
+  require have_same_members(b, a) and is_cluster(a, items, cores, radius, matrix)
+  claim is_cluster(b, items, cores, radius, matrix)
 
-  prove is_connected(b, cores, radius, gaps)
+  prove is_connected(b, cores, radius, matrix)
 }

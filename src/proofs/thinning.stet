@@ -13,22 +13,22 @@ spec fn is_within(nearest: [Nearest], spread: F64) -> Bool {
   every item, own in nearest { own.representative == item or own.apart <= spread }
 }
 
-spec fn are_nearest(nearest: [Nearest], gaps: Gaps) -> Bool {
+spec fn are_nearest(nearest: [Nearest], matrix: Matrix) -> Bool {
   every item, own in nearest {
     own.representative == item
-      or (own.apart == gap(item, own.representative, gaps) and every other, its in nearest {
+      or (own.apart == between(item, own.representative, matrix) and every other, its in nearest {
         its.representative != other
-          or (gap(item, other, gaps) >= own.apart
-            and not is_better(other, gap(item, other, gaps), own.representative, own.apart))
+          or (between(item, other, matrix) >= own.apart
+            and not is_better(other, between(item, other, matrix), own.representative, own.apart))
       })
   }
 }
 
-spec fn keep_apart(nearest: [Nearest], spread: F64, spacing: F64, gaps: Gaps) -> Bool {
+spec fn keep_apart(nearest: [Nearest], spread: F64, spacing: F64, matrix: Matrix) -> Bool {
   every a, first in nearest {
     every b, second in nearest {
       if a != b and first.representative == a and second.representative == b {
-        gap(a, b, gaps) >= spread and gap(a, b, gaps) > spacing
+        between(a, b, matrix) >= spread and between(a, b, matrix) > spacing
       }
     }
   }
