@@ -20,12 +20,13 @@ import ./src/persistence {
 }
 import ./src/problem
 import ./src/scale { choose_radius, choose_slicings }
+import ./src/scores { scores_among }
 import ./src/thinning {
   Shortlist, Thinning, Weight, are_spread_out, is_shortlist, is_thinning, representatives,
   shortlist_of, thin,
 }
 
-pub type Scores = cover.Scores
+pub type Scores = scores.Scores
 pub type Slicing = cover.Slicing
 pub type BandCount = cover.BandCount
 pub type Overlap = cover.Overlap
@@ -259,7 +260,7 @@ pub fn summarize<T: Any, E>(
         and cover.ranges_fit(scores, options.ranges())
         and measure never failed
         and every shortlist_of(_) returned short {
-          is_valid(short.items.size, cover.scores_among(scores, short.items), options)
+          is_valid(short.items.size, scores_among(scores, short.items), options)
         })
   }
 
@@ -339,7 +340,7 @@ pub fn summarize<T: Any, E>(
             has_clusters_of(
               view,
               short,
-              cover.cells(cover.scores_among(scores, short.items), view.slicing, options.ranges()),
+              cover.cells(scores_among(scores, short.items), view.slicing, options.ranges()),
               Density {
                 radius: result.radius,
                 min_neighbors: options.min_neighbors,
@@ -374,7 +375,7 @@ pub fn summarize<T: Any, E>(
 
   thinned = thinning_for(items, options, distance)
   short = shortlist_of(thinned.representative_of_item)
-  short_scores = cover.scores_among(scores, short.items)
+  short_scores = scores_among(scores, short.items)
   shape = shape_for(items, at => short.items[at], short_scores, short.weights, options, distance)
   whole = expanded_shape(shape, thinned, short)
   spec density = Density {

@@ -4,8 +4,8 @@
 // item. Being near isn't enough. In very small units all items are, and without the triangle
 // inequality one item can be 0 from all the rest.
 
-import ./cover { ScoreKey, Scores, key_of }
 import ./distances { rounding_error }
+import ./scores { Scores }
 
 // Returns the items that count, in order. If all are copies of one, the first two count, since
 // their distance is then the only scale that there is.
@@ -54,6 +54,14 @@ data Tree {
 
 // A parent, and the bits of a distance from it.
 type Way = (Int, u64)
+
+// Two items have the same key exactly when they have the same scores.
+type ScoreKey = (u64, u64)
+
+fn key_of(scores: Scores, item: Int) -> ScoreKey {
+  second = if scores.second is some(all) { all[item] } else { 0.0 }
+  ((scores.first[item] + 0.0).bits(), (second + 0.0).bits())  // Adding 0 turns minus zero into 0.
+}
 
 fn lookalike_tree<E>(scores: Scores, distance: fn(Int, Int) -> F64 fails E) -> Tree fails E {
   count = scores.item_count()

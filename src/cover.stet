@@ -2,128 +2,7 @@
 
 import ./lists { is_ascending }
 import ./problem { Problem }
-
-// One or two finite scores for each item.
-pub type Scores { first: List<F64>, second: List<F64>?, are_ranked: Bool = false }
-  where second is none or second?.size == first.size
-  claim are_finite(@first)
-  claim if @second is some(scores) { are_finite(scores) }
-
-pub fn Scores.one(scores: [F64]) -> Scores fails Problem {
-  claim fails == scores.any(score => not score.is_finite())
-
-  check_finite(scores)
-  Scores { first: scores, second: none }
-}
-
-pub fn Scores.two(first: [F64], second: [F64]) -> Scores fails Problem {
-  claim succeeds
-    == (first.size == second.size
-      and first.all(score => score.is_finite())
-      and second.all(score => score.is_finite()))
-
-  if second.size != first.size { fail :wrong_score_count(first.size, second.size) }
-  check_finite(first)
-  check_finite(second)
-  Scores { first, second: second.list() }
-}
-
-// Replaces each score with its rank, so that bands hold about as many items as each other. Without
-// that, one wild score can squeeze all the rest into a single band.
-pub fn Scores.ranked(self) -> Scores {
-  claim result.item_count() == @item_count()
-  claim are_ranks(result.first, @first)
-  claim if @second is some(scores) {
-    result.second is some(found) and are_ranks(found, scores)
-  } else {
-    result.second is none
-  }
-
-  Scores { first: ranks(@first), second: @second.map(scores => ranks(scores)), are_ranked: true }
-}
-
-// Returns the scores that these items would have as a list of their own. Ranks keep the order and
-// the ties of the scores that they replaced, so they can be ranked again in their place.
-pub fn scores_among(scores: Scores, items: [Int]) -> Scores {
-  claim result.item_count() == items.size
-  claim every slicing: Slicing, ranges: Ranges {
-    if ranges_fit(scores, ranges) {
-      every at, item in items {
-        is_covered(at, result, slicing, ranges) == is_covered(item, scores, slicing, ranges)
-      }
-    }
-  }
-
-  chosen = Scores {
-    first: items.map(item => scores.first[item]),
-    second: scores.second.map(second => items.map(item => second[item])),
-  }
-
-  if scores.are_ranked { chosen.ranked() } else { chosen }
-}
-
-// Equal scores all get the middle of their ranks, so that the items' order doesn't part them.
-fn ranks(scores: [F64]) -> List<F64> {
-  claim result.size == scores.size
-  claim are_finite(result)
-  claim if are_finite(scores) { are_ranks(result, scores) }
-
-  sorted = scores.sorted_by(score => score)
-  prove every score in scores {
-    sorted.count(other => other < score) == scores.count(other => other < score)
-  }
-
-  prove every score in scores {
-    sorted.count(other => other <= score) == scores.count(other => other <= score)
-  }
-
-  prove if are_finite(scores) {
-    are_finite(sorted) and every b in 0..sorted.size {
-      every a in 0..b { sorted[a] <= sorted[b] }
-    }
-  }
-
-  scores.map(score => F64(doubled_rank(score, sorted)) / 2.0)
-}
-
-fn doubled_rank(score: F64, sorted: [F64]) -> Int {
-  claim if are_finite(sorted) and score.is_finite() and every b in 0..sorted.size {
-    every a in 0..b { sorted[a] <= sorted[b] }
-  } {
-    result == sorted.count(other => other < score) + sorted.count(other => other <= score) - 1
-  }
-
-  below = sorted.partition_point(other => other < score)
-  below + sorted.partition_point(other => other <= score) - 1
-}
-
-spec fn are_finite(scores: [F64]) -> Bool {
-  every score in scores { score.is_finite() }
-}
-
-spec fn are_ranks(found: [F64], scores: [F64]) -> Bool {
-  found.size == scores.size and every item, score in scores {
-    lowest = scores.count(other => other < score)
-    highest = scores.count(other => other <= score) - 1
-    identical(found[item], F64(lowest + highest) / 2.0)
-  }
-}
-
-pub fn Scores.item_count(self) -> Size { @first.size }
-
-// Two items have the same key exactly when they have the same scores.
-pub type ScoreKey = (u64, u64)
-
-pub fn key_of(scores: Scores, item: Int) -> ScoreKey {
-  second = if scores.second is some(all) { all[item] } else { 0.0 }
-  ((scores.first[item] + 0.0).bits(), (second + 0.0).bits())  // Adding 0 turns minus zero into 0.
-}
-
-fn check_finite(scores: [F64]) fails Problem {
-  if scores.find_where(score => not score.is_finite()) is some(item) {
-    fail :score_not_finite(item)
-  }
-}
+import ./scores { Scores }
 
 pub type BandCount = Int where it >= 1
 

@@ -1,4 +1,4 @@
-// Terms for claims about lists of items or of nodes, which several stages share. None of this runs.
+// Terms for claims about lists, which several stages share. None of this runs.
 
 // Whether each is greater than all before it, so that none comes twice.
 pub spec fn is_ascending(items: [Int]) -> Bool {
@@ -16,4 +16,8 @@ pub spec fn are_disjoint(groups: [List<Int>]) -> Bool {
   every b in 0..groups.size {
     every a in 0..b { are_apart(groups[a], groups[b]) }
   }
+}
+
+pub spec fn are_finite(scores: [F64]) -> Bool {
+  every score in scores { score.is_finite() }
 }

@@ -1,8 +1,8 @@
 // Graphs and scores that are written out by hand, for tests.
 
 import random
-import ./cover { Scores }
 import ./nerve { Graph, Node, graph_of }
+import ./scores { Scores }
 
 pub type Item = Int where 0 <= it < 12
 
