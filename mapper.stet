@@ -7,7 +7,7 @@ pub module
 
 import ./src/branches { find_branches }
 import ./src/clusters { Density }
-import ./src/cover { Ranges }
+import ./src/cover
 import ./src/distances { Matrix, between, rounding_error }
 import ./src/lists { are_apart }
 import ./src/loops { find_loops, is_closed }
@@ -19,17 +19,19 @@ import ./src/persistence {
   expansion_keeps_matches, have_grown, judge,
 }
 import ./src/problem
+import ./src/ranges { Ranges, check_ranges, ranges_fit }
 import ./src/scale { choose_radius, choose_slicings }
 import ./src/scores { scores_among }
+import ./src/slicings { all_differ, check_slicings }
 import ./src/thinning {
   Shortlist, Thinning, Weight, are_spread_out, is_shortlist, is_thinning, representatives,
   shortlist_of, thin,
 }
 
 pub type Scores = scores.Scores
-pub type Slicing = cover.Slicing
-pub type BandCount = cover.BandCount
-pub type Overlap = cover.Overlap
+pub type Slicing = slicings.Slicing
+pub type BandCount = slicings.BandCount
+pub type Overlap = slicings.Overlap
 pub type Range = cover.Range
 pub type Radius = distances.Radius
 pub type Graph = nerve.Graph
@@ -157,12 +159,6 @@ spec fn is_valid(item_count: Int, scores: Scores, options: Options) -> Bool {
     and if options.slicings is some(slicings) { all_differ(scores, slicings) }
 }
 
-spec fn all_differ(scores: Scores, slicings: [Slicing]) -> Bool {
-  every b in 0..slicings.size {
-    every a in 0..b { not cover.slice_alike(scores, slicings[a], slicings[b]) }
-  }
-}
-
 // Whether the shape has the radius and the slicings that were given, and its stability is judged by
 // the caller's rule, over slicings that all differ.
 spec fn follows(shape: Shape, options: Options) -> Bool {
@@ -250,14 +246,14 @@ pub fn summarize<T: Any, E>(
   claim if not options.asks_for_thinning() {
     succeeds
       == (is_valid(items.size, scores, options)
-        and cover.ranges_fit(scores, options.ranges())
+        and ranges_fit(scores, options.ranges())
         and measure never failed)
   }
 
   claim if options.asks_for_thinning() {
     succeeds
       == (scores.item_count() == items.size
-        and cover.ranges_fit(scores, options.ranges())
+        and ranges_fit(scores, options.ranges())
         and measure never failed
         and every shortlist_of(_) returned short {
           is_valid(short.items.size, scores_among(scores, short.items), options)
@@ -367,7 +363,7 @@ pub fn summarize<T: Any, E>(
     fail Problem.wrong_score_count(items.size, scores.item_count())
   }
 
-  cover.check_ranges(scores, options.ranges())
+  check_ranges(scores, options.ranges())
   if not options.asks_for_thinning() {
     weights = List.filled(items.size, Weight(1))
     return shape_for(items, at => at, scores, weights, options, distance)
@@ -579,18 +575,6 @@ pub fn Shape.clearest(self) -> read View {
     stable = view.branches.count(each => each.is_stable) + view.loops.count(each => each.is_stable)
     (-stable, view.branches.size + view.loops.size)
   }) else panic("a shape has a view")
-}
-
-// A slicing that came twice would match itself, and make any accident look stable.
-fn check_slicings(scores: Scores, slicings: [Slicing]) fails Problem {
-  claim succeeds == (slicings.size >= 1 and all_differ(scores, slicings))
-
-  if slicings.is_empty() { fail :no_slicings }
-  for at, slicing in slicings {
-    if slicings[..at].any(earlier => cover.slice_alike(scores, earlier, slicing)) {
-      fail :repeated_slicing(at)
-    }
-  }
 }
 
 fn stability_of(options: Options, others: Size) -> Stability fails Problem {

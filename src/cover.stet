@@ -1,62 +1,9 @@
 // Slices the items' scores into overlapping bands.
 
 import ./lists { is_ascending }
-import ./problem { Problem }
+import ./ranges { Ranges }
 import ./scores { Scores }
-
-pub type BandCount = Int where it >= 1
-
-// The share of a band's width that the next band covers too.
-pub type Overlap = F64 where 0.0 < it < 1.0
-
-// Where a score's first band begins and its last one ends.
-pub data Range { low: F64, high: F64 }
-
-// The bands of a score that has no range run from its lowest value to its highest.
-pub data Ranges { first: Range? = none, second: Range? = none }
-
-pub fn check_ranges(scores: Scores, ranges: Ranges) fails Problem {
-  claim succeeds == ranges_fit(scores, ranges)
-
-  if ranges.first is some(range) { check_range(scores, range) }
-  if ranges.second is some(range) {
-    if scores.second is none { fail :range_without_score }
-    check_range(scores, range)
-  }
-}
-
-fn check_range(scores: Scores, range: Range) fails Problem {
-  if scores.are_ranked { fail :range_for_ranks }
-  if not (range.low.is_finite() and range.high.is_finite() and range.low < range.high) {
-    fail :bad_range(range.low, range.high)
-  }
-}
-
-pub spec fn ranges_fit(scores: Scores, ranges: Ranges) -> Bool {
-  (ranges.second is none or scores.second is not none)
-    and every given in [ranges.first, ranges.second] {
-      if given is some(range) {
-        not scores.are_ranked and -F64.infinity() < range.low < range.high < F64.infinity()
-      }
-    }
-}
-
-// Bands of equal width. A second score gets as many as the first, unless `second_bands` says
-// otherwise.
-pub data Slicing { bands: BandCount, overlap: Overlap = 0.4, second_bands: BandCount? = none }
-
-// No band parts the items by a score that never varies, even if it has a range. So beside one that
-// does, its number of bands makes no difference to the clusters. If neither varies, there's nothing
-// to call stable, and no reason to refuse the call.
-pub fn slice_alike(scores: Scores, a: Slicing, b: Slicing) -> Bool {
-  if a.overlap != b.overlap { return false }
-  second = scores.second else return a.bands == b.bands
-  (a.bands == b.bands or (not varies(scores.first) and varies(second)))
-    and ((a.second_bands else a.bands) == (b.second_bands else b.bands)
-      or (not varies(second) and varies(scores.first)))
-}
-
-fn varies(scores: [F64]) -> Bool { scores.any(score => score != scores[0]) }
+import ./slicings { BandCount, Overlap, Slicing }
 
 // The items that are in one band of each score, in ascending order. With only one score,
 // `second_band` is 0.
@@ -99,7 +46,7 @@ pub spec fn is_covered(item: Int, scores: Scores, slicing: Slicing, ranges: Rang
       range.has(scores.first[item], slicing.bands, slicing.overlap)
     })
     and if scores.second is some(second) and ranges.second is some(range) {
-      range.has(second[item], slicing.second_bands else slicing.bands, slicing.overlap)
+      range.has(second[item], slicing.bands_of_second(), slicing.overlap)
     }
 }
 
@@ -240,14 +187,13 @@ fn places(scores: Scores, slicing: Slicing, ranges: Ranges) -> List<Place> {
 
   claim if scores.second is some(second) and ranges.second is some(range) {
     every item, place in result {
-      place.second
-        == range.span_of(second[item], slicing.second_bands else slicing.bands, slicing.overlap)
+      place.second == range.span_of(second[item], slicing.bands_of_second(), slicing.overlap)
     }
   }
 
   first_spans = spans(scores.first, ranges.first, slicing.bands, slicing.overlap)
   second_spans = if scores.second is some(second) {
-    spans(second, ranges.second, slicing.second_bands else slicing.bands, slicing.overlap)
+    spans(second, ranges.second, slicing.bands_of_second(), slicing.overlap)
   } else {
     List.filled(scores.first.size, only_band)
   }
@@ -257,6 +203,9 @@ fn places(scores: Scores, slicing: Slicing, ranges: Ranges) -> List<Place> {
     second: second_spans[item],
   })
 }
+
+// Where a score's first band begins and its last one ends.
+pub data Range { low: F64, high: F64 }
 
 // The bands that a score is in.
 data Span { first: Int, last: Int }

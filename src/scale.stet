@@ -2,9 +2,9 @@
 
 import random
 import ./copies { without_copies }
-import ./cover { Slicing }
 import ./distances { Radius }
 import ./scores { Scores }
+import ./slicings { Slicing }
 
 // A link needs an item in an overlap, so few items need few bands. Past a dozen or so, a figure's
 // thickness starts to show as branches.

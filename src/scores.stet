@@ -1,9 +1,11 @@
 // The caller's scores, which are checked once, as they come in.
 
-import ./cover { Ranges, Slicing, is_covered, ranges_fit }
+import ./cover { is_covered }
 import ./lists { are_finite }
 import ./problem { Problem }
+import ./ranges { Ranges, ranges_fit }
 import ./ranks { are_ranks, ranks }
+import ./slicings { Slicing }
 
 // One or two finite scores for each item.
 pub type Scores {
