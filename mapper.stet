@@ -5,6 +5,7 @@
 
 pub module
 
+import ./src/bands
 import ./src/branches { find_branches }
 import ./src/clusters { Density }
 import ./src/cover
@@ -30,9 +31,9 @@ import ./src/thinning {
 
 pub type Scores = scores.Scores
 pub type Slicing = slicings.Slicing
-pub type BandCount = slicings.BandCount
-pub type Overlap = slicings.Overlap
-pub type Range = cover.Range
+pub type BandCount = bands.BandCount
+pub type Overlap = bands.Overlap
+pub type Range = bands.Range
 pub type Radius = distances.Radius
 pub type Graph = nerve.Graph
 pub type Node = nerve.Node

@@ -1,3 +1,5 @@
+import ./bands { Range }
+
 fn items_by_band(scores: [F64], slicing: Slicing) -> List<List<Int>> {
   cells(Scores.one(scores), slicing).map(cell => cell.items)
 }

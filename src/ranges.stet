@@ -1,6 +1,6 @@
 // The ranges that a caller may give the scores, and the check that they fit.
 
-import ./cover { Range }
+import ./bands { Range }
 import ./problem { Problem }
 import ./scores { Scores }
 

@@ -1,5 +1,7 @@
 // The caller's scores, which are checked once, as they come in.
 
+// The later stages are imported only for the claim on `scores_among`. That has to be here, since no
+// other module can make a Scores.
 import ./cover { is_covered }
 import ./lists { are_finite }
 import ./problem { Problem }

@@ -1,12 +1,8 @@
 // How the caller asks for scores to be sliced, and the check that no slicing repeats another.
 
+import ./bands { BandCount, Overlap }
 import ./problem { Problem }
 import ./scores { Scores }
-
-pub type BandCount = Int where it >= 1
-
-// The share of a band's width that the next band covers too.
-pub type Overlap = F64 where 0.0 < it < 1.0
 
 // Bands of equal width. A second score gets as many as the first, unless `second_bands` says
 // otherwise.
