@@ -16,13 +16,13 @@ pub fn choose_slicings(item_count: Size) -> List<Slicing> {
 }
 
 // Enough to place the 90th percentile within a few points.
-const sample_size = 400
+const random_sample_size = 400
 
 // Taking every kth item could keep hitting one phase of a cycle. The seed is fixed so that the same
 // input always gets the same answer.
-fn sample_of(items: [Int]) -> List<Int> {
+fn random_sample(items: [Int]) -> List<Int> {
   var rng = random.new(0)
-  rng.sample(items, sample_size)
+  rng.sample(items, random_sample_size)
 }
 
 // Returns the distance within which nine items in ten have √n others. That's wide enough to step
@@ -30,7 +30,7 @@ fn sample_of(items: [Int]) -> List<Int> {
 // the one reading of a machine that's switched off could outvote all the rest.
 pub fn choose_radius<E>(scores: Scores, distance: fn(Int, Int) -> F64 fails E) -> Radius fails E {
   items = without_copies(scores, distance)
-  var reaches = sample_of(items).filter_map(item => reach(item, items, distance))
+  var reaches = random_sample(items).filter_map(item => reach(item, items, distance))
   if reaches.is_empty() { return 0.0 }
   reaches.sort_by(each => each)
   reaches[(reaches.size - 1) * 9 / 10]
