@@ -1,6 +1,21 @@
 // Finds the graph's branches: the stretches with no fork in them, which leave a fork or a loop.
+//
+// skeleton.stet sends a wave through the graph, which cuts it into a forest of sections. This
+// module and its parts use these terms for what follows:
+// - A joint is a section that holds its nodes until a branch takes them.
+// - A twig is a side shoot that's too short to be a branch. A joint's other children are its limbs.
+// - A stop is a joint at which a branch has to end. It's either a fork, which has several limbs, or
+//   on a stable loop. A joint that's neither a stop nor a twig is plain.
+// - A stretch is a run of plain joints. It's a dead end if it has a stop at one end, and a bridge
+//   if it has one at each. Its length is its number of joints.
+// - A rim is a stretch that's at least as wide as it's long where it meets a loop, like the edge of
+//   a sheet that has a hole in it. It isn't a branch.
+// - A mouth is the last section that the wave crosses before a thick fork. Much of it is really
+//   part of that fork.
+// - A lead-in is the nodes that a bridge takes from the fork that the wave leaves for it. Its
+//   lenders are the joints that they come from, which are that fork and perhaps its mouth.
 
-part bridges
+part joints, stretches, bridges, proofs/branches
 
 import ./lists { are_apart }
 import ./nerve { Graph, are_linked, chain_is_one_piece, is_chain, is_one_piece }
@@ -205,219 +220,4 @@ spec fn keep_apart(branches: [RoughBranch]) -> Bool {
 
 spec fn keep_off(nodes: [Int], loop_nodes: Set<Int>) -> Bool {
   every node in nodes { not loop_nodes.has(node) }
-}
-
-// Pruning never takes the way to a root for a twig. That's right if the root is on a loop, or is
-// the far end of a piece that has none. But beside a small loop, the far end may be a twig's.
-fn hung_from_loops(found: [Section], loop_nodes: Set<Int>) -> List<Section> {
-  claim if share_no_node(found) { share_no_node(result) }
-
-  var on_loops = List<Int>()
-  for at, section in reverse found {
-    if section.nodes.any(node => loop_nodes.has(node)) { on_loops.push(at) }
-  }
-
-  hung_from(found, on_loops)
-}
-
-// A section, once twigs have been told from the limbs that are worth following. A twig's nodes move
-// to the joint that it's on, and from there to a branch, so none is ever in two places.
-data Joint {
-  nodes: List<Int>,
-  depth: Int,
-  parent: Int?,
-  limbs: List<Int>,
-  twig_nodes: List<Int>,
-  is_on_loop: Bool,
-  leads_to_loop: Bool,  // It's on one, or has one beyond it.
-  is_twig: Bool = false,
-}
-
-fn Joint.is_plain(self) -> Bool { not @is_twig and not @is_on_loop and @limbs.size <= 1 }
-
-spec fn Joint.holds(self, node: Int) -> Bool { @nodes.has(node) or @twig_nodes.has(node) }
-
-spec fn is_taken(nodes: [Int], joints: [Joint]) -> Bool {
-  every joint in joints {
-    every node in nodes { not joint.holds(node) }
-  }
-}
-
-spec fn hold_apart(joints: [Joint]) -> Bool {
-  (every joint in joints { are_apart(joint.nodes, joint.twig_nodes) })
-    and every b in 0..joints.size {
-      every a in 0..b {
-        every node: Int { not (joints[a].holds(node) and joints[b].holds(node)) }
-      }
-    }
-}
-
-// Whether every joint that has a loop's node says so, and so does each on the way to it.
-spec fn are_marked(joints: [Joint], loop_nodes: Set<Int>) -> Bool {
-  lead_nowhere_unmarked(joints) and every joint in joints {
-    keep_off(joint.twig_nodes, loop_nodes)
-      and (joint.is_on_loop or keep_off(joint.nodes, loop_nodes))
-  }
-}
-
-spec fn lead_nowhere_unmarked(joints: [Joint]) -> Bool {
-  every joint in joints {
-    joint.leads_to_loop or (not joint.is_on_loop and are_dead_ends(joint.limbs, joints))
-  }
-}
-
-spec fn are_dead_ends(chosen: [Int], joints: [Joint]) -> Bool {
-  every at in chosen { 0 <= at < joints.size and not joints[at].leads_to_loop }
-}
-
-spec fn are_off_loops(chosen: [Int], joints: [Joint]) -> Bool {
-  every at in chosen { 0 <= at < joints.size and not joints[at].is_on_loop }
-}
-
-// Whether the joints are as they were, but that some have given up their nodes.
-spec fn are_left_of(joints: [Joint], before: [Joint]) -> Bool {
-  joints.size == before.size and every at, joint in joints {
-    joint.limbs == before[at].limbs
-      and joint.is_on_loop == before[at].is_on_loop
-      and joint.leads_to_loop == before[at].leads_to_loop
-      and (every node in joint.nodes { before[at].nodes.has(node) })
-      and (every node in joint.twig_nodes { before[at].twig_nodes.has(node) })
-  }
-}
-
-fn prune(found: [Section], loop_nodes: Set<Int>, min_length: BranchLength) -> List<Joint> {
-  proved require share_no_node(found)
-  claim hold_apart(result) and are_marked(result, loop_nodes)
-
-  var joints = List<Joint>(), reach = List<Int>()
-  for at, section in found {
-    // No node is held twice, and none of a loop's is in a twig.
-    invariant hold_apart(joints) and are_marked(joints, loop_nodes)
-    invariant every later in at..found.size { is_taken(found[later].nodes, joints) }
-
-    // The way to a loop is never a dead end. The longest child is never a twig either, or each
-    // branch would be pruned back from its tip.
-    longest = section.children.max_by(child => (joints[child].leads_to_loop, reach[child]))
-    var limbs = List<Int>(), twigs = List<Int>()
-    for child in section.children {
-      is_limb = joints[child].leads_to_loop or reach[child] >= min_length or child == longest
-      if is_limb { limbs.push(child) } else { twigs.push(child) }
-    }
-
-    twig_nodes = take_twigs(edit joints, twigs)
-
-    is_on_loop = section.nodes.any(node => loop_nodes.has(node))
-    leads_to_loop = is_on_loop or limbs.any(limb => joints[limb].leads_to_loop)
-    reach.push(1 + (limbs.map(limb => reach[limb]).max() else 0))
-    joints.push(Joint {
-      nodes: section.nodes,
-      depth: section.depth,
-      parent: section.parent,
-      limbs,
-      twig_nodes,
-      is_on_loop,
-      leads_to_loop,
-    })
-  }
-
-  joints
-}
-
-// Marks these joints and all that's beyond them as twigs, and takes their nodes.
-fn take_twigs(edit joints: List<Joint>, take pending: List<Int>) -> List<Int> {
-  proved require hold_apart(joints)
-    and lead_nowhere_unmarked(joints)
-    and are_dead_ends(pending, joints)
-  claim are_left_of(joints, old joints) and is_taken(result, joints)
-  claim every node in result {
-    any joint in old joints { not joint.is_on_loop and joint.holds(node) }
-  }
-
-  var nodes = List<Int>()
-  while pending.pop() is some(at) {
-    invariant are_left_of(joints, old joints)
-      and is_taken(nodes, joints)
-      and are_dead_ends(pending, joints)
-
-    joints[at].is_twig = true
-    nodes.append(replace(edit joints[at].nodes, []) + replace(edit joints[at].twig_nodes, []))
-    pending.extend(joints[at].limbs)
-  }
-
-  nodes
-}
-
-fn stretch_from(joints: [Joint], start: Int) -> List<Int> {
-  claim if 0 <= start < joints.size and not joints[start].is_on_loop {
-    are_off_loops(result, joints)
-  }
-
-  var stretch: List<Int> = [start], at = start
-  while joints[at].limbs is [next] and joints[next].is_plain() {
-    stretch.push(next)
-    at = next
-  }
-
-  stretch
-}
-
-// Returns the fork or the loop that's after the stretch, if there is one.
-fn next_stop(joints: [Joint], stretch: [Int]) -> Int? {
-  joints[stretch[stretch.size - 1]].limbs.first()
-}
-
-// The rim of a sheet with a hole in it is a stretch too, but where it meets the loop it's at least
-// as wide as it's long. This takes a dead end, which hangs from any loop that it meets.
-fn is_rim(patches: Patches, joints: [Joint], stretch: [Int]) -> Bool {
-  first = joints[stretch[0]]
-  first.parent is some(parent)
-    and joints[parent].is_on_loop
-    and patches.is_stubby(joints[parent].nodes, first.nodes, stretch.size)
-}
-
-// The wave is some way into a thick fork before its front parts, so the stretch that it comes by
-// has more of the fork than the others do. Which one that is can differ with the slicing, and it
-// would then match no other. So it gives up its last section there, if it can spare one.
-fn without_mouths(joints: [Joint], stretch: [Int], min_length: BranchLength) -> List<Int> {
-  claim every at in result { stretch.has(at) }
-
-  (first, last) = (joints[stretch[0]], joints[stretch[stretch.size - 1]])
-  from = if first.parent is some(parent) and first.is_mouth_of(joints[parent]) { 1 } else { 0 }
-  to = stretch.size - if last.limbs.any(limb => last.is_mouth_of(joints[limb])) { 1 } else { 0 }
-  if to - from >= min_length { stretch[from..to] } else { stretch }
-}
-
-fn Joint.is_mouth_of(self, fork: Joint) -> Bool {
-  @depth < fork.depth and @nodes.size > 2 and fork.nodes.size > 1
-}
-
-// Returns none for a stretch that's a whole piece of the graph, since it branches from nothing.
-fn take_branch(edit joints: List<Joint>, stretch: [Int]) -> RoughBranch? {
-  proved require hold_apart(joints) and are_off_loops(stretch, joints)
-  claim are_left_of(joints, old joints)
-  claim if result is some(branch) {
-    is_taken(branch.nodes, joints) and every node in branch.nodes {
-      any joint in old joints { not joint.is_on_loop and joint.holds(node) }
-    }
-  }
-
-  (before, after) = (joints[stretch[0]].parent, next_stop(joints, stretch))
-  base = joints[try (before else after)].nodes
-  is_dead_end = before is none or after is none
-  RoughBranch { base, nodes: take_joints(edit joints, stretch), is_dead_end }
-}
-
-fn take_joints(edit joints: List<Joint>, stretch: [Int]) -> List<Int> {
-  proved require hold_apart(joints) and are_off_loops(stretch, joints)
-  claim are_left_of(joints, old joints) and is_taken(result, joints)
-  claim every node in result {
-    any joint in old joints { not joint.is_on_loop and joint.holds(node) }
-  }
-
-  var nodes = List<Int>()
-  for at in stretch {
-    nodes.append(replace(edit joints[at].twig_nodes, []) + replace(edit joints[at].nodes, []))
-  }
-
-  nodes
 }
