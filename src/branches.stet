@@ -15,7 +15,7 @@
 // - A lead-in is the nodes that a bridge takes from the fork that the wave leaves for it. Its
 //   lenders are the joints that they come from, which are that fork and perhaps its mouth.
 
-part joints, stretches, bridges, proofs/branches
+part joints, stretches, dead_ends, bridges, proofs/branches
 
 import ./lists { are_apart }
 import ./nerve { Graph, are_linked, chain_is_one_piece, is_chain, is_one_piece }
@@ -93,8 +93,8 @@ fn rough_branches(
   claim every branch in result { keep_off(branch.nodes, loop_nodes) }
 
   patches = Patches.of(graph)
-  found = hung_from_loops(sections(graph, patches), loop_nodes)
-  var joints = prune(found, loop_nodes, min_length)
+  whole = hung_from_loops(sections(graph, patches), loop_nodes)
+  var joints = prune(whole, loop_nodes, min_length)
 
   // Dead ends come first, since a bridge may take in a mouth that one gives up.
   var branches = List<RoughBranch>()
@@ -102,22 +102,16 @@ fn rough_branches(
     invariant hold_apart(joints) and are_marked(joints, loop_nodes) and keep_apart(branches)
     invariant every branch in branches { is_taken(branch.nodes, joints) }
 
-    if not joints[start].is_plain() { continue }
-    if joints[start].parent is some(parent) and joints[parent].is_plain() { continue }
-    stretch = stretch_from(joints, start)
-    if joints[start].parent is not none and next_stop(joints, stretch) is not none { continue }
-    if stretch.size < min_length or is_rim(patches, joints, stretch) { continue }
-    own = without_mouths(joints, stretch, min_length)
-    if take_branch(edit joints, own) is some(branch) { branches.push(branch) }
+    plan = plan_dead_end(start, joints, patches, min_length) else continue
+    branches.push(take_branch(edit joints, plan))
   }
 
   for bridge in bridges(graph, joints) {
     invariant hold_apart(joints) and are_marked(joints, loop_nodes) and keep_apart(branches)
     invariant every branch in branches { is_taken(branch.nodes, joints) }
 
-    span = bridge.span(found, joints, neighbors, min_length)
-    if bridge.is_too_short(span.lead_in, joints, patches, min_length) { continue }
-    if take_span(edit joints, span) is some(branch) { branches.push(branch) }
+    plan = plan_bridge(bridge, whole, joints, neighbors, patches, min_length) else continue
+    branches.push(take_branch(edit joints, plan))
   }
 
   branches

@@ -1,4 +1,4 @@
-// Decides where a bridge begins and ends. That's a stretch with a fork or a loop at each end.
+// Decides which bridges are branches, and where each begins and ends.
 //
 // The wave is some way past a thick fork before its front parts, so a bridge's own joints begin
 // late. Which end that cuts off can differ with the slicing, and what's left may be too short, or
@@ -7,8 +7,12 @@
 
 part of branches
 
-// `way` is the stretch with the stop at each end, in the order that the wave crossed them.
-data Bridge { stretch: List<Int>, way: List<Int> }
+// The wave crossed it from `entry` to `exit`. The stretch runs from parent to child, as every
+// stretch does, which may be the other way.
+data Bridge { entry: End, stretch: List<Int>, exit: End }
+
+// A stop, and the next joint along the bridge. If the stretch is empty, that's the other stop.
+data End { stop: Int, next: Int }
 
 // A bridge comes before those that the wave goes on to, which may take in a mouth that it gives up.
 fn bridges(graph: Graph, joints: [Joint]) -> List<Bridge> {
@@ -23,44 +27,69 @@ fn bridges(graph: Graph, joints: [Joint]) -> List<Bridge> {
 
       // A lead-in alone can join a fork to a loop. But two forks side by side are just a cross.
       if stretch.is_empty() and stop.is_on_loop == joints[end].is_on_loop { continue }
-      var way = [at] + stretch + [end]
-      if stop.depth > joints[end].depth { way.reverse() }
-      found.push(Bridge { stretch, way })
+      upper = End { stop: at, next: limb }
+      lower = End { stop: end, next: stretch.last() else at }
+      (entry, exit) = if stop.depth > joints[end].depth { (lower, upper) } else { (upper, lower) }
+      found.push(Bridge { entry, stretch, exit })
     }
   }
 
   found.sorted_by(bridge => {
-    depth = bridge.way.map(at => joints[at].depth).min() else panic("it has stops")
-    (depth, graph.members_of(joints[bridge.way[1]].nodes))
+    way = bridge.stretch + [bridge.entry.stop, bridge.exit.stop]
+    depth = way.map(at => joints[at].depth).min() else panic("it has stops")
+    (depth, graph.members_of(joints[bridge.entry.next].nodes))
   })
 }
-
-// What a bridge takes: its `own` joints whole, and its lead-in out of the `lenders`.
-data Span { own: List<Int>, lenders: List<Int> = [], lead_in: List<List<Int>> = [] }
 
 // Both ends of a bridge move with the slicing, so one with fewer sections than this needs the
 // mouths of its forks to be matched. In trials, sparing them at 3 lost a tenth of thinned trunks.
 const long_bridge = 4
 
-fn Bridge.span(
-  self,
-  found: [Section],
+// Returns none if the bridge is too short to be a branch.
+fn plan_bridge(
+  bridge: Bridge,
+  whole: [Section],
   joints: [Joint],
   neighbors: [List<Int>],
+  patches: Patches,
   min_length: BranchLength,
-) -> Span {
-  claim if are_off_loops(@stretch, joints) { are_off_loops(result.own, joints) }
+) -> Plan? {
+  claim if result is some(plan) {
+    (if are_off_loops(bridge.stretch, joints) { are_off_loops(plan.own, joints) })
+      and are_off_loops(plan.lead_in.lenders, joints)
+  }
+
+  is_long = bridge.stretch.size >= max(min_length, long_bridge)
+  own = if is_long { without_mouths(joints, bridge.stretch, min_length) } else { bridge.stretch }
+
+  // The second front back is this end's mouth.
+  found = lead_in_at(bridge.entry, if is_long { 1 } else { 2 }, whole, joints, neighbors)
+  lead_in = if found.joins(own, joints, neighbors) { found } else { LeadIn {} }
+  if bridge.is_too_short(lead_in, joints, patches, min_length) { return none }
+
+  base = lead_in.fronts.first() else base_of(joints, own)
+  Plan { base, own, is_dead_end: false, lead_in }
+}
+
+// Goes at most `count` fronts back into the fork. The joints say which nodes are still there to be
+// lent. But which of those lead only to the bridge mustn't depend on what other branches have
+// taken, so that's judged by the `whole` sections, which have the same positions.
+fn lead_in_at(
+  entry: End,
+  count: Int,
+  whole: [Section],
+  joints: [Joint],
+  neighbors: [List<Int>],
+) -> LeadIn {
   claim are_off_loops(result.lenders, joints)
 
-  is_long = @stretch.size >= max(min_length, long_bridge)
-  own = if is_long { without_mouths(joints, @stretch, min_length) } else { @stretch }
-  (fork, first) = (@way[0], @way[1])
-  if joints[fork].is_on_loop or joints[fork].depth > joints[first].depth { return Span { own } }
+  (fork, first) = (entry.stop, entry.next)
+  if joints[fork].is_on_loop or joints[fork].depth > joints[first].depth { return LeadIn {} }
 
   // The fork keeps each node that leads on to any other section.
-  mouth = found[fork].beside().first_where(at => found[at].depth < found[fork].depth)
+  mouth = whole[fork].beside().first_where(at => whole[at].depth < whole[fork].depth)
     else panic("no wave starts at a fork")
-  within = Set.of(found[mouth].nodes + found[fork].nodes + found[first].nodes)
+  within = Set.of(whole[mouth].nodes + whole[fork].nodes + whole[first].nodes)
   var spare = joints[fork].nodes.filter(node => neighbors[node].all(other => within.has(other)))
   var lenders: List<Int> = [fork]
   if joints[mouth].is_plain() {
@@ -68,14 +97,15 @@ fn Bridge.span(
     lenders.push(mouth)
   }
 
-  // The second front back is this end's mouth.
-  lead_in = fronts_back(found[first].nodes, spare, neighbors, if is_long { 1 } else { 2 })
-  if lead_in.is_empty() { return Span { own } }
+  LeadIn { fronts: fronts_back(whole[first].nodes, spare, neighbors, count), lenders }
+}
 
-  // Strands are measured whole, so one that the lead-in missed could be too short.
-  nodes = lead_in.flatten() + own.flat_map(at => joints[at].nodes + joints[at].twig_nodes)
-  if first_piece(nodes, neighbors).size < nodes.size { return Span { own } }
-  Span { own, lenders, lead_in }
+// Whether it has nodes, and makes one piece with these joints. Strands are measured whole, so one
+// that a lead-in missed could be too short.
+fn LeadIn.joins(self, own: [Int], joints: [Joint], neighbors: [List<Int>]) -> Bool {
+  if @fronts.is_empty() { return false }
+  nodes = @fronts.flatten() + own.flat_map(at => joints[at].nodes + joints[at].twig_nodes)
+  first_piece(nodes, neighbors).size >= nodes.size
 }
 
 // Spreads from `start` through the spare nodes. Returns at most `count` fronts, the farthest first.
@@ -96,40 +126,21 @@ fn fronts_back(
   fronts.reversed()
 }
 
-// Like a dead end, a bridge can be a loop's rim. One that's only long enough with its lead-in can
-// also be the middle of a thick cross, which is no longer than it's wide either.
+// A bridge can be a rim at either end. One that's only long enough with its lead-in can also be the
+// middle of a thick cross, which is no longer than it's wide either.
 fn Bridge.is_too_short(
   self,
-  lead_in: [List<Int>],
+  lead_in: LeadIn,
   joints: [Joint],
   patches: Patches,
   min_length: BranchLength,
 ) -> Bool {
-  fronts = lead_in + @way[1..@way.size - 1].map(at => joints[at].nodes)
-  (from, to) = (joints[@way[0]], joints[@way[@way.size - 1]])
-  fronts.size < min_length
-    or (from.is_on_loop and patches.is_stubby(from.nodes, fronts[0], fronts.size))
-    or ((to.is_on_loop or @stretch.size < min_length)
-      and patches.is_stubby(to.nodes, fronts[fronts.size - 1], fronts.size))
-}
+  length = lead_in.fronts.size + @stretch.size
+  if length < min_length { return true }
+  if is_rim(joints[@entry.stop], joints[@entry.next].nodes, length, patches) { return true }
 
-fn take_span(edit joints: List<Joint>, span: Span) -> RoughBranch? {
-  proved require hold_apart(joints)
-  proved require are_off_loops(span.own, joints) and are_off_loops(span.lenders, joints)
-  claim are_left_of(joints, old joints)
-  claim if result is some(branch) {
-    is_taken(branch.nodes, joints) and every node in branch.nodes {
-      any joint in old joints { not joint.is_on_loop and joint.holds(node) }
-    }
-  }
-
-  base = span.lead_in.first() else return take_branch(edit joints, span.own)
-  lent = Set.of(span.lead_in.flatten())
-  var nodes = take_joints(edit joints, span.own)
-  for at in span.lenders {
-    nodes.extend(joints[at].nodes.filter(node => lent.has(node)))
-    joints[at].nodes.retain(node => not lent.has(node))
-  }
-
-  RoughBranch { base, nodes, is_dead_end: false }
+  stop = joints[@exit.stop]
+  front = if @stretch.is_empty() { lead_in.fronts[length - 1] } else { joints[@exit.next].nodes }
+  if @stretch.size < min_length { return patches.is_stubby(stop.nodes, front, length) }
+  is_rim(stop, front, length, patches)
 }

@@ -16,18 +16,14 @@ fn stretch_from(joints: [Joint], start: Int) -> List<Int> {
   stretch
 }
 
-// Returns the fork or the loop that's after the stretch, if there is one.
+// Returns the stop that's after the stretch, if there is one.
 fn next_stop(joints: [Joint], stretch: [Int]) -> Int? {
   joints[stretch[stretch.size - 1]].limbs.first()
 }
 
-// The rim of a sheet with a hole in it is a stretch too, but where it meets the loop it's at least
-// as wide as it's long. This takes a dead end, which hangs from any loop that it meets.
-fn is_rim(patches: Patches, joints: [Joint], stretch: [Int]) -> Bool {
-  first = joints[stretch[0]]
-  first.parent is some(parent)
-    and joints[parent].is_on_loop
-    and patches.is_stubby(joints[parent].nodes, first.nodes, stretch.size)
+// Takes a stretch of this length, whose nodes next to the stop are `front`.
+fn is_rim(stop: Joint, front: [Int], length: Int, patches: Patches) -> Bool {
+  stop.is_on_loop and patches.is_stubby(stop.nodes, front, length)
 }
 
 // The wave is some way into a thick fork before its front parts, so the stretch that it comes by
@@ -46,20 +42,34 @@ fn Joint.is_mouth_of(self, fork: Joint) -> Bool {
   @depth < fork.depth and @nodes.size > 2 and fork.nodes.size > 1
 }
 
-// Returns none for a stretch that's a whole piece of the graph, since it branches from nothing.
-fn take_branch(edit joints: List<Joint>, stretch: [Int]) -> RoughBranch? {
-  proved require hold_apart(joints) and are_off_loops(stretch, joints)
+// Returns the nodes that a branch of just these joints leaves from.
+fn base_of(joints: [Joint], own: [Int]) -> List<Int> {
+  beside = joints[own[0]].parent else next_stop(joints, own)
+  joints[beside else panic("a branch has a stop")].nodes
+}
+
+// A branch that has yet to take its nodes. It takes its `own` joints whole, and its lead-in.
+data Plan { base: List<Int>, own: List<Int>, is_dead_end: Bool, lead_in: LeadIn = LeadIn {} }
+
+// The fronts are in the branch's order, so the first is the deepest in the fork.
+data LeadIn { fronts: List<List<Int>> = [], lenders: List<Int> = [] }
+
+fn take_branch(edit joints: List<Joint>, plan: Plan) -> RoughBranch {
+  proved require hold_apart(joints)
+  proved require are_off_loops(plan.own, joints) and are_off_loops(plan.lead_in.lenders, joints)
   claim are_left_of(joints, old joints)
-  claim if result is some(branch) {
-    is_taken(branch.nodes, joints) and every node in branch.nodes {
-      any joint in old joints { not joint.is_on_loop and joint.holds(node) }
-    }
+  claim is_taken(result.nodes, joints) and every node in result.nodes {
+    any joint in old joints { not joint.is_on_loop and joint.holds(node) }
   }
 
-  (before, after) = (joints[stretch[0]].parent, next_stop(joints, stretch))
-  base = joints[try (before else after)].nodes
-  is_dead_end = before is none or after is none
-  RoughBranch { base, nodes: take_joints(edit joints, stretch), is_dead_end }
+  lent = Set.of(plan.lead_in.fronts.flatten())
+  var nodes = take_joints(edit joints, plan.own)
+  for at in plan.lead_in.lenders {
+    nodes.extend(joints[at].nodes.filter(node => lent.has(node)))
+    joints[at].nodes.retain(node => not lent.has(node))
+  }
+
+  RoughBranch { base: plan.base, nodes, is_dead_end: plan.is_dead_end }
 }
 
 fn take_joints(edit joints: List<Joint>, stretch: [Int]) -> List<Int> {
