@@ -18,16 +18,22 @@
 part joints, stretches, dead_ends, bridges, proofs/branches
 
 import ./lists { are_apart }
-import ./nerve { Graph, are_linked, chain_is_one_piece, is_chain, is_one_piece }
+import ./nerve {
+  Graph, HasNodes, are_linked, chain_is_one_piece, is_chain, is_one_piece, share_no_node,
+}
 import ./outward { outward }
 import ./patches { Patches }
-import ./skeleton { Section, hung_from, sections, share_no_node }
+import ./skeleton { Section, hung_from, sections }
 
 // A length is a number of sections, which in a thin graph is a number of nodes.
 pub type BranchLength = Int where it >= 1
 
 // The nodes run outward to the tip. A branch that joins two forks or loops has no tip.
 pub data Branch { nodes: List<Int>, tip: Int? }
+
+pub Branch is HasNodes {
+  fn own_nodes(self) -> [Int] { @nodes }
+}
 
 // A stretch that's shorter than `min_length` isn't a branch. If it's a dead end, it's a twig, which
 // makes no fork and belongs to the branch that it's on.
@@ -45,25 +51,26 @@ pub fn find_branches<E>(
     outward(graph, neighbors, rough.base, rough.nodes, rough.is_dead_end, distance)
   })
 
-  finished(roughs, orders, graph, proof_only(loop_nodes))
+  order_and_split(roughs, orders, graph, proof_only(loop_nodes))
 }
 
 spec fn are_sound(branches: [Branch], graph: Graph, loop_nodes: Set<Int>) -> Bool {
-  are_disjoint(branches) and every branch in branches {
+  share_no_node(branches) and every branch in branches {
     keep_off(branch.nodes, loop_nodes)
       and (branch.tip is none or branch.tip == branch.nodes.last())
       and is_one_piece(branch.nodes, graph.links)
   }
 }
 
-// This is apart from `find_branches` so that it isn't proved again for each caller's distance.
-fn finished(
+// Gives each rough branch its order and its tip, and splits any that's in strands. This is apart
+// from `find_branches` so that it isn't proved again for each caller's distance.
+fn order_and_split(
   roughs: [RoughBranch],
   orders: [List<Int>],
   graph: Graph,
   loop_nodes: ProofOnly<Set<Int>>,
 ) -> List<Branch> {
-  proved require keep_apart(roughs) and orders.size == roughs.size
+  proved require share_no_node(roughs) and orders.size == roughs.size
   proved require every at, rough in roughs {
     keep_off(rough.nodes, loop_nodes) and every node in orders[at] { rough.nodes.has(node) }
   }
@@ -75,7 +82,7 @@ fn finished(
     tip: if roughs[at].is_dead_end { orders[at].last() } else { none },
   })
 
-  prove are_disjoint(branches)
+  prove share_no_node(branches)
   prove every branch in branches { keep_off(branch.nodes, loop_nodes) }
   in_strands(branches, graph).sorted_by(branch => branch.nodes[0])
 }
@@ -83,13 +90,17 @@ fn finished(
 // A branch before it's put in order. `base` has the nodes that it leaves from.
 data RoughBranch { base: List<Int>, nodes: List<Int>, is_dead_end: Bool }
 
+RoughBranch is HasNodes {
+  fn own_nodes(self) -> [Int] { @nodes }
+}
+
 fn rough_branches(
   graph: Graph,
   neighbors: [List<Int>],
   loop_nodes: Set<Int>,
   min_length: BranchLength,
 ) -> List<RoughBranch> {
-  claim keep_apart(result)
+  claim share_no_node(result)
   claim every branch in result { keep_off(branch.nodes, loop_nodes) }
 
   patches = Patches.of(graph)
@@ -99,7 +110,7 @@ fn rough_branches(
   // Dead ends come first, since a bridge may take in a mouth that one gives up.
   var branches = List<RoughBranch>()
   for start in 0..joints.size {
-    invariant hold_apart(joints) and are_marked(joints, loop_nodes) and keep_apart(branches)
+    invariant hold_apart(joints) and are_marked(joints, loop_nodes) and share_no_node(branches)
     invariant every branch in branches { is_taken(branch.nodes, joints) }
 
     plan = plan_dead_end(start, joints, patches, min_length) else continue
@@ -107,7 +118,7 @@ fn rough_branches(
   }
 
   for bridge in bridges(graph, joints) {
-    invariant hold_apart(joints) and are_marked(joints, loop_nodes) and keep_apart(branches)
+    invariant hold_apart(joints) and are_marked(joints, loop_nodes) and share_no_node(branches)
     invariant every branch in branches { is_taken(branch.nodes, joints) }
 
     plan = plan_bridge(bridge, whole, joints, neighbors, patches, min_length) else continue
@@ -120,7 +131,7 @@ fn rough_branches(
 // A section has both sides of a loop that isn't stable. If the sides meet only at the stretch's
 // ends, which it leaves out, then each is a branch of its own.
 fn in_strands(branches: [Branch], graph: Graph) -> List<Branch> {
-  claim if are_disjoint(branches) { are_disjoint(result) }
+  claim if share_no_node(branches) { share_no_node(result) }
   claim every strand in result {
     is_one_piece(strand.nodes, graph.links)
       and (strand.tip is none or strand.tip == strand.nodes.last())
@@ -143,8 +154,8 @@ fn in_strands(branches: [Branch], graph: Graph) -> List<Branch> {
           }
       }
 
-      invariant if are_disjoint(branches) {
-        are_disjoint(strands) and every strand in strands { are_apart(strand.nodes, rest) }
+      invariant if share_no_node(branches) {
+        share_no_node(strands) and every strand in strands { are_apart(strand.nodes, rest) }
       }
 
       nodes = first_piece(rest, neighbors)
@@ -197,18 +208,6 @@ fn first_piece(nodes: [Int], neighbors: [List<Int>]) -> List<Int> {
 spec fn are_neighbors(neighbors: [List<Int>], links: [(Int, Int)]) -> Bool {
   every node, others in neighbors {
     every other in others { are_linked(node, other, links) }
-  }
-}
-
-spec fn are_disjoint(branches: [Branch]) -> Bool {
-  every b in 0..branches.size {
-    every a in 0..b { are_apart(branches[a].nodes, branches[b].nodes) }
-  }
-}
-
-spec fn keep_apart(branches: [RoughBranch]) -> Bool {
-  every b in 0..branches.size {
-    every a in 0..b { are_apart(branches[a].nodes, branches[b].nodes) }
   }
 }
 

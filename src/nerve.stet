@@ -1,6 +1,8 @@
 // The graph of clusters, which topologists call their nerve. Items and nodes are named by their
 // positions.
 
+import ./lists { are_apart }
+
 // A cluster of the items in one band of each score. With only one score, `second_band` is 0.
 pub data Node { band: Int, second_band: Int, members: List<Int> }
 
@@ -237,6 +239,15 @@ pub spec fn are_members(members: [Int], chosen: [Int], nodes: [Node]) -> Bool {
     and every b in 0..members.size {
       every a in 0..b { members[a] < members[b] }
     }
+}
+
+// A part of a graph, such as a section or a branch. Only claims use this.
+pub trait HasNodes { own_nodes(self) -> [Int] }
+
+pub spec fn share_no_node<T: HasNodes>(parts: [T]) -> Bool {
+  every b in 0..parts.size {
+    every a in 0..b { are_apart(parts[a].own_nodes(), parts[b].own_nodes()) }
+  }
 }
 
 pub spec fn are_linked(a: Int, b: Int, links: [(Int, Int)]) -> Bool {

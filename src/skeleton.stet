@@ -8,21 +8,19 @@
 
 import graph as graphs
 import ./lists { are_apart, are_disjoint }
-import ./nerve { Graph }
+import ./nerve { Graph, HasNodes, share_no_node }
 import ./patches { Patches }
 import ./ties { node_ranks, places_in }
 
 // The depth is how many links it is from where the wave started.
 pub data Section { nodes: List<Int>, depth: Int, parent: Int? = none, children: List<Int> = [] }
 
-pub fn Section.beside(self) -> List<Int> {
-  if @parent is some(parent) { [parent] + @children } else { @children }
+pub Section is HasNodes {
+  fn own_nodes(self) -> [Int] { @nodes }
 }
 
-pub spec fn share_no_node(found: [Section]) -> Bool {
-  every b in 0..found.size {
-    every a in 0..b { are_apart(found[a].nodes, found[b].nodes) }
-  }
+pub fn Section.beside(self) -> List<Int> {
+  if @parent is some(parent) { [parent] + @children } else { @children }
 }
 
 // Each section comes after its children. Neither they nor their order depend on the nodes' numbers.
@@ -54,7 +52,7 @@ const max_roots = 6
 // short arm that a wave from another finds. This tries several ends in turn, starting with one of
 // the farthest nodes from anywhere, and going on to those where each wave dies out.
 fn best_root(neighbors: [List<Int>], patches: Patches, farthest: [Int]) -> Int {
-  var ends = Deque<List<Int>>(), merits = Map<Int, (Int, Int, Int)>()
+  var ends = Deque<List<Int>>(), merits = Map<Int, Merit>()
   ends.push_back(farthest)
   while merits.size < max_roots and ends.pop_front() is some(end) {
     root = end.first_where(node => not merits.has(node)) else continue
@@ -71,13 +69,19 @@ fn best_root(neighbors: [List<Int>], patches: Patches, farthest: [Int]) -> Int {
     ends.push_back(end)
   }
 
-  merits.keys().max_by(root => merits[root]) else panic("a front has a node")
+  merits.keys().max_by(root => merits[root].rank()) else panic("a front has a node")
 }
+
+// A fork counts once for each arm that leaves it, after the first. `total_depth` adds up how many
+// links each node is from the root.
+data Merit { slender_forks: Int, forks: Int, total_depth: Int }
 
 // The best wave forks into the most slender arms, and then into the fewest stubby ones, such as the
 // corners of a filled shape. Beyond that, it starts farthest from the bulk of the piece, which is
 // likely to be the same place in every slicing.
-fn merit_of(found: [Section], patches: Patches) -> (Int, Int, Int) {
+fn Merit.rank(self) -> (Int, Int, Int) { (@slender_forks, -@forks, @total_depth) }
+
+fn merit_of(found: [Section], patches: Patches) -> Merit {
   widest = widest_so_far(found)
   var lengths = List<Int>(), slender_forks = 0, forks = 0
   for section in found {
@@ -98,7 +102,8 @@ fn merit_of(found: [Section], patches: Patches) -> (Int, Int, Int) {
     slender_forks += max(arms.size - stubby - 1, 0)
   }
 
-  (slender_forks, -forks, found.sum(section => section.depth * section.nodes.size))
+  total_depth = found.sum(section => section.depth * section.nodes.size)
+  Merit { slender_forks, forks, total_depth }
 }
 
 // For each section, returns the one with the most nodes on the way from the root to it.
