@@ -5,6 +5,8 @@
 
 pub module
 
+part src/expansion, src/terms
+
 import ./src/bands
 import ./src/branches { find_branches }
 import ./src/clusters { Density }
@@ -16,8 +18,7 @@ import ./src/matching
 import ./src/nerve { are_expanded, are_members, graph_of, is_one_piece }
 import ./src/nodes { are_nodes, no_item_is_added, no_item_is_left_out, nodes_in }
 import ./src/persistence {
-  all_items_count, are_fully_matched, are_judged, are_matched, are_within, differ_only_in_members,
-  expansion_keeps_matches, have_grown, judge,
+  all_items_count, are_fully_matched, are_judged, are_matched, are_within, judge,
 }
 import ./src/problem
 import ./src/ranges { Ranges, check_ranges, ranges_fit }
@@ -113,124 +114,13 @@ pub type Shape {
   claim every view in @views { keeps_together(view.graph, @representative_of_item) }
   claim @spread.is_finite()
 
-// Whether each item is in exactly the nodes that its representative is in, or is noise with it.
-spec fn keeps_together(graph: Graph, owns: [Int]) -> Bool {
-  graph.nodes_of_item.size == owns.size and every item, own in owns {
-    graph.noise.has(item) == graph.noise.has(own)
-      and every node in graph.nodes { node.members.has(item) == node.members.has(own) }
-  }
-}
-
-spec fn is_sound(view: View) -> Bool {
-  have_their_members(view.branches, view.graph)
-    and have_their_members(view.loops, view.graph)
-    and are_rings(view.loops, view.graph)
-    and are_branches(view.branches, view.loops)
-    and are_unbroken(view.branches, view.graph)
-}
-
-spec fn have_their_members(features: [Feature], graph: Graph) -> Bool {
-  every feature in features { are_members(feature.members, feature.nodes, graph.nodes) }
-}
-
-spec fn are_rings(loops: [Feature], graph: Graph) -> Bool {
-  every found in loops { is_closed(found.nodes, graph.links) }
-}
-
-spec fn are_unbroken(features: [Feature], graph: Graph) -> Bool {
-  every branch in features { is_one_piece(branch.nodes, graph.links) }
-}
-
-// Whether no node is in two branches, or in a branch and a stable loop, and each tip is the last of
-// its branch's nodes.
-spec fn are_branches(features: [Feature], loops: [Feature]) -> Bool {
-  every at, branch in features {
-    (branch.tip is none or branch.tip == branch.nodes.last())
-      and (every earlier in 0..at { are_apart(features[earlier].nodes, branch.nodes) })
-      and every found in loops { not found.is_stable or are_apart(branch.nodes, found.nodes) }
-  }
-}
-
-// Whether each item has a score, no slicing repeats, and there are enough of them: at least one,
-// and as many others as have to match.
-spec fn is_valid(item_count: Int, scores: Scores, options: Options) -> Bool {
-  others = (options.slicings?.size else 5) - 1
-  scores.item_count() == item_count
-    and (options.required_matches else 0) <= others
-    and if options.slicings is some(slicings) { all_differ(scores, slicings) }
-}
-
-// Whether the shape has the radius and the slicings that were given, and its stability is judged by
-// the caller's rule, over slicings that all differ.
-spec fn follows(shape: Shape, options: Options) -> Bool {
-  (if options.radius is some(given) { shape.radius == given })
-    and (if options.slicings is some(given) {
-      identical(shape.views.map(view => view.slicing), given)
-    })
-    and shape.stability.min_shared_percent == options.min_shared_percent
-    and shape.stability.required_matches
-      == (options.required_matches else ((shape.views.size + 1) / 2))
-    and every b in 0..shape.views.size {
-      every a in 0..b { shape.views[a].slicing != shape.views[b].slicing }
-    }
-}
-
-// What a distance that the caller gives counts as.
-spec fn counted(given: F64) -> F64 {
-  if -1e-9 <= given < 0.0 { 0.0 } else { given }
-}
-
-// Whether the matrix has what the distance from each item to each later one counts as. It's for
-// `count` of the items, and `position` says where each of those is in the whole list.
-spec fn is_matrix_for<T: Exact, E>(
-  items: [T],
-  count: Int,
-  position: fn(Int) -> Int,
-  distance: fn(T, T) -> F64 fails E,
-  matrix: Matrix,
-) -> Bool {
-  matrix.size == count and every b in 0..count {
-    every a in 0..b + 1 {
-      0 <= position(a) <= position(b) < items.size
-        and if distance(items[position(a)], items[position(b)]) returns apart {
-          identical(counted(apart), between(a, b, matrix))
-        }
-    }
-  }
-}
-
-// Whether the view's nodes are the clusters of these cells of representatives, with the items that
-// they stand for.
-spec fn has_clusters_of(
-  view: View,
-  short: Shortlist,
-  cells: [cover.Cell],
-  density: Density,
-  matrix: Matrix,
-) -> Bool {
-  any nodes: List<Node> {
-    are_nodes(nodes, cells, density, matrix)
-      and are_expanded(view.graph.nodes, nodes, short.stand_ins)
-  }
-}
-
-// Whether each item whose representative has a score outside its range is noise, and no other is if
-// no neighbors are needed.
-spec fn has_due_noise(
-  graph: Graph,
-  owns: [Int],
-  scores: Scores,
-  slicing: Slicing,
-  ranges: Ranges,
-  min_neighbors: Int,
-) -> Bool {
-  graph.nodes_of_item.size == owns.size and every item, own in owns {
-    if cover.is_covered(own, scores, slicing, ranges) {
-      min_neighbors > 0 or not graph.noise.has(item)
-    } else {
-      graph.noise.has(item)
-    }
-  }
+// Returns the view with the most stable features. Of those that tie, it's the one with the fewest
+// unstable features, and then the earliest.
+pub fn Shape.clearest(self) -> read View {
+  @views.min_by(view => {
+    stable = view.branches.count(each => each.is_stable) + view.loops.count(each => each.is_stable)
+    (-stable, view.branches.size + view.loops.size)
+  }) else panic("a shape has a view")
 }
 
 // Finds the shape of the items. `distance` is always given the earlier of two different items
@@ -481,101 +371,6 @@ fn shape_for<T: Any, E>(
   }
 
   shape
-}
-
-// Turns the shape of the representatives into that of the whole list.
-fn expanded_shape(shape: Shape, thinned: Thinning, short: Shortlist) -> Shape {
-  proved require is_shortlist(short, thinned.representative_of_item) and thinned.spread.is_finite()
-  proved require shape.representative_of_item == range_list(0, short.items.size)
-  claim result.radius == shape.radius and result.stability == shape.stability
-  claim result.representative_of_item == thinned.representative_of_item
-    and identical(result.spread, thinned.spread)
-  claim result.views.size == shape.views.size
-    and every at, view in result.views { is_expanded(view, shape.views[at], short.stand_ins) }
-
-  views = shape.views.map(view => expanded_view(view, short.stand_ins, short.items))
-  prove every item, own in thinned.representative_of_item {
-    0 <= own < short.stand_ins.size and short.stand_ins[own] == short.stand_ins[item]
-  }
-
-  prove every view in views { keeps_together(view.graph, thinned.representative_of_item) }
-  prove representatives(shape.representative_of_item) == range_list(0, short.items.size)
-  proof expansion_keeps_matches(
-    views.map(view => view.branches),
-    shape.views.map(view => view.branches),
-    short.items,
-    short.stand_ins,
-    shape.stability,
-  )
-  proof expansion_keeps_matches(
-    views.map(view => view.loops),
-    shape.views.map(view => view.loops),
-    short.items,
-    short.stand_ins,
-    shape.stability,
-  )
-  Shape {
-    ..shape,
-    views,
-    representative_of_item: thinned.representative_of_item,
-    spread: thinned.spread,
-  }
-}
-
-spec fn is_expanded(view: View, before: View, stand_ins: [Int]) -> Bool {
-  identical(view.slicing, before.slicing)
-    and view.graph.nodes_of_item.size == stand_ins.size
-    and are_expanded(view.graph.nodes, before.graph.nodes, stand_ins)
-    and every item, stand_in in stand_ins {
-      view.graph.noise.has(item) == before.graph.noise.has(stand_in)
-    }
-}
-
-fn expanded_view(view: View, stand_ins: [Int], positions: [Int]) -> View {
-  proved require is_sound(view)
-  claim is_expanded(result, view, stand_ins) and is_sound(result)
-  claim have_grown(result.branches, view.branches, stand_ins)
-    and have_grown(result.loops, view.loops, stand_ins)
-
-  graph = nerve.expanded(view.graph, stand_ins, positions)
-  branches = with_members_in(graph, view.branches)
-  loops = with_members_in(graph, view.loops)
-
-  // Each node has gained the items that its members stand in for, and so has each feature.
-  proof members_follow_nodes(branches, view.branches, graph, view.graph, stand_ins)
-
-  // The same goes for loops.
-  proof members_follow_nodes(loops, view.loops, graph, view.graph, stand_ins)
-  View { slicing: view.slicing, graph, branches, loops }
-}
-
-fn with_members_in(graph: Graph, features: [Feature]) -> List<Feature> {
-  claim have_their_members(result, graph) and differ_only_in_members(result, features)
-
-  features.map(each => Feature { ..each, members: graph.members_of(each.nodes) })
-}
-
-proof fn members_follow_nodes(
-  features: [Feature],
-  before: [Feature],
-  graph: Graph,
-  thinned: Graph,
-  stand_ins: [Int],
-) {
-  require are_expanded(graph.nodes, thinned.nodes, stand_ins)
-    and differ_only_in_members(features, before)
-  require have_their_members(features, graph) and have_their_members(before, thinned)
-  require stand_ins.size <= Size.max_items()
-  claim have_grown(features, before, stand_ins)
-}
-
-// Returns the view with the most stable features. Of those that tie, it's the one with the fewest
-// unstable features, and then the earliest.
-pub fn Shape.clearest(self) -> read View {
-  @views.min_by(view => {
-    stable = view.branches.count(each => each.is_stable) + view.loops.count(each => each.is_stable)
-    (-stable, view.branches.size + view.loops.size)
-  }) else panic("a shape has a view")
 }
 
 fn stability_of(options: Options, others: Size) -> Stability fails Problem {
