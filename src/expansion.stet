@@ -3,6 +3,7 @@
 part of mapper
 
 import ./persistence { differ_only_in_members, expansion_keeps_matches, have_grown }
+import ./thinning { Shortlist, Thinning }
 
 // Turns the shape of the representatives into that of the whole list.
 fn expanded_shape(shape: Shape, thinned: Thinning, short: Shortlist) -> Shape {

@@ -2,6 +2,12 @@
 
 part of mapper
 
+import ./distances { between }
+import ./lists { are_apart }
+import ./loops { is_closed }
+import ./nerve { are_members, is_one_piece }
+import ./slicings { all_differ }
+
 // Whether each item is in exactly the nodes that its representative is in, or is noise with it.
 spec fn keeps_together(graph: Graph, owns: [Int]) -> Bool {
   graph.nodes_of_item.size == owns.size and every item, own in owns {
