@@ -12,7 +12,7 @@
 //   a sheet that has a hole in it. It isn't a branch.
 // - A mouth is the last section that the wave crosses before a thick fork. Much of it is really
 //   part of that fork.
-// - A lead-in is the nodes that a bridge takes from the fork that the wave leaves for it. Its
+// - A lead-in is the nodes that a bridge takes from the fork at which the wave enters it. Its
 //   lenders are the joints that they come from, which are that fork and perhaps its mouth.
 
 part joints, stretches, dead_ends, bridges, proofs/branches

@@ -7,8 +7,8 @@
 
 part of branches
 
-// The wave crossed it from `entry` to `exit`. The stretch runs from parent to child, as every
-// stretch does, which may be the other way.
+// The wave crossed it from `entry` to `exit`. Like any stretch, its own runs from parent to child,
+// and that may be the other way, since the forest was hung from its loops after the wave.
 data Bridge { entry: End, stretch: List<Int>, exit: End }
 
 // A stop, and the next joint along the bridge. If the stretch is empty, that's the other stop.

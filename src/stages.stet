@@ -2,7 +2,7 @@
 //
 // The stages number their items from 0, as the scores do. `position` says where each of those is in
 // the caller's `items`, and `distance` is the caller's own. The three are handed on together, and
-// only become one closure where a stage is called, since the proofs allow no other way:
+// only become one closure where a stage is called, for these reasons:
 // - A record can't hold a closure, and `position` is one so that it costs nothing without thinning.
 // - A function that claims something of `measure`'s calls can't be handed a closure that calls it.
 // - The prover won't use a claim about a closure that indexes `items`, unless it's told that each
