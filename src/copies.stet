@@ -78,10 +78,6 @@ fn Entry.parent_on(self, route: Route) -> Int {
 // A parent, and the bits of a distance from it.
 type Way = (Int, u64)
 
-fn way_down<E>(parent: Int, item: Int, distance: fn(Int, Int) -> F64 fails E) -> Way fails E {
-  (parent, distance(parent, item).abs().bits())  // Minus zero has bits of its own.
-}
-
 // Two items have the same key exactly when they have the same scores.
 type ScoreKey = (u64, u64)
 
@@ -90,28 +86,36 @@ fn key_of(scores: Scores, item: Int) -> ScoreKey {
   ((scores.first[item] + 0.0).bits(), (second + 0.0).bits())  // Adding 0 turns minus zero into 0.
 }
 
+// The claim on `radius_for` is proved through all of this module's loops, with little to spare. It
+// wasn't proved with the inner one here as a function of its own, or the outer one as `filled_by`.
 fn lookalike_tree<E>(scores: Scores, distance: fn(Int, Int) -> F64 fails E) -> List<Entry> fails E {
+  var tree = List.filled(scores.item_count(), Entry { parent: 0 })
   var children = Map<Way, Int>(), last_with = Map<(Way, ScoreKey), Int>()
-  List.filled_by(scores.item_count(), item => {
+  for item in 1..tree.size {
     var parent = 0
-    if item == 0 { return Entry { parent } }
-    for _ in 1..max_depth {
-      way = way_down(parent, item, distance)
+    for depth in 1..=max_depth {
+      way = (parent, distance(parent, item).abs().bits())  // Minus zero has bits of its own.
+      if depth == max_depth {
+        // The item goes on the end of a chain.
+        edit last = children.get_or_insert(way, parent)
+        edit last_alike = last_with.get_or_insert((way, key_of(scores, item)), parent)
+        tree[item] = Entry {
+          parent: replace(edit last_alike, item),
+          parent_in_whole_chain: replace(edit last, item),
+        }
+
+        break
+      }
+
       parent = children.get(way) else {
         children[way] = item
-        return Entry { parent }
+        tree[item] = Entry { parent }
+        break
       }
     }
+  }
 
-    // The item goes on the end of a chain.
-    way = way_down(parent, item, distance)
-    edit last = children.get_or_insert(way, parent)
-    edit last_alike = last_with.get_or_insert((way, key_of(scores, item)), parent)
-    Entry {
-      parent: replace(edit last_alike, item),
-      parent_in_whole_chain: replace(edit last, item),
-    }
-  })
+  tree
 }
 
 inline fn any_ancestor<E>(
