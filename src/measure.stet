@@ -30,7 +30,8 @@ fn measure<T: Any, E>(items: [T], a: Int, b: Int, distance: fn(T, T) -> F64 fail
 // proof from looking inside. Without them, those searches outgrow their limits in an importer's
 // release, which has none of the saved proofs. slow/claims.sh checks for that.
 
-fn measure_at<T: Any, E>(
+// This is inline because the prover would otherwise ask for proof that `position` can't panic.
+inline fn measure_at<T: Any, E>(
   items: [T],
   position: fn(Int) -> Int,
   a: Int,
